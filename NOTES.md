@@ -1,0 +1,28 @@
+# Notes
+
+## Open questions
+- **Which reports stop a circle from being accepted?** The brief says "any report". We take that as any report that bears on the circle: one of its students', or a newcomer's report of one of its numbers. Reports elsewhere don't count, since on a check day they arrive every few seconds and nothing could ever be accepted.
+- **May a student be told whose calculator she has?** We say no, since that is someone else's loan. She learns only that it isn't hers, and a teacher tells her whom to hand it to.
+- **May a teacher act outside her own classes?** We say yes, since mix-ups cross classes.
+
+## Rules that must always hold
+
+### Who may see and do what
+- **A visitor** can only sign in, create an account or reset a password.
+- **A student** sees her own class, loan, report and history, and nothing about any other student. She changes only her own report, and only while a check is open.
+- **An account is a student's** if a teacher has put its confirmed email address on a class list. Any other account sees nothing, and can't report.
+- **A teacher** sees every class. Only teachers change classes, class lists, loans and check days, or report for someone else.
+- **A department head** is a teacher who also gives out roles.
+
+### Calculators
+- No calculator is on loan to two students, and no student has two on loan.
+- Accepting a circle reassigns all of its calculators together, or none. Each student gets the one that she reported.
+- Accepting a circle is refused if any of its reports has changed since the teacher saw it, even if it has changed back.
+- A number that two students report is shown as a conflict, and joins no circle.
+- Every change to a loan is written in that student's history. A line of history is never edited, and goes only when the student is removed.
+- A student who has a calculator on loan can't be removed, and nor can her class.
+
+## Other rules
+- There is one check at a time, for the whole department. Starting one clears the reports of the last.
+- Closing a check stops students from reporting. Teachers can still record answers and settle mix-ups.
+- A calculator's number is a whole number from 1 to 999,999.
