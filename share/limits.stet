@@ -1,0 +1,6 @@
+// What people may type. A form shows the message that follows each `where`.
+
+pub type Name = Text
+  where not it.is_blank() and it.char_count() <= 100, "Enter a name of up to 100 characters."
+
+pub type Room = Text where it.char_count() <= 30, "Keep the room to 30 characters."
