@@ -4,3 +4,6 @@ pub type Name = Text
   where not it.is_blank() and it.char_count() <= 100, "Enter a name of up to 100 characters."
 
 pub type Room = Text where it.char_count() <= 30, "Keep the room to 30 characters."
+
+// What's written on the back of a calculator.
+pub type Number = Int where 1 <= it <= 999_999, "A calculator's number is from 1 to 999999."
