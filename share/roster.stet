@@ -1,0 +1,62 @@
+// Reads a class list that was typed, or pasted from a spreadsheet. The page uses this for its
+// preview, and the server for what it saves.
+import csv
+import email { Email }
+import unicode
+import ./limits { Name, Number }
+
+pub const max_students = 200
+
+pub data Line { name: Name, email: Text?, number: Number? }
+pub data Unreadable { message: Text }
+
+// Each line has a name, and may have an email address and a calculator's number, in any order.
+pub fn read(text: Str) -> List<Line> fails Unreadable {
+  separator: csv.Separator = if text.has('\t') { '\t' } else { ',' }
+  rows = csv.rows(csv.repair(text, separator), separator) catch error {
+    fail Unreadable { message: "Check the quotation marks on line {error.line}." }
+  }
+
+  var lines = List<Line>()
+  for row in rows {
+    cells = row.map(cell => Text(unicode.trim(cell))).filter(cell => not cell.is_empty())
+    if cells.is_empty() or (lines.is_empty() and is_heading(cells)) { continue }
+    if lines.size == max_students {
+      fail Unreadable { message: "Add up to {max_students} students at a time." }
+    }
+
+    lines.push(read_line(cells))
+  }
+
+  lines
+}
+
+fn is_heading(cells: [Text]) -> Bool {
+  cells.any(cell => {
+    cell.lower_ascii() is "name" | "student" | "student name" | "first name" | "email"
+  })
+}
+
+fn read_line(cells: [Text]) -> Line {
+  var names = List<Text>(), address: Text? = none, number: Number? = none
+  for cell in cells {
+    if cell.has('@') {
+      if address is not none { fail problem(cells, "has two email addresses") }
+      address = "{Email.read(cell) else fail problem(cells, "has a mistake in its email address")}"
+    } else if (cell.strip_prefix("#") else cell).to_int() is some(written) {
+      if number is not none { fail problem(cells, "has two numbers") }
+      number = Number.of(written) else fail problem(cells, "needs a number from 1 to 999999")
+    } else if cell.bytes.any(byte => byte.is_digit()) {
+      fail problem(cells, "needs a comma between the name and the number")
+    } else {
+      names.push(cell)  // A first and a last name may have a column each.
+    }
+  }
+
+  name = Name.of(names.join(" ")) else fail problem(cells, "needs a name of up to 100 characters")
+  Line { name, email: address, number }
+}
+
+fn problem(cells: [Text], reason: Str) -> Unreadable {
+  Unreadable { message: "The line “{cells.join(", ").first_bytes(120)}” {reason}." }
+}

@@ -1,0 +1,42 @@
+const ana = Line { name: "Ana Díaz", email: "ana@example.com", number: 12 }
+
+test "a line's cells may come in any order, typed or from a spreadsheet" {
+  text = each(
+    "Ana Díaz, ana@example.com, 12",
+    "#012,ANA@example.com,Ana Díaz\r\n",
+    "First name\tLast name\tEmail\tCalculator\nAna\tDíaz\tana@example.com\t12\n\t\t\t\n",
+  )
+  expect read(text) == [ana]
+}
+
+test "only the name is needed, and blank lines are skipped" {
+  expect read(" \n").is_empty()
+  expect read("Bo\n\n\"Lee, Cy\", 7") == [
+    Line { name: "Bo", email: none, number: none },
+    Line { name: "Lee, Cy", email: none, number: 7 },
+  ]
+}
+
+test "a line that can't be read is quoted, with the reason" {
+  (line, reason) = each(
+    ("Bo, 1, 2", "has two numbers"),
+    ("Bo, 0", "needs a number from 1 to 999999"),
+    ("Bo Lee 14", "needs a comma between the name and the number"),
+    ("Bo, bo@", "has a mistake in its email address"),
+    ("Bo, a@example.com, b@example.com", "has two email addresses"),
+    ("bo@example.com, 3", "needs a name of up to 100 characters"),
+  )
+  expect read("Ana\n{line}") fails e and e.message == "The line “{line}” {reason}."
+}
+
+test "a list has up to 200 students" {
+  expect read("Ana\n".repeat(200)).size == 200
+  expect read("Ana\n".repeat(201)) fails e and e.message.contains("up to 200")
+}
+
+test "no text makes the reader panic" (text: Text) {
+  _ = read(text) catch e {
+    expect not e.message.is_empty()
+    return
+  }
+}
