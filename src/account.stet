@@ -5,11 +5,12 @@ import ../share/joining { anyone_may_join }
 import ../share/limits { Name }
 import ./account_mail
 import ./roles { Role }
+import ./rows { Account }
 import ./state { database, State }
 
 pub data Profile { name: Text, role: Role }
 
-pub fn name_of(db: State, user_id: Str) -> Text { db.names.get(user_id) else "" }
+pub fn name_of(db: State, user_id: Str) -> Text { db.accounts.get(user_id)?.name else "" }
 
 export query me(user: User, db: State) -> Profile {
   Profile { name: name_of(db, user.id), role: roles.with_rank(user.role) }
@@ -31,7 +32,7 @@ export mutation join(
   if not anyone_may_join { fail calls.forbidden("You need an invitation to join.") }
   account_mail.check_can_send()
   backend.sign_up_with_code(edit session, email, password, code, database, (draft, user) => {
-    draft.state.names.insert(user.id, name)
+    draft.state.accounts.insert(user.id, Account { name, email: user.name.lower_ascii() })
   })
 }
 

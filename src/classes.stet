@@ -4,7 +4,8 @@ import unicode
 import server/backend { Staff, Tx }
 import ../share/limits { Name, Room }
 import ./access
-import ./state { Class, State }
+import ./rows { Class }
+import ./state { State }
 
 pub data Details { name: Name, teacher: Name, room: Room }
 pub data ListedClass { key id: Text, details: Details }

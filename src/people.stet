@@ -12,6 +12,7 @@ import ./account
 import ./account_mail
 import ./roles
 import ./roles { Role }
+import ./rows { Account }
 import ./state { database, State }
 
 // If the role went to whoever joined first, a stranger could take over a new server. If no admin
@@ -22,7 +23,10 @@ pub fn add_first_admin() {
     "ADMIN_PASSWORD",
     database,
     Role.head.rank(),
-    (draft, admin) => { draft.state.names.insert(admin.id, "Department head") },
+    (draft, admin) => {
+      head = Account { name: "Department head", email: admin.name.lower_ascii() }
+      draft.state.accounts.insert(admin.id, head)
+    },
   )
 }
 
@@ -64,14 +68,14 @@ Invitation is backend.Change {
     if @role is not :student { roles.check_is_head(staff.role) }
     member = password_reset.invite(edit tx, @email, members.as_staff(staff), database)
     members.set_role(edit tx, member.id, @role.rank(), members.as_staff(staff), database)
-    db.names.put(member.id, @name)
+    db.accounts.put(member.id, Account { name: @name, email: member.name.lower_ascii() })
   }
 }
 
 // Removes someone who hasn't accepted, which ends their link and frees their address.
 export mutation withdraw(staff: Staff, edit db: State, edit tx: Tx, id: Text) {
   members.withdraw_invitation(edit tx, id, members.as_staff(staff), database)
-  db.names.remove(id)
+  db.accounts.remove(id)
 }
 
 export mutation set_role(staff: Staff, edit _db: State, edit tx: Tx, id: Text, role: Role) {

@@ -1,16 +1,21 @@
-// What the server saves, and the rules that every change has to follow.
-import server/members
-import server/saved_state
-import server/store
-import ../share/limits { Name, Room }
-import ./roles { Role }
+// What the server saves. rules.stet has the rules that every change has to follow.
+part rules
 
-// `teacher` is a name to show, as the students would say it. It gives nobody any rights.
-pub data Class { name: Name, teacher: Name, room: Room }
+import server/members
+import server/private_rows { Private }
+import server/saved_state
+import server/store { InMemory, Table }
+import ./roles { Role }
+import ./rows { Account, Class, Entry, EntryIndexes, Loan, LoanIndexes, Student, StudentIndexes }
 
 pub type State {
-  pub names: store.Table<Text, Name> = store.Table(),     // by account id
-  pub classes: store.Table<Text, Class> = store.Table(),  // by id
+  pub accounts: Table<Text, Account> = Table(),  // by user id
+  pub classes: Table<Text, Class> = Table(),
+  pub students: Table<Text, Private<Student>, InMemory, StudentIndexes> = Table(),
+
+  // These are kept under the student's id, so she has at most one loan.
+  pub loans: Table<Text, Private<Loan>, InMemory, LoanIndexes> = Table(),
+  pub history: Table<(Text, Text), Private<Entry>, InMemory, EntryIndexes> = Table(),
 }
 
 pub State is store.Tables
@@ -34,14 +39,34 @@ pub State is saved_state.Stored {
 
   // This runs after every change. If a rule is broken, nothing is saved.
   fn rules(before: State, after: State, edit tx: saved_state.Tx) {
-    State { names, classes } = after
+    // A new table won't compile until it's listed here, as a reminder to give it a rule.
+    State { accounts: _, classes: _, students: _, loans: _, history: _ } = after
     is_teacher = tx.role >= Role.teacher.rank()
 
-    only_own_name = names.all_changes(before.names, (id, _, _) => id == tx.user_id)
-    tx.guard_rule("only a teacher can set someone else's name", only_own_name or is_teacher)
+    tx.guard_rule(
+      "only a teacher can change someone else's account",
+      is_teacher or after.accounts.all_changes(before.accounts, (id, _, _) => id == tx.user_id),
+    )
 
-    lists_are_untouched = classes.all_changes(before.classes, (_, _, _) => false)
-    kept_lists = tx.keeps_rule("only teachers change the lists", is_teacher or lists_are_untouched)
+    kept_lists = tx.keeps_rule(
+      "only teachers change the lists",
+      is_teacher or lists_are_untouched(before, after),
+    )
     proved require kept_lists
+
+    tx.guard_rule("every change to a loan is in the history", loans_are_recorded(before, after))
+    tx.guard_rule("the history isn't rewritten", history_is_kept(before, after))
   }
+
+  fn invariants(before: State, after: State, edit checks: saved_state.Checks) {
+    checks.guard_rule("every student is in a class", students_have_classes(before, after))
+    checks.guard_rule("every loan is a student's", loans_have_students(before, after))
+  }
+}
+
+// Returns the id of the student whom this user signs in as, if any.
+pub fn State.student_id_of(self, user_id: Str) -> Text? {
+  account = try @accounts.get(user_id)
+  (id, _) = try @students.find(it => it.email, account.email)
+  id
 }

@@ -3,22 +3,74 @@
 
 const algebra = Class { name: "Algebra", teacher: "Ms. Rivera", room: "" }
 
+// Ann, Bo and Cy have 1, 2 and 3 on loan, and Di has no loan. Ann's account is "user-ann".
+fn sample_state() -> State {
+  var db = State {}
+  db.classes.put("algebra", algebra)
+  for i, id in ["ann", "bo", "cy", "di"] {
+    db.accounts.put("user-{id}", Account { name: "Someone", email: "{id}@example.com" })
+    enroll(edit db, id, "algebra")
+    if id != "di" { lend(edit db, id, i + 1) }
+  }
+
+  db
+}
+
+fn enroll(edit db: State, id: Str, class_id: Str) {
+  db.students.put(id, Private(id, Student { name: "Someone", email: "{id}@example.com", class_id }))
+}
+
+fn lend(edit db: State, id: Str, number: Int) {
+  db.loans.put(id, Private(id, Loan { number, since: Moment.epoch() }))
+  write_entry(edit db, id, "{db.history.count_under(id)}", number)
+}
+
+fn write_entry(edit db: State, id: Str, entry_id: Str, number: Int) {
+  entry = Entry { at: Moment.epoch(), teacher: "Ms. Rivera", number, change: :lent }
+  db.history.put((id, entry_id), Private(id, entry))
+}
+
 // Returns the name of the rule that an edit breaks, or "" if it's allowed.
-fn broken_rule(user_id: Str, make_edit: fn(edit State)) -> Text {
-  before = State {}
-  role = if user_id == "teacher" { Role.teacher } else { Role.student }
-  var after = copy before, tx = saved_state.fake_tx(user_id, Moment.epoch(), role.rank())
+fn broken_rule(who: Str, make_edit: fn(edit State)) -> Text {
+  broken_rule_from(sample_state(), who, make_edit)
+}
+
+fn broken_rule_from(before: State, who: Str, make_edit: fn(edit State)) -> Text {
+  role = if who == "teacher" { Role.teacher } else { Role.student }
+  var after = copy before, tx = saved_state.fake_tx("user-{who}", Moment.epoch(), role.rank())
   make_edit(edit after)
   saved_state.run_rules(before, after, edit tx)
   if tx.broken_rule is some(rule) { "{rule.text()}" } else { "" }
 }
 
-test "only a teacher can set someone else's name" {
-  expect broken_rule(each("ann", "teacher"), db => db.names.put("ann", "Ann")) == ""
-  expect broken_rule("bo", db => db.names.put("ann", "Ann")).contains("someone else's name")
+test "only a teacher can change someone else's account" {
+  expect broken_rule(each("ann", "teacher"), db => db.accounts.remove("user-ann")) == ""
+  expect broken_rule("bo", db => db.accounts.remove("user-ann")).contains("someone else's account")
 }
 
 test "only teachers change the lists" {
-  expect broken_rule("teacher", db => db.classes.put("new", algebra)) == ""
-  expect broken_rule("ann", db => db.classes.put("new", algebra)).contains("only teachers")
+  (who, rule) = each(("teacher", ""), ("di", "only teachers change the lists"))
+  expect broken_rule(who, db => db.classes.put("new", algebra)) == rule
+  expect broken_rule(who, db => enroll(edit db, "ed", "algebra")) == rule
+  expect broken_rule(who, db => lend(edit db, "di", 4)) == rule
+  expect broken_rule(who, db => write_entry(edit db, "di", "0", 4)) == rule
+}
+
+test "every change to a loan is in the history, which isn't rewritten" {
+  expect broken_rule("teacher", db => db.loans.remove("ann")).contains("is in the history")
+  expect broken_rule("teacher", db => write_entry(edit db, "ann", "0", 9)).contains("rewritten")
+  expect broken_rule("teacher", db => db.history.remove(("ann", "0"))).contains("rewritten")
+}
+
+test "every student is in a class, and every loan is a student's" {
+  expect broken_rule("teacher", db => enroll(edit db, "ed", "art")).contains("in a class")
+  expect broken_rule("teacher", db => db.classes.remove("algebra")).contains("in a class")
+  expect broken_rule("teacher", db => lend(edit db, "nobody", 4)).contains("a student's")
+  expect broken_rule("teacher", db => db.students.remove("ann")).contains("a student's")
+  expect broken_rule("teacher", db => db.students.remove("di")) == ""
+}
+
+test "no calculator is on loan to two students" {
+  anns = Loan { number: 1, since: Moment.epoch() }
+  expect sample_state().loans.has_conflict("di", Private("di", anns))
 }

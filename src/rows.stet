@@ -1,0 +1,51 @@
+// The rows that the server saves, and their indexes. A Private row's owner is its student's id.
+import server/private_rows { Private }
+import server/store
+import ../share/limits { Name, Number, Room }
+
+// `email` is the confirmed address that they sign in with, in lower case.
+pub data Account { name: Name, email: Text }
+
+// `teacher` is a name to show, as the students would say it. It gives nobody any rights.
+pub data Class { name: Name, teacher: Name, room: Room }
+
+// A line on a class list. Whoever signs in with `email` is this student. If she has none, her
+// teacher reports for her.
+pub data Student { name: Name, email: Text?, class_id: Text }
+
+pub data StudentIndexes { email: store.Index<Text>, class: store.Index<Text> }
+
+pub StudentIndexes is store.Indexes<Text, Private<Student>> {
+  fn add_keys(edit self, _id: Text, stored: Private<Student>) {
+    student = copy stored.read_for_index(@class)
+    @class.add(student.class_id)
+    if student.email is some(email) { @email.add_unique(email) }
+  }
+}
+
+pub data Loan { number: Number, since: Moment }
+
+pub data LoanIndexes { number: store.Index<Int> }
+
+pub LoanIndexes is store.Indexes<Text, Private<Loan>> {
+  fn add_keys(edit self, _id: Text, stored: Private<Loan>) {
+    number = stored.read_for_index(@number).number
+    @number.add_unique(number)  // No calculator is on loan to two students.
+  }
+}
+
+pub type Ending = returned | lost | mistake
+
+pub type LoanChange = lent | reassigned(instead_of: Number) | ended(Ending)
+
+// A line of a student's history. `teacher` is the name of whoever made the change.
+pub data Entry { at: Moment, teacher: Text, number: Number, change: LoanChange }
+
+pub data EntryIndexes { number: store.Index<Int> }
+
+pub EntryIndexes is store.Indexes<(Text, Text), Private<Entry>> {
+  fn add_keys(edit self, _key: (Text, Text), stored: Private<Entry>) {
+    number = stored.read_for_index(@number).number
+    @number.add(number)
+  }
+}

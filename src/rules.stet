@@ -1,0 +1,41 @@
+// The tests behind `State.rules` and `State.invariants`. Each compares the State before a change
+// with the State after it.
+part of state
+
+// main.stet claims that only the rules reach this.
+fn inside<T: Copy + Owned>(stored: Private<T>) -> T {
+  stored.read(private_rows.read_as(stored.owner)) else panic("a row's owner can read it")
+}
+
+fn lists_are_untouched(before: State, after: State) -> Bool {
+  after.classes.all_changes(before.classes, (_, _, _) => false)
+    and after.students.all_changes(before.students, (_, _, _) => false)
+    and after.loans.all_changes(before.loans, (_, _, _) => false)
+    and after.history.all_changes(before.history, (_, _, _) => false)
+}
+
+fn loans_are_recorded(before: State, after: State) -> Bool {
+  after.loans.all_changes(before.loans, (id, _, _) => {
+    after.history.count_under(id) > before.history.count_under(id)
+  })
+}
+
+fn history_is_kept(before: State, after: State) -> Bool {
+  after.history.all_old_rows(before.history, entry => not after.students.has(entry.owner))
+}
+
+fn students_have_classes(before: State, after: State) -> Bool {
+  State { classes, students, .. } = after
+  students.all_new_values(before.students, it => inside(it).class_id, id => classes.has(id))
+    and classes.all_changes(before.classes, (id, _, _) => {
+      classes.has(id) or students.count_by(it => it.class, id) == 0
+    })
+}
+
+fn loans_have_students(before: State, after: State) -> Bool {
+  State { students, loans, .. } = after
+  loans.all_changes(
+    before.loans,
+    (id, _, loan) => loan is none or (loan?.owner == id and students.has(id)),
+  ) and students.all_changes(before.students, (id, _, _) => students.has(id) or not loans.has(id))
+}
