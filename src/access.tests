@@ -1,7 +1,9 @@
+import calls { Seen }
 import server/access_test { Customer }
-import server/scenarios { anonymous }
+import server/scenarios { TestClient, anonymous }
 import server/two_worlds
 import ./account { joined, signed_in }
+import ./loans
 import ./main { play }
 import ./people { invited }
 
@@ -27,7 +29,14 @@ test "only staff can tell what a member's email address is" with scenarios {
       () => admin.post_call(Server.people.invite("Ann", "ann@example.com", :student)),
       () => admin.post_call(Server.people.invite("Ann", "amy@example.com", :student)),
     )
+    for outsider in [bo, anonymous()] { try_deciding(outsider) }
   })
+}
+
+// two_worlds can't make up the arguments for these calls by itself.
+fn try_deciding(outsider: TestClient) {
+  shown = loans.ShownLoan { student_id: "someone", number: 11 }
+  expect outsider.send(Server.loans.end(Seen.of([shown]), :returned)) fails _
 }
 
 // List what a lower role may use after `except`, so that a route that's added later is refused too.
@@ -46,7 +55,7 @@ fn set_up_users(name: Str) -> Customer {
   Customer {
     people: [user],
     staff: [copy admin, copy clerk],  // They may see every user's data.
-    staff_only: ["/_calls/classes/*", "/_calls/people/*"],
+    staff_only: ["/_calls/classes/*", "/_calls/loans/*", "/_calls/people/*", "/_calls/students/*"],
     refused: [(signed_out, "/_calls/account/me"), (clerk, only_for_admins)],
     leavers: [(leaver, admin.new_call(Server.people.set_disabled(leaver_id, true)))],
   }

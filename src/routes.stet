@@ -4,9 +4,11 @@ import server/http
 import ./account
 import ./account_mail
 import ./classes
+import ./loans
 import ./people
 import ./reset
 import ./state { database }
+import ./students
 
 pub fn config() -> http.Config {
   http.Config {
@@ -18,8 +20,10 @@ pub fn config() -> http.Config {
 pub fn add(edit router: backend.Router) {
   account.add_routes(edit router)
   classes.add_routes(edit router)
+  loans.add_routes(edit router)
   people.add_routes(edit router)
   reset.add_routes(edit router)
+  students.add_routes(edit router)
   backend.add_sign_out(edit router, database)
   router.background(() => account_mail.send_codes(database))
   router.background(() => account_mail.send_links(database))

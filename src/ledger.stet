@@ -1,0 +1,34 @@
+// Changes to loans. Each is written in the student's history too.
+import calls
+import server/backend { Tx }
+import server/private_rows { Private }
+import ../share/limits { Number }
+import ./access { Viewer }
+import ./account
+import ./borrowers
+import ./rows { Ending, Entry, Loan, LoanChange }
+import ./state { State }
+
+pub fn lend(edit db: State, edit tx: Tx, viewer: Viewer, student_id: Str, number: Number) {
+  student = borrowers.one(db, viewer, student_id)
+  if student.issued is some(issued) {
+    fail calls.invalid("{student.name} already has #{issued} on loan.")
+  }
+
+  if borrowers.of_number(db, viewer, number) is some(other) {
+    fail calls.invalid("#{number} is already on loan to {other.name} ({other.class}).")
+  }
+
+  db.loans.put(student_id, Private(student_id, Loan { number, since: tx.now }))
+  write_entry(edit db, edit tx, student_id, number, :lent)
+}
+
+pub fn end(edit db: State, edit tx: Tx, student_id: Str, number: Number, ending: Ending) {
+  db.loans.remove(student_id)
+  write_entry(edit db, edit tx, student_id, number, :ended(ending))
+}
+
+fn write_entry(edit db: State, edit tx: Tx, student_id: Str, number: Number, change: LoanChange) {
+  entry = Entry { at: tx.now, teacher: account.name_of(db, tx.user_id), number, change }
+  db.history.insert((student_id, tx.new_id()), Private(student_id, entry))
+}

@@ -1,0 +1,44 @@
+import tasks
+import server/scenarios
+import ./main { play }
+import ./school { first_loans, loan_list, named, small_school }
+import ./students
+
+with scenarios
+
+test "a calculator can be lent again once it's returned, and nobody borrows two" {
+  play(() => {
+    teacher = small_school()
+    (ann, gus) = (named(teacher, "Ann").id, named(teacher, "Gus").id)
+    expect teacher.send(Server.loans.lend(gus, 11)) fails e and e.message.contains("on loan to Ann")
+    expect teacher.send(Server.loans.lend(ann, 20)) fails e
+      and e.message == "Ann already has #11 on loan."
+    teacher.send(Server.loans.end(Seen.of([ShownLoan { student_id: ann, number: 11 }]), :returned))
+    teacher.send(Server.loans.lend(gus, 11))
+    expect loan_list(teacher) == "Bo 12, Cy 13, Di 14, Ed 15, Flo 16, Gus 11"
+  })
+}
+
+test "no loan is ended if one of them isn't as the teacher saw it" {
+  play(() => {
+    teacher = small_school()
+    shown = ["Ann", "Bo"].map(name => ShownLoan { student_id: named(teacher, name).id, number: 11 })
+    expect teacher.send(Server.loans.end(Seen.of(shown), :returned)) fails e
+      and e.message.contains("none was ended")
+    expect loan_list(teacher) == first_loans
+  })
+}
+
+test "of three loans of one calculator that are made at once, one is saved" {
+  play(() => {
+    teacher = small_school()
+    _ = teacher.send(Server.students.add(named(teacher, "Gus").class_id, "Hal\nIvy"))
+    ids = ["Gus", "Hal", "Ivy"].map(name => named(teacher, name).id)
+    replies = simulate(
+      only: [],
+      () => tasks.map_index(3, i => teacher.post_call(Server.loans.lend(ids[i], 20))),
+    )
+    expect replies.count(reply => reply.status() == 200) == 1
+    expect replies.count(reply => reply.contains("already on loan")) == 2
+  })
+}

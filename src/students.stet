@@ -1,0 +1,80 @@
+// Who is on each class's list.
+import calls { Edit }
+import email { Email }
+import unicode
+import server/backend { Staff, Tx }
+import server/private_rows { Private }
+import ../share/limits { Name }
+import ../share/roster
+import ./access { Viewer }
+import ./borrowers
+import ./ledger
+import ./rows { Student }
+import ./state { State }
+
+pub data Details { name: Name, email: Text?, class_id: Text }
+
+// Adds everyone on a pasted list and lends them their calculators, or else adds nobody.
+export mutation add(staff: Staff, edit db: State, edit tx: Tx, class_id: Text, list: Text) -> Int {
+  viewer = access.teacher(staff)
+  lines = roster.read(list) catch problem { fail calls.invalid(problem.message) }
+  if lines.is_empty() { fail calls.invalid("Enter at least one student.") }
+  for line in lines {
+    id = tx.new_id()
+    save(edit db, staff, id, Student { name: line.name, email: line.email, class_id })
+    if line.number is some(number) { ledger.lend(edit db, edit tx, viewer, id, number) }
+  }
+
+  lines.size
+}
+
+export mutation update(staff: Staff, edit db: State, id: Text, change: Edit<Details>) -> Details {
+  saved = access.teacher(staff).student(db, id)
+  typed = change.over(Details { name: saved.name, email: saved.email, class_id: saved.class_id })
+  address = typed.email.map(text => read_email(text))
+  save(edit db, staff, id, Student { name: typed.name, email: address, class_id: typed.class_id })
+  Details { ..typed, email: address }
+}
+
+export mutation remove(staff: Staff, edit db: State, id: Text) {
+  forget(edit db, access.teacher(staff), id)
+}
+
+// Removes a student and everything that's saved about her, apart from her account.
+pub fn forget(edit db: State, viewer: Viewer, id: Str) {
+  student = borrowers.one(db, viewer, id)
+  if student.issued is some(number) {
+    fail calls.invalid("{student.name} still has #{number} on loan. End that loan first.")
+  }
+
+  db.students.remove(id)
+  _ = db.history.remove_range(:under(id))
+}
+
+fn read_email(text: Str) -> Text {
+  address =
+    Email.read(text.trim()) else fail calls.invalid("That isn't an email address.", field: "email")
+  "{address}"
+}
+
+fn save(edit db: State, staff: Staff, id: Str, student: Student) {
+  (viewer, class) = (access.teacher(staff), access.class(db, staff, student.class_id))
+  if student.email is some(address)
+      and db.students.find(it => it.email, address) is some((other_id, _))
+      and other_id != id {
+    other = borrowers.one(db, viewer, other_id)
+    fail calls.invalid("{address} already belongs to {other.name} ({other.class}).")
+  }
+
+  // This also catches a list that's pasted twice.
+  name_key = unicode.name_key(student.name)
+  for classmate in db.students.all_with_key(it => it.class, student.class_id).keys() {
+    if classmate != id and unicode.name_key(viewer.student(db, classmate).name) == name_key {
+      fail calls.invalid(
+        "{student.name} is already in {class.name}. If there are two, add an initial."
+      )
+    }
+  }
+
+  db.students.put(id, Private(id, student))
+}
