@@ -11,6 +11,23 @@
 
 .small-form { max-width: 26rem }
 .tiles { display: grid; grid-template-columns: repeat(auto-fill, minmax(min(18rem, 100%), 1fr)); gap: 1rem; padding: 0; list-style: none }
+.tile { height: 100%; color: inherit; text-decoration: none }
+.tile:hover { border-color: var(--primary) }
+dialog.roomy { width: 38rem }
+dialog textarea { min-height: 7rem; max-height: 12rem }
+.preview { max-height: 12rem; overflow-y: auto }
+
+.tag {
+  display: inline-block;
+  padding: 0 0.45em;
+  border-radius: 5px;
+  background: var(--cover);
+  color: var(--on-cover);
+  font-weight: 700;
+  font-variant-numeric: tabular-nums;
+  text-decoration: none;
+  white-space: nowrap;
+}
 
 .sign-in { width: 100%; max-width: 24rem; margin-inline: auto }
 .signed-out { visibility: hidden }

@@ -43,10 +43,6 @@ pub fn all(db: State, viewer: Viewer) -> List<Borrower> {
   several(db, viewer, db.students.all().keys())
 }
 
-pub fn in_class(db: State, viewer: Viewer, class_id: Str) -> List<Borrower> {
-  several(db, viewer, db.students.all_with_key(it => it.class, class_id).keys())
-}
-
 // Returns the student who has this calculator on loan.
 pub fn of_number(db: State, viewer: Viewer, number: Number) -> Borrower? {
   (id, _) = try db.loans.find(it => it.number, number)

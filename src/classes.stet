@@ -1,21 +1,46 @@
 // The department's classes.
-import calls { Edit }
+import calls { Edit, Seen }
 import unicode
+import extra/text_order
 import server/backend { Staff, Tx }
 import ../share/limits { Name, Room }
 import ./access
+import ./borrowers { Borrower }
 import ./rows { Class }
 import ./state { State }
+import ./students
 
 pub data Details { name: Name, teacher: Name, room: Room }
-pub data ListedClass { key id: Text, details: Details }
+pub data ListedClass { key id: Text, details: Details, student_count: Int, loan_count: Int }
 
 fn Details.new(class: Class) -> Details {
   Details { name: class.name, teacher: class.teacher, room: class.room }
 }
 
-export query list(_: Staff, db: State) -> List<ListedClass> {
-  db.classes.all().map(row => ListedClass { id: row.key(), details: Details(row.value()) })
+fn student_ids(db: State, id: Str) -> List<Text> {
+  db.students.all_with_key(it => it.class, id).keys()
+}
+
+fn listed(db: State, staff: Staff, id: Str) -> ListedClass {
+  ids = student_ids(db, id)
+  ListedClass {
+    id,
+    details: Details(access.class(db, staff, id)),
+    student_count: ids.size,
+    loan_count: ids.count(student_id => db.loans.has(student_id)),
+  }
+}
+
+export query list(staff: Staff, db: State) -> List<ListedClass> {
+  var found = db.classes.all().keys().map(id => listed(db, staff, id))
+  text_order.sort_by(edit found, class => class.details.name)
+  found
+}
+
+export query one(staff: Staff, db: State, id: Text) -> ListedClass { listed(db, staff, id) }
+
+export query students_of(staff: Staff, db: State, id: Text) -> List<Borrower> {
+  borrowers.several(db, access.teacher(staff), student_ids(db, id))
 }
 
 export mutation add(_: Staff, edit db: State, edit tx: Tx, details: Details) -> Text {
@@ -28,6 +53,16 @@ export mutation update(staff: Staff, edit db: State, id: Text, change: Edit<Deta
   details = change.over(Details(access.class(db, staff, id)))
   save(edit db, id, details)
   details
+}
+
+export mutation delete(staff: Staff, edit db: State, seen: Seen<ListedClass>) {
+  id = seen.value.id
+  seen.check_unchanged(listed(db, staff, id))
+  for student_id in student_ids(db, id) {
+    students.forget(edit db, access.teacher(staff), student_id)
+  }
+
+  db.classes.remove(id)
 }
 
 // A teacher finds a student by the name of her class, so no two classes share one.

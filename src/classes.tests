@@ -2,20 +2,52 @@ import test_tabs { css }
 import server/scenarios
 import ./account { joined, signed_in }
 import ./main { play }
+import ./school { loan_list, named, small_school }
 
 const period_1 = Details { name: "Period 1", teacher: "Ms. Rivera", room: "114" }
 
-test "a teacher adds a class and renames it" with scenarios, test_tabs {
+test "a teacher adds a class, pastes in its students and renames it" with scenarios, test_tabs {
   play(() => {
-    tab = signed_in("admin").open_tab("/")
+    tab = signed_in("admin").open_tab("/classes")
     tab.click("Add a class")
     tab.type("Class name", "Period 1")
     tab.type("Teacher", "Ms. Rivera")
     tab.click("Add class")
+
+    tab.click("Add students")
+    tab.type("Name, email, calculator number", "Bo 12")
+    expect tab.has_text(css("dialog"), "needs a comma between the name and the number")
+    tab.type("Name, email, calculator number", "Bo, 12\nCy\nAnn, ann@example.com, 11")
+    expect tab.texts(css(".preview span")) == ["Bo", "#12", "Cy", "Ann", "#11"]
+    tab.click("Add to the class")
+    expect tab.texts(css("tbody .tag")) == ["#11", "#12"]
+
     tab.click("Edit class")
     tab.type("Class name", "Period 2")
     tab.click("Save")
-    expect tab.texts(css(".tiles h2")) == ["Period 2"]
+    tab.click("Classes")
+    expect tab.texts(css(".tile h2, .tile .badge")) == ["Period 2", "3 students", "2 on loan"]
+  })
+}
+
+test "a class can be deleted once its calculators are back" with scenarios, test_tabs {
+  play(() => {
+    teacher = small_school()
+    tab = teacher.open_tab("/classes/{named(teacher, "Di").class_id}")
+    tab.click("Delete class")
+    tab.click("Delete")
+    expect tab.has_text(css("body"), "Flo still has #16 on loan. End that loan first.")
+    expect named(teacher, "Gus").class == "Period 2"
+
+    tab.click(css("thead input[type=checkbox]"))
+    tab.click("Mark as returned")
+    expect tab.is_visible("Mark 3 calculators as returned?")
+    tab.click("Yes, returned")
+    expect loan_list(teacher) == "Ann 11, Bo 12, Cy 13"
+
+    tab.click("Delete class")
+    tab.click("Delete")
+    expect tab.texts(css(".tile h2")) == ["Period 1"]
   })
 }
 

@@ -4,7 +4,9 @@ import calls { CallError }
 import site
 import ./layout { Doorway }
 import ./account_screen
+import ./class_screen
 import ./classes_screen
+import ./loans_screen
 import ./people_screen
 import ./reset_screens
 import ./sign_in { SignInForm }

@@ -1,5 +1,6 @@
 // The dialogs that add a class and edit one.
 import editing { Draft }
+import router
 import widgets/dialog { Dialog }
 import ../../src/classes { Details, ListedClass }
 import ./layout { Field }
@@ -12,8 +13,8 @@ pub view NewClassDialog(on.close) {
       edits={edit @draft}
       key={1}
       on.submit={
-        _ = await Server.classes.add(form)
-        on.close()
+        id = await Server.classes.add(form)
+        router.push("/classes/{id}")
       }
     >
       <h2>"New class"</h2>

@@ -3,8 +3,9 @@ import icons { Icon }
 import ../../src/classes { ListedClass }
 import ./class_forms { ClassEditor, NewClassDialog }
 import ./layout { Shell }
+import ./parts { whereabouts }
 
-view ClassesScreen() at "/" in Shell {
+view ClassesScreen() at "/classes" in Shell {
   live listed = await Server.classes.list()
   var is_adding = false
 
@@ -28,13 +29,16 @@ view ClassesScreen() at "/" in Shell {
 }
 
 view ClassTile(listed: ListedClass) {
-  var is_editing = false
-
-  <li class="card stack">
-    <h2>{listed.details.name}</h2>
-    <button on.click={@is_editing = true}>"Edit class"</button>
-    if @is_editing {
-      <ClassEditor listed={listed} on.close={@is_editing = false}/>
-    }
+  <li>
+    <a class="card stack tile" href="/classes/{listed.id}" aria-label={listed.details.name}>
+      <hgroup>
+        <h2>{listed.details.name}</h2>
+        <p>{whereabouts(listed.details.teacher, listed.details.room)}</p>
+      </hgroup>
+      <p class="row">
+        <span class="badge">{listed.student_count.with_noun("student", "students")}</span>
+        <span class="badge">"{listed.loan_count} on loan"</span>
+      </p>
+    </a>
   </li>
 }

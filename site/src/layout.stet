@@ -46,6 +46,10 @@ view TeacherNav() {
 
   <nav>
     <a href="/" aria-current={if @section == "" { "page" }}>
+      <Icon name={icons.list}/>
+      "Loan list"
+    </a>
+    <a href="/classes" aria-current={if @section == "classes" { "page" }}>
       <Icon name={icons.school}/>
       "Classes"
     </a>

@@ -1,0 +1,58 @@
+// A table of students and their calculators, for one class or for the whole department.
+import calls { Seen }
+import extra/data_table { Column, DataTable, column }
+import widgets/dialog
+import widgets/toasts
+import ../../src/borrowers { Borrower }
+import ../../src/loans { ShownLoan }
+import ./parts { Tag }
+
+pub view LoanTable(students: List<Borrower>, is_one_class: Bool, empty: Str) {
+  live columns: List<Column> = [
+    column("name", "Student"),
+    column("class", "Class", filter: not is_one_class, hidden: is_one_class),
+    column("teacher", "Teacher", hidden: is_one_class, cell_class: "wide-only"),
+    column("email", "Email", hidden: not is_one_class, cell_class: "wide-only"),
+    column("issued", "On loan"),
+  ]
+  live table = data_table.table(
+    students,
+    student => student.id,
+    @columns,
+    default_sort: "name",
+    selectable: true,
+  )
+
+  fn mark_returned() {
+    shown = @table.rows_when_selected().filter_map(student => {
+      some(ShownLoan { student_id: student.id, number: try student.issued })
+    })
+
+    if shown.is_empty() {
+      return toasts.show("None of those students has a calculator on loan.")
+    }
+
+    calculators = shown.size.with_noun("calculator", "calculators")
+    if not await dialog.confirm("Mark {calculators} as returned?", accept: "Yes, returned") {
+      return
+    }
+
+    @table.clear_selection()
+    await Server.loans.end(Seen.of(shown), :returned)
+    toasts.show("{calculators} returned.", kind: :success)
+  }
+
+  <DataTable table={@table} label="Loans" empty={empty}>
+    view cell(student, field) {
+      match field {
+        "issued" => if student.issued is some(number) { <Tag number={number}/> }
+        else => "{@table.cell_text(student, field)}"
+      }
+    }
+    view buttons() {
+      if @table.selected.size > 0 {
+        <button on.click={await mark_returned()}>"Mark as returned"</button>
+      }
+    }
+  </DataTable>
+}
