@@ -1,8 +1,8 @@
 // Who may see what. Everything about a student is in Private rows, which only a Viewer can open.
 import calls
-import server/backend { Staff, User }
+import server/backend { Staff, Tx, User }
 import server/private_rows { Private }
-import ./rows { Class, Entry, Loan, Student }
+import ./rows { Class, Entry, Loan, Report, Student }
 import ./state { State }
 
 // Only this module can make one, so a query can't look as someone else.
@@ -37,6 +37,10 @@ pub fn Viewer.class_of(self, db: State, student_id: Str) -> Class {
 
 pub fn Viewer.loan(self, db: State, student_id: Str) -> Loan? { @open(db.loans.get(student_id)) }
 
+pub fn Viewer.report(self, db: State, student_id: Str) -> Report? {
+  @open(db.reports.get(student_id))
+}
+
 // The newest entry comes first.
 pub fn Viewer.history(self, db: State, student_id: Str) -> List<Entry> {
   db.history.all().under(student_id).reversed().values().filter_map(stored => @open(some(stored)))
@@ -44,4 +48,11 @@ pub fn Viewer.history(self, db: State, student_id: Str) -> List<Entry> {
 
 pub fn class(db: State, _: Staff, id: Str) -> Class {
   db.classes.get(id) else fail calls.not_found("That class has been deleted.")
+}
+
+// Returns the id of the student whom the caller may report as.
+pub fn reporter(db: State, tx: Tx) -> Text {
+  db.student_id_of(tx.user_id) else fail calls.forbidden(
+    "You aren't on a class list. Ask your teacher to add your email address."
+  )
 }

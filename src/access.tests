@@ -55,7 +55,10 @@ fn set_up_users(name: Str) -> Customer {
   Customer {
     people: [user],
     staff: [copy admin, copy clerk],  // They may see every user's data.
-    staff_only: ["/_calls/classes/*", "/_calls/loans/*", "/_calls/people/*", "/_calls/students/*"],
+    staff_only: [
+      "/_calls/check_days/*", "/_calls/classes/*", "/_calls/loans/*", "/_calls/people/*",
+      "/_calls/reports/record", "/_calls/students/*",
+    ],
     refused: [(signed_out, "/_calls/account/me"), (clerk, only_for_admins)],
     leavers: [(leaver, admin.new_call(Server.people.set_disabled(leaver_id, true)))],
   }

@@ -1,9 +1,14 @@
-// A student with her class and her loan, as the screens show her.
+// A student with her class, her loan and her report, as a teacher sees her. Her status depends on
+// other students' reports, so she's never sent this herself.
 import fields
 import extra/text_order
 import ../share/limits { Number }
 import ./access { Viewer }
+import ./rows { Report }
 import ./state { State }
+
+// The cases that need a teacher most come first.
+pub type Status = conflict | mixed_up | empty_handed | waiting | has_own | no_loan
 
 pub data Borrower {
   key id: Text,
@@ -14,12 +19,15 @@ pub data Borrower {
   teacher: Text,
   room: Text,
   issued: Number?,
+  found: Number?,
+  status: Status,
 }
 
 pub Borrower is fields.Fields
 
 pub fn one(db: State, viewer: Viewer, id: Str) -> Borrower {
   (student, class) = (viewer.student(db, id), viewer.class_of(db, id))
+  (issued, report) = (viewer.loan(db, id)?.number, viewer.report(db, id))
   Borrower {
     id,
     name: student.name,
@@ -28,8 +36,19 @@ pub fn one(db: State, viewer: Viewer, id: Str) -> Borrower {
     class: class.name,
     teacher: class.teacher,
     room: class.room,
-    issued: viewer.loan(db, id)?.number,
+    issued,
+    found: report?.found,
+    status: status(db, issued, report),
   }
+}
+
+fn status(db: State, issued: Number?, report: Report?) -> Status {
+  if report?.found is some(found) {
+    if db.reports.count_by(it => it.found, found) > 1 { return :conflict }
+    return if issued == found { :has_own } else { :mixed_up }
+  }
+
+  if issued is none { :no_loan } else if report is none { :waiting } else { :empty_handed }
 }
 
 // Returns these students in the order of their names.
@@ -47,4 +66,9 @@ pub fn all(db: State, viewer: Viewer) -> List<Borrower> {
 pub fn of_number(db: State, viewer: Viewer, number: Number) -> Borrower? {
   (id, _) = try db.loans.find(it => it.number, number)
   one(db, viewer, id)
+}
+
+// Returns the students who say that they have this calculator.
+pub fn holding(db: State, viewer: Viewer, number: Number) -> List<Borrower> {
+  several(db, viewer, db.reports.all_with_key(it => it.found, number).keys())
 }

@@ -21,9 +21,28 @@ pub fn lend(edit db: State, edit tx: Tx, viewer: Viewer, student_id: Str, number
 
   db.loans.put(student_id, Private(student_id, Loan { number, since: tx.now }))
   write_entry(edit db, edit tx, student_id, number, :lent)
+
+  // If she had said that she has no calculator, that's no longer so.
+  if student.found is none { db.reports.remove(student_id) }
 }
 
-pub fn end(edit db: State, edit tx: Tx, student_id: Str, number: Number, ending: Ending) {
+pub fn end(
+  edit db: State,
+  edit tx: Tx,
+  viewer: Viewer,
+  student_id: Str,
+  number: Number,
+  ending: Ending,
+) {
+  for holder in borrowers.holding(db, viewer, number) {
+    if ending is :lost and holder.id != student_id {
+      fail calls.invalid("#{number} isn't lost. {holder.name} ({holder.class}) has reported it.")
+    }
+
+    // A calculator that's been returned or lost is in nobody's bag.
+    if ending is not :mistake { db.reports.remove(holder.id) }
+  }
+
   db.loans.remove(student_id)
   write_entry(edit db, edit tx, student_id, number, :ended(ending))
 }

@@ -33,7 +33,7 @@ export mutation end(
   var ended = List<ShownLoan>()
   for shown in seen.value {
     loan = viewer.loan(db, shown.student_id) else continue
-    ledger.end(edit db, edit tx, shown.student_id, loan.number, ending)
+    ledger.end(edit db, edit tx, viewer, shown.student_id, loan.number, ending)
     ended.push(ShownLoan { ..shown, number: loan.number })
   }
 

@@ -1,7 +1,7 @@
 import tasks
 import server/scenarios
 import ./main { play }
-import ./school { first_loans, loan_list, named, small_school }
+import ./school { checked_school, first_loans, loan_list, named, small_school }
 import ./students
 
 with scenarios
@@ -40,5 +40,21 @@ test "of three loans of one calculator that are made at once, one is saved" {
     )
     expect replies.count(reply => reply.status() == 200) == 1
     expect replies.count(reply => reply.contains("already on loan")) == 2
+  })
+}
+
+test "a returned calculator is in nobody's bag, but correcting a mistake leaves the reports" {
+  play(() => {
+    teacher = checked_school("Bo 11, Gus none")
+    anns = Seen.of([ShownLoan { student_id: named(teacher, "Ann").id, number: 11 }].list())
+    expect teacher.send(Server.loans.end(anns, :lost)) fails e
+      and e.message == "#11 isn't lost. Bo (Period 1) has reported it."
+
+    ending = each(Ending.returned, Ending.mistake)
+    teacher.send(Server.loans.end(anns, ending))
+    expect (named(teacher, "Bo").found == 11) == (ending is :mistake)
+
+    teacher.send(Server.loans.lend(named(teacher, "Gus").id, 20))
+    expect named(teacher, "Gus").status is :waiting
   })
 }

@@ -3,9 +3,11 @@ import server/backend
 import server/http
 import ./account
 import ./account_mail
+import ./check_days
 import ./classes
 import ./loans
 import ./people
+import ./reports
 import ./reset
 import ./state { database }
 import ./students
@@ -19,9 +21,11 @@ pub fn config() -> http.Config {
 // A file's add_routes serves its queries and mutations.
 pub fn add(edit router: backend.Router) {
   account.add_routes(edit router)
+  check_days.add_routes(edit router)
   classes.add_routes(edit router)
   loans.add_routes(edit router)
   people.add_routes(edit router)
+  reports.add_routes(edit router)
   reset.add_routes(edit router)
   students.add_routes(edit router)
   backend.add_sign_out(edit router, database)

@@ -49,3 +49,19 @@ pub EntryIndexes is store.Indexes<(Text, Text), Private<Entry>> {
     @number.add(number)
   }
 }
+
+// Checks are numbered from 1, by `id`.
+pub data CheckDay { id: Int, title: Name, started: Moment, is_open: Bool }
+
+// What's in a student's bag. `found` is none if she has no calculator, and `teacher` is the name of
+// whoever reported for her. Every change gets a new `revision`, even a change back.
+pub data Report { found: Number?, at: Moment, teacher: Text?, revision: Text }
+
+pub data ReportIndexes { found: store.Index<Int> }
+
+pub ReportIndexes is store.Indexes<Text, Private<Report>> {
+  fn add_keys(edit self, _id: Text, stored: Private<Report>) {
+    report = copy stored.read_for_index(@found)
+    if report.found is some(number) { @found.add(number) }
+  }
+}

@@ -12,6 +12,7 @@ fn lists_are_untouched(before: State, after: State) -> Bool {
     and after.students.all_changes(before.students, (_, _, _) => false)
     and after.loans.all_changes(before.loans, (_, _, _) => false)
     and after.history.all_changes(before.history, (_, _, _) => false)
+    and after.check_day == before.check_day
 }
 
 fn loans_are_recorded(before: State, after: State) -> Bool {
@@ -38,4 +39,12 @@ fn loans_have_students(before: State, after: State) -> Bool {
     before.loans,
     (id, _, loan) => loan is none or (loan?.owner == id and students.has(id)),
   ) and students.all_changes(before.students, (id, _, _) => students.has(id) or not loans.has(id))
+}
+
+fn reports_have_students(before: State, after: State) -> Bool {
+  State { students, reports, .. } = after
+  reports.all_changes(
+    before.reports,
+    (id, _, report) => report is none or (report?.owner == id and students.has(id)),
+  ) and students.all_changes(before.students, (id, _, _) => students.has(id) or not reports.has(id))
 }

@@ -1,9 +1,12 @@
 // A small department for scenes to start from.
 import server/scenarios { TestClient }
+import ../share/limits { Number }
 import ./account { signed_in }
 import ./borrowers { Borrower }
+import ./check_days
 import ./classes
 import ./loans
+import ./reports
 import ./students
 
 // Ann, Bo and Cy are in Period 1, and Di, Ed and Flo in Period 2. They have 11 to 16 on loan, in
@@ -44,3 +47,21 @@ pub fn loan_list(teacher: TestClient) -> Text {
 }
 
 pub const first_loans = "Ann 11, Bo 12, Cy 13, Di 14, Ed 15, Flo 16"
+
+// The same school during its first check, with these answers recorded.
+pub fn checked_school(answers: Str) -> TestClient {
+  teacher = small_school()
+  teacher.send(Server.check_days.start(none, "March check"))
+  record(teacher, answers)
+  teacher
+}
+
+// Records answers that are written as in "Ann 12, Bo none".
+pub fn record(teacher: TestClient, answers: Str) {
+  everyone = teacher.send(Server.loans.list())
+  for answer in answers.split(',') {
+    (name, some(number)) = answer.trim().cut_last(' ') else continue
+    student = everyone.first_where(it => it.name == name) else panic("they aren't listed")
+    teacher.send(Server.reports.record(1, student.id, Number.of(number.to_int() else 0)))
+  }
+}

@@ -6,16 +6,22 @@ import server/private_rows { Private }
 import server/saved_state
 import server/store { InMemory, Table }
 import ./roles { Role }
-import ./rows { Account, Class, Entry, EntryIndexes, Loan, LoanIndexes, Student, StudentIndexes }
+import ./rows {
+  Account, CheckDay, Class, Entry, EntryIndexes, Loan, LoanIndexes, Report, ReportIndexes, Student,
+  StudentIndexes,
+}
 
 pub type State {
   pub accounts: Table<Text, Account> = Table(),  // by user id
   pub classes: Table<Text, Class> = Table(),
   pub students: Table<Text, Private<Student>, InMemory, StudentIndexes> = Table(),
 
-  // These are kept under the student's id, so she has at most one loan.
+  // These are kept under the student's id, so she has at most one loan and one report.
   pub loans: Table<Text, Private<Loan>, InMemory, LoanIndexes> = Table(),
   pub history: Table<(Text, Text), Private<Entry>, InMemory, EntryIndexes> = Table(),
+  pub reports: Table<Text, Private<Report>, InMemory, ReportIndexes> = Table(),
+
+  pub check_day: CheckDay? = none,  // The latest, which all of the reports belong to.
 }
 
 pub State is store.Tables
@@ -40,7 +46,7 @@ pub State is saved_state.Stored {
   // This runs after every change. If a rule is broken, nothing is saved.
   fn rules(before: State, after: State, edit tx: saved_state.Tx) {
     // A new table won't compile until it's listed here, as a reminder to give it a rule.
-    State { accounts: _, classes: _, students: _, loans: _, history: _ } = after
+    State { accounts: _, classes: _, students: _, loans: _, history: _, reports, check_day } = after
     is_teacher = tx.role >= Role.teacher.rank()
 
     tx.guard_rule(
@@ -54,6 +60,16 @@ pub State is saved_state.Stored {
     )
     proved require kept_lists
 
+    only_own_report = reports.all_changes(before.reports, (id, _, _) => {
+      before.student_id_of(tx.user_id) == id and check_day?.is_open == true
+    })
+
+    kept_reports = tx.keeps_rule(
+      "a student changes only her own report, during a check",
+      is_teacher or only_own_report,
+    )
+    proved require kept_reports
+
     tx.guard_rule("every change to a loan is in the history", loans_are_recorded(before, after))
     tx.guard_rule("the history isn't rewritten", history_is_kept(before, after))
   }
@@ -61,6 +77,7 @@ pub State is saved_state.Stored {
   fn invariants(before: State, after: State, edit checks: saved_state.Checks) {
     checks.guard_rule("every student is in a class", students_have_classes(before, after))
     checks.guard_rule("every loan is a student's", loans_have_students(before, after))
+    checks.guard_rule("every report is a student's", reports_have_students(before, after))
   }
 }
 

@@ -2,10 +2,11 @@
 // would notice if a rule were weakened or removed.
 
 const algebra = Class { name: "Algebra", teacher: "Ms. Rivera", room: "" }
+const march_check = CheckDay { id: 1, title: "March", started: Moment.epoch(), is_open: true }
 
 // Ann, Bo and Cy have 1, 2 and 3 on loan, and Di has no loan. Ann's account is "user-ann".
 fn sample_state() -> State {
-  var db = State {}
+  var db = State { check_day: march_check }
   db.classes.put("algebra", algebra)
   for i, id in ["ann", "bo", "cy", "di"] {
     db.accounts.put("user-{id}", Account { name: "Someone", email: "{id}@example.com" })
@@ -28,6 +29,15 @@ fn lend(edit db: State, id: Str, number: Int) {
 fn write_entry(edit db: State, id: Str, entry_id: Str, number: Int) {
   entry = Entry { at: Moment.epoch(), teacher: "Ms. Rivera", number, change: :lent }
   db.history.put((id, entry_id), Private(id, entry))
+}
+
+fn report(edit db: State, id: Str, number: Int) {
+  db.reports.put(id, Private(id, Report {
+    found: number,
+    at: Moment.epoch(),
+    teacher: none,
+    revision: "1",
+  }))
 }
 
 // Returns the name of the rule that an edit breaks, or "" if it's allowed.
@@ -54,6 +64,7 @@ test "only teachers change the lists" {
   expect broken_rule(who, db => enroll(edit db, "ed", "algebra")) == rule
   expect broken_rule(who, db => lend(edit db, "di", 4)) == rule
   expect broken_rule(who, db => write_entry(edit db, "di", "0", 4)) == rule
+  expect broken_rule(who, db => db.check_day = none) == rule
 }
 
 test "every change to a loan is in the history, which isn't rewritten" {
@@ -73,4 +84,21 @@ test "every student is in a class, and every loan is a student's" {
 test "no calculator is on loan to two students" {
   anns = Loan { number: 1, since: Moment.epoch() }
   expect sample_state().loans.has_conflict("di", Private("di", anns))
+}
+
+test "a student changes only her own report, during a check" {
+  expect broken_rule(each("ann", "teacher"), db => report(edit db, "ann", 2)) == ""
+  expect broken_rule(each("bo", "stranger"), db => report(edit db, "ann", 2)).contains("her own")
+
+  var closed = sample_state()
+  closed.check_day = CheckDay { ..march_check, is_open: false }
+  expect broken_rule_from(closed, "ann", db => report(edit db, "ann", 2)).contains("during a check")
+}
+
+test "every report is a student's" {
+  expect broken_rule("teacher", db => report(edit db, "nobody", 2)).contains("every report")
+  var reported = sample_state()
+  report(edit reported, "di", 9)
+  expect broken_rule_from(reported, "teacher", db => db.students.remove("di"))
+    .contains("every report")
 }

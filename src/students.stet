@@ -47,7 +47,14 @@ pub fn forget(edit db: State, viewer: Viewer, id: Str) {
     fail calls.invalid("{student.name} still has #{number} on loan. End that loan first.")
   }
 
+  if student.found is some(number) and borrowers.of_number(db, viewer, number) is some(owner) {
+    fail calls.invalid(
+      "{student.name} has {owner.name}'s calculator, #{number}. Get that back first."
+    )
+  }
+
   db.students.remove(id)
+  db.reports.remove(id)
   _ = db.history.remove_range(:under(id))
 }
 

@@ -1,6 +1,6 @@
 import server/scenarios
 import ./main { play }
-import ./school { first_loans, loan_list, named, small_school }
+import ./school { checked_school, first_loans, loan_list, named, record, small_school }
 import ./loans
 
 with scenarios
@@ -56,5 +56,15 @@ test "a student can't be removed while she has a loan" {
       and e.message == "Ann still has #11 on loan. End that loan first."
     teacher.send(Server.students.remove(named(teacher, "Gus").id))
     expect teacher.send(Server.loans.list()).size == 6
+  })
+}
+
+test "a student can't be removed while she has someone else's calculator" {
+  play(() => {
+    teacher = checked_school("Gus 11")
+    removal = Server.students.remove(named(teacher, "Gus").id)
+    expect teacher.send(removal) fails e and e.message.contains("Gus has Ann's calculator, #11.")
+    record(teacher, "Gus none")
+    teacher.send(removal)
   })
 }

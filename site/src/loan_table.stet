@@ -38,6 +38,8 @@ pub view LoanTable(students: List<Borrower>, is_one_class: Bool, empty: Str) {
     }
 
     @table.clear_selection()
+
+    // allow(unchecked-edit): these are the rows as they were when they were ticked.
     await Server.loans.end(Seen.of(shown), :returned)
     toasts.show("{calculators} returned.", kind: :success)
   }
