@@ -29,6 +29,14 @@ dialog textarea { min-height: 7rem; max-height: 12rem }
   white-space: nowrap;
 }
 
+.huge { font-size: 2.75rem; line-height: 1.3 }
+.huge .tag { border-radius: 12px }
+
+.student-home { width: 100%; max-width: 52rem; margin-inline: auto }
+.outcome { --tone: var(--warning); display: grid; gap: 0.5rem; padding: 1.5rem; border-radius: var(--radius); background: color-mix(in oklab, var(--tone) 12%, transparent) }
+.outcome.fine { --tone: var(--success) }
+.outcome svg { width: 2.5rem; height: 2.5rem; color: var(--tone) }
+
 .sign-in { width: 100%; max-width: 24rem; margin-inline: auto }
 .signed-out { visibility: hidden }
 .sign-in-again { width: 26rem; border: 0; background: none; box-shadow: none }

@@ -3,15 +3,18 @@ import server/access_test { Customer }
 import server/scenarios { TestClient, anonymous }
 import server/two_worlds
 import ./account { joined, signed_in }
+import ./check_days
 import ./loans
 import ./main { play }
 import ./people { invited }
+import ./reports
+import ./school { add_class, checked_school, named }
 
 // This fails if a user can see or change what's another's, or use what's only for staff. It finds
 // each export by itself.
 test "each route keeps users apart" with scenarios {
   set_time_limit(5m)
-  access_test.run(play, set_up_users, [
+  access_test.run(during_a_check, set_up_users, [
     :shared("/_calls/account/join"),
     :shared("/_calls/reset/*"),
   ])
@@ -33,10 +36,43 @@ test "only staff can tell what a member's email address is" with scenarios {
   })
 }
 
+test "nothing that a student is sent depends on another's report" with scenarios {
+  set_time_limit(5m)
+  two_worlds.run(play, worlds => {
+    (_, ann, bo) = (checked_school("Bo 12"), joined("ann"), joined("bo"))
+
+    // In the second world, Ann's report puts Bo's in conflict.
+    _ = worlds.secretly_either(
+      owner: ann,
+      outsiders: [bo],
+      () => ann.post_call(Server.reports.send(1, 11)),
+      () => ann.post_call(Server.reports.send(1, 12)),
+    )
+    try_deciding(bo)
+  })
+}
+
+test "nothing that a student is sent depends on another's loan" with scenarios {
+  set_time_limit(5m)
+  two_worlds.run(play, worlds => {
+    (teacher, bo) = (checked_school(""), joined("bo"))
+    gus = named(teacher, "Gus").id
+    _ = worlds.secretly(
+      owner: teacher,
+      outsiders: [bo],
+      () => teacher.post_call(Server.loans.lend(gus, 20)),
+    )
+    bo.send(Server.reports.send(1, 20))
+    try_deciding(bo)
+  })
+}
+
 // two_worlds can't make up the arguments for these calls by itself.
 fn try_deciding(outsider: TestClient) {
   shown = loans.ShownLoan { student_id: "someone", number: 11 }
   expect outsider.send(Server.loans.end(Seen.of([shown]), :returned)) fails _
+  expect outsider.send(Server.check_days.set_open(1, false)) fails _
+  expect outsider.send(Server.reports.record(1, "someone", 11)) fails _
 }
 
 // List what a lower role may use after `except`, so that a route that's added later is refused too.
@@ -45,6 +81,13 @@ const only_for_admins = """
   /_calls/people/set_disabled
   """
 
+fn during_a_check(scene: fn()) {
+  play(() => {
+    signed_in("admin").send(Server.check_days.start(none, "March check"))
+    scene()
+  })
+}
+
 // This is called for each of two users, on one server. If the test can't make an export work, it
 // prints a line to add here, and a release waits for that.
 fn set_up_users(name: Str) -> Customer {
@@ -52,6 +95,15 @@ fn set_up_users(name: Str) -> Customer {
   expect signed_out.post("/_calls/sign_out", "").status() == 204
   ((clerk, _), (leaver, leaver_id)) =
     (invited("clerk-{name}", :teacher), invited("left-{name}", :teacher))
+  number = if name == access_test.names[0] { 4011 } else { 4012 }
+  _ = add_class(
+    admin,
+    "Class of {name}",
+    "Teacher of {name}",
+    "",
+    "{name}, {name}@example.com, {number}",
+  )
+  user.send(Server.reports.send(1, number))
   Customer {
     people: [user],
     staff: [copy admin, copy clerk],  // They may see every user's data.

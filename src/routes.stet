@@ -6,6 +6,7 @@ import ./account_mail
 import ./check_days
 import ./classes
 import ./loans
+import ./own_loans
 import ./people
 import ./reports
 import ./reset
@@ -24,6 +25,7 @@ pub fn add(edit router: backend.Router) {
   check_days.add_routes(edit router)
   classes.add_routes(edit router)
   loans.add_routes(edit router)
+  own_loans.add_routes(edit router)
   people.add_routes(edit router)
   reports.add_routes(edit router)
   reset.add_routes(edit router)

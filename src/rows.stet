@@ -1,4 +1,5 @@
 // The rows that the server saves, and their indexes. A Private row's owner is its student's id.
+import json { Json }
 import server/private_rows { Private }
 import server/store
 import ../share/limits { Name, Number, Room }
@@ -41,6 +42,8 @@ pub type LoanChange = lent | reassigned(instead_of: Number) | ended(Ending)
 // A line of a student's history. `teacher` is the name of whoever made the change.
 pub data Entry { at: Moment, teacher: Text, number: Number, change: LoanChange }
 
+pub Entry is Json  // Its student is sent all of it.
+
 pub data EntryIndexes { number: store.Index<Int> }
 
 pub EntryIndexes is store.Indexes<(Text, Text), Private<Entry>> {
@@ -52,6 +55,8 @@ pub EntryIndexes is store.Indexes<(Text, Text), Private<Entry>> {
 
 // Checks are numbered from 1, by `id`.
 pub data CheckDay { id: Int, title: Name, started: Moment, is_open: Bool }
+
+pub CheckDay is Json  // Every student is sent all of it.
 
 // What's in a student's bag. `found` is none if she has no calculator, and `teacher` is the name of
 // whoever reported for her. Every change gets a new `revision`, even a change back.

@@ -6,6 +6,7 @@ import ./layout { Doorway }
 import ./account_screen
 import ./class_screen
 import ./classes_screen
+import ./home_screen
 import ./loans_screen
 import ./people_screen
 import ./reset_screens

@@ -45,7 +45,7 @@ view TeacherNav() {
   live section = router.segments().first() else ""
 
   <nav>
-    <a href="/" aria-current={if @section == "" { "page" }}>
+    <a href="/loans" aria-current={if @section == "loans" { "page" }}>
       <Icon name={icons.list}/>
       "Loan list"
     </a>

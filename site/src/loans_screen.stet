@@ -3,7 +3,7 @@ import ../../src/loans
 import ./layout { Shell }
 import ./loan_table { LoanTable }
 
-view LoansScreen() at "/" in Shell {
+view LoansScreen() at "/loans" in Shell {
   live students = await Server.loans.list()
   live on_loan = @students.count(student => student.issued is not none)
 
