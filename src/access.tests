@@ -8,6 +8,8 @@ import ./loans
 import ./main { play }
 import ./people { invited }
 import ./reports
+import ./reset
+import ./settling
 import ./school { add_class, checked_school, named }
 
 // This fails if a user can see or change what's another's, or use what's only for staff. It finds
@@ -73,7 +75,14 @@ fn try_deciding(outsider: TestClient) {
   expect outsider.send(Server.loans.end(Seen.of([shown]), :returned)) fails _
   expect outsider.send(Server.check_days.set_open(1, false)) fails _
   expect outsider.send(Server.reports.record(1, "someone", 11)) fails _
+  expect outsider.send(Server.settling.accept(Seen.of([]))) fails _
+  expect outsider.send(Server.settling.hand_back(Seen.of([]))) fails _
+  expect outsider.send(Server.reset.set_password("a-guess", "a-password")) fails _
 }
+
+const only_for_teachers = """
+  board/* check_days/* classes/* loans/* people/* reports/record settling/* students/*
+  """
 
 // List what a lower role may use after `except`, so that a route that's added later is refused too.
 const only_for_admins = """
@@ -103,14 +112,12 @@ fn set_up_users(name: Str) -> Customer {
     "",
     "{name}, {name}@example.com, {number}",
   )
+  for is_open in [false, true] { admin.send(Server.check_days.set_open(1, is_open)) }
   user.send(Server.reports.send(1, number))
   Customer {
     people: [user],
     staff: [copy admin, copy clerk],  // They may see every user's data.
-    staff_only: [
-      "/_calls/check_days/*", "/_calls/classes/*", "/_calls/loans/*", "/_calls/people/*",
-      "/_calls/reports/record", "/_calls/students/*",
-    ],
+    staff_only: only_for_teachers.words().list().map(route => "/_calls/{route}"),
     refused: [(signed_out, "/_calls/account/me"), (clerk, only_for_admins)],
     leavers: [(leaver, admin.new_call(Server.people.set_disabled(leaver_id, true)))],
   }

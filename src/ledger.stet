@@ -26,6 +26,12 @@ pub fn lend(edit db: State, edit tx: Tx, viewer: Viewer, student_id: Str, number
   if student.found is none { db.reports.remove(student_id) }
 }
 
+// `State.rules` lets this be saved only together with the rest of her circle.
+pub fn reassign(edit db: State, edit tx: Tx, student_id: Str, earlier: Number, number: Number) {
+  db.loans.put(student_id, Private(student_id, Loan { number, since: tx.now }))
+  write_entry(edit db, edit tx, student_id, number, :reassigned(earlier))
+}
+
 pub fn end(
   edit db: State,
   edit tx: Tx,

@@ -3,6 +3,7 @@ import server/backend
 import server/http
 import ./account
 import ./account_mail
+import ./board
 import ./check_days
 import ./classes
 import ./loans
@@ -10,6 +11,7 @@ import ./own_loans
 import ./people
 import ./reports
 import ./reset
+import ./settling
 import ./state { database }
 import ./students
 
@@ -22,6 +24,7 @@ pub fn config() -> http.Config {
 // A file's add_routes serves its queries and mutations.
 pub fn add(edit router: backend.Router) {
   account.add_routes(edit router)
+  board.add_routes(edit router)
   check_days.add_routes(edit router)
   classes.add_routes(edit router)
   loans.add_routes(edit router)
@@ -29,6 +32,7 @@ pub fn add(edit router: backend.Router) {
   people.add_routes(edit router)
   reports.add_routes(edit router)
   reset.add_routes(edit router)
+  settling.add_routes(edit router)
   students.add_routes(edit router)
   backend.add_sign_out(edit router, database)
   router.background(() => account_mail.send_codes(database))

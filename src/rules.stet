@@ -15,6 +15,22 @@ fn lists_are_untouched(before: State, after: State) -> Bool {
     and after.check_day == before.check_day
 }
 
+// If a student's loan goes straight from one number to another, she alone had reported the new one,
+// it came from another student, and her old one went to another in the same change.
+fn only_whole_circles(before: State, after: State) -> Bool {
+  after.loans.all_changes(before.loans, (id, old_loan, new_loan) => {
+    (some(earlier), some(later)) = (old_loan, new_loan) else return true
+    (given, kept) = (inside(earlier).number, inside(later).number)
+    if given == kept { return true }
+    before.reports.get(id) is some(report)
+      and inside(report).found == kept
+      and before.reports.count_by(it => it.found, kept) == 1
+      and before.loans.count_by(it => it.number, kept) == 1
+      and after.loans.find(it => it.number, given) is some((taker, _))
+      and before.loans.has(taker)
+  })
+}
+
 fn loans_are_recorded(before: State, after: State) -> Bool {
   after.loans.all_changes(before.loans, (id, _, _) => {
     after.history.count_under(id) > before.history.count_under(id)

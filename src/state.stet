@@ -70,6 +70,10 @@ pub State is saved_state.Stored {
     )
     proved require kept_reports
 
+    tx.guard_rule(
+      "calculators are reassigned only in whole circles",
+      only_whole_circles(before, after),
+    )
     tx.guard_rule("every change to a loan is in the history", loans_are_recorded(before, after))
     tx.guard_rule("the history isn't rewritten", history_is_kept(before, after))
   }

@@ -102,3 +102,26 @@ test "every report is a student's" {
   expect broken_rule_from(reported, "teacher", db => db.students.remove("di"))
     .contains("every report")
 }
+
+test "calculators are reassigned only in whole circles" {
+  var swapped = sample_state()
+  expect broken_rule_from(swapped, "teacher", swap_ann_and_bo).contains("whole circles")
+  report(edit swapped, "ann", 2)
+  report(edit swapped, "bo", 1)
+  expect broken_rule_from(swapped, "teacher", swap_ann_and_bo) == ""
+
+  half_done = broken_rule_from(swapped, "teacher", db => {
+    swap_ann_and_bo(edit db)
+    db.loans.remove("bo")
+  })
+
+  expect half_done.contains("whole circles")
+
+  report(edit swapped, "cy", 1)
+  expect broken_rule_from(swapped, "teacher", swap_ann_and_bo).contains("whole circles")
+}
+
+fn swap_ann_and_bo(edit db: State) {
+  lend(edit db, "ann", 2)
+  lend(edit db, "bo", 1)
+}
