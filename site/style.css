@@ -37,6 +37,18 @@ dialog textarea { min-height: 7rem; max-height: 12rem }
 .outcome.fine { --tone: var(--success) }
 .outcome svg { width: 2.5rem; height: 2.5rem; color: var(--tone) }
 
+.is-has_own { --status-color: var(--success-mark) }
+.is-mixed_up { --status-color: var(--chart-1) }
+.is-conflict { --status-color: var(--destructive) }
+.is-empty_handed { --status-color: var(--warning-mark) }
+.is-waiting, .is-no_loan { --status-color: color-mix(in oklab, var(--input) 45%, transparent) }
+.student-status { white-space: nowrap }
+.student-status::before { content: ""; display: inline-block; width: 0.6em; height: 0.6em; margin-inline-end: 0.5em; border-radius: 50%; background: var(--status-color) }
+
+.class-filter { width: auto; max-width: 11rem }
+.steps { counter-reset: step }
+.steps > li::before { counter-increment: step; content: counter(step); display: grid; place-items: center; width: 2.25rem; height: 2.25rem; border-radius: 8px; background: var(--cover); color: var(--on-cover); font-size: 1.125rem; font-weight: 700 }
+
 .sign-in { width: 100%; max-width: 24rem; margin-inline: auto }
 .signed-out { visibility: hidden }
 .sign-in-again { width: 26rem; border: 0; background: none; box-shadow: none }

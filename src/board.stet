@@ -1,7 +1,18 @@
 // What a teacher sees of the latest check.
 import server/backend { Staff }
 import ./access
+import ./borrowers { Borrower }
 import ./mixups { Mixups }
+import ./rows { CheckDay }
 import ./state { State }
 
-export query mix_ups(staff: Staff, db: State) -> Mixups { mixups.find(db, access.teacher(staff)) }
+pub data Board { check_day: CheckDay?, students: List<Borrower>, mixups: Mixups }
+
+export query show(staff: Staff, db: State) -> Board {
+  viewer = access.teacher(staff)
+  Board {
+    check_day: db.check_day,
+    students: borrowers.all(db, viewer),
+    mixups: mixups.find(db, viewer),
+  }
+}

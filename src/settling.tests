@@ -13,7 +13,7 @@ with scenarios
 const two_circles = "Ann 14, Di 12, Bo 11, Ed 16, Flo 15"
 const first_accepted = "Ann 14, Bo 11, Cy 13, Di 12, Ed 15, Flo 16"
 
-fn shown(teacher: TestClient) -> mixups.Mixups { teacher.send(Server.board.mix_ups()) }
+fn shown(teacher: TestClient) -> mixups.Mixups { teacher.send(Server.board.show()).mixups }
 
 fn first_circle(teacher: TestClient) -> Seen<List<Link>> {
   Seen.of(shown(teacher).circles[0].links)

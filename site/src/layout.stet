@@ -45,6 +45,10 @@ view TeacherNav() {
   live section = router.segments().first() else ""
 
   <nav>
+    <a href="/check" aria-current={if @section == "check" { "page" }}>
+      <Icon name={icons.shuffle}/>
+      "Check day"
+    </a>
     <a href="/loans" aria-current={if @section == "loans" { "page" }}>
       <Icon name={icons.list}/>
       "Loan list"

@@ -1,11 +1,12 @@
 // A table of students and their calculators, for one class or for the whole department.
 import calls { Seen }
-import extra/data_table { Column, DataTable, column }
+import extra/data_table { Column, DataTable, FilterOption, column }
 import widgets/dialog
 import widgets/toasts
-import ../../src/borrowers { Borrower }
+import ../../src/borrowers { Borrower, Status }
 import ../../src/loans { ShownLoan }
 import ./parts { Tag }
+import ./status { StatusLabel }
 
 pub view LoanTable(students: List<Borrower>, is_one_class: Bool, empty: Str) {
   live columns: List<Column> = [
@@ -14,6 +15,11 @@ pub view LoanTable(students: List<Borrower>, is_one_class: Bool, empty: Str) {
     column("teacher", "Teacher", hidden: is_one_class, cell_class: "wide-only"),
     column("email", "Email", hidden: not is_one_class, cell_class: "wide-only"),
     column("issued", "On loan"),
+    column("found", "In their bag"),
+    column("status", "Latest check", options: Status.all.map(it => FilterOption {
+      value: it.name,
+      label: status.label(it),
+    })),
   ]
   live table = data_table.table(
     students,
@@ -48,6 +54,8 @@ pub view LoanTable(students: List<Borrower>, is_one_class: Bool, empty: Str) {
     view cell(student, field) {
       match field {
         "issued" => if student.issued is some(number) { <Tag number={number}/> }
+        "found" => if student.found is some(number) { <Tag number={number}/> }
+        "status" => <StatusLabel status={student.status}/>
         else => "{@table.cell_text(student, field)}"
       }
     }

@@ -1,0 +1,60 @@
+// Lets a teacher report for a student. A screen draws one AnswerDialog for all of its buttons,
+// since an answer often removes the card that its button is on.
+import router
+import widgets/dialog { Dialog }
+import ../../share/limits { Number }
+import ../../src/borrowers { Borrower }
+import ../../src/reports
+import ./layout { Field }
+
+var asked: Borrower? = none
+
+// Otherwise a dialog that was left by the Back button would open on the next screen that has one.
+task close_on_leaving {
+  restart on router.url
+
+  @asked = none
+}
+
+pub view RecordButton(student: Borrower) {
+  <button class="small" aria-label="Record for {student.name}" on.click={@asked = student}>
+    "Record"
+  </button>
+}
+
+pub view AnswerDialog(check_id: Int) {
+  if @asked is some(student) {
+    <AnswerForm key={student.id} check_id={check_id} student={student}/>
+  }
+}
+
+view AnswerForm(check_id: Int, student: Borrower) {
+  fn save(found: Number?) {
+    await Server.reports.record(check_id, student.id, found)
+    if @asked?.id == student.id { @asked = none }
+  }
+
+  <Dialog aria-label="Record an answer" on.close={@asked = none}>
+    <form data-never-store="" on.submit={await save(form)}>
+      <h2>"Which calculator does {student.name} have?"</h2>
+      <Field
+        label="Number on the calculator"
+        name="found"
+        type="number"
+        autocomplete="off"
+        required
+        autofocus
+      />
+      <div class="row">
+        if student.issued is some(own) {
+          <button type="button" on.click={await save(own)}>"Their own, #{own}"</button>
+        }
+        <button type="button" on.click={await save(none)}>"They have none"</button>
+      </div>
+      <footer>
+        <button type="button" on.click={@asked = none}>"Cancel"</button>
+        <button class="primary">"Save"</button>
+      </footer>
+    </form>
+  </Dialog>
+}

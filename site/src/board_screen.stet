@@ -1,0 +1,69 @@
+// The check as a teacher follows it: how far it has got, and what has to be untangled.
+import widgets/tabs
+import ../../src/board { Board }
+import ../../src/borrowers { Borrower }
+import ./answer_dialog { AnswerDialog }
+import ./check_header { CheckHeader, FirstSteps }
+import ./layout { Shell }
+import ./parts { by_class }
+import ./progress { Progress }
+import ./waiting_list { WaitingList }
+
+table Topic | title: Str {
+  waiting   | "Not reported"
+}
+
+view BoardScreen(edit show: Topic = :waiting, edit class: Text = "") at "/check" in Shell {
+  live latest = await Server.board.show()
+
+  <title>"Check day"</title>
+  if @latest.check_day is some(day) {
+    <CheckHeader day={day}>
+      <ClassFilter students={@latest.students} class_id={edit @class}/>
+    </CheckHeader>
+    <Findings latest={@latest} class_id={@class} topic={edit @show}/>
+    <AnswerDialog check_id={day.id}/>
+  } else {
+    <FirstSteps student_count={@latest.students.size}/>
+  }
+}
+
+view ClassFilter(students: [Borrower], edit class_id: Text) {
+  <select aria-label="Class" class="class-filter" value={edit @class_id}>
+    <option value="">"All classes"</option>
+    for classmates in by_class(students) key classmates[0].class_id {
+      <option value={classmates[0].class_id}>{classmates[0].class}</option>
+    }
+  </select>
+}
+
+fn is_shown(student: Borrower, class_id: Str) -> Bool {
+  class_id == "" or student.class_id == class_id
+}
+
+view Findings(latest: Board, class_id: Str, edit topic: Topic) {
+  live students = latest.students.filter(student => is_shown(student, class_id))
+  live waiting = @students.filter(student => student.status is :waiting)
+
+  fn count(of: Topic) -> Int {
+    match of {
+      :waiting => @waiting.size
+    }
+  }
+
+  <Progress students={@students}/>
+  <tabs.Tabs
+    id="findings"
+    aria-label="Findings"
+    items={Topic.all}
+    selected={@topic}
+    on.select={@topic = value}
+  >
+    view label(tab) { "{tab.title} " <span class="badge">"{count(tab)}"</span> }
+  </tabs.Tabs>
+  <tabs.Panel id="findings" class="stack">
+    match @topic {
+      :waiting => <WaitingList students={@waiting}/>
+    }
+  </tabs.Panel>
+}

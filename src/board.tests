@@ -1,0 +1,77 @@
+import test_tabs { css }
+import server/scenarios { becomes_true }
+import ./account { joined }
+import ./check_days
+import ./main { play }
+import ./reports
+import ./school { checked_school, named, record, small_school }
+
+with scenarios
+
+test "a teacher starts a check, watches the reports come in, and closes it" with test_tabs {
+  play(() => {
+    (tab, ann) = (small_school().open_tab("/"), joined("ann"))
+    tab.click("Start a check")
+    tab.click("Start")
+    expect tab.is_visible("Mar 1 check") and tab.is_visible("0 of 6 reported")
+
+    ann.send(Server.reports.send(1, 11))
+    expect becomes_true(10s, () => tab.is_visible("1 of 6 reported"))
+    tab.click("Close check")
+    expect tab.is_visible("Closed")
+    expect ann.send(Server.reports.send(1, 12)) fails e and e.message.contains("has closed")
+  })
+}
+
+test "the totals count each status, for the department or for one class" with test_tabs {
+  play(() => {
+    tab = checked_school("Ann 11, Bo 14, Cy 14, Di 14, Ed 99, Gus 12").open_tab("/check")
+    expect tab.is_visible("6 of 7 reported")
+    expect tab.texts(css(".progress dt"))
+      == ["Has their own", "Has another", "In conflict", "Has none", "Not reported"]
+    expect tab.texts(css(".progress dd")) == ["1", "2", "3", "0", "1"]
+    tab.type("Class", "Period 1")
+    expect tab.texts(css(".progress dd")) == ["1", "0", "2", "0", "0"]
+  })
+}
+
+test "a teacher reports for those who haven't" with test_tabs {
+  play(() => {
+    teacher = checked_school("Ann 11, Cy 13, Ed 15")
+    tab = teacher.open_tab("/check?show=waiting")
+    expect tab.texts(css(".waiting h3, .waiting li > div"))
+      == ["Period 1", "Bo", "Period 2", "Di", "Flo"]
+
+    tab.click("Record for Bo")
+    tab.click("Their own, #12")
+    tab.click("Record for Di")
+    tab.click("They have none")
+    tab.click("Record for Flo")
+    tab.type("Number on the calculator", "14")
+    tab.click("Save")
+    expect tab.is_visible("Everyone who has a loan has reported.")
+    expect ["Bo", "Di", "Flo"].map(name => named(teacher, name).found else 0) == [12, 0, 14]
+  })
+}
+
+test "a teacher who is slow to start a new check doesn't wipe out a colleague's" with test_tabs {
+  play(() => {
+    teacher = checked_school("")
+    tab = teacher.open_tab("/check")
+    tab.click("More")
+    tab.click("Start a new check…")
+    teacher.send(Server.check_days.start(1, "April check"))
+    scenarios.wait(10s)
+    tab.click("Start")
+    expect tab.is_visible("Someone has already started a new check.")
+  })
+}
+
+test "a student who opens a teacher's screen is refused" with test_tabs {
+  play(() => {
+    _ = checked_school("Bo 11")
+    tab = joined("ann").open_tab(each("/check", "/loans", "/classes", "/people"))
+    expect tab.is_visible("You don't have permission to do that.")
+    expect not tab.received_text().contains("bo@example.com")
+  })
+}
