@@ -45,6 +45,10 @@ dialog textarea { min-height: 7rem; max-height: 12rem }
 .student-status { white-space: nowrap }
 .student-status::before { content: ""; display: inline-block; width: 0.6em; height: 0.6em; margin-inline-end: 0.5em; border-radius: 50%; background: var(--status-color) }
 
+.mixup { display: flex; flex-wrap: wrap; align-items: center; gap: 1rem 2.5rem; break-inside: avoid }
+.mixup > .stack { flex: 2 1 22rem; min-width: 0 }
+@media print { button, .class-filter { display: none } }
+
 .class-filter { width: auto; max-width: 11rem }
 .steps { counter-reset: step }
 .steps > li::before { counter-increment: step; content: counter(step); display: grid; place-items: center; width: 2.25rem; height: 2.25rem; border-radius: 8px; background: var(--cover); color: var(--on-cover); font-size: 1.125rem; font-weight: 700 }

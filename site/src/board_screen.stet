@@ -4,16 +4,18 @@ import ../../src/board { Board }
 import ../../src/borrowers { Borrower }
 import ./answer_dialog { AnswerDialog }
 import ./check_header { CheckHeader, FirstSteps }
+import ./circle_card { CircleCard }
 import ./layout { Shell }
 import ./parts { by_class }
 import ./progress { Progress }
 import ./waiting_list { WaitingList }
 
 table Topic | title: Str {
+  circles   | "Circles"
   waiting   | "Not reported"
 }
 
-view BoardScreen(edit show: Topic = :waiting, edit class: Text = "") at "/check" in Shell {
+view BoardScreen(edit show: Topic = :circles, edit class: Text = "") at "/check" in Shell {
   live latest = await Server.board.show()
 
   <title>"Check day"</title>
@@ -41,12 +43,19 @@ fn is_shown(student: Borrower, class_id: Str) -> Bool {
   class_id == "" or student.class_id == class_id
 }
 
+// A mix-up is shown whole if any of its students is in the class.
+fn involves(students: [Borrower], class_id: Str) -> Bool {
+  students.any(student => is_shown(student, class_id))
+}
+
 view Findings(latest: Board, class_id: Str, edit topic: Topic) {
   live students = latest.students.filter(student => is_shown(student, class_id))
   live waiting = @students.filter(student => student.status is :waiting)
+  live circles = latest.mixups.circles.filter(it => involves(it.students, class_id))
 
   fn count(of: Topic) -> Int {
     match of {
+      :circles => @circles.size
       :waiting => @waiting.size
     }
   }
@@ -63,6 +72,14 @@ view Findings(latest: Board, class_id: Str, edit topic: Topic) {
   </tabs.Tabs>
   <tabs.Panel id="findings" class="stack">
     match @topic {
+      :circles => {
+        if @circles.is_empty() {
+          <p class="empty">
+            "No circles. One shows up when a group of students all have each other's calculators."
+          </p>
+        }
+        for circle in @circles { <CircleCard circle={circle}/> }
+      }
       :waiting => <WaitingList students={@waiting}/>
     }
   </tabs.Panel>

@@ -1,0 +1,32 @@
+// Who should hand what to whom.
+import icons { Icon }
+import ../../src/borrowers { Borrower }
+import ./parts { Tag, whereabouts }
+
+// Each student hands what's in her bag to the next.
+pub view Handovers(students: [Borrower]) {
+  <ol class="handovers">
+    for i, giver in students key i {
+      (some(number), some(taker)) = (giver.found, students.get(i + 1)) else continue
+      <li>
+        <Who student={giver}/>
+        <span class="passing">
+          <span class="sr-only">" hands "</span>
+          <Tag number={number}/>
+          <Icon name={icons.arrow_right}/>
+          <span class="sr-only">" to "</span>
+        </span>
+        <Who student={taker}/>
+      </li>
+    }
+  </ol>
+}
+
+// A student, and where to find her.
+pub view Who(student: Borrower) {
+  <span class="who">
+    <strong>{student.name}</strong>
+    <small>{student.class}</small>
+    <small>{whereabouts(student.teacher, student.room)}</small>
+  </span>
+}

@@ -1,0 +1,81 @@
+// These read the mix-ups off a teacher's screen, and settle them there.
+import test_tabs { BrowserTab, css }
+import server/scenarios { becomes_true, wait }
+import ./account { joined }
+import ./main { play }
+import ./school { checked_school, first_loans, loan_list, named, record }
+
+with scenarios
+
+const accept_anns = "Accept as the new assignment: Ann"
+
+// Returns the handovers on the screen, as in "Ann #12 Bo".
+fn handovers(tab: BrowserTab) -> List<Text> {
+  tab.texts(css(".handovers strong, .handovers .tag")).chunks(3).map(parts => parts.join(" "))
+}
+
+test "a teacher accepts a circle, and its students see their new loans" with test_tabs {
+  play(() => {
+    teacher = checked_school("Ann 14, Di 12, Bo 11")
+    (tab, anns) = (teacher.open_tab("/check"), joined("ann").open_tab("/"))
+    expect handovers(tab) == ["Ann #14 Di", "Di #12 Bo", "Bo #11 Ann"]
+    expect tab.texts(css(".ring .spot")) == ["A", "#14", "D", "#12", "B", "#11"]
+    expect tab.is_visible("Ms. Rivera, room 114") and tab.is_visible("Mr. Okafor")
+
+    tab.click(accept_anns)
+    expect tab.is_visible("Ann keeps #14. Di keeps #12. Bo keeps #11.")
+    tab.set_network(each(:ok, :lost_reply(1)))
+    tab.click("Reassign")
+    wait(45s)
+    expect handovers(tab).is_empty() and not tab.has_text(css("body"), "has changed")
+    expect loan_list(teacher) == "Ann 14, Bo 11, Cy 13, Di 12, Ed 15, Flo 16"
+    expect anns.is_visible("#14 is yours")
+    expect anns.texts(css(".history span")) == ["Kept #14 in place of #11", "Borrowed #11"]
+  })
+}
+
+test "a teacher records that a circle has swapped back" with test_tabs {
+  play(() => {
+    teacher = checked_school("Ann 12, Bo 11")
+    tab = teacher.open_tab("/check")
+    tab.click("They've swapped back: Ann")
+    expect tab.is_visible("Ann has #11. Bo has #12.")
+    tab.click("Yes, they do")
+    expect handovers(tab).is_empty() and loan_list(teacher) == first_loans
+    expect named(teacher, "Ann").status is :has_own
+  })
+}
+
+test "the question is withdrawn if its circle breaks before the teacher answers" with test_tabs {
+  play(() => {
+    teacher = checked_school("Ann 12, Bo 11")
+    tab = teacher.open_tab("/check")
+    tab.click(accept_anns)
+    record(teacher, each("Bo none", "Cy 11"))
+    expect becomes_true(10s, () => not tab.is_visible("Reassign"))
+    expect tab.has_text(css("body"), "This page changed before you could answer")
+  })
+}
+
+test "a circle that grows before the teacher answers isn't accepted unseen" with test_tabs {
+  play(() => {
+    teacher = checked_school("Ann 12, Bo 11")
+    tab = teacher.open_tab("/check")
+    tab.click(accept_anns)
+    tab.hide()
+    record(teacher, "Bo 13, Cy 11")
+    tab.show()
+    tab.click("Reassign")
+    expect tab.has_text(css("body"), "A report or a loan has changed since you saw this mix-up")
+    expect loan_list(teacher) == first_loans and handovers(tab).size == 3
+  })
+}
+
+test "a class's mix-ups include those that reach into another class" with test_tabs {
+  play(() => {
+    tab = checked_school("Ann 12, Bo 11, Cy 14, Di 13").open_tab("/check")
+    expect handovers(tab).size == 4
+    tab.type("Class", "Period 2")
+    expect handovers(tab) == ["Cy #14 Di", "Di #13 Cy"]
+  })
+}
