@@ -47,6 +47,12 @@ dialog textarea { min-height: 7rem; max-height: 12rem }
 
 .mixup { display: flex; flex-wrap: wrap; align-items: center; gap: 1rem 2.5rem; break-inside: avoid }
 .mixup > .stack { flex: 2 1 22rem; min-width: 0 }
+.tiles.large { grid-template-columns: repeat(auto-fill, minmax(min(27rem, 100%), 1fr)); align-items: start }
+.tiles > * { break-inside: avoid }
+.ask { display: grid; grid-template-columns: auto 1fr auto; align-items: start; gap: 0.75rem; padding: 0.875rem; border-radius: var(--radius); background: var(--warning-soft) }
+.ask > svg { margin-top: 0.2rem; color: var(--warning) }
+.ask small { display: block; margin-bottom: 0.25rem; color: var(--muted-foreground) }
+.conflict { border-top: 3px solid var(--destructive) }
 @media print { button, .class-filter { display: none } }
 
 .class-filter { width: auto; max-width: 11rem }

@@ -79,3 +79,57 @@ test "a class's mix-ups include those that reach into another class" with test_t
     expect handovers(tab) == ["Cy #14 Di", "Di #13 Cy"]
   })
 }
+
+test "a chain names whom to ask, and her answer closes the circle" with test_tabs {
+  play(() => {
+    tab = checked_school("Ann 12, Bo 14").open_tab("/check?show=chains")
+    expect tab.texts(css("[role=tab] .badge")) == ["0", "1", "0", "4"]
+    expect tab.is_visible("Nobody has reported Ann's #11") and tab.is_visible("Ask Di")
+    expect tab.is_visible("They haven't reported. If they have #11, this becomes a circle.")
+    expect handovers(tab) == ["Ann #12 Bo", "Bo #14 Di"]
+
+    tab.click("Record for Di")
+    tab.type("Number on the calculator", "11")
+    tab.click("Save")
+    expect tab.texts(css("[role=tab] .badge")) == ["1", "0", "0", "3"]
+  })
+}
+
+test "each kind of chain says what's missing and whom to ask" with test_tabs {
+  play(() => {
+    (answers, title, asked, advice) = each(
+      ("Ann 12, Bo none", "Nobody has reported Ann's #11", "Ask Ann", "where #11 was last seen"),
+      ("Ann 12, Bo 99", "Nobody has reported Ann's #11", "Ask Bo", "#99, which isn't on loan"),
+      ("Ann 12, Bo 13, Cy 13", "Nobody has reported Ann's #11", "Ask Bo", "#13, and so did"),
+      ("Ann none, Bo 11, Cy 11", "There's a conflict over Ann's #11", "Ask Ann", "their own back"),
+      ("Gus 12", "Gus has a calculator, but no loan", "Ask Bo", "someone else has theirs"),
+    )
+    tab = checked_school(answers).open_tab("/check?show=chains")
+    expect tab.texts(css(".chain h3, .ask strong")) == [Text(title), Text(asked)]
+    expect tab.has_text(css(".ask"), advice)
+  })
+}
+
+test "once a chain's calculators are handed over, only the missing one is left" with test_tabs {
+  play(() => {
+    tab = checked_school("Ann 12, Bo 13, Cy none").open_tab("/check?show=chains")
+    tab.click("These have been handed over: Ann")
+    expect tab.is_visible("Bo has #12. Cy has #13.")
+    tab.click("Yes, they do")
+    expect handovers(tab).is_empty() and tab.is_visible("Nobody has reported Ann's #11")
+  })
+}
+
+test "a conflict keeps its number out of a circle until a teacher corrects it" with test_tabs {
+  play(() => {
+    tab = checked_school("Ann 12, Bo 11, Di 11").open_tab("/check?show=conflicts")
+    expect tab.texts(css("[role=tab] .badge")) == ["0", "1", "1", "3"]
+    expect tab.texts(css(".conflict h3, .conflict strong"))
+      == ["2 students have reported #11", "Bo", "Di"]
+    expect tab.is_visible("It's on loan to Ann (Period 1).")
+
+    tab.click("Record for Di")
+    tab.click("Their own, #14")
+    expect tab.texts(css("[role=tab] .badge")) == ["1", "0", "0", "3"]
+  })
+}

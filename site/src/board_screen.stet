@@ -3,8 +3,10 @@ import widgets/tabs
 import ../../src/board { Board }
 import ../../src/borrowers { Borrower }
 import ./answer_dialog { AnswerDialog }
+import ./chain_card { ChainCard }
 import ./check_header { CheckHeader, FirstSteps }
 import ./circle_card { CircleCard }
+import ./conflict_card { ConflictCard }
 import ./layout { Shell }
 import ./parts { by_class }
 import ./progress { Progress }
@@ -12,6 +14,8 @@ import ./waiting_list { WaitingList }
 
 table Topic | title: Str {
   circles   | "Circles"
+  chains    | "Chains"
+  conflicts | "Conflicts"
   waiting   | "Not reported"
 }
 
@@ -52,10 +56,16 @@ view Findings(latest: Board, class_id: Str, edit topic: Topic) {
   live students = latest.students.filter(student => is_shown(student, class_id))
   live waiting = @students.filter(student => student.status is :waiting)
   live circles = latest.mixups.circles.filter(it => involves(it.students, class_id))
+  live chains = latest.mixups.chains.filter(it => involves(it.students, class_id))
+  live conflicts = latest.mixups.conflicts.filter(
+    it => involves(it.students, class_id) or it.owner?.class_id == class_id
+  )
 
   fn count(of: Topic) -> Int {
     match of {
       :circles => @circles.size
+      :chains => @chains.size
+      :conflicts => @conflicts.size
       :waiting => @waiting.size
     }
   }
@@ -79,6 +89,26 @@ view Findings(latest: Board, class_id: Str, edit topic: Topic) {
           </p>
         }
         for circle in @circles { <CircleCard circle={circle}/> }
+      }
+      :chains => {
+        if @chains.is_empty() {
+          <p class="empty">
+            "No chains. One shows up when the trail ends at a calculator that nobody has reported."
+          </p>
+        }
+        <div class="tiles large">
+          for chain in @chains { <ChainCard chain={chain}/> }
+        </div>
+      }
+      :conflicts => {
+        if @conflicts.is_empty() {
+          <p class="empty">
+            "No conflicts. One shows up when two students report the same number."
+          </p>
+        }
+        <div class="tiles large">
+          for conflict in @conflicts { <ConflictCard conflict={conflict}/> }
+        </div>
       }
       :waiting => <WaitingList students={@waiting}/>
     }
