@@ -45,9 +45,10 @@ dialog textarea { min-height: 7rem; max-height: 12rem }
 .student-status { white-space: nowrap }
 .student-status::before { content: ""; display: inline-block; width: 0.6em; height: 0.6em; margin-inline-end: 0.5em; border-radius: 50%; background: var(--status-color) }
 
-.mixup { display: flex; flex-wrap: wrap; align-items: center; gap: 1rem 2.5rem; break-inside: avoid }
+.mixup { display: flex; flex-wrap: wrap; align-items: center; justify-content: center; gap: 1rem 2.5rem; break-inside: avoid }
 .mixup > .stack { flex: 2 1 22rem; min-width: 0 }
 .tiles.large { grid-template-columns: repeat(auto-fill, minmax(min(27rem, 100%), 1fr)); align-items: start }
+.chain > p { margin: 0 }
 .tiles > * { break-inside: avoid }
 .ask { display: grid; grid-template-columns: auto 1fr auto; align-items: start; gap: 0.75rem; padding: 0.875rem; border-radius: var(--radius); background: var(--warning-soft) }
 .ask > svg { margin-top: 0.2rem; color: var(--warning) }

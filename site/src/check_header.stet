@@ -18,7 +18,7 @@ pub view CheckHeader(day: CheckDay, children: view()) {
         <span class="status" class.success={day.is_open}>
           if day.is_open { "Open to students" } else { "Closed" }
         </span>
-        <span>"Started {locale.moment_date(day.started)}"</span>
+        <span>"· Started {locale.moment_date(day.started)}"</span>
       </p>
     </hgroup>
     <div class="row">

@@ -1,5 +1,4 @@
 // Who should hand what to whom.
-import icons { Icon }
 import ../../src/borrowers { Borrower }
 import ./parts { Tag, whereabouts }
 
@@ -10,12 +9,7 @@ pub view Handovers(students: [Borrower]) {
       (some(number), some(taker)) = (giver.found, students.get(i + 1)) else continue
       <li>
         <Who student={giver}/>
-        <span class="passing">
-          <span class="sr-only">" hands "</span>
-          <Tag number={number}/>
-          <Icon name={icons.arrow_right}/>
-          <span class="sr-only">" to "</span>
-        </span>
+        <span class="passing">"hands " <Tag number={number}/> " to"</span>
         <Who student={taker}/>
       </li>
     }

@@ -54,7 +54,13 @@ pub view LoanTable(students: List<Borrower>, is_one_class: Bool, empty: Str) {
     view cell(student, field) {
       match field {
         "issued" => if student.issued is some(number) { <Tag number={number}/> }
-        "found" => if student.found is some(number) { <Tag number={number}/> }
+        "found" => if student.found is some(number) {
+          if student.status is :has_own {
+            <span class="muted">"#{number}"</span>
+          } else {
+            <Tag number={number}/>
+          }
+        }
         "status" => <StatusLabel status={student.status}/>
         else => "{@table.cell_text(student, field)}"
       }

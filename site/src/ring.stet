@@ -7,7 +7,7 @@ pub const max_students = 6
 
 // Lengths are in hundredths of the drawing's width, and angles in degrees from its top.
 const radius = 39.0
-const room_for_student = 17.0
+const room_for_student = 14.0
 
 fn point(angle: F64) -> (F64, F64) {
   radians = angle.to_radians()
@@ -17,7 +17,7 @@ fn point(angle: F64) -> (F64, F64) {
 pub view Ring(students: [Borrower]) {
   live step = 360.0 / F64(students.size)
 
-  <div class="ring" aria-hidden="true">
+  <div class="ring" class.crowded={students.size > 4} aria-hidden="true">
     <svg viewBox="0 0 100 100">
       for i in 0..students.size {
         <Arrow from={F64(i) * @step + room_for_student} to={F64(i + 1) * @step - room_for_student}/>
