@@ -2,7 +2,7 @@
 // other students' reports, so she's never sent this herself.
 import fields
 import extra/text_order
-import ../share/limits { Number }
+import ../share/limits { Name, Number }
 import ./access { Viewer }
 import ./rows { Report }
 import ./state { State }
@@ -12,7 +12,7 @@ pub type Status = conflict | mixed_up | empty_handed | waiting | has_own | no_lo
 
 pub data Borrower {
   key id: Text,
-  name: Text,
+  name: Name,
   email: Text?,
   class_id: Text,
   class: Text,

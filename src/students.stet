@@ -7,12 +7,23 @@ import server/private_rows { Private }
 import ../share/limits { Name }
 import ../share/roster
 import ./access { Viewer }
-import ./borrowers
+import ./borrowers { Borrower }
 import ./ledger
-import ./rows { Student }
+import ./rows { CheckDay, Entry, Student }
 import ./state { State }
 
 pub data Details { name: Name, email: Text?, class_id: Text }
+
+pub data StudentFile { student: Borrower, check_day: CheckDay?, history: List<Entry> }
+
+export query one(staff: Staff, db: State, id: Text) -> StudentFile {
+  viewer = access.teacher(staff)
+  StudentFile {
+    student: borrowers.one(db, viewer, id),
+    check_day: db.check_day,
+    history: viewer.history(db, id),
+  }
+}
 
 // Adds everyone on a pasted list and lends them their calculators, or else adds nobody.
 export mutation add(staff: Staff, edit db: State, edit tx: Tx, class_id: Text, list: Text) -> Int {

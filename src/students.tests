@@ -1,3 +1,4 @@
+import test_tabs { css }
 import server/scenarios
 import ./main { play }
 import ./school { checked_school, first_loans, loan_list, named, record, small_school }
@@ -66,5 +67,39 @@ test "a student can't be removed while she has someone else's calculator" {
     expect teacher.send(removal) fails e and e.message.contains("Gus has Ann's calculator, #11.")
     record(teacher, "Gus none")
     teacher.send(removal)
+  })
+}
+
+test "a teacher writes off a calculator and lends another, and the history says so" with test_tabs {
+  play(() => {
+    tab = checked_school("Ann 11").open_tab("/loans")
+    tab.click("Ann")
+    tab.click("Lost")
+    tab.click("End the loan")
+    tab.type("Calculator to lend", "12")
+    tab.click("Lend")
+    expect tab.is_visible("#12 is already on loan to Bo (Period 1).")
+
+    tab.type("Calculator to lend", "20")
+    tab.click("Lend")
+    expect tab.texts(css(".tag")) == ["#20"] and tab.is_visible("Not reported")
+    expect tab.texts(css(".history span"))
+      == ["Borrowed #20", "#11 was written off as lost", "Borrowed #11"]
+  })
+}
+
+test "a teacher moves a student to another class, and then removes him" with test_tabs {
+  play(() => {
+    tab = small_school().open_tab("/loans")
+    expect tab.is_visible("7 students, and 6 calculators on loan")
+    tab.click("Gus")
+    tab.click("Edit student")
+    tab.type("Class", "Period 1")
+    tab.click("Save")
+    expect tab.is_visible("Period 1 · Ms. Rivera, room 114 · No email")
+
+    tab.click("Remove student")
+    tab.click("Remove")
+    expect tab.texts(css("tbody a")) == ["Ann", "Bo", "Cy"]
   })
 }

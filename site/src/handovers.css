@@ -3,6 +3,8 @@ li { display: grid; grid-template-columns: 1fr auto 1fr; align-items: center; ga
 li + li { border-top: 1px solid var(--border) }
 .passing { display: flex; align-items: center; gap: 0 0.4rem; color: var(--muted-foreground) }
 .who { display: grid; min-width: 0; line-height: 1.3; overflow-wrap: anywhere }
+.who a { color: inherit; text-decoration: none }
+.who a:hover { text-decoration: underline }
 .who small { color: var(--muted-foreground) }
 
 @media (max-width: 40rem) { .passing { flex-direction: column; line-height: 1.3 } }

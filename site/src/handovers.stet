@@ -19,7 +19,7 @@ pub view Handovers(students: [Borrower]) {
 // A student, and where to find her.
 pub view Who(student: Borrower) {
   <span class="who">
-    <strong>{student.name}</strong>
+    <a href="/students/{student.id}"><strong>{student.name}</strong></a>
     <small>{student.class}</small>
     <small>{whereabouts(student.teacher, student.room)}</small>
   </span>

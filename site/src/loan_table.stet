@@ -53,6 +53,7 @@ pub view LoanTable(students: List<Borrower>, is_one_class: Bool, empty: Str) {
   <DataTable table={@table} label="Loans" empty={empty}>
     view cell(student, field) {
       match field {
+        "name" => <a class="row-link" href="/students/{student.id}">{student.name}</a>
         "issued" => if student.issued is some(number) { <Tag number={number}/> }
         "found" => if student.found is some(number) {
           if student.status is :has_own {
