@@ -7,3 +7,9 @@ pub type Room = Text where it.char_count() <= 30, "Keep the room to 30 character
 
 // What's written on the back of a calculator.
 pub type Number = Int where 1 <= it <= 999_999, "A calculator's number is from 1 to 999999."
+
+// Reads a number as someone might type it, such as "42" or "#042".
+pub fn read_number(typed: Str) -> Number? {
+  text = typed.trim()
+  Number.of(try (text.strip_prefix("#") else text).to_int())
+}

@@ -4,6 +4,7 @@
 @palette { color: #27489b }
 
 :root {
+  --case: #1c2a4d;
   --cover: #ffd23f;
   --on-cover: #2b2200;
   --radius: 10px;
@@ -32,7 +33,20 @@ dialog textarea { min-height: 7rem; max-height: 12rem }
 .huge { font-size: 2.75rem; line-height: 1.3 }
 .huge .tag { border-radius: 12px }
 
-.student-home { width: 100%; max-width: 52rem; margin-inline: auto }
+.display {
+  height: 4.25rem;
+  border: 0;
+  background: #cfdcc0;
+  color: #1b2616;
+  box-shadow: inset 0 3px 6px #0004;
+  font: 700 2.5rem ui-monospace, monospace;
+  text-align: end;
+}
+
+.display::placeholder { color: #6f7d63 }
+.lookup { max-width: 20rem; height: 5.5rem; border: 10px solid var(--case); border-radius: 1.25rem }
+
+.centered { width: 100%; max-width: 52rem; margin-inline: auto }
 .outcome { --tone: var(--warning); display: grid; gap: 0.5rem; padding: 1.5rem; border-radius: var(--radius); background: color-mix(in oklab, var(--tone) 12%, transparent) }
 .outcome.fine { --tone: var(--success) }
 .outcome svg { width: 2.5rem; height: 2.5rem; color: var(--tone) }

@@ -81,7 +81,7 @@ fn try_deciding(outsider: TestClient) {
 }
 
 const only_for_teachers = """
-  board/* check_days/* classes/* loans/* people/* reports/record settling/* students/*
+  board/* check_days/* classes/* loans/* lookup/* people/* reports/record settling/* students/*
   """
 
 // List what a lower role may use after `except`, so that a route that's added later is refused too.

@@ -70,7 +70,8 @@ test "a teacher who is slow to start a new check doesn't wipe out a colleague's"
 test "a student who opens a teacher's screen is refused" with test_tabs {
   play(() => {
     _ = checked_school("Bo 11")
-    tab = joined("ann").open_tab(each("/check", "/loans", "/classes", "/people"))
+    tab = joined("ann")
+      .open_tab(each("/check", "/loans", "/classes", "/people", "/whose?number=12"))
     expect tab.is_visible("You don't have permission to do that.")
     expect not tab.received_text().contains("bo@example.com")
   })

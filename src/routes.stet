@@ -7,6 +7,7 @@ import ./board
 import ./check_days
 import ./classes
 import ./loans
+import ./lookup
 import ./own_loans
 import ./people
 import ./reports
@@ -28,6 +29,7 @@ pub fn add(edit router: backend.Router) {
   check_days.add_routes(edit router)
   classes.add_routes(edit router)
   loans.add_routes(edit router)
+  lookup.add_routes(edit router)
   own_loans.add_routes(edit router)
   people.add_routes(edit router)
   reports.add_routes(edit router)

@@ -9,6 +9,7 @@ import ./class_screen
 import ./classes_screen
 import ./home_screen
 import ./loans_screen
+import ./lookup_screen
 import ./people_screen
 import ./reset_screens
 import ./sign_in { SignInForm }

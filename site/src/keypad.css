@@ -4,25 +4,13 @@
   padding: 1.25rem 1.25rem 1.5rem;
   border: 6px solid var(--cover);
   border-radius: 1.5rem 1.5rem 2.75rem 2.75rem;
-  background: #1c2a4d;
+  background: var(--case);
   color: #e8edf9;
   color-scheme: dark;
   box-shadow: 0 14px 30px -14px #0b1430aa;
 }
 
 label { color: inherit }
-
-input {
-  height: 4.25rem;
-  border: 0;
-  background: #cfdcc0;
-  color: #1b2616;
-  box-shadow: inset 0 3px 6px #0004;
-  font: 700 2.5rem ui-monospace, monospace;
-  text-align: end;
-}
-
-input::placeholder { color: #6f7d63 }
 
 .keys { display: grid; grid-template-columns: repeat(3, 1fr); gap: 0.625rem }
 

@@ -1,14 +1,13 @@
 // The form in which a student reports, drawn as a calculator. Its screen is an ordinary field.
 import calls
 import icons { Icon }
-import ../../share/limits { Number }
+import ../../share/limits { Number, read_number }
 
 pub view Keypad(on.report: Number?) {
   var typed = ""
 
   fn send() {
-    text = @typed.trim()
-    number = Number.of((text.strip_prefix("#") else text).to_int() else 0)
+    number = read_number(@typed)
       else fail calls.invalid("Type the number that's on your calculator, such as 42.")
     await on.report(number)
     @typed = ""
@@ -18,6 +17,7 @@ pub view Keypad(on.report: Number?) {
     <label>
       "Number on your calculator"
       <input
+        class="display"
         value={edit @typed}
         inputmode="numeric"
         autocomplete="off"

@@ -49,6 +49,10 @@ view TeacherNav() {
       <Icon name={icons.shuffle}/>
       "Check day"
     </a>
+    <a href="/whose" aria-current={if @section == "whose" { "page" }}>
+      <Icon name={icons.search}/>
+      "Look up"
+    </a>
     <a href="/loans" aria-current={if @section == "loans" { "page" }}>
       <Icon name={icons.list}/>
       "Loan list"

@@ -27,7 +27,7 @@ pub view StudentHome(standing: Standing) {
 }
 
 view Enrolled(me: Enrollment) {
-  <div class="student-home stack">
+  <div class="centered stack">
     <hgroup>
       <h1>{me.name}</h1>
       <p>"{me.class} · {whereabouts(me.teacher, me.room)}"</p>
