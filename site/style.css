@@ -16,6 +16,8 @@
 .tile:hover { border-color: var(--primary) }
 dialog.roomy { width: 38rem }
 dialog textarea { min-height: 7rem; max-height: 12rem }
+.lend { position: relative; z-index: 1; display: inline-flex; flex-flow: row wrap; align-items: center; justify-content: end; gap: 0.25rem; max-width: 12rem; white-space: normal }
+.lend input { width: 5rem }
 .preview { max-height: 12rem; overflow-y: auto }
 
 .tag {

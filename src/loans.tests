@@ -1,4 +1,5 @@
 import tasks
+import test_tabs { css }
 import server/scenarios
 import ./main { play }
 import ./school { checked_school, first_loans, loan_list, named, small_school }
@@ -56,5 +57,18 @@ test "a returned calculator is in nobody's bag, but correcting a mistake leaves 
 
     teacher.send(Server.loans.lend(named(teacher, "Gus").id, 20))
     expect named(teacher, "Gus").status is :waiting
+  })
+}
+
+test "the loan list shows each loan and report, and a teacher lends from it" with test_tabs {
+  play(() => {
+    tab = checked_school("Ann 11, Bo 13, Cy none").open_tab("/loans")
+    tab.type("Lend to Gus", "20")
+    tab.click("Save the loan to Gus")
+    expect tab.texts(css("tbody td:nth-child(5)"))
+      == ["#11", "#12", "#13", "#14", "#15", "#16", "#20"]
+    expect tab.texts(css("tbody td:nth-child(6)"))[..3] == ["#11", "#13", ""]
+    expect tab.texts(css(".student-status"))[..4]
+      == ["Has their own", "Has another", "Has none", "Not reported"]
   })
 }

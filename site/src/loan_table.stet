@@ -1,5 +1,6 @@
 // A table of students and their calculators, for one class or for the whole department.
 import calls { Seen }
+import icons { Icon }
 import extra/data_table { Column, DataTable, FilterOption, column }
 import widgets/dialog
 import widgets/toasts
@@ -54,7 +55,11 @@ pub view LoanTable(students: List<Borrower>, is_one_class: Bool, empty: Str) {
     view cell(student, field) {
       match field {
         "name" => <a class="row-link" href="/students/{student.id}">{student.name}</a>
-        "issued" => if student.issued is some(number) { <Tag number={number}/> }
+        "issued" => if student.issued is some(number) {
+          <Tag number={number}/>
+        } else {
+          <LendField student={student}/>
+        }
         "found" => if student.found is some(number) {
           if student.status is :has_own {
             <span class="muted">"#{number}"</span>
@@ -72,4 +77,21 @@ pub view LoanTable(students: List<Borrower>, is_one_class: Bool, empty: Str) {
       }
     }
   </DataTable>
+}
+
+// With this a teacher can go down the list as she hands out calculators.
+view LendField(student: Borrower) {
+  <form class="lend" on.submit={await Server.loans.lend(student.id, form)}>
+    <input
+      name="number"
+      aria-label="Lend to {student.name}"
+      placeholder="Lend #"
+      inputmode="numeric"
+      autocomplete="off"
+      required
+    />
+    <button class="icon small" aria-label="Save the loan to {student.name}">
+      <Icon name={icons.check}/>
+    </button>
+  </form>
 }
