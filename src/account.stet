@@ -1,5 +1,5 @@
 // Joining, signing in, and a user's own account.
-import calls
+import calls { Edit }
 import server/backend { Password, Session, User }
 import ../share/joining { anyone_may_join }
 import ../share/limits { Name }
@@ -8,12 +8,22 @@ import ./roles { Role }
 import ./rows { Account }
 import ./state { database, State }
 
-pub data Profile { name: Text, role: Role }
+pub data Profile { name: Name, role: Role }
 
-pub fn name_of(db: State, user_id: Str) -> Text { db.accounts.get(user_id)?.name else "" }
+pub fn of(db: State, user_id: Str) -> Account {
+  db.accounts.get(user_id) else panic("every user has an account")
+}
 
 export query me(user: User, db: State) -> Profile {
-  Profile { name: name_of(db, user.id), role: roles.with_rank(user.role) }
+  Profile { name: of(db, user.id).name, role: roles.with_rank(user.role) }
+}
+
+// A teacher's name goes in the history. A student's on her class list doesn't follow this one.
+export mutation rename(user: User, edit db: State, change: Edit<Name>) -> Name {
+  saved = of(db, user.id)
+  name = change.over(saved.name)
+  db.accounts.put(user.id, Account { ..saved, name })
+  name
 }
 
 // The page calls this twice: the first call mails a code, and the second brings it. Without that, a

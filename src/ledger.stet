@@ -54,6 +54,6 @@ pub fn end(
 }
 
 fn write_entry(edit db: State, edit tx: Tx, student_id: Str, number: Number, change: LoanChange) {
-  entry = Entry { at: tx.now, teacher: account.name_of(db, tx.user_id), number, change }
+  entry = Entry { at: tx.now, teacher: account.of(db, tx.user_id).name, number, change }
   db.history.insert((student_id, tx.new_id()), Private(student_id, entry))
 }

@@ -2,6 +2,7 @@
 import server/backend { User }
 import ../share/limits { Number }
 import ./access
+import ./account
 import ./rows { CheckDay, Entry }
 import ./state { State }
 
@@ -23,7 +24,7 @@ pub type Standing = enrolled(Enrollment) | unlisted(email: Text)
 
 export query show(user: User, db: State) -> Standing {
   viewer = access.own_rows(db, user)
-  id = viewer.student_id else return :unlisted(db.accounts.get(user.id)?.email else "")
+  id = viewer.student_id else return :unlisted(account.of(db, user.id).email)
   class = viewer.class_of(db, id)
   :enrolled(Enrollment {
     name: viewer.student(db, id).name,

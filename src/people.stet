@@ -9,7 +9,6 @@ import server/backend { After, Staff, Tx }
 import server/members
 import server/password_reset
 import ../share/limits { Name }
-import ./account
 import ./account_mail
 import ./roles
 import ./roles { Role }
@@ -46,7 +45,7 @@ pub Person is fields.Fields
 export query list(staff: Staff) -> List<Person> {
   database.members().list().items.map(member => Person {
     id: member.id,
-    name: account.name_of(database.state(), member.id),
+    name: database.state().accounts.get(member.id)?.name else "",
     email: member.name,
     role: roles.with_rank(member.role),
     is_invited: member.invited,

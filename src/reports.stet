@@ -38,7 +38,7 @@ pub fn save(edit db: State, edit tx: Tx, viewer: Viewer, student_id: Str, found:
   // Saying the same thing again isn't a change, so it doesn't hold up a circle.
   if viewer.report(db, student_id) is some(earlier) and earlier.found == found { return }
 
-  teacher = if viewer.student_id is none { some(account.name_of(db, tx.user_id)) } else { none }
+  teacher = if viewer.student_id is none { some(account.of(db, tx.user_id).name) } else { none }
   report = Report { found, at: tx.now, teacher, revision: tx.new_id() }
   db.reports.put(student_id, Private(student_id, report))
 }

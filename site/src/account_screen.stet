@@ -1,12 +1,39 @@
 // A user's own account.
+import editing { Draft }
+import widgets/toasts
+import ../../share/limits { Name }
 import ../../src/account
 import ./layout { Field, Shell }
 
 view AccountScreen() at "/account" in Shell {
+  live me = await Server.account.me()
+
+  <title>"Your name and password"</title>
+  <h1>"Your name and password"</h1>
+  <NameForm name={@me.name}/>
+  <PasswordForm/>
+}
+
+view NameForm(name: Name) {
+  var draft = Draft.of(name)
+
+  <form
+    class="card small-form"
+    edits={edit @draft}
+    key={1}
+    on.submit={
+      await Server.account.rename(form)
+      toasts.show("Your name has been saved.", kind: :success)
+    }
+  >
+    <Field label="Name" value={edit @draft} required autocomplete="name"/>
+    <button>"Save name"</button>
+  </form>
+}
+
+view PasswordForm() {
   var is_changed = false
 
-  <title>"Change your password"</title>
-  <h1>"Change your password"</h1>
   <form
     class="card small-form"
     on.submit={
