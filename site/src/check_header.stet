@@ -87,7 +87,7 @@ view StartDialog(after_id: Int?, on.close) {
       <p class="muted">"Students in every class will be asked which calculator they have."</p>
       if after_id is not none {
         <p class="alert warning">
-          "This clears every class's reports, along with any mix-ups that you haven't settled. Loans stay as they are."
+          "This clears every class's reports, along with any mix-ups that you haven't settled. Loans stay as they are. To keep a record, download the loan list first."
         </p>
       }
       <Field label="Name of the check" name="title" value="{@today} check" required/>
