@@ -49,8 +49,9 @@ dialog textarea { min-height: 7rem; max-height: 12rem }
 .lookup { max-width: 20rem; height: 5.5rem; border: 10px solid var(--case); border-radius: 1.25rem }
 
 .centered { width: 100%; max-width: 52rem; margin-inline: auto }
-.outcome { --tone: var(--warning); display: grid; gap: 0.5rem; padding: 1.5rem; border-radius: var(--radius); background: color-mix(in oklab, var(--tone) 12%, transparent) }
-.outcome.fine { --tone: var(--success) }
+.outcome { --tone: var(--warning); display: grid; gap: 0.5rem; padding: 1.5rem; border-radius: var(--radius); background: var(--warning-soft) }
+.outcome.fine { --tone: var(--success); background: var(--success-soft) }
+.outcome > * { margin: 0 }
 .outcome svg { width: 2.5rem; height: 2.5rem; color: var(--tone) }
 
 .is-has_own { --status-color: var(--success-mark) }
@@ -64,15 +65,17 @@ dialog textarea { min-height: 7rem; max-height: 12rem }
 .mixup { display: flex; flex-wrap: wrap; align-items: center; justify-content: center; gap: 1rem 2.5rem; break-inside: avoid }
 .mixup > .stack { flex: 2 1 22rem; min-width: 0 }
 .tiles.large { grid-template-columns: repeat(auto-fill, minmax(min(27rem, 100%), 1fr)); align-items: start }
-.chain > p { margin: 0 }
+.chain > p, .conflict > p { margin: 0 }
 .tiles > * { break-inside: avoid }
 .ask { display: grid; grid-template-columns: auto 1fr auto; align-items: start; gap: 0.75rem; padding: 0.875rem; border-radius: var(--radius); background: var(--warning-soft) }
 .ask > svg { margin-top: 0.2rem; color: var(--warning) }
 .ask small { display: block; margin-bottom: 0.25rem; color: var(--muted-foreground) }
-.conflict { border-top: 3px solid var(--destructive) }
+.conflict { border-color: color-mix(in oklab, var(--destructive) 50%, transparent) }
 @media print { button, .class-filter { display: none } }
 
-.class-filter { width: auto; max-width: 11rem }
+.class-filter { width: auto; max-width: min(15rem, 38vw) }
+@media (max-width: 40rem) { [role=tablist] { gap: 0.75rem } }
+.steps .button { justify-self: start; align-self: start }
 .steps { counter-reset: step }
 .steps > li::before { counter-increment: step; content: counter(step); display: grid; place-items: center; width: 2.25rem; height: 2.25rem; border-radius: 8px; background: var(--cover); color: var(--on-cover); font-size: 1.125rem; font-weight: 700 }
 

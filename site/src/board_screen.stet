@@ -16,7 +16,7 @@ table Topic | title: Str {
   circles   | "Circles"
   chains    | "Chains"
   conflicts | "Conflicts"
-  waiting   | "Not reported"
+  waiting   | "Waiting"
 }
 
 view BoardScreen(edit show: Topic = :circles, edit class: Text = "") at "/check" in Shell {
@@ -24,10 +24,8 @@ view BoardScreen(edit show: Topic = :circles, edit class: Text = "") at "/check"
 
   <title>"Check day"</title>
   if @latest.check_day is some(day) {
-    <CheckHeader day={day}>
-      <ClassFilter students={@latest.students} class_id={edit @class}/>
-    </CheckHeader>
-    <Findings latest={@latest} class_id={@class} topic={edit @show}/>
+    <CheckHeader day={day}/>
+    <Findings latest={@latest} class_id={edit @class} topic={edit @show}/>
     <AnswerDialog check_id={day.id}/>
   } else {
     <FirstSteps student_count={@latest.students.size}/>
@@ -52,13 +50,13 @@ fn involves(students: [Borrower], class_id: Str) -> Bool {
   students.any(student => is_shown(student, class_id))
 }
 
-view Findings(latest: Board, class_id: Str, edit topic: Topic) {
-  live students = latest.students.filter(student => is_shown(student, class_id))
+view Findings(latest: Board, edit class_id: Text, edit topic: Topic) {
+  live students = latest.students.filter(student => is_shown(student, @class_id))
   live waiting = @students.filter(student => student.status is :waiting)
-  live circles = latest.mixups.circles.filter(it => involves(it.students, class_id))
-  live chains = latest.mixups.chains.filter(it => involves(it.students, class_id))
+  live circles = latest.mixups.circles.filter(it => involves(it.students, @class_id))
+  live chains = latest.mixups.chains.filter(it => involves(it.students, @class_id))
   live conflicts = latest.mixups.conflicts.filter(
-    it => involves(it.students, class_id) or it.owner?.class_id == class_id
+    it => involves(it.students, @class_id) or it.owner?.class_id == @class_id
   )
 
   fn count(of: Topic) -> Int {
@@ -70,7 +68,9 @@ view Findings(latest: Board, class_id: Str, edit topic: Topic) {
     }
   }
 
-  <Progress students={@students}/>
+  <Progress students={@students}>
+    <ClassFilter students={latest.students} class_id={edit @class_id}/>
+  </Progress>
   <tabs.Tabs
     id="findings"
     aria-label="Findings"

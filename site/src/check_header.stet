@@ -7,7 +7,7 @@ import ../../src/check_days
 import ../../src/rows { CheckDay }
 import ./layout { Field }
 
-pub view CheckHeader(day: CheckDay, children: view()) {
+pub view CheckHeader(day: CheckDay) {
   // This is the check that was showing when the dialog opened, and doesn't follow `day`.
   var starting_after: Int? = none
 
@@ -22,7 +22,6 @@ pub view CheckHeader(day: CheckDay, children: view()) {
       </p>
     </hgroup>
     <div class="row">
-      children()
       <button on.click={await Server.check_days.set_open(day.id, not day.is_open)}>
         if day.is_open { "Close check" } else { "Reopen check" }
       </button>

@@ -3,3 +3,4 @@
 dl { display: flex; flex-wrap: wrap; gap: 0.25rem 2rem }
 dl > div { display: flex; align-items: baseline; gap: 0.5rem }
 dd { margin: 0; font-size: 1.125rem; font-weight: 700 }
+.summary { justify-content: space-between }
