@@ -78,6 +78,7 @@ view StartDialog(after_id: Int?, on.close) {
   <Dialog aria-label="New check" on.close={on.close()}>
     <form
       on.submit={
+        // allow(unchecked-edit): the field only suggests today's date.
         await Server.check_days.start(after_id, form)
         on.close()
       }
