@@ -7,6 +7,12 @@ fn inside<T: Copy + Owned>(stored: Private<T>) -> T {
   stored.read(private_rows.read_as(stored.owner)) else panic("a row's owner can read it")
 }
 
+fn addresses_are_kept(before: State, after: State) -> Bool {
+  after.accounts.all_changes(before.accounts, (_, earlier, later) => {
+    earlier is none or later is none or earlier?.email == later?.email
+  })
+}
+
 fn lists_are_untouched(before: State, after: State) -> Bool {
   after.classes.all_changes(before.classes, (_, _, _) => false)
     and after.students.all_changes(before.students, (_, _, _) => false)

@@ -54,6 +54,9 @@ pub State is saved_state.Stored {
       is_teacher or after.accounts.all_changes(before.accounts, (id, _, _) => id == tx.user_id),
     )
 
+    // A student's address decides whose loans she sees.
+    tx.guard_rule("an account keeps its email address", addresses_are_kept(before, after))
+
     kept_lists = tx.keeps_rule(
       "only teachers change the lists",
       is_teacher or lists_are_untouched(before, after),

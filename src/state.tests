@@ -58,6 +58,12 @@ test "only a teacher can change someone else's account" {
   expect broken_rule("bo", db => db.accounts.remove("user-ann")).contains("someone else's account")
 }
 
+test "an account keeps its email address" {
+  anns = Account { name: "Ann", email: "ann@example.com" }
+  expect broken_rule("ann", db => db.accounts.put("user-ann", anns)) == ""
+  expect broken_rule("bo", db => db.accounts.put("user-bo", anns)).contains("keeps its email")
+}
+
 test "only teachers change the lists" {
   (who, rule) = each(("teacher", ""), ("di", "only teachers change the lists"))
   expect broken_rule(who, db => db.classes.put("new", algebra)) == rule
