@@ -1,0 +1,84 @@
+#!/usr/bin/env python3
+"""Runs the built server with 2,000 students, who are all in one circle."""
+import json
+import os
+import subprocess
+import time
+import urllib.error
+import urllib.request
+import uuid
+from concurrent.futures import ThreadPoolExecutor
+from contextlib import contextmanager
+
+URL = os.environ["URL"].rstrip("/")
+STUDENTS, CLASS_SIZE = 2000, 200
+HEAD = {"email": "head@example.com", "password": "a-long-test-password"}
+browser = urllib.request.build_opener(urllib.request.HTTPCookieProcessor())
+
+
+@contextmanager
+def server(**settings):
+    process = subprocess.Popen([os.environ["PROGRAM"]], env={**os.environ, **settings})
+    try:
+        wait_until_healthy()
+        yield
+    finally:
+        process.terminate()
+        process.wait()
+
+
+def wait_until_healthy():
+    for _ in range(300):
+        try:
+            return browser.open(f"{URL}/healthz").close()
+        except OSError:
+            time.sleep(0.1)
+    raise SystemExit("the server didn't start")
+
+
+def call(export, **arguments):
+    headers = {"content-type": "application/json", "origin": URL, "idempotency-key": uuid.uuid4().hex}
+    request = urllib.request.Request(f"{URL}/_calls/{export}", json.dumps(arguments).encode(), headers)
+    try:
+        with browser.open(request) as reply:
+            return json.loads(reply.read() or "null")
+    except urllib.error.HTTPError as refusal:
+        raise SystemExit(f"{export}: {refusal.code} {refusal.read().decode()}")
+
+
+def add_classes():
+    for first in range(1, STUDENTS + 1, CLASS_SIZE):
+        class_id = call("classes/add", details={"name": f"From {first}", "teacher": "Ms. Rivera", "room": ""})
+        lines = [f"Student {chr(97 + n // 26 % 26)}{chr(97 + n % 26)}, s{n}@example.com, {n}"
+                 for n in range(first, first + CLASS_SIZE)]
+        call("students/add", class_id=class_id, list="\n".join(lines))
+
+
+def next_number(student):
+    return student["issued"] % STUDENTS + 1
+
+
+def report_next_number(student):
+    call("reports/record", check_id=1, student_id=student["id"], found=next_number(student))
+
+
+with server():  # It has to start with no settings and no data.
+    pass
+
+with server(ADMIN_EMAIL=HEAD["email"], ADMIN_PASSWORD=HEAD["password"]):
+    call("account/sign_in", **HEAD)
+    add_classes()
+    call("check_days/start", after_id=None, title="Check")
+    students = call("loans/list")
+    with ThreadPoolExecutor(8) as pool:
+        list(pool.map(report_next_number, students))
+
+    began = time.monotonic()
+    [circle] = call("board/show")["mixups"]["circles"]
+    call("settling/accept", seen=circle["links"])
+    print(f"Showing the circle and accepting it took {time.monotonic() - began:.2f} s.")
+
+with server():
+    loans = {student["id"]: student["issued"] for student in call("loans/list")}
+    assert len(loans) == STUDENTS
+    assert loans == {student["id"]: next_number(student) for student in students}
