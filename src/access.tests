@@ -41,7 +41,7 @@ test "only staff can tell what a member's email address is" with scenarios {
 test "nothing that a student is sent depends on another's report" with scenarios {
   set_time_limit(5m)
   two_worlds.run(play, worlds => {
-    (_, ann, bo) = (checked_school("Bo 12"), joined("ann"), joined("bo"))
+    (_, ann, bo) = (checked_school("Bo 12"), joined("ann"), invited("bo").0)
 
     // In the second world, Ann's report puts Bo's in conflict.
     _ = worlds.secretly_either(
@@ -57,7 +57,7 @@ test "nothing that a student is sent depends on another's report" with scenarios
 test "nothing that a student is sent depends on another's loan" with scenarios {
   set_time_limit(5m)
   two_worlds.run(play, worlds => {
-    (teacher, bo) = (checked_school(""), joined("bo"))
+    (teacher, bo) = (checked_school(""), invited("bo").0)
     gus = named(teacher, "Gus").id
     _ = worlds.secretly(
       owner: teacher,

@@ -1,6 +1,7 @@
 import test_tabs { css }
 import server/scenarios
 import ./account { joined, signed_in }
+import ./lookup
 import ./main { play }
 import ./school { loan_list, named, small_school }
 
@@ -48,6 +49,7 @@ test "a class can be deleted once its calculators are back" with scenarios, test
     tab.click("Delete class")
     tab.click("Delete")
     expect tab.texts(css(".tile h2")) == ["Period 1"]
+    expect teacher.send(Server.lookup.find("14"))?.history.size == 0
   })
 }
 

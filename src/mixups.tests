@@ -30,6 +30,7 @@ test "a teacher accepts a circle, and its students see their new loans" with tes
     expect handovers(tab).is_empty() and not tab.has_text(css("body"), "has changed")
     expect loan_list(teacher) == "Ann 14, Bo 11, Cy 13, Di 12, Ed 15, Flo 16"
     expect anns.is_visible("#14 is yours")
+      and anns.has_text(css("main"), "Recorded by Department head")
     expect anns.texts(css(".history span")) == ["Kept #14 in place of #11", "Borrowed #11"]
   })
 }
@@ -131,5 +132,15 @@ test "a conflict keeps its number out of a circle until a teacher corrects it" w
     tab.click("Record for Di")
     tab.click("Their own, #14")
     expect tab.texts(css("[role=tab] .badge")) == ["1", "0", "0", "3"]
+  })
+}
+
+test "a class sees a conflict over its calculator, though others have reported it" with test_tabs {
+  play(() => {
+    tab = checked_school("Di 11, Gus 11, Ed 16, Flo 16").open_tab("/check?show=conflicts")
+    expect tab.texts(css(".conflict .tag")) == ["#11", "#16"]
+    tab.type("Class", "Period 1")
+    expect tab.texts(css(".conflict .tag, .conflict li > .muted"))
+      == ["#11", "Borrowed #14", "No loan"]
   })
 }

@@ -16,7 +16,7 @@ test "a student reports on the keypad, and changes her answer" with test_tabs {
 
     for key in ["1", "9", "Erase", "2", "Send"] { tab.click(key) }
     expect tab.is_visible("You have #12, which isn't on loan to you")
-    expect named(teacher, "Ann").found == 12
+    expect named(teacher, "Ann").found == 12 and tab.is_visible("Sent now")
 
     tab.click("Change my answer")
     tab.click("I don't have one")

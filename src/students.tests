@@ -103,3 +103,15 @@ test "a teacher moves a student to another class, and then removes him" with tes
     expect tab.texts(css("tbody a")) == ["Ann", "Bo", "Cy"]
   })
 }
+
+test "the history says how a loan ended" with test_tabs {
+  play(() => {
+    (button, entry) =
+      each(("Returned", "Returned #11"), ("Wrong number", "#11 had been listed by mistake"))
+    teacher = small_school()
+    tab = teacher.open_tab("/students/{named(teacher, "Ann").id}")
+    tab.click(button)
+    tab.click("End the loan")
+    expect tab.texts(css(".history span")) == [Text(entry), "Borrowed #11"]
+  })
+}
