@@ -25,4 +25,12 @@
 ## Other rules
 - There is one check at a time, for the whole department. Starting one clears the reports of the last.
 - Closing a check stops students from reporting. Teachers can still record answers and settle mix-ups.
+- A student can report that she has no calculator. Any number is taken, even one that isn't on loan.
+- A student's latest answer counts, whether she or a teacher gave it. Giving the same answer again isn't a change.
+- A chain can't be accepted. It can be marked as handed over if its last student has no calculator, which leaves its first student with none.
+- A loan ends as returned, as lost or as a wrong number. The first two also clear any report of that calculator. One that another student has reported can't be marked as lost.
+- Lending a calculator to a student who had reported having none asks her to report again.
+- A student who has reported someone else's calculator can't be removed. Removing a student leaves her account.
+- A pasted list of up to 200 students is added whole, or not at all. Its names can't have digits, so that a missing comma is noticed.
+- A student is in one class. No two students share an email address, no two classmates share a name, and nor do two classes.
 - A calculator's number is a whole number from 1 to 999,999.
