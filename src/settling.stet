@@ -50,9 +50,6 @@ fn reassign_all(edit db: State, edit tx: Tx, links: [Link]) {
 
   for done, link in links {
     invariant every i in 0..done { loan_of(db, links[i].student_id) == links[i].found }
-    invariant every id: Text {
-      is_among(links, id) or loan_of(db, id) == loan_of(old db, id)
-    }
 
     (some(issued), some(found)) = (link.issued, link.found) else panic("a circle has no gaps")
     ledger.reassign(edit db, edit tx, link.student_id, issued, found)

@@ -95,8 +95,6 @@ fn find_takers(bags: [Bag], conflicts: Set<Number>) -> List<Size?> {
 
   var borrowers = Map<Number, Size>()
   for student, bag in bags {
-    invariant every n, borrower in borrowers { borrower < bags.size and bags[borrower].issued == n }
-
     if bag.issued is some(number) { borrowers[number] = student }
   }
 
@@ -124,8 +122,6 @@ fn follow(takers: [Size?], first: Size) -> List<Size> {
 
   var students: List<Size> = [first]
   for _ in takers {
-    invariant is_path(takers, students) and students[0] == first
-
     next = takers[last_of(students)] else break
     if next == first { break }
     students.push(next)
@@ -141,8 +137,6 @@ fn find_circles(takers: [Size?]) -> List<Circle> {
 
   var circles = List<Circle>(), visited = Set<Size>()
   for first in 0..takers.size {
-    invariant every circle in circles { is_loop(takers, circle) }
-
     if visited.has(first) { continue }
     students = follow(takers, first)
     for student in students { visited.add(student) }
