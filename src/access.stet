@@ -12,7 +12,7 @@ pub fn teacher(_: Staff) -> Viewer { Viewer { is_teacher: true, student_id: none
 
 // If the user isn't on a class list, this Viewer can open nothing.
 pub fn own_rows(db: State, user: User) -> Viewer {
-  claim not result.is_teacher
+  claim not result.is_teacher and result.student_id == db.student_id_of(user.id)
 
   Viewer { is_teacher: false, student_id: db.student_id_of(user.id) }
 }
