@@ -4,6 +4,8 @@
 // A student hands the calculator in her bag to whoever it was issued to, unless two students have
 // reported its number. Each then gives at most one calculator and gets at most one, so the
 // handovers can only form circles and chains.
+part proofs/tangle
+
 import ../share/limits { Number }
 
 // `found` is none if she hasn't reported, or has reported that she has no calculator.
@@ -52,9 +54,48 @@ spec fn is_circle(bags: [Bag], students: [Size]) -> Bool {
     and every i in 1..students.size { should_hand(bags, students[i - 1], students[i]) }
 }
 
-// No number may be issued twice. Each circle begins with its student who comes first in `bags`.
+// A circle could be written from any of its students. It's listed from the one who comes first.
+spec fn starts_at_lowest(students: [Size]) -> Bool {
+  every i in 1..students.size { students[0] < students[i] }
+}
+
+// The store's unique index on loans sees to this.
+spec fn is_each_issued_once(bags: [Bag]) -> Bool {
+  every a in 0..bags.size {
+    every b in 0..bags.size {
+      a == b or bags[a].issued is none or bags[a].issued != bags[b].issued
+    }
+  }
+}
+
+spec fn has_no_repeats(students: [Size]) -> Bool {
+  every i in 0..students.size {
+    every j in 0..i { students[i] != students[j] }
+  }
+}
+
+spec fn are_apart(these: [Size], those: [Size]) -> Bool {
+  every i in 0..these.size {
+    every j in 0..those.size { these[i] != those[j] }
+  }
+}
+
+spec fn has_nobody_twice(groups: [List<Size>]) -> Bool {
+  every a in 0..groups.size {
+    has_no_repeats(groups[a]) and every b in 0..a { are_apart(groups[a], groups[b]) }
+  }
+}
+
 pub fn untangle(bags: [Bag]) -> Tangle {
-  claim every circle in result.circles { is_circle(bags, circle) }
+  // Whatever is listed as a circle is one, and none is missed.
+  claim every circle in result.circles { is_circle(bags, circle) and starts_at_lowest(circle) }
+  claim if is_each_issued_once(bags) {
+    every circle: Circle {
+      if is_circle(bags, circle) and starts_at_lowest(circle) { result.circles.has(circle) }
+    }
+  }
+
+  claim has_nobody_twice(result.circles)
   claim every number: Number { result.conflicts.has(number) == is_disputed(bags, number) }
 
   conflicts = disputed_numbers(bags)
@@ -93,8 +134,20 @@ fn find_takers(bags: [Bag], conflicts: Set<Number>) -> List<Size?> {
     }
   }
 
+  claim every giver in 0..bags.size {
+    if result[giver] is none and bags[giver].found is some(number) {
+      bags[giver].issued == number
+        or conflicts.has(number)
+        or every other in 0..bags.size { bags[other].issued != number }
+    }
+  }
+
   var borrowers = Map<Number, Size>()
   for student, bag in bags {
+    invariant every other in 0..student {
+      if bags[other].issued is some(number) { borrowers.has(number) }
+    }
+
     if bag.issued is some(number) { borrowers[number] = student }
   }
 
@@ -104,49 +157,85 @@ fn find_takers(bags: [Bag], conflicts: Set<Number>) -> List<Size?> {
   })
 }
 
-spec fn is_path(takers: [Size?], students: [Size]) -> Bool {
-  students.size >= 1 and every i in 1..students.size {
-    students[i - 1] < takers.size and takers[students[i - 1]] == students[i]
-  }
-}
-
-spec fn is_loop(takers: [Size?], students: [Size]) -> Bool {
-  is_path(takers, students)
-    and last_of(students) < takers.size
-    and takers[last_of(students)] == students[0]
-}
-
 // Follows the handovers from `first`, until they stop or come back to her.
 fn follow(takers: [Size?], first: Size) -> List<Size> {
-  claim is_path(takers, result) and result[0] == first
+  proved require is_one_to_one(takers) and first < takers.size
+  claim is_path(takers, result) and result[0] == first and has_no_repeats(result)
+  claim is_loop(takers, result) or is_dead_end(takers, result)
 
   var students: List<Size> = [first]
-  for _ in takers {
+  for steps in 0..takers.size {
+    invariant students.size == steps + 1 and students[0] == first
+    invariant is_path(takers, students) and has_no_repeats(students)
+
     next = takers[last_of(students)] else break
     if next == first { break }
     students.push(next)
   }
 
+  // The loop can't run out, since that would take more students than there are.
+  proof path_fits(takers, students)
   students
 }
 
 fn last_of(students: [Size]) -> Size { students[students.size - 1] }
 
 fn find_circles(takers: [Size?]) -> List<Circle> {
-  claim every circle in result { is_loop(takers, circle) }
+  proved require is_one_to_one(takers)
+  claim every circle in result { is_loop(takers, circle) and starts_at_lowest(circle) }
+  claim every circle: Circle {
+    if is_loop(takers, circle) and starts_at_lowest(circle) { result.has(circle) }
+  }
+
+  claim has_nobody_twice(result)
 
   var circles = List<Circle>(), visited = Set<Size>()
   for first in 0..takers.size {
+    invariant every student in 0..first { visited.has(student) }
+    invariant is_closed(takers, visited)
+    invariant every circle in circles { is_loop(takers, circle) and starts_at_lowest(circle) }
+    invariant every circle in circles {
+      every student in circle { visited.has(student) }
+    }
+
+    invariant has_nobody_twice(circles)
+    invariant every circle: Circle {
+      if is_loop(takers, circle) and starts_at_lowest(circle) {
+        if circle[0] < first { circles.has(circle) } else { not visited.has(circle[0]) }
+      }
+    }
+
     if visited.has(first) { continue }
     students = follow(takers, first)
-    for student in students { visited.add(student) }
+    proof loop_is_new(takers, students, visited)
+    prove every circle: Circle {
+      if is_loop(takers, circle) and starts_at_lowest(circle) {
+        (if circle[0] == first { circle == students })
+          and (if circle[0] > first { not students.has(circle[0]) })
+      }
+    } by {
+      same_start_same_loop(takers, circle, students)
+      no_way_into_loop(takers, circle, students)
+    }
+
+    visit(edit visited, students)
     if takers[last_of(students)] == first { circles.push(students) }
   }
 
   circles
 }
 
+fn visit(edit visited: Set<Size>, students: [Size]) {
+  claim every student: Size {
+    visited.has(student) == ((old visited).has(student) or students.has(student))
+  }
+
+  for student in students { visited.add(student) }
+}
+
 fn find_chains(bags: [Bag], takers: [Size?], conflicts: Set<Number>) -> List<Chain> {
+  proved require is_one_to_one(takers) and takers.size == bags.size
+
   gets_one = Set.of(takers.filter_map(taker => taker))
   var chains = List<Chain>()
   for first, bag in bags {

@@ -1,0 +1,80 @@
+// Facts about paths, for the proofs in tangle.stet. `takers[giver]` is whom she hands hers to.
+part of tangle
+
+// Nobody is handed two calculators.
+spec fn is_one_to_one(takers: [Size?]) -> Bool {
+  every a in 0..takers.size {
+    if takers[a] is some(taker) {
+      taker < takers.size and every b in 0..takers.size { a == b or takers[b] != taker }
+    }
+  }
+}
+
+spec fn is_path(takers: [Size?], students: [Size]) -> Bool {
+  students.size >= 1
+    and (every i in 0..students.size { students[i] < takers.size })
+    and every i in 1..students.size { takers[students[i - 1]] == students[i] }
+}
+
+spec fn is_loop(takers: [Size?], students: [Size]) -> Bool {
+  is_path(takers, students) and takers[students[students.size - 1]] == students[0]
+}
+
+spec fn is_dead_end(takers: [Size?], students: [Size]) -> Bool {
+  is_path(takers, students) and takers[students[students.size - 1]] is none
+}
+
+// No handover leads out of this set.
+spec fn is_closed(takers: [Size?], students: Set<Size>) -> Bool {
+  every giver in 0..takers.size {
+    if students.has(giver) and takers[giver] is some(taker) { students.has(taker) }
+  }
+}
+
+proof fn path_fits(takers: [Size?], path: [Size]) {
+  require is_path(takers, path), has_no_repeats(path)
+  claim path.size <= takers.size
+
+  pigeonhole_in_range(path, student => student, 0, takers.size)
+}
+
+// If one of a loop's students had been visited, all those after her would be, round to its first.
+proof fn loop_is_new(takers: [Size?], path: [Size], visited: Set<Size>) {
+  require is_path(takers, path), is_closed(takers, visited), not visited.has(path[0])
+  claim if is_loop(takers, path) {
+    every i in 0..path.size { not visited.has(path[i]) }
+  }
+
+  if is_loop(takers, path) { unvisited_before(takers, path, visited, path.size - 1) }
+}
+
+proof fn unvisited_before(takers: [Size?], path: [Size], visited: Set<Size>, at: Int) {
+  require is_path(takers, path), is_closed(takers, visited)
+  require 0 <= at < path.size, not visited.has(path[at])
+  claim every i in 0..=at { not visited.has(path[i]) }
+
+  if at > 0 { unvisited_before(takers, path, visited, at - 1) }
+}
+
+proof fn same_start_same_loop(takers: [Size?], circle: [Size], path: [Size]) {
+  require is_loop(takers, circle), starts_at_lowest(circle), has_no_repeats(path)
+  require is_loop(takers, path) or is_dead_end(takers, path)
+  claim if circle[0] == path[0] { circle == path }
+
+  if circle[0] == path[0] {
+    prove every i in 0..min(circle.size, path.size) { circle[i] == path[i] }
+    prove circle.size == path.size
+  }
+}
+
+// Each of a loop's students is already handed a calculator from inside it.
+proof fn no_way_into_loop(takers: [Size?], circle: [Size], path: [Size]) {
+  require is_one_to_one(takers), is_loop(takers, circle), is_path(takers, path)
+  claim circle.has(path[0]) or are_apart(path, circle)
+
+  if not circle.has(path[0]) {
+    prove every i in 0..path.size {
+      every j in 0..circle.size { path[i] != circle[j] }
+    }
+  }
+}
