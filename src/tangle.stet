@@ -42,8 +42,8 @@ spec fn is_disputed(bags: [Bag], number: Number) -> Bool {
 spec fn should_hand(bags: [Bag], giver: Int, taker: Int) -> Bool {
   0 <= giver < bags.size
     and 0 <= taker < bags.size
-    and giver != taker
     and bags[giver].found is some(number)
+    and bags[giver].issued != number
     and bags[taker].issued == number
     and not is_disputed(bags, number)
 }
@@ -57,6 +57,38 @@ spec fn is_circle(bags: [Bag], students: [Size]) -> Bool {
 // A circle could be written from any of its students. It's listed from the one who comes first.
 spec fn starts_at_lowest(students: [Size]) -> Bool {
   every i in 1..students.size { students[0] < students[i] }
+}
+
+// Nobody can hand the first student of a chain her calculator, for the reason that it gives.
+spec fn starts_chain(bags: [Bag], first: Bag, start: ChainStart) -> Bool {
+  match start {
+    :unreported(number) => first.issued == number and every bag in bags { bag.found != number }
+    :disputed(number) => first.issued == number and is_disputed(bags, number)
+    :no_loan => first.issued is none
+  }
+}
+
+// Its last student has nobody to hand one to, for the reason that it gives.
+spec fn ends_chain(bags: [Bag], last: Bag, end: ChainEnd) -> Bool {
+  match end {
+    :not_reported => not last.has_reported
+    :empty_handed => last.has_reported and last.found is none
+    :not_on_loan(number) => last.found == number
+      and not is_disputed(bags, number)
+      and every bag in bags { bag.issued != number }
+    :disputed(number) => last.found == number and is_disputed(bags, number)
+  }
+}
+
+spec fn is_chain(bags: [Bag], chain: Chain) -> Bool {
+  Chain { students, start, end } = chain
+  students.size >= 1
+    and (every i in 0..students.size { students[i] < bags.size })
+    and (every i in 1..students.size { should_hand(bags, students[i - 1], students[i]) })
+    and starts_chain(bags, bags[students[0]], start)
+    and ends_chain(bags, bags[students[students.size - 1]], end)
+    and bags[students[0]].found != bags[students[0]].issued
+    and (students.size >= 2 or end is :empty_handed | :not_on_loan(_))
 }
 
 // The store's unique index on loans sees to this.
@@ -86,6 +118,13 @@ spec fn has_nobody_twice(groups: [List<Size>]) -> Bool {
   }
 }
 
+spec fn are_separate(chains: [Chain]) -> Bool {
+  every a in 0..chains.size {
+    has_no_repeats(chains[a].students)
+      and every b in 0..a { are_apart(chains[a].students, chains[b].students) }
+  }
+}
+
 pub fn untangle(bags: [Bag]) -> Tangle {
   // Whatever is listed as a circle is one, and none is missed.
   claim every circle in result.circles { is_circle(bags, circle) and starts_at_lowest(circle) }
@@ -95,12 +134,36 @@ pub fn untangle(bags: [Bag]) -> Tangle {
     }
   }
 
+  // The same goes for chains.
+  claim if is_each_issued_once(bags) {
+    every chain in result.chains { is_chain(bags, chain) }
+  }
+
+  claim if is_each_issued_once(bags) {
+    every chain: Chain {
+      if is_chain(bags, chain) { result.chains.has(chain) }
+    }
+  }
+
+  // No student is in two mix-ups, or twice in one.
   claim has_nobody_twice(result.circles)
+  claim are_separate(result.chains)
+  claim every circle in result.circles {
+    every chain in result.chains { are_apart(chain.students, circle) }
+  }
+
   claim every number: Number { result.conflicts.has(number) == is_disputed(bags, number) }
 
   conflicts = disputed_numbers(bags)
   takers = find_takers(bags, conflicts)
-  Tangle { circles: find_circles(takers), chains: find_chains(bags, takers, conflicts), conflicts }
+  (circles, chains) = (find_circles(takers), find_chains(bags, takers, conflicts))
+  prove every circle in circles {
+    every chain in chains { are_apart(chain.students, circle) }
+  } by {
+    no_way_into_loop(takers, circle, chain.students)
+  }
+
+  Tangle { circles, chains, conflicts }
 }
 
 fn disputed_numbers(bags: [Bag]) -> Set<Number> {
@@ -123,27 +186,12 @@ fn disputed_numbers(bags: [Bag]) -> Set<Number> {
 
 // Returns whom each student should hand her calculator to, if anyone.
 fn find_takers(bags: [Bag], conflicts: Set<Number>) -> List<Size?> {
-  claim result.size == bags.size
-  claim every giver in 0..bags.size {
-    if result[giver] is some(taker) {
-      taker < bags.size
-        and taker != giver
-        and bags[giver].found is some(number)
-        and bags[taker].issued == number
-        and not conflicts.has(number)
-    }
-  }
-
-  claim every giver in 0..bags.size {
-    if result[giver] is none and bags[giver].found is some(number) {
-      bags[giver].issued == number
-        or conflicts.has(number)
-        or every other in 0..bags.size { bags[other].issued != number }
-    }
-  }
+  proved require every number: Number { conflicts.has(number) == is_disputed(bags, number) }
+  claim are_takers(bags, result)
 
   var borrowers = Map<Number, Size>()
   for student, bag in bags {
+    invariant every number, other in borrowers { other < student and bags[other].issued == number }
     invariant every other in 0..student {
       if bags[other].issued is some(number) { borrowers.has(number) }
     }
@@ -234,21 +282,90 @@ fn visit(edit visited: Set<Size>, students: [Size]) {
 }
 
 fn find_chains(bags: [Bag], takers: [Size?], conflicts: Set<Number>) -> List<Chain> {
-  proved require is_one_to_one(takers) and takers.size == bags.size
+  proved require are_takers(bags, takers) and is_one_to_one(takers)
+  proved require every number: Number { conflicts.has(number) == is_disputed(bags, number) }
+  claim every chain in result { is_whole_path(takers, chain.students) }
+  claim are_separate(result)
+  claim if is_each_issued_once(bags) {
+    every chain in result { is_chain(bags, chain) }
+  }
 
-  gets_one = Set.of(takers.filter_map(taker => taker))
+  claim if is_each_issued_once(bags) {
+    every chain: Chain {
+      if is_chain(bags, chain) { result.has(chain) }
+    }
+  }
+
+  gets_one = all_takers(takers)
   var chains = List<Chain>()
   for first, bag in bags {
-    if gets_one.has(first) or bag.found == bag.issued { continue }
-    students = follow(takers, first)
-    end = chain_end(bags[last_of(students)], conflicts)
+    invariant every chain in chains {
+      is_whole_path(takers, chain.students) and chain.students[0] < first
+    }
 
-    // By herself, such a student is only late, or is already shown in a conflict.
-    if students.size == 1 and end is :not_reported | :disputed(_) { continue }
-    chains.push(Chain { students, start: chain_start(bag, conflicts), end })
+    invariant are_separate(chains)
+    invariant if is_each_issued_once(bags) {
+      every chain in chains { is_chain(bags, chain) }
+    }
+
+    invariant if is_each_issued_once(bags) {
+      every chain: Chain {
+        if is_chain(bags, chain) and chain.students[0] < first { chains.has(chain) }
+      }
+    }
+
+    if gets_one.has(first) or bag.found == bag.issued { continue }
+    chain = chain_from(bags, takers, conflicts, first) else continue
+    prove every earlier in chains { are_apart(chain.students, earlier.students) } by {
+      whole_paths_are_apart(takers, chain.students, earlier.students)
+    }
+
+    chains.push(chain)
   }
 
   chains
+}
+
+fn all_takers(takers: [Size?]) -> Set<Size> {
+  claim every student: Size { result.has(student) == is_handed_one(takers, student) }
+
+  Set.of(takers.filter_map(taker => taker))
+}
+
+// Returns the only chain that can begin with `first`.
+fn chain_from(bags: [Bag], takers: [Size?], conflicts: Set<Number>, first: Size) -> Chain? {
+  proved require are_takers(bags, takers) and is_one_to_one(takers)
+  proved require every number: Number { conflicts.has(number) == is_disputed(bags, number) }
+  proved require first < bags.size and not is_handed_one(takers, first)
+  proved require bags[first].found != bags[first].issued
+  claim if result is some(chain) {
+    is_whole_path(takers, chain.students)
+      and chain.students[0] == first
+      and has_no_repeats(chain.students)
+  }
+
+  claim if is_each_issued_once(bags) and result is some(chain) { is_chain(bags, chain) }
+  claim if is_each_issued_once(bags) {
+    every chain: Chain {
+      if is_chain(bags, chain) and chain.students[0] == first { result == chain }
+    }
+  }
+
+  students = follow(takers, first)
+  prove every chain: Chain {
+    if is_each_issued_once(bags) and is_chain(bags, chain) and chain.students[0] == first {
+      chain.students == students
+    }
+  } by {
+    chain_is_whole_path(bags, takers, chain)
+    same_start_same_path(takers, chain.students, students)
+  }
+
+  end = chain_end(bags[last_of(students)], conflicts)
+
+  // By herself, such a student is only late, or is already shown in a conflict.
+  if students.size == 1 and end is :not_reported | :disputed(_) { return none }
+  Chain { students, start: chain_start(bags[first], conflicts), end }
 }
 
 fn chain_start(first: Bag, conflicts: Set<Number>) -> ChainStart {

@@ -1,6 +1,17 @@
 // Facts about paths, for the proofs in tangle.stet. `takers[giver]` is whom she hands hers to.
 part of tangle
 
+// These are the handovers that the bags call for.
+spec fn are_takers(bags: [Bag], takers: [Size?]) -> Bool {
+  takers.size == bags.size and every giver in 0..bags.size {
+    if takers[giver] is some(taker) {
+      should_hand(bags, giver, taker)
+    } else {
+      every other in 0..bags.size { not should_hand(bags, giver, other) }
+    }
+  }
+}
+
 // Nobody is handed two calculators.
 spec fn is_one_to_one(takers: [Size?]) -> Bool {
   every a in 0..takers.size {
@@ -22,6 +33,15 @@ spec fn is_loop(takers: [Size?], students: [Size]) -> Bool {
 
 spec fn is_dead_end(takers: [Size?], students: [Size]) -> Bool {
   is_path(takers, students) and takers[students[students.size - 1]] is none
+}
+
+spec fn is_handed_one(takers: [Size?], student: Size) -> Bool {
+  any giver in 0..takers.size { takers[giver] == student }
+}
+
+// It can't be made longer at either end.
+spec fn is_whole_path(takers: [Size?], students: [Size]) -> Bool {
+  is_dead_end(takers, students) and not is_handed_one(takers, students[0])
 }
 
 // No handover leads out of this set.
@@ -76,5 +96,29 @@ proof fn no_way_into_loop(takers: [Size?], circle: [Size], path: [Size]) {
     prove every i in 0..path.size {
       every j in 0..circle.size { path[i] != circle[j] }
     }
+  }
+}
+
+proof fn chain_is_whole_path(bags: [Bag], takers: [Size?], chain: Chain) {
+  require are_takers(bags, takers), is_each_issued_once(bags), is_chain(bags, chain)
+  claim is_whole_path(takers, chain.students)
+}
+
+proof fn same_start_same_path(takers: [Size?], one: [Size], other: [Size]) {
+  require is_dead_end(takers, one), is_dead_end(takers, other), one[0] == other[0]
+  claim one == other
+
+  prove every i in 0..min(one.size, other.size) { one[i] == other[i] }
+  prove one.size == other.size
+}
+
+// Where two paths first met, a student would be handed two calculators.
+proof fn whole_paths_are_apart(takers: [Size?], one: [Size], other: [Size]) {
+  require is_one_to_one(takers), is_whole_path(takers, one), is_whole_path(takers, other)
+  require one[0] != other[0]
+  claim are_apart(one, other)
+
+  prove every i in 0..one.size {
+    every j in 0..other.size { one[i] != other[j] }
   }
 }
