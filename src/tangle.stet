@@ -125,6 +125,14 @@ spec fn are_separate(chains: [Chain]) -> Bool {
   }
 }
 
+spec fn is_in_circle(circles: [Circle], student: Size) -> Bool {
+  any circle in circles { circle.has(student) }
+}
+
+spec fn is_in_chain(chains: [Chain], student: Size) -> Bool {
+  any chain in chains { chain.students.has(student) }
+}
+
 pub fn untangle(bags: [Bag]) -> Tangle {
   // Whatever is listed as a circle is one, and none is missed.
   claim every circle in result.circles { is_circle(bags, circle) and starts_at_lowest(circle) }
@@ -145,6 +153,13 @@ pub fn untangle(bags: [Bag]) -> Tangle {
     }
   }
 
+  // However those are defined, a student who has another's calculator is never left out.
+  claim every giver in 0..bags.size {
+    if (any taker in 0..bags.size { should_hand(bags, giver, taker) }) {
+      is_in_circle(result.circles, giver) or is_in_chain(result.chains, giver)
+    }
+  }
+
   // No student is in two mix-ups, or twice in one.
   claim has_nobody_twice(result.circles)
   claim are_separate(result.chains)
@@ -161,6 +176,14 @@ pub fn untangle(bags: [Bag]) -> Tangle {
     every chain in chains { are_apart(chain.students, circle) }
   } by {
     no_way_into_loop(takers, circle, chain.students)
+  }
+
+  prove every path: List<Size> {
+    if is_dead_end(takers, path) and has_no_repeats(path) and path.size >= 2 {
+      every student in path { is_in_chain(chains, student) }
+    }
+  } by {
+    path_is_in_chain(takers, chains, path)
   }
 
   Tangle { circles, chains, conflicts }
@@ -236,6 +259,9 @@ fn find_circles(takers: [Size?]) -> List<Circle> {
   }
 
   claim has_nobody_twice(result)
+  claim every student in 0..takers.size {
+    is_in_circle(result, student) or leads_to_dead_end(takers, student)
+  }
 
   var circles = List<Circle>(), visited = Set<Size>()
   for first in 0..takers.size {
@@ -244,6 +270,12 @@ fn find_circles(takers: [Size?]) -> List<Circle> {
     invariant every circle in circles { is_loop(takers, circle) and starts_at_lowest(circle) }
     invariant every circle in circles {
       every student in circle { visited.has(student) }
+    }
+
+    invariant every student: Size {
+      if visited.has(student) {
+        is_in_circle(circles, student) or leads_to_dead_end(takers, student)
+      }
     }
 
     invariant has_nobody_twice(circles)
@@ -286,6 +318,7 @@ fn find_chains(bags: [Bag], takers: [Size?], conflicts: Set<Number>) -> List<Cha
   proved require every number: Number { conflicts.has(number) == is_disputed(bags, number) }
   claim every chain in result { is_whole_path(takers, chain.students) }
   claim are_separate(result)
+  claim has_every_start(takers, result, takers.size)
   claim if is_each_issued_once(bags) {
     every chain in result { is_chain(bags, chain) }
   }
@@ -304,6 +337,7 @@ fn find_chains(bags: [Bag], takers: [Size?], conflicts: Set<Number>) -> List<Cha
     }
 
     invariant are_separate(chains)
+    invariant has_every_start(takers, chains, first)
     invariant if is_each_issued_once(bags) {
       every chain in chains { is_chain(bags, chain) }
     }
@@ -344,6 +378,7 @@ fn chain_from(bags: [Bag], takers: [Size?], conflicts: Set<Number>, first: Size)
       and has_no_repeats(chain.students)
   }
 
+  claim if takers[first] is not none { result is not none }
   claim if is_each_issued_once(bags) and result is some(chain) { is_chain(bags, chain) }
   claim if is_each_issued_once(bags) {
     every chain: Chain {

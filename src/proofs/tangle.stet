@@ -44,6 +44,23 @@ spec fn is_whole_path(takers: [Size?], students: [Size]) -> Bool {
   is_dead_end(takers, students) and not is_handed_one(takers, students[0])
 }
 
+spec fn leads_to_dead_end(takers: [Size?], student: Size) -> Bool {
+  any path: List<Size> {
+    is_dead_end(takers, path) and has_no_repeats(path) and path.has(student)
+  }
+}
+
+// Each of the first `count` students begins a chain, if she gives a calculator and gets none.
+spec fn has_every_start(takers: [Size?], chains: [Chain], count: Int) -> Bool {
+  require count <= takers.size
+
+  every first in 0..count {
+    if takers[first] is not none and not is_handed_one(takers, first) {
+      any chain in chains { chain.students.first() == first }
+    }
+  }
+}
+
 // No handover leads out of this set.
 spec fn is_closed(takers: [Size?], students: Set<Size>) -> Bool {
   every giver in 0..takers.size {
@@ -120,5 +137,27 @@ proof fn whole_paths_are_apart(takers: [Size?], one: [Size], other: [Size]) {
 
   prove every i in 0..one.size {
     every j in 0..other.size { one[i] != other[j] }
+  }
+}
+
+// Going back from giver to giver has to stop, and a chain begins there.
+proof fn path_is_in_chain(takers: [Size?], chains: [Chain], path: [Size]) {
+  require is_dead_end(takers, path), has_no_repeats(path), path.size >= 2
+  require has_every_start(takers, chains, takers.size)
+  require every chain in chains { is_whole_path(takers, chain.students) }
+  claim every student in path { is_in_chain(chains, student) }
+  decreases max(takers.size - path.size, 0)
+
+  if takers.find_where(taker => taker == path[0]) is some(giver) {
+    longer = [giver] + path
+    prove is_dead_end(takers, longer)
+    prove every i in 0..path.size { path[i] != giver } by {
+      prove i == path.size - 1 or takers[path[i]] == path[i + 1]
+    }
+
+    path_fits(takers, longer)
+    path_is_in_chain(takers, chains, longer)
+  } else if chains.first_where(chain => chain.students.first() == path[0]) is some(chain) {
+    same_start_same_path(takers, chain.students, path)
   }
 }
