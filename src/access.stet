@@ -6,7 +6,7 @@ import ./rows { Class, Entry, Loan, Report, Student }
 import ./state { State }
 
 // Only this module can make one, so a query can't look as someone else.
-pub check Viewer { is_teacher: Bool, pub readonly student_id: Text? }
+pub check Viewer { pub readonly is_teacher: Bool, pub readonly student_id: Text? }
 
 pub fn teacher(_: Staff) -> Viewer { Viewer { is_teacher: true, student_id: none } }
 

@@ -1,7 +1,10 @@
 // The circles, chains and conflicts among the saved reports, with the students who are in them.
+part proofs/mixups
+
 import ../share/limits { Number }
 import ./access { Viewer }
 import ./borrowers { Borrower }
+import ./facts
 import ./state { State }
 import ./tangle { Bag, ChainEnd, ChainStart }
 
@@ -29,32 +32,102 @@ pub fn link_of(db: State, viewer: Viewer, student_id: Str) -> Link {
   Link { student_id, issued: loan?.number, found: report?.found, revision: report?.revision }
 }
 
-fn Link.bag(self) -> Bag {
-  Bag { issued: @issued, found: @found, has_reported: @revision is not none }
+fn bags_of(links: [Link]) -> List<Bag> {
+  claim are_their_bags(links, result)
+
+  var bags = List<Bag>()
+  for link in links {
+    bags.push(Bag {
+      issued: link.issued,
+      found: link.found,
+      has_reported: link.revision is not none,
+    })
+  }
+
+  bags
+}
+
+// These are in the order of their ids, so renaming a student doesn't change where a circle begins.
+fn everyone(db: State, viewer: Viewer) -> List<Link> {
+  proved require viewer.is_teacher
+  claim is_everyone(db, result)
+
+  db.students.all().keys().map(id => link_of(db, viewer, id))
 }
 
 pub fn find(db: State, viewer: Viewer) -> Mixups {
-  // These are in the order of their ids, so renaming a student doesn't change where a circle
-  // begins.
-  links = db.students.all().keys().map(id => link_of(db, viewer, id))
-  found = tangle.untangle(links.map(link => link.bag()))
-  Mixups {
-    circles: found.circles.map(circle => Circle {
-      id: links[circle[0]].student_id,
-      students: circle.map(at => borrowers.one(db, viewer, links[at].student_id)),
-      links: circle.map(at => links[at]),
-    }),
-    chains: found.chains.map(chain => Chain {
-      id: links[chain.students[0]].student_id,
-      students: chain.students.map(at => borrowers.one(db, viewer, links[at].student_id)),
-      links: chain.students.map(at => links[at]),
-      start: chain.start,
-      end: chain.end,
-    }),
-    conflicts: found.conflicts.keys().sorted().map(number => Conflict {
-      number,
-      owner: borrowers.of_number(db, viewer, number),
-      students: borrowers.holding(db, viewer, number),
-    }),
+  proved require viewer.is_teacher
+  claim if facts.is_consistent(db) { succeeds }
+
+  // The circles are just those that the saved loans and reports make.
+  claim if succeeds {
+    every circle in result.circles { facts.is_circle(db, circle.links) }
+  }
+
+  claim if succeeds and facts.is_consistent(db) {
+    every chosen: List<Link> {
+      if facts.is_circle(db, chosen) {
+        any circle in result.circles { circle.links == chosen }
+      }
+    }
+  }
+
+  links = everyone(db, viewer)
+  bags = bags_of(links)
+  prove if facts.is_consistent(db) { tangle.is_each_issued_once(bags) }
+  found = tangle.untangle(bags)
+  var circles = List<Circle>(), chains = List<Chain>(), conflicts = List<Conflict>()
+  for done, places in found.circles {
+    invariant circles.size == done
+    invariant every i in 0..done { are_at(links, found.circles[i], circles[i].links) }
+
+    circles.push(circle_of(db, viewer, links, places))
+  }
+
+  proof same_circles(db, links, bags, found.circles, circles)
+  for chain in found.chains { chains.push(chain_of(db, viewer, links, chain)) }
+  for number in found.conflicts.keys().sorted() {
+    conflicts.push(conflict_over(db, viewer, number))
+  }
+
+  Mixups { circles, chains, conflicts }
+}
+
+fn circle_of(db: State, viewer: Viewer, all: [Link], places: [Size]) -> Circle {
+  proved require viewer.is_teacher and is_everyone(db, all)
+  claim succeeds and are_at(all, places, result.links)
+
+  links = places.map(at => all[at])
+  Circle { id: links[0].student_id, students: students_of(db, viewer, links), links }
+}
+
+fn chain_of(db: State, viewer: Viewer, all: [Link], chain: tangle.Chain) -> Chain {
+  proved require viewer.is_teacher and is_everyone(db, all)
+  claim succeeds
+
+  links = chain.students.map(at => all[at])
+  Chain {
+    id: links[0].student_id,
+    students: students_of(db, viewer, links),
+    links,
+    start: chain.start,
+    end: chain.end,
+  }
+}
+
+fn students_of(db: State, viewer: Viewer, links: [Link]) -> List<Borrower> {
+  proved require viewer.is_teacher and every link in links { facts.is_student(db, link.student_id) }
+  claim succeeds
+
+  links.map(link => borrowers.one(db, viewer, link.student_id))
+}
+
+fn conflict_over(db: State, viewer: Viewer, number: Number) -> Conflict {
+  claim if viewer.is_teacher and facts.is_consistent(db) { succeeds }
+
+  Conflict {
+    number,
+    owner: borrowers.of_number(db, viewer, number),
+    students: borrowers.holding(db, viewer, number),
   }
 }

@@ -39,7 +39,7 @@ spec fn is_disputed(bags: [Bag], number: Number) -> Bool {
   is_reported_twice(bags, bags.size, number)
 }
 
-spec fn should_hand(bags: [Bag], giver: Int, taker: Int) -> Bool {
+pub spec fn should_hand(bags: [Bag], giver: Int, taker: Int) -> Bool {
   0 <= giver < bags.size
     and 0 <= taker < bags.size
     and bags[giver].found is some(number)
@@ -48,14 +48,14 @@ spec fn should_hand(bags: [Bag], giver: Int, taker: Int) -> Bool {
     and not is_disputed(bags, number)
 }
 
-spec fn is_circle(bags: [Bag], students: [Size]) -> Bool {
+pub spec fn is_circle(bags: [Bag], students: [Size]) -> Bool {
   students.size >= 2
     and should_hand(bags, students[students.size - 1], students[0])
     and every i in 1..students.size { should_hand(bags, students[i - 1], students[i]) }
 }
 
 // A circle could be written from any of its students. It's listed from the one who comes first.
-spec fn starts_at_lowest(students: [Size]) -> Bool {
+pub spec fn starts_at_lowest(students: [Size]) -> Bool {
   every i in 1..students.size { students[0] < students[i] }
 }
 
@@ -92,7 +92,7 @@ spec fn is_chain(bags: [Bag], chain: Chain) -> Bool {
 }
 
 // The store's unique index on loans sees to this.
-spec fn is_each_issued_once(bags: [Bag]) -> Bool {
+pub spec fn is_each_issued_once(bags: [Bag]) -> Bool {
   every a in 0..bags.size {
     every b in 0..bags.size {
       a == b or bags[a].issued is none or bags[a].issued != bags[b].issued

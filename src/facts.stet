@@ -1,0 +1,70 @@
+// What the claims say about the saved rows. These read the rows for themselves, and share nothing
+// with the code that they judge.
+import server/private_rows
+import ../share/limits { Number }
+import ./mixups { Link }
+import ./rows { Report }
+import ./state { State }
+
+pub spec fn loan_of(db: State, student_id: Str) -> Number? {
+  stored = try db.loans.row(student_id)
+  stored.read(private_rows.read_as(stored.owner))?.number
+}
+
+pub spec fn found_by(db: State, student_id: Str) -> Number? {
+  stored = try db.reports.row(student_id)
+  stored.read(private_rows.read_as(stored.owner))?.found
+}
+
+pub spec fn revision_of(db: State, student_id: Str) -> Text? {
+  stored = try db.reports.row(student_id)
+  stored.read(private_rows.read_as(stored.owner))?.revision
+}
+
+pub spec fn is_student(db: State, id: Str) -> Bool { db.students.row(id) is not none }
+
+pub spec fn is_among(links: [Link], student_id: Str) -> Bool {
+  any link in links { link.student_id == student_id }
+}
+
+// She's on a class list, and her loan and her report are as the link says.
+pub spec fn is_current(db: State, link: Link) -> Bool {
+  is_student(db, link.student_id)
+    and link.issued == loan_of(db, link.student_id)
+    and link.found == found_by(db, link.student_id)
+    and link.revision == revision_of(db, link.student_id)
+}
+
+// She has reported a number, and no second student has.
+pub spec fn is_undisputed(db: State, link: Link) -> Bool {
+  link.found is not none and every id: Text {
+    if is_student(db, id) and id != link.student_id { found_by(db, id) != link.found }
+  }
+}
+
+pub spec fn should_hand(db: State, giver: Link, taker: Link) -> Bool {
+  giver.found == taker.issued and giver.found != giver.issued and is_undisputed(db, giver)
+}
+
+// Each student but the last has the next one's calculator.
+pub spec fn are_handovers(db: State, links: [Link]) -> Bool {
+  (every i in 0..links.size { is_current(db, links[i]) })
+    and every i in 1..links.size { should_hand(db, links[i - 1], links[i]) }
+}
+
+// It's written from the student whose id is lowest.
+pub spec fn is_circle(db: State, links: [Link]) -> Bool {
+  links.size >= 2
+    and are_handovers(db, links)
+    and should_hand(db, links[links.size - 1], links[0])
+    and every i in 1..links.size { links[0].student_id < links[i].student_id }
+}
+
+// `State.invariants` and the unique index on loans keep this true of all that's saved.
+pub spec fn is_consistent(db: State) -> Bool {
+  (every id: Text {
+    is_student(db, id) or (db.loans.row(id) is none and db.reports.row(id) is none)
+  }) and every a: Text {
+    every b: Text { a == b or loan_of(db, a) is none or loan_of(db, a) != loan_of(db, b) }
+  }
+}

@@ -1,0 +1,103 @@
+// Carries what's proved about positions in a list of bags over to the saved rows.
+part of mixups
+
+// These are all the students, in the order of their ids.
+spec fn is_everyone(db: State, links: [Link]) -> Bool {
+  (every i in 0..links.size { facts.is_current(db, links[i]) })
+    and (every id: Text {
+      if facts.is_student(db, id) { facts.is_among(links, id) }
+    })
+    and every i in 0..links.size {
+      every j in 0..i { links[j].student_id < links[i].student_id }
+    }
+}
+
+spec fn are_their_bags(links: [Link], bags: [Bag]) -> Bool {
+  bags.size == links.size and every i in 0..links.size {
+    bags[i].issued == links[i].issued
+      and bags[i].found == links[i].found
+      and bags[i].has_reported == (links[i].revision is not none)
+  }
+}
+
+spec fn are_at(links: [Link], places: [Size], chosen: [Link]) -> Bool {
+  chosen.size == places.size
+    and every i in 0..places.size { places[i] < links.size and chosen[i] == links[places[i]] }
+}
+
+spec fn place_of(links: List<Link>, student_id: Str) -> Size {
+  require links.size <= 1 << 56
+  claim if facts.is_among(links, student_id) {
+    result < links.size and links[result].student_id == student_id
+  }
+
+  links.find_where(link => link.student_id == student_id) else 0
+}
+
+proof fn same_handover(db: State, links: [Link], bags: [Bag], giver: Size, taker: Size) {
+  require is_everyone(db, links), are_their_bags(links, bags)
+  require giver < links.size, taker < links.size
+  claim tangle.should_hand(bags, giver, taker) == facts.should_hand(db, links[giver], links[taker])
+}
+
+proof fn same_circle(db: State, links: [Link], bags: [Bag], places: [Size], chosen: [Link]) {
+  require is_everyone(db, links), are_their_bags(links, bags), are_at(links, places, chosen)
+  claim facts.is_circle(db, chosen)
+    == (tangle.is_circle(bags, places) and tangle.starts_at_lowest(places))
+
+  if places.size >= 2 {
+    same_handover(db, links, bags, places[places.size - 1], places[0])
+    prove every i in 1..places.size {
+      tangle.should_hand(bags, places[i - 1], places[i])
+        == facts.should_hand(db, chosen[i - 1], chosen[i])
+    } by {
+      same_handover(db, links, bags, places[i - 1], places[i])
+    }
+
+    prove every i in 1..places.size {
+      (places[0] < places[i]) == (chosen[0].student_id < chosen[i].student_id)
+    }
+  }
+}
+
+proof fn same_circles(
+  db: State,
+  links: List<Link>,
+  bags: [Bag],
+  found: [tangle.Circle],
+  circles: [Circle],
+) {
+  require links.size <= 1 << 56
+  require is_everyone(db, links), are_their_bags(links, bags)
+  require circles.size == found.size
+  require every i in 0..found.size { are_at(links, found[i], circles[i].links) }
+  require every places in found {
+    tangle.is_circle(bags, places) and tangle.starts_at_lowest(places)
+  }
+
+  require if facts.is_consistent(db) {
+    every places: tangle.Circle {
+      if tangle.is_circle(bags, places) and tangle.starts_at_lowest(places) { found.has(places) }
+    }
+  }
+
+  claim every circle in circles { facts.is_circle(db, circle.links) }
+  claim every chosen: List<Link> {
+    if facts.is_consistent(db) and facts.is_circle(db, chosen) {
+      any circle in circles { circle.links == chosen }
+    }
+  } by {
+    places = chosen.map(link => place_of(links, link.student_id))
+    same_circle(db, links, bags, places, chosen)
+    prove found.has(places)
+    prove every i in 0..found.size {
+      if found[i] == places { circles[i].links == chosen }
+    } by {
+      prove every j in 0..chosen.size { circles[i].links[j] == chosen[j] }
+    }
+  }
+
+  prove every i in 0..circles.size { facts.is_circle(db, circles[i].links) } by {
+    same_circle(db, links, bags, found[i], circles[i].links)
+  }
+}
