@@ -1,8 +1,8 @@
 // The two ways in which a teacher settles a mix-up.
 import calls { Seen }
 import server/backend { Staff, Tx }
-import server/private_rows
 import ./access { Viewer }
+import ./facts { is_among, loan_of }
 import ./ledger
 import ./mixups { Link, link_of }
 import ./reports
@@ -12,9 +12,16 @@ const has_changed = "A report or a loan has changed since you saw this mix-up, s
 
 // Each student in a circle keeps the calculator that she has.
 export mutation accept(staff: Staff, edit db: State, edit tx: Tx, seen: Seen<List<Link>>) {
-  // No report in the circle has changed since the teacher saw it.
+  // Every circle is accepted, and nothing else is.
+  claim if succeeds { facts.is_circle(old db, seen.value) }
+  claim if facts.is_consistent(old db) and facts.is_circle(old db, seen.value) { succeeds }
+
+  // No report in it has changed since the teacher saw it, and no second student has reported one of
+  // its numbers.
   claim if succeeds {
-    every link in seen.value { is_as_reported(old db, link) }
+    every link in seen.value {
+      facts.is_current(old db, link) and facts.is_undisputed(old db, link)
+    }
   }
 
   // Each of its students now has the calculator that she reported on loan.
@@ -27,12 +34,23 @@ export mutation accept(staff: Staff, edit db: State, edit tx: Tx, seen: Seen<Lis
     is_among(seen.value, id) or loan_of(db, id) == loan_of(old db, id)
   }
 
+  // No calculator ends up on loan to two students.
+  claim if facts.is_consistent(old db) { facts.is_consistent(db) }
+
+  // Only loans and their history change, and nothing does if it's refused.
+  claim identical(db, State { ..old db, loans: db.loans, history: db.history })
+  claim if fails { identical(db, old db) }
+
   viewer = access.teacher(staff)
   check_links(db, viewer, seen)
 
   // Its links can be as they were while someone outside it has reported one of its numbers.
   if not mixups.find(db, viewer).circles.any(circle => circle.links == seen.value) {
     fail calls.invalid(has_changed)
+  }
+
+  prove every i in 0..seen.value.size {
+    seen.value[i].found == seen.value[if i + 1 < seen.value.size { i + 1 } else { 0 }].issued
   }
 
   reassign_all(edit db, edit tx, seen.value)
@@ -47,6 +65,8 @@ fn reassign_all(edit db: State, edit tx: Tx, links: [Link]) {
   claim every id: Text {
     is_among(links, id) or loan_of(db, id) == loan_of(old db, id)
   }
+
+  claim identical(db, State { ..old db, loans: db.loans, history: db.history })
 
   for done, link in links {
     invariant every i in 0..done { loan_of(db, links[i].student_id) == links[i].found }
@@ -79,24 +99,9 @@ export mutation hand_back(staff: Staff, edit db: State, edit tx: Tx, seen: Seen<
 }
 
 fn check_links(db: State, viewer: Viewer, seen: Seen<List<Link>>) {
+  proved require viewer.is_teacher
+  claim if every link in seen.value { facts.is_current(db, link) } { succeeds }
+
   current = seen.value.map(link => link_of(db, viewer, link.student_id))
   seen.check_unchanged(current, message: has_changed)
-}
-
-// ## For the claims, which read the saved rows for themselves
-
-spec fn loan_of(db: State, student_id: Str) -> Int? {
-  stored = try db.loans.row(student_id)
-  stored.read(private_rows.read_as(stored.owner))?.number
-}
-
-spec fn is_as_reported(db: State, link: Link) -> Bool {
-  db.reports.row(link.student_id) is some(stored)
-    and stored.read(private_rows.read_as(stored.owner)) is some(report)
-    and link.found == report.found
-    and link.revision == report.revision
-}
-
-spec fn is_among(links: [Link], student_id: Str) -> Bool {
-  any link in links { link.student_id == student_id }
 }
