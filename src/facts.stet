@@ -5,6 +5,7 @@ import ../share/limits { Number }
 import ./mixups { Link }
 import ./rows { Report }
 import ./state { State }
+import ./tangle { ChainEnd, ChainStart }
 
 pub spec fn loan_of(db: State, student_id: Str) -> Number? {
   stored = try db.loans.row(student_id)
@@ -58,6 +59,48 @@ pub spec fn is_circle(db: State, links: [Link]) -> Bool {
     and are_handovers(db, links)
     and should_hand(db, links[links.size - 1], links[0])
     and every i in 1..links.size { links[0].student_id < links[i].student_id }
+}
+
+pub spec fn is_disputed(db: State, number: Number) -> Bool {
+  any a: Text {
+    any b: Text {
+      a != b
+        and is_student(db, a)
+        and is_student(db, b)
+        and found_by(db, a) == number
+        and found_by(db, b) == number
+    }
+  }
+}
+
+pub spec fn starts_chain(db: State, first: Link, start: ChainStart) -> Bool {
+  match start {
+    :unreported(number) => first.issued == number
+      and every id: Text { not is_student(db, id) or found_by(db, id) != number }
+    :disputed(number) => first.issued == number and is_disputed(db, number)
+    :no_loan => first.issued is none
+  }
+}
+
+pub spec fn ends_chain(db: State, last: Link, end: ChainEnd) -> Bool {
+  match end {
+    :not_reported => last.revision is none
+    :empty_handed => last.revision is not none and last.found is none
+    :not_on_loan(number) => last.found == number
+      and not is_disputed(db, number)
+      and every id: Text { not is_student(db, id) or loan_of(db, id) != number }
+    :disputed(number) => last.found == number and is_disputed(db, number)
+  }
+}
+
+// A student by herself is a chain only if she has no calculator, or one that isn't on loan.
+pub spec fn is_chain(db: State, links: [Link], start: ChainStart, end: ChainEnd) -> Bool {
+  links.size >= 1
+    and are_handovers(db, links)
+    and starts_chain(db, links[0], start)
+    and ends_chain(db, links[links.size - 1], end)
+    and links[0].found != links[0].issued
+    and (links.size >= 2 or end is :empty_handed | :not_on_loan(_))
 }
 
 // `State.invariants` and the unique index on loans keep this true of all that's saved.

@@ -55,6 +55,23 @@ fn everyone(db: State, viewer: Viewer) -> List<Link> {
   db.students.all().keys().map(id => link_of(db, viewer, id))
 }
 
+pub spec fn are_the_chains(db: State, chains: [Chain]) -> Bool {
+  (every chain in chains { facts.is_chain(db, chain.links, chain.start, chain.end) })
+    and every links: List<Link> {
+      every start: ChainStart {
+        every end: ChainEnd {
+          if facts.is_chain(db, links, start, end) { has_chain(chains, links, start, end) }
+        }
+      }
+    }
+}
+
+pub spec fn has_chain(chains: [Chain], links: [Link], start: ChainStart, end: ChainEnd) -> Bool {
+  any chain in chains {
+    chain.links == links and chain.start == start and chain.end == end
+  }
+}
+
 pub fn find(db: State, viewer: Viewer) -> Mixups {
   proved require viewer.is_teacher
   claim if facts.is_consistent(db) { succeeds }
@@ -72,11 +89,20 @@ pub fn find(db: State, viewer: Viewer) -> Mixups {
     }
   }
 
+  // So are the chains and the conflicts.
+  claim if succeeds and facts.is_consistent(db) { are_the_chains(db, result.chains) }
+  claim if succeeds {
+    every number: Number {
+      (any conflict in result.conflicts { conflict.number == number })
+        == facts.is_disputed(db, number)
+    }
+  }
+
   links = everyone(db, viewer)
   bags = bags_of(links)
   prove if facts.is_consistent(db) { tangle.is_each_issued_once(bags) }
   found = tangle.untangle(bags)
-  var circles = List<Circle>(), chains = List<Chain>(), conflicts = List<Conflict>()
+  var circles = List<Circle>(), chains = List<Chain>()
   for done, places in found.circles {
     invariant circles.size == done
     invariant every i in 0..done { are_at(links, found.circles[i], circles[i].links) }
@@ -85,11 +111,22 @@ pub fn find(db: State, viewer: Viewer) -> Mixups {
   }
 
   proof same_circles(db, links, bags, found.circles, circles)
-  for chain in found.chains { chains.push(chain_of(db, viewer, links, chain)) }
-  for number in found.conflicts.keys().sorted() {
-    conflicts.push(conflict_over(db, viewer, number))
+  for done, chain in found.chains {
+    invariant chains.size == done
+    invariant every i in 0..done { shows(links, found.chains[i], chains[i]) }
+
+    chains.push(chain_of(db, viewer, links, chain))
   }
 
+  prove if facts.is_consistent(db) { are_the_chains(db, chains) } by {
+    same_chains(db, links, bags, found.chains, chains)
+  }
+
+  prove every number: Number { found.conflicts.has(number) == facts.is_disputed(db, number) } by {
+    same_dispute(db, links, bags, number)
+  }
+
+  conflicts = conflicts_over(db, viewer, found.conflicts)
   Mixups { circles, chains, conflicts }
 }
 
@@ -103,7 +140,7 @@ fn circle_of(db: State, viewer: Viewer, all: [Link], places: [Size]) -> Circle {
 
 fn chain_of(db: State, viewer: Viewer, all: [Link], chain: tangle.Chain) -> Chain {
   proved require viewer.is_teacher and is_everyone(db, all)
-  claim succeeds
+  claim succeeds and shows(all, chain, result)
 
   links = chain.students.map(at => all[at])
   Chain {
@@ -120,6 +157,25 @@ fn students_of(db: State, viewer: Viewer, links: [Link]) -> List<Borrower> {
   claim succeeds
 
   links.map(link => borrowers.one(db, viewer, link.student_id))
+}
+
+fn conflicts_over(db: State, viewer: Viewer, numbers: Set<Number>) -> List<Conflict> {
+  claim if viewer.is_teacher and facts.is_consistent(db) { succeeds }
+  claim if succeeds {
+    every number: Number {
+      (any conflict in result { conflict.number == number }) == numbers.has(number)
+    }
+  }
+
+  sorted = numbers.keys().sorted()
+  var conflicts = List<Conflict>()
+  for done, number in sorted {
+    invariant conflicts.size == done and every i in 0..done { conflicts[i].number == sorted[i] }
+
+    conflicts.push(conflict_over(db, viewer, number))
+  }
+
+  conflicts
 }
 
 fn conflict_over(db: State, viewer: Viewer, number: Number) -> Conflict {

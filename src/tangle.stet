@@ -35,7 +35,7 @@ spec fn is_reported_twice(bags: [Bag], count: Int, number: Number) -> Bool {
   }
 }
 
-spec fn is_disputed(bags: [Bag], number: Number) -> Bool {
+pub spec fn is_disputed(bags: [Bag], number: Number) -> Bool {
   is_reported_twice(bags, bags.size, number)
 }
 
@@ -60,7 +60,7 @@ pub spec fn starts_at_lowest(students: [Size]) -> Bool {
 }
 
 // Nobody can hand the first student of a chain her calculator, for the reason that it gives.
-spec fn starts_chain(bags: [Bag], first: Bag, start: ChainStart) -> Bool {
+pub spec fn starts_chain(bags: [Bag], first: Bag, start: ChainStart) -> Bool {
   match start {
     :unreported(number) => first.issued == number and every bag in bags { bag.found != number }
     :disputed(number) => first.issued == number and is_disputed(bags, number)
@@ -69,7 +69,7 @@ spec fn starts_chain(bags: [Bag], first: Bag, start: ChainStart) -> Bool {
 }
 
 // Its last student has nobody to hand one to, for the reason that it gives.
-spec fn ends_chain(bags: [Bag], last: Bag, end: ChainEnd) -> Bool {
+pub spec fn ends_chain(bags: [Bag], last: Bag, end: ChainEnd) -> Bool {
   match end {
     :not_reported => not last.has_reported
     :empty_handed => last.has_reported and last.found is none
@@ -80,7 +80,7 @@ spec fn ends_chain(bags: [Bag], last: Bag, end: ChainEnd) -> Bool {
   }
 }
 
-spec fn is_chain(bags: [Bag], chain: Chain) -> Bool {
+pub spec fn is_chain(bags: [Bag], chain: Chain) -> Bool {
   Chain { students, start, end } = chain
   students.size >= 1
     and (every i in 0..students.size { students[i] < bags.size })

@@ -25,6 +25,12 @@ spec fn are_at(links: [Link], places: [Size], chosen: [Link]) -> Bool {
     and every i in 0..places.size { places[i] < links.size and chosen[i] == links[places[i]] }
 }
 
+spec fn shows(links: [Link], found: tangle.Chain, chain: Chain) -> Bool {
+  are_at(links, found.students, chain.links)
+    and chain.start == found.start
+    and chain.end == found.end
+}
+
 spec fn place_of(links: List<Link>, student_id: Str) -> Size {
   require links.size <= 1 << 56
   claim if facts.is_among(links, student_id) {
@@ -99,5 +105,85 @@ proof fn same_circles(
 
   prove every i in 0..circles.size { facts.is_circle(db, circles[i].links) } by {
     same_circle(db, links, bags, found[i], circles[i].links)
+  }
+}
+
+proof fn same_dispute(db: State, links: [Link], bags: [Bag], number: Number) {
+  require is_everyone(db, links), are_their_bags(links, bags)
+  claim tangle.is_disputed(bags, number) == facts.is_disputed(db, number)
+}
+
+proof fn same_start(db: State, links: [Link], bags: [Bag], first: Size, start: ChainStart) {
+  require is_everyone(db, links), are_their_bags(links, bags), first < links.size
+  claim tangle.starts_chain(bags, bags[first], start) == facts.starts_chain(db, links[first], start)
+
+  if start is :disputed(number) { same_dispute(db, links, bags, number) }
+}
+
+proof fn same_end(db: State, links: [Link], bags: [Bag], last: Size, end: ChainEnd) {
+  require is_everyone(db, links), are_their_bags(links, bags), last < links.size
+  claim tangle.ends_chain(bags, bags[last], end) == facts.ends_chain(db, links[last], end)
+
+  if end is :disputed(number) | :not_on_loan(number) { same_dispute(db, links, bags, number) }
+}
+
+proof fn same_chain(db: State, links: [Link], bags: [Bag], chain: tangle.Chain, chosen: [Link]) {
+  require is_everyone(db, links), are_their_bags(links, bags), are_at(links, chain.students, chosen)
+  claim facts.is_chain(db, chosen, chain.start, chain.end) == tangle.is_chain(bags, chain)
+
+  places = chain.students
+  if places.size >= 1 {
+    same_start(db, links, bags, places[0], chain.start)
+    same_end(db, links, bags, places[places.size - 1], chain.end)
+    prove every i in 1..places.size {
+      tangle.should_hand(bags, places[i - 1], places[i])
+        == facts.should_hand(db, chosen[i - 1], chosen[i])
+    } by {
+      same_handover(db, links, bags, places[i - 1], places[i])
+    }
+  }
+}
+
+proof fn same_chains(
+  db: State,
+  links: List<Link>,
+  bags: [Bag],
+  found: [tangle.Chain],
+  chains: [Chain],
+) {
+  require links.size <= 1 << 56
+  require is_everyone(db, links), are_their_bags(links, bags)
+  require chains.size == found.size, every i in 0..found.size { shows(links, found[i], chains[i]) }
+  require every chain in found { tangle.is_chain(bags, chain) }
+  require every chain: tangle.Chain {
+    if tangle.is_chain(bags, chain) { found.has(chain) }
+  }
+
+  claim are_the_chains(db, chains)
+
+  prove every i, chain in chains { facts.is_chain(db, chain.links, chain.start, chain.end) } by {
+    same_chain(db, links, bags, found[i], chain.links)
+  }
+
+  prove every chosen: List<Link> {
+    every start: ChainStart {
+      every end: ChainEnd {
+        if facts.is_chain(db, chosen, start, end) { has_chain(chains, chosen, start, end) }
+      }
+    }
+  } by {
+    wanted = tangle.Chain {
+      students: chosen.map(link => place_of(links, link.student_id)),
+      start,
+      end,
+    }
+
+    same_chain(db, links, bags, wanted, chosen)
+    prove found.has(wanted)
+    prove every i in 0..found.size {
+      if found[i] == wanted { chains[i].links == chosen }
+    } by {
+      prove every j in 0..chosen.size { chains[i].links[j] == chosen[j] }
+    }
   }
 }
