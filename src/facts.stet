@@ -3,7 +3,6 @@
 import server/private_rows
 import ../share/limits { Number }
 import ./mixups { Link }
-import ./rows { Report }
 import ./state { State }
 import ./tangle { ChainEnd, ChainStart }
 
@@ -20,6 +19,11 @@ pub spec fn found_by(db: State, student_id: Str) -> Number? {
 pub spec fn revision_of(db: State, student_id: Str) -> Text? {
   stored = try db.reports.row(student_id)
   stored.read(private_rows.read_as(stored.owner))?.revision
+}
+
+// `found` is none if she has said that she has no calculator.
+pub spec fn has_reported(db: State, student_id: Str, found: Number?) -> Bool {
+  db.reports.row(student_id) is not none and found_by(db, student_id) == found
 }
 
 pub spec fn is_student(db: State, id: Str) -> Bool { db.students.row(id) is not none }
@@ -101,6 +105,10 @@ pub spec fn is_chain(db: State, links: [Link], start: ChainStart, end: ChainEnd)
     and ends_chain(db, links[links.size - 1], end)
     and links[0].found != links[0].issued
     and (links.size >= 2 or end is :empty_handed | :not_on_loan(_))
+}
+
+pub spec fn can_be_handed_back(db: State, links: [Link]) -> Bool {
+  is_circle(db, links) or any start: ChainStart { is_chain(db, links, start, :empty_handed) }
 }
 
 // `State.invariants` and the unique index on loans keep this true of all that's saved.

@@ -6,6 +6,7 @@ import ../share/limits { Number }
 import ./access { Viewer }
 import ./account
 import ./check_days
+import ./facts
 import ./rows { Report }
 import ./state { State }
 
@@ -35,6 +36,10 @@ export mutation record(
 }
 
 pub fn save(edit db: State, edit tx: Tx, viewer: Viewer, student_id: Str, found: Number?) {
+  claim facts.has_reported(db, student_id, found)
+  claim every id: Text { id == student_id or identical(db.reports.row(id), (old db).reports.row(id)) }
+  claim identical(db, State { ..old db, reports: db.reports })
+
   // Saying the same thing again isn't a change, so it doesn't hold up a circle.
   if viewer.report(db, student_id) is some(earlier) and earlier.found == found { return }
 

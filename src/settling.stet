@@ -1,6 +1,9 @@
 // The two ways in which a teacher settles a mix-up.
+part proofs/settling
+
 import calls { Seen }
 import server/backend { Staff, Tx }
+import ../share/limits { Number }
 import ./access { Viewer }
 import ./facts { is_among, loan_of }
 import ./ledger
@@ -79,6 +82,39 @@ fn reassign_all(edit db: State, edit tx: Tx, links: [Link]) {
 // Records that each calculator has gone back to its borrower. That settles a circle. It also suits
 // a chain whose last student had nothing, and then leaves its first with nothing.
 export mutation hand_back(staff: Staff, edit db: State, edit tx: Tx, seen: Seen<List<Link>>) {
+  // Every such mix-up can be handed back, if it's as the teacher saw it, and nothing else can.
+  claim if facts.is_consistent(old db) { succeeds == facts.can_be_handed_back(old db, seen.value) }
+
+  // Each of its students then has her own calculator, apart from the first of a chain.
+  claim if succeeds and facts.is_consistent(old db) {
+    every at, link in seen.value {
+      if at > 0 or facts.is_circle(old db, seen.value) {
+        facts.has_reported(db, link.student_id, loan_of(db, link.student_id))
+      } else {
+        facts.has_reported(db, link.student_id, none)
+      }
+    }
+  }
+
+  // It changes no loan, no history and no report outside the mix-up, and nothing if it's refused.
+  claim identical(db, State { ..old db, reports: db.reports })
+  claim every id: Text {
+    is_among(seen.value, id) or identical(db.reports.row(id), (old db).reports.row(id))
+  }
+
+  claim if fails { identical(db, old db) }
+
+  // It puts none of its students in a conflict.
+  claim if succeeds and facts.is_consistent(old db) {
+    every link in seen.value {
+      every id: Text {
+        if id != link.student_id and facts.found_by(db, id) is some(number) {
+          facts.found_by(db, link.student_id) != number
+        }
+      }
+    }
+  }
+
   viewer = access.teacher(staff)
   check_links(db, viewer, seen)
   found = mixups.find(db, viewer)
@@ -86,14 +122,39 @@ export mutation hand_back(staff: Staff, edit db: State, edit tx: Tx, seen: Seen<
   is_chain = found.chains.any(chain => chain.links == seen.value and chain.end is :empty_handed)
   if not is_circle and not is_chain { fail calls.invalid(has_changed) }
 
-  for at, link in seen.value {
-    gets_her_own = is_circle or at > 0
+  proof nobody_comes_twice(db, seen.value)
+  proof no_outsider_has_one(db, seen.value)
+  first_has = if is_circle { seen.value[0].issued } else { none }
+  report_own(edit db, edit tx, viewer, seen.value, first_has)
+}
+
+// Records that each student but the first has her own calculator.
+fn report_own(edit db: State, edit tx: Tx, viewer: Viewer, links: [Link], first_has: Number?) {
+  claim if are_different(links) {
+    every at, link in links {
+      facts.has_reported(db, link.student_id, if at > 0 { link.issued } else { first_has })
+    }
+  }
+
+  claim every id: Text {
+    is_among(links, id) or identical(db.reports.row(id), (old db).reports.row(id))
+  }
+
+  claim identical(db, State { ..old db, reports: db.reports })
+
+  for at, link in links {
+    invariant if are_different(links) {
+      every i in 0..at {
+        facts.has_reported(db, links[i].student_id, if i > 0 { links[i].issued } else { first_has })
+      }
+    }
+
     reports.save(
       edit db,
       edit tx,
       viewer,
       link.student_id,
-      if gets_her_own { link.issued } else { none },
+      if at > 0 { link.issued } else { first_has },
     )
   }
 }
