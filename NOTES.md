@@ -19,7 +19,7 @@
 - Accepting a circle reassigns all of its calculators together, or none. Each student gets the one that she reported.
 - Accepting a circle is refused if any of its reports has changed since the teacher saw it, even if it has changed back.
 - A number that two students report is shown as a conflict, and joins no circle.
-- Every change to a loan is written in that student's history. A line of history is never edited, and goes only when the student is removed.
+- Every change to a loan is written in that student's history, as one line with its number and its kind, and no other line is added. A line of history is never edited, and goes only when the student is removed.
 - A student who has a calculator on loan can't be removed, and nor can her class.
 
 ## Other rules

@@ -39,12 +39,30 @@ fn only_whole_circles(before: State, after: State) -> Bool {
 
 fn loans_are_recorded(before: State, after: State) -> Bool {
   after.loans.all_changes(before.loans, (id, _, _) => {
-    after.history.count_under(id) > before.history.count_under(id)
+    after.history.count_under(id) == before.history.count_under(id) + 1
+  })
+}
+
+fn State.number_on_loan(self, student_id: Str) -> Int? { inside(try @loans.get(student_id)).number }
+
+// Each new line says just what this change did to its student's loan.
+fn new_lines_are_true(before: State, after: State) -> Bool {
+  after.history.all_changes(before.history, ((id, _), earlier, later) => {
+    (none, some(line)) = (earlier, later) else return true
+    Entry { number, change, .. } = inside(line)
+    (had, has) = (before.number_on_loan(id), after.number_on_loan(id))
+    line.owner == id and match change {
+      :lent => had is none and has == number
+      :reassigned(instead_of) => had == instead_of and has == number and had != has
+      :ended(_) => had == number and has is none
+    }
   })
 }
 
 fn history_is_kept(before: State, after: State) -> Bool {
-  after.history.all_old_rows(before.history, entry => not after.students.has(entry.owner))
+  after.history.all_changes(before.history, ((id, _), earlier, later) => {
+    earlier is none or (later is none and not after.students.has(id))
+  })
 }
 
 fn students_have_classes(before: State, after: State) -> Bool {

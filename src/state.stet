@@ -78,6 +78,7 @@ pub State is saved_state.Stored {
       only_whole_circles(before, after),
     )
     tx.guard_rule("every change to a loan is in the history", loans_are_recorded(before, after))
+    tx.guard_rule("a line of history says what happened", new_lines_are_true(before, after))
     tx.guard_rule("the history isn't rewritten", history_is_kept(before, after))
   }
 

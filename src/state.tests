@@ -1,5 +1,6 @@
 // These tests break each rule in state.stet on purpose. The mutations never do, so nothing else
 // would notice if a rule were weakened or removed.
+import ./rows { LoanChange }
 
 const algebra = Class { name: "Algebra", teacher: "Ms. Rivera", room: "" }
 const march_check = CheckDay { id: 1, title: "March", started: Moment.epoch(), is_open: true }
@@ -22,13 +23,23 @@ fn enroll(edit db: State, id: Str, class_id: Str) {
 }
 
 fn lend(edit db: State, id: Str, number: Int) {
-  db.loans.put(id, Private(id, Loan { number, since: Moment.epoch() }))
-  write_entry(edit db, id, "{db.history.count_under(id)}", number)
+  set_loan(edit db, id, number)
+  add_entry(edit db, id, number, :lent)
 }
 
-fn write_entry(edit db: State, id: Str, entry_id: Str, number: Int) {
-  entry = Entry { at: Moment.epoch(), teacher: "Ms. Rivera", number, change: :lent }
-  db.history.put((id, entry_id), Private(id, entry))
+fn set_loan(edit db: State, id: Str, number: Int?) {
+  match number {
+    some(lent) => db.loans.put(id, Private(id, Loan { number: lent, since: Moment.epoch() }))
+    none => db.loans.remove(id)
+  }
+}
+
+fn entry(id: Str, number: Int, change: LoanChange) -> Private<Entry> {
+  Private(id, Entry { at: Moment.epoch(), teacher: "Ms. Rivera", number, change })
+}
+
+fn add_entry(edit db: State, id: Str, number: Int, change: LoanChange) {
+  db.history.put((id, "{db.history.count_under(id)}"), entry(id, number, change))
 }
 
 fn report(edit db: State, id: Str, number: Int) {
@@ -69,14 +80,62 @@ test "only teachers change the lists" {
   expect broken_rule(who, db => db.classes.put("new", algebra)) == rule
   expect broken_rule(who, db => enroll(edit db, "ed", "algebra")) == rule
   expect broken_rule(who, db => lend(edit db, "di", 4)) == rule
-  expect broken_rule(who, db => write_entry(edit db, "di", "0", 4)) == rule
   expect broken_rule(who, db => db.check_day = none) == rule
+
+  // Not even a teacher can add a line by itself.
+  expect broken_rule(who, db => add_entry(edit db, "di", 4, :lent))
+    == if who == "teacher" { false_line } else { rule }
 }
 
 test "every change to a loan is in the history, which isn't rewritten" {
   expect broken_rule("teacher", db => db.loans.remove("ann")).contains("is in the history")
-  expect broken_rule("teacher", db => write_entry(edit db, "ann", "0", 9)).contains("rewritten")
+  expect broken_rule("teacher", db => db.history.put(("ann", "0"), entry("ann", 9, :lent)))
+    .contains("rewritten")
   expect broken_rule("teacher", db => db.history.remove(("ann", "0"))).contains("rewritten")
+}
+
+const false_line = "a line of history says what happened"
+
+test "of all the lines that could be written for a change, only the true one is saved" {
+  var swapped = sample_state()
+  report(edit swapped, "ann", 2)
+  report(edit swapped, "bo", 1)
+  (id, new_loan, true_number, true_change) = each<(Text, Int?, Int, LoanChange)>(
+    ("di", 4, 4, :lent),
+    ("cy", none, 3, :ended(:lost)),
+    ("ann", 2, 2, :reassigned(1)),
+  )
+  changes: List<LoanChange> = [:lent, :ended(:lost), :reassigned(1), :reassigned(2), :reassigned(3)]
+  for number in 1..=4 {
+    for change in changes {
+      broken = broken_rule_from(swapped, "teacher", db => {
+        if id == "ann" { reassign(edit db, "bo", 2, 1) }
+        set_loan(edit db, id, new_loan)
+        add_entry(edit db, id, number, change)
+      })
+
+      expect broken == if (number, change) == (true_number, true_change) { "" } else { false_line }
+    }
+  }
+}
+
+test "a change is written once, for its own student's eyes, and only if it happened" {
+  twice = broken_rule("teacher", db => {
+    lend(edit db, "di", 4)
+    add_entry(edit db, "di", 4, :lent)
+  })
+
+  expect twice.contains("is in the history")
+
+  for_another = broken_rule("teacher", db => {
+    set_loan(edit db, "di", 4)
+    db.history.put(("di", "0"), entry("ann", 4, :lent))
+  })
+
+  expect for_another == false_line
+
+  change = each(LoanChange.lent, LoanChange.reassigned(1), LoanChange.ended(:returned))
+  expect broken_rule("teacher", db => add_entry(edit db, "ann", 1, change)) == false_line
 }
 
 test "every student is in a class, and every loan is a student's" {
@@ -128,6 +187,11 @@ test "calculators are reassigned only in whole circles" {
 }
 
 fn swap_ann_and_bo(edit db: State) {
-  lend(edit db, "ann", 2)
-  lend(edit db, "bo", 1)
+  reassign(edit db, "ann", 1, 2)
+  reassign(edit db, "bo", 2, 1)
+}
+
+fn reassign(edit db: State, id: Str, earlier: Int, number: Int) {
+  set_loan(edit db, id, number)
+  add_entry(edit db, id, number, :reassigned(earlier))
 }
