@@ -3,6 +3,7 @@
 import server/private_rows
 import ../share/limits { Number }
 import ./mixups { Link }
+import ./rows { LoanChange }
 import ./state { State }
 import ./tangle { ChainEnd, ChainStart }
 
@@ -24,6 +25,26 @@ pub spec fn revision_of(db: State, student_id: Str) -> Text? {
 // `found` is none if she has said that she has no calculator.
 pub spec fn has_reported(db: State, student_id: Str, found: Number?) -> Bool {
   db.reports.row(student_id) is not none and found_by(db, student_id) == found
+}
+
+pub spec fn line_at(db: State, student_id: Str, line_id: Str) -> (Number, LoanChange)? {
+  stored = try db.history.row((student_id, line_id))
+  entry = try stored.read(private_rows.read_as(student_id))
+  (entry.number, entry.change)
+}
+
+// Her history has gained a line with this number and this kind of change.
+pub spec fn has_new_line(before: State, after: State, student_id: Str, number: Number?, change: LoanChange) -> Bool {
+  any line_id: Text {
+    before.history.row((student_id, line_id)) is none
+      and line_at(after, student_id, line_id) is some(line) and number == line.0 and change == line.1
+  }
+}
+
+pub spec fn keeps_history(before: State, after: State) -> Bool {
+  every key: (Text, Text) {
+    before.history.row(key) is none or identical(after.history.row(key), before.history.row(key))
+  }
 }
 
 pub spec fn is_student(db: State, id: Str) -> Bool { db.students.row(id) is not none }

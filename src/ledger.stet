@@ -6,6 +6,7 @@ import ../share/limits { Number }
 import ./access { Viewer }
 import ./account
 import ./borrowers
+import ./facts
 import ./rows { Ending, Entry, Loan, LoanChange }
 import ./state { State }
 
@@ -54,6 +55,8 @@ pub fn end(
 }
 
 fn write_entry(edit db: State, edit tx: Tx, student_id: Str, number: Number, change: LoanChange) {
+  claim facts.has_new_line(old db, db, student_id, number, change)
+
   entry = Entry { at: tx.now, teacher: account.of(db, tx.user_id).name, number, change }
   db.history.insert((student_id, tx.new_id()), Private(student_id, entry))
 }

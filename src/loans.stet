@@ -4,6 +4,7 @@ import server/backend { Staff, Tx }
 import ../share/limits { Number }
 import ./access
 import ./borrowers { Borrower }
+import ./facts { loan_of }
 import ./ledger
 import ./rows
 import ./state { State }
@@ -18,6 +19,15 @@ export query list(staff: Staff, db: State) -> List<Borrower> {
 }
 
 export mutation lend(staff: Staff, edit db: State, edit tx: Tx, student_id: Text, number: Number) {
+  spec is_free = every id: Text { loan_of(old db, id) != number }
+  spec may_borrow = facts.is_student(old db, student_id) and loan_of(old db, student_id) is none
+  claim succeeds == (is_free and may_borrow)
+  claim if succeeds {
+    loan_of(db, student_id) == number and facts.has_new_line(old db, db, student_id, number, :lent)
+  }
+
+  claim every id: Text { id == student_id or loan_of(db, id) == loan_of(old db, id) }
+
   ledger.lend(edit db, edit tx, access.teacher(staff), student_id, number)
 }
 
@@ -29,9 +39,25 @@ export mutation end(
   seen: Seen<List<ShownLoan>>,
   ending: Ending,
 ) {
+  // Each loan was as the teacher saw it, and its history says how she ended it.
+  claim if succeeds {
+    every shown in seen.value { has_ended(old db, db, shown, ending) }
+  }
+
+  claim every id: Text {
+    (any shown in seen.value { shown.student_id == id }) or loan_of(db, id) == loan_of(old db, id)
+  }
+
   viewer = access.teacher(staff)
   var ended = List<ShownLoan>()
   for shown in seen.value {
+    invariant facts.keeps_history(old db, db)
+    invariant every id: Text {
+      loan_of(db, id) is none or loan_of(db, id) == loan_of(old db, id)
+    }
+
+    invariant every loan in ended { has_ended(old db, db, loan, ending) }
+
     loan = viewer.loan(db, shown.student_id) else continue
     ledger.end(edit db, edit tx, viewer, shown.student_id, loan.number, ending)
     ended.push(ShownLoan { ..shown, number: loan.number })
@@ -41,4 +67,10 @@ export mutation end(
     ended,
     message: "A loan has changed since you saw it, so none was ended. Please look again.",
   )
+}
+
+spec fn has_ended(before: State, after: State, loan: ShownLoan, ending: Ending) -> Bool {
+  loan_of(before, loan.student_id) == loan.number
+    and loan_of(after, loan.student_id) is none
+    and facts.has_new_line(before, after, loan.student_id, loan.number, :ended(ending))
 }

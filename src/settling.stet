@@ -32,6 +32,11 @@ export mutation accept(staff: Staff, edit db: State, edit tx: Tx, seen: Seen<Lis
     every link in seen.value { loan_of(db, link.student_id) == link.found }
   }
 
+  // Her history says so, and which one she had before.
+  claim if succeeds {
+    every link in seen.value { is_in_history(old db, db, link) }
+  }
+
   // Nobody outside it gains or loses one.
   claim every id: Text {
     is_among(seen.value, id) or loan_of(db, id) == loan_of(old db, id)
@@ -59,12 +64,18 @@ export mutation accept(staff: Staff, edit db: State, edit tx: Tx, seen: Seen<Lis
   reassign_all(edit db, edit tx, seen.value)
 }
 
+spec fn is_in_history(before: State, after: State, link: Link) -> Bool {
+  link.issued is some(issued)
+    and facts.has_new_line(before, after, link.student_id, link.found, :reassigned(issued))
+}
+
 fn reassign_all(edit db: State, edit tx: Tx, links: [Link]) {
   proved require every a in links {
     every b in links { a.student_id != b.student_id or a.found == b.found }
   }
 
   claim every link in links { loan_of(db, link.student_id) == link.found }
+  claim every link in links { is_in_history(old db, db, link) }
   claim every id: Text {
     is_among(links, id) or loan_of(db, id) == loan_of(old db, id)
   }
@@ -73,6 +84,8 @@ fn reassign_all(edit db: State, edit tx: Tx, links: [Link]) {
 
   for done, link in links {
     invariant every i in 0..done { loan_of(db, links[i].student_id) == links[i].found }
+    invariant facts.keeps_history(old db, db)
+    invariant every i in 0..done { is_in_history(old db, db, links[i]) }
 
     (some(issued), some(found)) = (link.issued, link.found) else panic("a circle has no gaps")
     ledger.reassign(edit db, edit tx, link.student_id, issued, found)
