@@ -49,6 +49,13 @@ pub spec fn keeps_history(before: State, after: State) -> Bool {
 
 pub spec fn is_student(db: State, id: Str) -> Bool { db.students.row(id) is not none }
 
+// A class list gives this student the address that the user signs in with.
+pub spec fn has_address_of(db: State, student_id: Str, user_id: Str) -> Bool {
+  db.accounts.row(user_id) is some(account)
+    and db.students.row(student_id) is some(stored)
+    and stored.read(private_rows.read_as(stored.owner))?.email == account.email
+}
+
 pub spec fn is_among(links: [Link], student_id: Str) -> Bool {
   any link in links { link.student_id == student_id }
 }

@@ -12,6 +12,11 @@ import ./state { State }
 
 // Any number is taken, since a refusal would tell her something about other students' loans.
 export mutation send(user: User, edit db: State, edit tx: Tx, check_id: Int, found: Number?) {
+  spec reporter = (old db).student_id_of(old tx.user_id)
+  spec is_open = (old db).check_day is some(day) and day.id == check_id and day.is_open
+  claim succeeds == (reporter is not none and is_open)
+  claim if succeeds and reporter is some(id) { facts.has_reported(db, id, found) }
+
   student_id = access.reporter(db, tx)
   if not check_days.current(db, check_id).is_open {
     fail calls.invalid("This check has closed. Tell your teacher which calculator you have.")
@@ -29,6 +34,9 @@ export mutation record(
   student_id: Text,
   found: Number?,
 ) {
+  claim succeeds == (facts.is_student(old db, student_id) and (old db).check_day?.id == check_id)
+  claim if succeeds { facts.has_reported(db, student_id, found) }
+
   viewer = access.teacher(staff)
   _ = check_days.current(db, check_id)
   _ = viewer.student(db, student_id)
@@ -37,7 +45,10 @@ export mutation record(
 
 pub fn save(edit db: State, edit tx: Tx, viewer: Viewer, student_id: Str, found: Number?) {
   claim facts.has_reported(db, student_id, found)
-  claim every id: Text { id == student_id or identical(db.reports.row(id), (old db).reports.row(id)) }
+  claim every id: Text {
+    id == student_id or identical(db.reports.row(id), (old db).reports.row(id))
+  }
+
   claim identical(db, State { ..old db, reports: db.reports })
 
   // Saying the same thing again isn't a change, so it doesn't hold up a circle.

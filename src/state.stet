@@ -5,6 +5,7 @@ import server/members
 import server/private_rows { Private }
 import server/saved_state
 import server/store { InMemory, Table }
+import ./facts
 import ./roles { Role }
 import ./rows {
   Account, CheckDay, Class, Entry, EntryIndexes, Loan, LoanIndexes, Report, ReportIndexes, Student,
@@ -91,6 +92,12 @@ pub State is saved_state.Stored {
 
 // Returns the id of the student whom this user signs in as, if any.
 pub fn State.student_id_of(self, user_id: Str) -> Text? {
+  // The rules and the code both call this, so only these claims would notice a mistake in it.
+  claim if result is some(id) { facts.has_address_of(self, id, user_id) }
+  claim if result is none {
+    every id: Text { not facts.has_address_of(self, id, user_id) }
+  }
+
   account = try @accounts.get(user_id)
   (id, _) = try @students.find(it => it.email, account.email)
   id
