@@ -1,0 +1,141 @@
+// Takes the model's steps on the real server, and compares the two.
+import calls { Seen }
+import server/scenarios { TestClient, kill, start }
+import ./account { joined, signed_in }
+import ./board
+import ./check_days
+import ./loans { ShownLoan }
+import ./main { play }
+import ./mixups { Link }
+import ./model { Model, Row, Step, Tag, Who }
+import ./reports
+import ./school { add_class }
+import ./settling
+import ./students
+
+with scenarios
+
+pub type Department {
+  pub readonly model: Model,
+  teacher: TestClient,
+  bo: TestClient,
+  ids: List<Text>,
+  check_id: Int = 1,
+  seen: List<Link> = [],
+}
+
+// Ann, Bo and Cy have 1, 2 and 3 on loan. Ann and Bo have swapped, and the teacher has seen that.
+pub fn Department.new() -> Department {
+  teacher = signed_in("admin")
+  _ = add_class(teacher, "Algebra", "Ms. Rivera", "", "Ann\nBo, bo@example.com\nCy\nDi")
+  teacher.send(Server.check_days.start(none, "A check"))
+  ids = teacher.send(Server.loans.list()).map(student => student.id)
+  var department = Department { model: Model(), teacher, bo: joined("bo"), ids }
+  department.take_steps([:lend(:ann, 1), :lend(:bo, 2), :lend(:cy, 3)])
+  department.pass_around([:ann, :bo])
+  department
+}
+
+// Returns whether the server took the step. A 500 isn't a refusal, and fails the test.
+pub fn Department.send(self, step: Step) -> Bool {
+  reply = match step {
+    :record(who, found) =>
+      @teacher.post_call(Server.reports.record(@check_id, @ids[Int(who)], found))
+    :bo_reports(found) => @bo.post_call(Server.reports.send(@check_id, found))
+    :accept => @teacher.post_call(Server.settling.accept(Seen.of(@seen)))
+    :hand_back => @teacher.post_call(Server.settling.hand_back(Seen.of(@seen)))
+    :lend(who, number) => @teacher.post_call(Server.loans.lend(@ids[Int(who)], number))
+    :end(who, number, ending) => {
+      shown = ShownLoan { student_id: @ids[Int(who)], number }
+      @teacher.post_call(Server.loans.end(Seen.of([shown]), ending))
+    }
+    :start_check => @teacher.post_call(Server.check_days.start(@check_id, "A check"))
+    :set_open(is_open) => @teacher.post_call(Server.check_days.set_open(@check_id, is_open))
+  }
+
+  expect reply.status() is 200 | 400
+  reply.status() == 200
+}
+
+pub fn Department.rows(self) -> List<Row> {
+  @ids.map(id => {
+    students.StudentFile { student, history, .. } = @teacher.send(Server.students.one(id))
+    Row {
+      loan: student.issued,
+      found: student.found,
+      is_late: student.status is :waiting,
+      history: history.map(entry => (Int(entry.number), entry.change)),
+    }
+  })
+}
+
+pub fn Department.take_steps(edit self, steps: [Step]) {
+  for step in steps { expect @send(step) == @model.apply(step) }
+}
+
+// The teacher looks at the circle or the chain that this student is in, if there's one.
+fn Department.look_at(edit self, who: Who) {
+  shown = @teacher.send(Server.board.show())
+  @check_id = shown.check_day?.id else panic("a check was started")
+  all = shown.mixups.circles.map(it => it.links) + shown.mixups.chains.map(it => it.links)
+  @seen = all.first_where(links => links.any(it => it.student_id == @ids[Int(who)])) else []
+  mixup = @seen.filter_map(link => some(Who.all[try @ids.find(link.student_id)]))
+  @model.look_at(mixup)
+}
+
+// Each of these students reports the next one's calculator, and the teacher looks at the result.
+fn Department.pass_around(edit self, group: [Who]) {
+  @look_at(group[0])
+  loans = @model.rows().map(row => Tag.of(try row.loan))
+  for at, who in group {
+    @take_steps([:record(who, loans[Int(group[(at + 1) % group.size])])])
+  }
+
+  @look_at(group[0])
+}
+
+// Steps at random seldom make a circle, so some of these make one on purpose.
+type Event =
+  | step(Step)
+  | swap(Who, Who)
+  | rotate(Who, Who, Who)
+  | look(Who)
+  | settle(Bool)
+  | restart
+
+type Events = List<Event> where it.size <= 24
+
+test "the server agrees with the model, whatever happens on a check day" (events: Events) {
+  set_time_limit(5m)
+  play(() => {
+    var department = Department()
+    for event in events {
+      match event {
+        :step(step) => department.take_steps([step])
+        :swap(a, b) => department.pass_around([a, b])
+        :rotate(a, b, c) => department.pass_around([a, b, c])
+        :look(who) => department.look_at(who)
+        :settle(is_accepted) =>
+          department.take_steps([if is_accepted { :accept } else { :hand_back }])
+        :restart => {
+          kill()
+          start([])
+        }
+      }
+
+      expect department.rows() == department.model.rows()
+    }
+  })
+}
+
+test "a circle from the last check isn't settled, though the same answers have come in again" {
+  play(() => {
+    var department = Department()
+    last_time = copy department.seen
+    department.take_steps([:start_check])
+    department.pass_around([:ann, :bo])
+    on_old_screen = Department { ..copy department, seen: last_time }
+    expect not on_old_screen.send(:accept) and not on_old_screen.send(:hand_back)
+    expect department.send(:accept)
+  })
+}

@@ -1,0 +1,143 @@
+// A plain model of a check day, written from NOTES.md. It shares no code with the server.
+import ./rows { Ending, LoanChange }
+
+// With so few students and numbers, two steps often concern the same one.
+pub type Who = ann | bo | cy | di
+pub type Tag = Int where 1 <= it <= 4
+
+// `accept` and `hand_back` are about the mix-up that the teacher last looked at.
+pub type Step =
+  | record(Who, Tag?)
+  | bo_reports(Tag?)
+  | accept
+  | hand_back
+  | lend(Who, Tag)
+  | end(Who, Tag, Ending)
+  | start_check
+  | set_open(Bool)
+
+// What a teacher can see of one student. The newest of her history comes first.
+pub data Row { loan: Int?, found: Int?, is_late: Bool, history: List<(Int, LoanChange)> }
+
+data Student {
+  loan: Int? = none,
+  found: Int? = none,
+  has_reported: Bool = false,
+  report_changes: Int = 0,
+}
+
+pub type Model {
+  students: List<Student> = List.filled(4, Student {}),
+  history: List<(Who, Int, LoanChange)> = [],
+  is_open: Bool = true,
+  shows_latest_check: Bool = true,
+  seen: List<(Who, Student)> = [],
+}
+
+pub fn Model.new() -> Model { Model {} }
+
+pub fn Model.rows(self) -> List<Row> {
+  Who.all.map(who => {
+    Student { loan, found, has_reported, .. } = @students[Int(who)]
+    history = @history.filter(line => line.0 == who).map(line => (line.1, line.2)).reversed()
+    Row { loan, found, is_late: loan is not none and not has_reported, history }
+  })
+}
+
+// Everyone's screen is brought up to date, and the teacher looks at these students' mix-up.
+pub fn Model.look_at(edit self, mixup: [Who]) {
+  @shows_latest_check = true
+  @seen = mixup.map(who => (who, @students[Int(who)]))
+}
+
+// Takes the step, or returns false if it has to be refused.
+pub fn Model.apply(edit self, step: Step) -> Bool {
+  if not @allows(step) { return false }
+  match step {
+    :record(who, found) => @report(who, found)
+    :bo_reports(found) => @report(:bo, found)
+    :accept => for (who, student) in copy @seen {
+      (some(had), some(has)) = (student.loan, student.found) else panic("a circle has no gaps")
+      @students[Int(who)].loan = has
+      @history.push((who, has, :reassigned(had)))
+    }
+    :hand_back => {
+      is_circle = @sees_circle()
+      for at, (who, student) in copy @seen {
+        @report(who, if at == 0 and not is_circle { none } else { student.loan })
+      }
+    }
+    :lend(who, number) => {
+      @history.push((who, number, :lent))
+      edit student = @students[Int(who)]
+      student.loan = number
+      if student.found is none { student.clear_report() }
+    }
+    :end(who, number, ending) => {
+      @history.push((who, number, :ended(ending)))
+      @students[Int(who)].loan = none
+      for edit student in @students {
+        if student.found == number and ending is not :mistake { student.clear_report() }
+      }
+    }
+    :start_check => {
+      for edit student in @students { student.clear_report() }
+      @is_open = true
+      @shows_latest_check = false
+    }
+    :set_open(is_open) => @is_open = is_open
+  }
+
+  true
+}
+
+fn Model.allows(self, step: Step) -> Bool {
+  match step {
+    :record(_, _) | :start_check | :set_open(_) => @shows_latest_check
+    :bo_reports(_) => @shows_latest_check and @is_open
+    :accept => @sees_circle()
+    :hand_back => @sees_circle() or @sees_empty_handed_chain()
+    :lend(who, number) => @students[Int(who)].loan is none and @students.all(it => it.loan != number)
+    :end(who, number, ending) => {
+      student = @students[Int(who)]
+      another_has_it = @reporters(number) > Int(student.found == number)
+      student.loan == number and not (ending is :lost and another_has_it)
+    }
+  }
+}
+
+fn Model.reporters(self, number: Int?) -> Int {
+  @students.count(student => number is not none and student.found == number)
+}
+
+// Returns the first and the last student of the seen mix-up, if its handovers are as they were.
+fn Model.unchanged_ends(self) -> (Student, Student)? {
+  for at, (who, student) in @seen {
+    if @students[Int(who)] != student or (at > 0 and @reporters(student.loan) != 1) { return none }
+  }
+
+  ((try @seen.first()).1, (try @seen.last()).1)
+}
+
+fn Model.sees_circle(self) -> Bool {
+  (first, last) = @unchanged_ends() else return false
+  last.found == first.loan and @reporters(first.loan) == 1
+}
+
+fn Model.sees_empty_handed_chain(self) -> Bool {
+  (first, last) = @unchanged_ends() else return false
+  last.has_reported and last.found is none and @reporters(first.loan) != 1
+}
+
+fn Model.report(edit self, who: Who, found: Int?) {
+  edit student = @students[Int(who)]
+  if student.has_reported and student.found == found { return }
+  student.found = found
+  student.has_reported = true
+  student.report_changes += 1
+}
+
+fn Student.clear_report(edit self) {
+  @found = none
+  @has_reported = false
+}
