@@ -1,4 +1,5 @@
 import csv
+import sim
 import tasks
 import test_tabs { css }
 import server/scenarios
@@ -31,7 +32,8 @@ test "no loan is ended if one of them isn't as the teacher saw it" {
   })
 }
 
-test "of three loans of one calculator that are made at once, one is saved" {
+// Each seed runs the calls in another order.
+test "of three loans of one calculator that are made at once, one is saved" (_seed: sim.Seed) {
   play(() => {
     teacher = small_school()
     _ = teacher.send(Server.students.add(named(teacher, "Gus").class_id, "Hal\nIvy"))

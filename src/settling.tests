@@ -1,3 +1,4 @@
+import sim
 import tasks
 import server/scenarios { TestClient, kill, start }
 import ./account { joined }
@@ -100,7 +101,10 @@ test "handing back leaves the loans alone, and the first student of a chain with
   })
 }
 
-test "if two teachers and a student act at once, a circle is settled once at most, and whole" {
+// Each seed runs the calls in another order.
+test "if two teachers and a student act at once, a circle is settled once at most, and whole" (
+  _seed: sim.Seed,
+) {
   play(() => {
     (teacher, bo) = (checked_school(two_circles), joined("bo"))
     seen = first_circle(teacher)
