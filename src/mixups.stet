@@ -55,23 +55,6 @@ fn everyone(db: State, viewer: Viewer) -> List<Link> {
   db.students.all().keys().map(id => link_of(db, viewer, id))
 }
 
-pub spec fn are_the_chains(db: State, chains: [Chain]) -> Bool {
-  (every chain in chains { facts.is_chain(db, chain.links, chain.start, chain.end) })
-    and every links: List<Link> {
-      every start: ChainStart {
-        every end: ChainEnd {
-          if facts.is_chain(db, links, start, end) { has_chain(chains, links, start, end) }
-        }
-      }
-    }
-}
-
-pub spec fn has_chain(chains: [Chain], links: [Link], start: ChainStart, end: ChainEnd) -> Bool {
-  any chain in chains {
-    chain.links == links and chain.start == start and chain.end == end
-  }
-}
-
 pub fn find(db: State, viewer: Viewer) -> Mixups {
   proved require viewer.is_teacher
   claim if facts.is_consistent(db) { succeeds }
@@ -96,6 +79,13 @@ pub fn find(db: State, viewer: Viewer) -> Mixups {
       (any conflict in result.conflicts { conflict.number == number })
         == facts.is_disputed(db, number)
     }
+  }
+
+  // No mix-up is listed twice, and each names the students and the numbers that are in its links.
+  claim if succeeds { are_separate(result.circles, result.chains) }
+  claim if succeeds {
+    (every circle in result.circles { are_named(circle.links, circle.students) })
+      and every chain in result.chains { are_named(chain.links, chain.students) }
   }
 
   links = everyone(db, viewer)
@@ -126,13 +116,14 @@ pub fn find(db: State, viewer: Viewer) -> Mixups {
     same_dispute(db, links, bags, number)
   }
 
+  proof stay_separate(db, links, found, circles, chains)
   conflicts = conflicts_over(db, viewer, found.conflicts)
   Mixups { circles, chains, conflicts }
 }
 
 fn circle_of(db: State, viewer: Viewer, all: [Link], places: [Size]) -> Circle {
   proved require viewer.is_teacher and is_everyone(db, all)
-  claim succeeds and are_at(all, places, result.links)
+  claim succeeds and are_at(all, places, result.links) and are_named(result.links, result.students)
 
   links = places.map(at => all[at])
   Circle { id: links[0].student_id, students: students_of(db, viewer, links), links }
@@ -140,7 +131,7 @@ fn circle_of(db: State, viewer: Viewer, all: [Link], places: [Size]) -> Circle {
 
 fn chain_of(db: State, viewer: Viewer, all: [Link], chain: tangle.Chain) -> Chain {
   proved require viewer.is_teacher and is_everyone(db, all)
-  claim succeeds and shows(all, chain, result)
+  claim succeeds and shows(all, chain, result) and are_named(result.links, result.students)
 
   links = chain.students.map(at => all[at])
   Chain {
@@ -153,8 +144,8 @@ fn chain_of(db: State, viewer: Viewer, all: [Link], chain: tangle.Chain) -> Chai
 }
 
 fn students_of(db: State, viewer: Viewer, links: [Link]) -> List<Borrower> {
-  proved require viewer.is_teacher and every link in links { facts.is_student(db, link.student_id) }
-  claim succeeds
+  proved require viewer.is_teacher and every link in links { facts.is_current(db, link) }
+  claim succeeds and are_named(links, result)
 
   links.map(link => borrowers.one(db, viewer, link.student_id))
 }
@@ -185,5 +176,48 @@ fn conflict_over(db: State, viewer: Viewer, number: Number) -> Conflict {
     number,
     owner: borrowers.of_number(db, viewer, number),
     students: borrowers.holding(db, viewer, number),
+  }
+}
+
+// ## For the claims
+
+pub spec fn are_the_chains(db: State, chains: [Chain]) -> Bool {
+  (every chain in chains { facts.is_chain(db, chain.links, chain.start, chain.end) })
+    and every links: List<Link> {
+      every start: ChainStart {
+        every end: ChainEnd {
+          if facts.is_chain(db, links, start, end) { has_chain(chains, links, start, end) }
+        }
+      }
+    }
+}
+
+pub spec fn has_chain(chains: [Chain], links: [Link], start: ChainStart, end: ChainEnd) -> Bool {
+  any chain in chains {
+    chain.links == links and chain.start == start and chain.end == end
+  }
+}
+
+spec fn are_apart(these: [Link], those: [Link]) -> Bool {
+  every i in 0..these.size {
+    every j in 0..those.size { these[i].student_id != those[j].student_id }
+  }
+}
+
+spec fn are_separate(circles: [Circle], chains: [Chain]) -> Bool {
+  (every a in 0..circles.size {
+    every b in 0..a { are_apart(circles[a].links, circles[b].links) }
+  })
+    and every a in 0..chains.size {
+      (every b in 0..a { are_apart(chains[a].links, chains[b].links) })
+        and every b in 0..circles.size { are_apart(chains[a].links, circles[b].links) }
+    }
+}
+
+spec fn are_named(links: [Link], students: [Borrower]) -> Bool {
+  students.size == links.size and every i in 0..links.size {
+    students[i].id == links[i].student_id
+      and students[i].issued == links[i].issued
+      and students[i].found == links[i].found
   }
 }

@@ -106,19 +106,19 @@ spec fn has_no_repeats(students: [Size]) -> Bool {
   }
 }
 
-spec fn are_apart(these: [Size], those: [Size]) -> Bool {
+pub spec fn are_apart(these: [Size], those: [Size]) -> Bool {
   every i in 0..these.size {
     every j in 0..those.size { these[i] != those[j] }
   }
 }
 
-spec fn has_nobody_twice(groups: [List<Size>]) -> Bool {
+pub spec fn has_nobody_twice(groups: [List<Size>]) -> Bool {
   every a in 0..groups.size {
     has_no_repeats(groups[a]) and every b in 0..a { are_apart(groups[a], groups[b]) }
   }
 }
 
-spec fn are_separate(chains: [Chain]) -> Bool {
+pub spec fn are_separate(chains: [Chain]) -> Bool {
   every a in 0..chains.size {
     has_no_repeats(chains[a].students)
       and every b in 0..a { are_apart(chains[a].students, chains[b].students) }

@@ -187,3 +187,23 @@ proof fn same_chains(
     }
   }
 }
+
+proof fn stay_separate(
+  db: State,
+  links: [Link],
+  found: tangle.Tangle,
+  circles: [Circle],
+  chains: [Chain],
+) {
+  require is_everyone(db, links),
+    circles.size == found.circles.size,
+    chains.size == found.chains.size
+  require every i in 0..circles.size { are_at(links, found.circles[i], circles[i].links) }
+  require every i in 0..chains.size { shows(links, found.chains[i], chains[i]) }
+  require tangle.has_nobody_twice(found.circles), tangle.are_separate(found.chains)
+  require every circle in found.circles {
+    every chain in found.chains { tangle.are_apart(chain.students, circle) }
+  }
+
+  claim are_separate(circles, chains)
+}
