@@ -2,8 +2,9 @@ import csv
 import sim
 import tasks
 import test_tabs { css }
-import server/scenarios
+import server/scenarios { checkpoint, wait }
 import ./main { play }
+import ./people { invited }
 import ./school { checked_school, first_loans, loan_list, named, small_school }
 import ./students
 
@@ -19,6 +20,19 @@ test "a calculator can be lent again once it's returned, and nobody borrows two"
     teacher.send(Server.loans.end(Seen.of([ShownLoan { student_id: ann, number: 11 }]), :returned))
     teacher.send(Server.loans.lend(gus, 11))
     expect loan_list(teacher) == "Bo 12, Cy 13, Di 14, Ed 15, Flo 16, Gus 11"
+  })
+}
+
+test "a line of history says which teacher made the change, and when" {
+  play(() => {
+    (head, (rivera, _)) = (small_school(), invited("rivera", :teacher))
+    gus = named(head, "Gus").id
+    wait(3h)
+    earliest = checkpoint().at
+    rivera.send(Server.loans.lend(gus, 20))
+    expect head.send(Server.students.one(gus)).history is [line]
+      and line.teacher == "rivera"
+      and earliest <= line.at.ms() <= checkpoint().at
   })
 }
 

@@ -146,6 +146,32 @@ test "every student is in a class, and every loan is a student's" {
   expect broken_rule("teacher", db => db.students.remove("di")) == ""
 }
 
+test "a loan or a report can't be saved so that another student could open it" {
+  loan_for_ann = broken_rule("teacher", db => {
+    lend(edit db, "di", 4)
+    db.loans.put("di", Private("ann", Loan { number: 4, since: Moment.epoch() }))
+  })
+
+  expect loan_for_ann == "every loan is a student's"
+
+  answer = Report { found: 4, at: Moment.epoch(), teacher: none, revision: "1" }
+  expect broken_rule("teacher", db => db.reports.put("di", Private("ann", answer)))
+    == "every report is a student's"
+}
+
+test "a student's history may go when she's removed, but can't be edited even then" {
+  var returned = sample_state()
+  set_loan(edit returned, "ann", none)
+  is_edited = each(false, true)
+  broken = broken_rule_from(returned, "teacher", db => {
+    db.students.remove("ann")
+    db.history.remove(("ann", "0"))
+    if is_edited { add_entry(edit db, "ann", 9, :lent) }
+  })
+
+  expect broken == if is_edited { "the history isn't rewritten" } else { "" }
+}
+
 test "no calculator is on loan to two students" {
   anns = Loan { number: 1, since: Moment.epoch() }
   expect sample_state().loans.has_conflict("di", Private("di", anns))
@@ -184,6 +210,32 @@ test "calculators are reassigned only in whole circles" {
 
   report(edit swapped, "cy", 1)
   expect broken_rule_from(swapped, "teacher", swap_ann_and_bo).contains("whole circles")
+}
+
+test "a circle can't be reassigned the wrong way round" {
+  var circle = sample_state()
+  for (id, number) in [("ann", 2), ("bo", 3), ("cy", 1)] { report(edit circle, id, number) }
+  backward = broken_rule_from(circle, "teacher", db => {
+    reassign(edit db, "ann", 1, 3)
+    reassign(edit db, "bo", 2, 1)
+    reassign(edit db, "cy", 3, 2)
+  })
+
+  expect backward.contains("whole circles")
+}
+
+test "a student who had no loan can't close a circle" {
+  var chain = sample_state()
+  report(edit chain, "ann", 2)
+  report(edit chain, "di", 1)
+  passed_along = broken_rule_from(chain, "teacher", db => {
+    set_loan(edit db, "bo", none)
+    add_entry(edit db, "bo", 2, :ended(:mistake))
+    reassign(edit db, "ann", 1, 2)
+    lend(edit db, "di", 1)
+  })
+
+  expect passed_along.contains("whole circles")
 }
 
 fn swap_ann_and_bo(edit db: State) {

@@ -1,6 +1,9 @@
 import test_tabs { css }
 import server/scenarios
+import ./account { joined }
 import ./main { play }
+import ./own_loans
+import ./reports
 import ./school { checked_school, first_loans, loan_list, named, record, small_school }
 import ./loans
 
@@ -57,6 +60,17 @@ test "a student can't be removed while she has a loan" {
       and e.message == "Ann still has #11 on loan. End that loan first."
     teacher.send(Server.students.remove(named(teacher, "Gus").id))
     expect teacher.send(Server.loans.list()).size == 6
+  })
+}
+
+test "a student who is removed keeps her account, which then shows nothing" {
+  play(() => {
+    (teacher, hal) = (checked_school(""), joined("hal"))
+    _ = teacher.send(Server.students.add(named(teacher, "Ann").class_id, "Hal, hal@example.com"))
+    hal.send(Server.reports.send(1, 99))
+    teacher.send(Server.students.remove(named(teacher, "Hal").id))
+    expect hal.send(Server.own_loans.show()) == :unlisted("hal@example.com")
+    expect hal.send(Server.reports.send(1, 99)) fails e and e.kind is :forbidden
   })
 }
 
