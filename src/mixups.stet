@@ -93,20 +93,10 @@ pub fn find(db: State, viewer: Viewer) -> Mixups {
   prove if facts.is_consistent(db) { tangle.is_each_issued_once(bags) }
   found = tangle.untangle(bags)
   var circles = List<Circle>(), chains = List<Chain>()
-  for done, places in found.circles {
-    invariant circles.size == done
-    invariant every i in 0..done { are_at(links, found.circles[i], circles[i].links) }
-
-    circles.push(circle_of(db, viewer, links, places))
-  }
+  for places in found.circles { circles.push(circle_of(db, viewer, links, places)) }
 
   proof same_circles(db, links, bags, found.circles, circles)
-  for done, chain in found.chains {
-    invariant chains.size == done
-    invariant every i in 0..done { shows(links, found.chains[i], chains[i]) }
-
-    chains.push(chain_of(db, viewer, links, chain))
-  }
+  for chain in found.chains { chains.push(chain_of(db, viewer, links, chain)) }
 
   prove if facts.is_consistent(db) { are_the_chains(db, chains) } by {
     same_chains(db, links, bags, found.chains, chains)

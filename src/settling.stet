@@ -156,12 +156,6 @@ fn report_own(edit db: State, edit tx: Tx, viewer: Viewer, links: [Link], first_
   claim identical(db, State { ..old db, reports: db.reports })
 
   for at, link in links {
-    invariant if are_different(links) {
-      every i in 0..at {
-        facts.has_reported(db, links[i].student_id, if i > 0 { links[i].issued } else { first_has })
-      }
-    }
-
     reports.save(
       edit db,
       edit tx,

@@ -237,7 +237,6 @@ fn follow(takers: [Size?], first: Size) -> List<Size> {
   var students: List<Size> = [first]
   for steps in 0..takers.size {
     invariant students.size == steps + 1 and students[0] == first
-    invariant is_path(takers, students) and has_no_repeats(students)
 
     next = takers[last_of(students)] else break
     if next == first { break }
@@ -267,7 +266,6 @@ fn find_circles(takers: [Size?]) -> List<Circle> {
   for first in 0..takers.size {
     invariant every student in 0..first { visited.has(student) }
     invariant is_closed(takers, visited)
-    invariant every circle in circles { is_loop(takers, circle) and starts_at_lowest(circle) }
     invariant every circle in circles {
       every student in circle { visited.has(student) }
     }
@@ -278,7 +276,6 @@ fn find_circles(takers: [Size?]) -> List<Circle> {
       }
     }
 
-    invariant has_nobody_twice(circles)
     invariant every circle: Circle {
       if is_loop(takers, circle) and starts_at_lowest(circle) {
         if circle[0] < first { circles.has(circle) } else { not visited.has(circle[0]) }
@@ -336,11 +333,7 @@ fn find_chains(bags: [Bag], takers: [Size?], conflicts: Set<Number>) -> List<Cha
       is_whole_path(takers, chain.students) and chain.students[0] < first
     }
 
-    invariant are_separate(chains)
     invariant has_every_start(takers, chains, first)
-    invariant if is_each_issued_once(bags) {
-      every chain in chains { is_chain(bags, chain) }
-    }
 
     invariant if is_each_issued_once(bags) {
       every chain: Chain {

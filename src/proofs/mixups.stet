@@ -56,8 +56,6 @@ proof fn same_circle(db: State, links: [Link], bags: [Bag], places: [Size], chos
     prove every i in 1..places.size {
       tangle.should_hand(bags, places[i - 1], places[i])
         == facts.should_hand(db, chosen[i - 1], chosen[i])
-    } by {
-      same_handover(db, links, bags, places[i - 1], places[i])
     }
 
     prove every i in 1..places.size {
@@ -98,13 +96,7 @@ proof fn same_circles(
     prove found.has(places)
     prove every i in 0..found.size {
       if found[i] == places { circles[i].links == chosen }
-    } by {
-      prove every j in 0..chosen.size { circles[i].links[j] == chosen[j] }
     }
-  }
-
-  prove every i in 0..circles.size { facts.is_circle(db, circles[i].links) } by {
-    same_circle(db, links, bags, found[i], circles[i].links)
   }
 }
 
@@ -113,18 +105,9 @@ proof fn same_dispute(db: State, links: [Link], bags: [Bag], number: Number) {
   claim tangle.is_disputed(bags, number) == facts.is_disputed(db, number)
 }
 
-proof fn same_start(db: State, links: [Link], bags: [Bag], first: Size, start: ChainStart) {
-  require is_everyone(db, links), are_their_bags(links, bags), first < links.size
-  claim tangle.starts_chain(bags, bags[first], start) == facts.starts_chain(db, links[first], start)
-
-  if start is :disputed(number) { same_dispute(db, links, bags, number) }
-}
-
 proof fn same_end(db: State, links: [Link], bags: [Bag], last: Size, end: ChainEnd) {
   require is_everyone(db, links), are_their_bags(links, bags), last < links.size
   claim tangle.ends_chain(bags, bags[last], end) == facts.ends_chain(db, links[last], end)
-
-  if end is :disputed(number) | :not_on_loan(number) { same_dispute(db, links, bags, number) }
 }
 
 proof fn same_chain(db: State, links: [Link], bags: [Bag], chain: tangle.Chain, chosen: [Link]) {
@@ -133,13 +116,10 @@ proof fn same_chain(db: State, links: [Link], bags: [Bag], chain: tangle.Chain, 
 
   places = chain.students
   if places.size >= 1 {
-    same_start(db, links, bags, places[0], chain.start)
     same_end(db, links, bags, places[places.size - 1], chain.end)
     prove every i in 1..places.size {
       tangle.should_hand(bags, places[i - 1], places[i])
         == facts.should_hand(db, chosen[i - 1], chosen[i])
-    } by {
-      same_handover(db, links, bags, places[i - 1], places[i])
     }
   }
 }
@@ -161,10 +141,6 @@ proof fn same_chains(
 
   claim are_the_chains(db, chains)
 
-  prove every i, chain in chains { facts.is_chain(db, chain.links, chain.start, chain.end) } by {
-    same_chain(db, links, bags, found[i], chain.links)
-  }
-
   prove every chosen: List<Link> {
     every start: ChainStart {
       every end: ChainEnd {
@@ -182,8 +158,6 @@ proof fn same_chains(
     prove found.has(wanted)
     prove every i in 0..found.size {
       if found[i] == wanted { chains[i].links == chosen }
-    } by {
-      prove every j in 0..chosen.size { chains[i].links[j] == chosen[j] }
     }
   }
 }

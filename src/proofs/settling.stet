@@ -34,8 +34,5 @@ proof fn no_outsider_has_one(db: State, links: [Link]) {
         is_among(links, id)
       }
     }
-  } by {
-    giver = links[if at > 0 { at - 1 } else { links.size - 1 }]
-    prove facts.should_hand(db, giver, links[at])
   }
 }

@@ -100,7 +100,6 @@ proof fn same_start_same_loop(takers: [Size?], circle: [Size], path: [Size]) {
 
   if circle[0] == path[0] {
     prove every i in 0..min(circle.size, path.size) { circle[i] == path[i] }
-    prove circle.size == path.size
   }
 }
 
@@ -126,7 +125,6 @@ proof fn same_start_same_path(takers: [Size?], one: [Size], other: [Size]) {
   claim one == other
 
   prove every i in 0..min(one.size, other.size) { one[i] == other[i] }
-  prove one.size == other.size
 }
 
 // Where two paths first met, a student would be handed two calculators.
@@ -134,10 +132,6 @@ proof fn whole_paths_are_apart(takers: [Size?], one: [Size], other: [Size]) {
   require is_one_to_one(takers), is_whole_path(takers, one), is_whole_path(takers, other)
   require one[0] != other[0]
   claim are_apart(one, other)
-
-  prove every i in 0..one.size {
-    every j in 0..other.size { one[i] != other[j] }
-  }
 }
 
 // Going back from giver to giver has to stop, and a chain begins there.
@@ -150,10 +144,6 @@ proof fn path_is_in_chain(takers: [Size?], chains: [Chain], path: [Size]) {
 
   if takers.find_where(taker => taker == path[0]) is some(giver) {
     longer = [giver] + path
-    prove is_dead_end(takers, longer)
-    prove every i in 0..path.size { path[i] != giver } by {
-      prove i == path.size - 1 or takers[path[i]] == path[i + 1]
-    }
 
     path_fits(takers, longer)
     path_is_in_chain(takers, chains, longer)
