@@ -23,26 +23,40 @@ A head gives out roles, and can demote or disable any other head. A teacher can 
     stet prove --thorough
     stet test --thorough --scripts
 
-**Proved,** taking Stet's store at its word:
-- No student can change a class, a class list, a loan, the history or the check. She can change only the report of the student whom her account is matched to, and only while a check is open.
-- When a circle is accepted, each of its reports is still the one that the teacher saw. Each of its students then has on loan the calculator that she reported, and nobody else's number changes.
-- In each circle that's found, every student has the next one's calculator, and no number has been reported twice. The conflicts are exactly the numbers that have.
-- A student's access opens only the rows that belong to the student whom her account is matched to. Keys and indexes, such as which numbers are on loan, aren't covered.
+**Proved:**
+- **Finding mix-ups.** The circles, chains and conflicts that are found are exactly those that the saved loans and reports make. In a circle or a chain, each student has the next one's calculator, which no second student has reported. A chain gives the true reasons why it starts and ends where it does. No student is in two circles or chains, and none who alone has reported another's calculator is left out.
+- **Accepting a circle.** It's accepted if it's a whole circle, its loans and reports are still those that the teacher saw, and no second student has reported one of its numbers. Otherwise it's refused, and nothing changes. Each of its students then has on loan the calculator that she reported, and nobody else's number changes.
+- **Swapping back.** It's recorded on the same terms, for a circle or for a chain whose last student has no calculator. Each student is then reported to have her own, except the first of a chain, who has none. It puts none of them in a conflict, and changes no loan, no history and no report outside that mix-up.
+- **Loans.** A calculator is lent just when it's free and the student has no loan. A loan is ended only if it has the number that the teacher saw. Neither changes anyone else's number. Lending one, ending a loan and accepting a circle each add a line to the student's history, with the right number and the right kind of change.
+- **Reports.** An account is matched to the student who has its address on a class list. Her report is taken just when it's for the latest check and that is open. A teacher's is taken for any student, even once that check has closed.
+- **What a student can change.** She can't change a class, a class list, a loan, the history or the check. She can change only her own report, and only while a check is open.
+- **What a student can learn.** Her access opens only her own rows. Neither her home screen's data nor the reply to her report depends on another student's loan or report.
+
+**Where the proofs stop:**
+- They take Stet's store at its word, and say nothing of a call that panics.
+- Those about mix-ups suppose that every loan and report is a listed student's, and that no number is on loan twice. The checks below see to that.
+- "Accepted" and "taken" mean that the mutation agrees. That the checks below then let its change be saved is only tested.
+- They cover neither the page, nor the query that hands the mix-ups to it.
+- A table's keys and indexes aren't private, so a new query for students needs its own proof in src/privacy.stet.
 
 **Checked on every change,** which isn't saved if it fails:
 - Calculators are reassigned only in whole circles, and none is on loan to two students.
-- Each change to a loan adds to the history, which isn't rewritten. No student or class is removed with a loan outstanding.
+- Each change to a loan adds exactly one line to its student's history. Each new line has the number that changed, and says truly whether it was lent, reassigned or ended. No line is edited, and one goes only with its student.
+- Every loan and report is a listed student's, and every student is in a class. So neither is removed with a loan outstanding.
+- An account keeps its address, and only a teacher changes someone else's.
 
 **Only tested:**
-- Matching an account to a student by its address, and that nothing she's sent depends on another's loan or report.
-- That no circle is missed, and that the chains are right. Both are compared with a slow model, for every answer that five students can give.
-- Gathering the saved loans and reports for that search, that an unchanged circle can be accepted, and that a report which changes and changes back counts as changed.
-- Everything on the page, and what happens with old screens, races, lost replies and crashes.
+- That a report which changes and changes back counts as changed, even from one check to the next.
+- Which students a conflict names, each student's status, and the teacher and the time on a line of history.
+- Class lists, accounts and roles, which reports are cleared by a new check or a change to a loan, and that no other route tells a student about another's loan or report.
+- A whole check day, with restarts, against the plain model in src/model.tests.
+- Races. Any three of eight calls that compete for a circle are made in every order, 512 in all, and compared with that model. Four at once are tried in about 500 runs, and have to end as they would in some order. Two smaller races get about 200 runs each.
+- Everything on the page, and what happens with old screens, lost replies and crashes.
 - A circle of 2,000 students, on the built server.
 
 ## Reading the code
 
-Begin with src/tangle.stet, which finds the mix-ups, and src/settling.stet, which settles them. The data is in src/rows.stet and src/state.stet, its rules are there and in src/rules.stet, and src/access.stet says who may see it. The page starts in site/src/app.stet. After changing a saved type, run `stet accept`.
+Begin with src/tangle.stet, which finds the mix-ups, and src/settling.stet, which settles them. The data is in src/rows.stet and src/state.stet, its rules are there and in src/rules.stet, and src/access.stet says who may see it. The claims' terms are in src/tangle_terms.stet and src/facts.stet, and their lemmas in src/proofs/. The page starts in site/src/app.stet. After changing a saved type, run `stet accept`.
 
 The page uses Stet's look, data_table, dialog, toasts, tabs, menus and icons. It leaves out:
 - combobox, since a department's classes fit in a plain select.
