@@ -34,10 +34,18 @@ pub spec fn line_at(db: State, student_id: Str, line_id: Str) -> (Number, LoanCh
 }
 
 // Her history has gained a line with this number and this kind of change.
-pub spec fn has_new_line(before: State, after: State, student_id: Str, number: Number?, change: LoanChange) -> Bool {
+pub spec fn has_new_line(
+  before: State,
+  after: State,
+  student_id: Str,
+  number: Number?,
+  change: LoanChange,
+) -> Bool {
   any line_id: Text {
     before.history.row((student_id, line_id)) is none
-      and line_at(after, student_id, line_id) is some(line) and number == line.0 and change == line.1
+      and line_at(after, student_id, line_id) is some(line)
+      and number == line.0
+      and change == line.1
   }
 }
 
@@ -143,7 +151,10 @@ pub spec fn can_be_handed_back(db: State, links: [Link]) -> Bool {
 pub spec fn is_consistent(db: State) -> Bool {
   (every id: Text {
     is_student(db, id) or (db.loans.row(id) is none and db.reports.row(id) is none)
-  }) and every a: Text {
-    every b: Text { a == b or loan_of(db, a) is none or loan_of(db, a) != loan_of(db, b) }
-  }
+  })
+    and every a: Text {
+      every b: Text {
+        a == b or loan_of(db, a) is none or loan_of(db, a) != loan_of(db, b)
+      }
+    }
 }

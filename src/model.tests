@@ -97,7 +97,8 @@ fn Model.allows(self, step: Step) -> Bool {
     :bo_reports(_) => @shows_latest_check and @is_open
     :accept => @sees_circle()
     :hand_back => @sees_circle() or @sees_empty_handed_chain()
-    :lend(who, number) => @students[Int(who)].loan is none and @students.all(it => it.loan != number)
+    :lend(who, number) =>
+      @students[Int(who)].loan is none and @students.all(it => it.loan != number)
     :end(who, number, ending) => {
       student = @students[Int(who)]
       another_has_it = @reporters(number) > Int(student.found == number)
