@@ -42,7 +42,7 @@ A head gives out roles, and can demote or disable any other head. A teacher can 
 **Checked on every change,** which isn't saved if it fails:
 - Calculators are reassigned only in whole circles, and none is on loan to two students.
 - Each change to a loan adds exactly one line to its student's history. Each new line has the number that changed, and says truly whether it was lent, reassigned or ended. No line is edited, and one goes only with its student.
-- Every loan and report is a listed student's, and every student is in a class. So neither is removed with a loan outstanding.
+- Every loan and report is a listed student's, and every student is in a class. So no student or class is removed with a loan outstanding.
 - An account keeps its address, and only a teacher changes someone else's.
 
 **Only tested:**
