@@ -29,6 +29,15 @@ test "a line that can't be read is quoted, with the reason" {
   expect read("Ana\n{line}") fails e and e.message == "The line “{line}” {reason}."
 }
 
+test "a student isn't taken for a heading, or for part of the line above" {
+  (text, quoted) = each(
+    ("Ana\tStudent\tana@example.com\t12\nCy\tAide\tcy@example.com\t14", "Ana, Student"),
+    ("Kim, Name\nBo", "Kim, Name"),
+    ("Ana\t\"\nBo\t\"", "Ana, Bo"),
+  )
+  expect read(text) fails e and e.message.starts_with("The line “{quoted}")
+}
+
 test "a list has up to 200 students" {
   expect read("Ana\n".repeat(200)).size == 200
   expect read("Ana\n".repeat(201)) fails e and e.message.contains("up to 200")
