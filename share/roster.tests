@@ -49,3 +49,57 @@ test "no text makes the reader panic" (text: Text) {
     return
   }
 }
+
+// ## Lists that are made from known students
+
+const names: List<Text> = ["Ana Díaz", "Bo", "Cy Student", "Di"]
+const headings: List<Text> = ["", "Name", "First name,Last name,Email,Calculator"]
+
+// What else a spreadsheet's row may have in it.
+const strays: List<Text> = [
+  "", "Student", "name", "EMAIL", "Calculator", "Aide", "\"", "\"x", "x\"",
+]
+
+type Stray = Int where 0 <= it < strays.size
+data Pasted { has_email: Bool, has_number: Bool, stray: Stray, is_stray_first: Bool }
+type PastedRows = List<Pasted> where it.size <= names.size
+
+fn student_in(at: Size, row: Pasted) -> Line {
+  Line {
+    name: names[at],
+    email: if row.has_email { some("s{at}@example.com") } else { none },
+    number: if row.has_number { Number.of(at + 1) } else { none },
+  }
+}
+
+fn text_of(rows: [Pasted]) -> Text {
+  var text = ""
+  for at, row in rows {
+    Line { name, email: address, number } = student_in(at, row)
+    cells = "{name},{address else ""},{number.map(it => "{it}") else ""}"
+    stray = strays[row.stray]
+    text.add(if row.is_stray_first { "{stray},{cells}\n" } else { "{cells},{stray}\n" })
+  }
+
+  text
+}
+
+test "every student on a list is read, on a line of her own, or the list is refused" (
+  rows: PastedRows,
+) {
+  for heading in headings {
+    typed = "{heading}\n{text_of(rows)}"
+    for text in [typed, typed.replace(",", "\t")] {
+      lines = read(text) catch _ {
+        expect rows.any(row => strays[row.stray] != "")
+        continue
+      }
+
+      expect lines.size == rows.size
+      for at, line in lines {
+        student = student_in(at, rows[at])
+        expect line.name.contains(student.name) and Line { ..line, name: student.name } == student
+      }
+    }
+  }
+}
