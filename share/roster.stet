@@ -20,7 +20,13 @@ pub fn read(text: Str) -> List<Line> fails Unreadable {
   var lines = List<Line>()
   for row in rows {
     cells = row.map(cell => Text(unicode.trim(cell))).filter(cell => not cell.is_empty())
-    if cells.is_empty() or (lines.is_empty() and is_heading(cells)) { continue }
+
+    // A line is skipped only if it's blank or is nothing but titles, so no student can be on it.
+    if cells.all(is_title) { continue }
+    if row.any(cell => cell.has('\n')) {
+      fail problem(cells, "has quotation marks that run on to the next line")
+    }
+
     if lines.size == max_students {
       fail Unreadable { message: "Add up to {max_students} students at a time." }
     }
@@ -31,11 +37,14 @@ pub fn read(text: Str) -> List<Line> fails Unreadable {
   lines
 }
 
-fn is_heading(cells: [Text]) -> Bool {
-  cells.any(cell => {
-    cell.lower_ascii() is "name" | "student" | "student name" | "first name" | "email"
-  })
-}
+const titles: List<Text> = [
+  "name", "student", "student name", "first name", "last name", "full name",
+  "email", "e-mail", "email address",
+  "calculator", "calculator number", "calculator #", "number", "#",
+]
+
+// Whether this is a column's title. A spreadsheet may have wrapped it onto two lines.
+fn is_title(cell: Text) -> Bool { titles.has(cell.lower_ascii().replace("\n", " ")) }
 
 fn read_line(cells: [Text]) -> Line {
   var names = List<Text>(), address: Text? = none, number: Number? = none
@@ -46,6 +55,8 @@ fn read_line(cells: [Text]) -> Line {
     } else if (cell.strip_prefix("#") else cell).to_int() is some(written) {
       if number is not none { fail problem(cells, "has two numbers") }
       number = Number.of(written) else fail problem(cells, "needs a number from 1 to 999999")
+    } else if is_title(cell) {
+      fail problem(cells, "has “{cell}” in it. Take out that column, or the line if it's a heading")
     } else if cell.bytes.any(byte => byte.is_digit()) {
       fail problem(cells, "needs a comma between the name and the number")
     } else {

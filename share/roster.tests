@@ -38,6 +38,14 @@ test "a student isn't taken for a heading, or for part of the line above" {
   expect read(text) fails e and e.message.starts_with("The line “{quoted}")
 }
 
+test "a heading is skipped wherever it is, but one that might be a student is refused" {
+  text = "Full name\t\"Calculator\nnumber\"\nAna\t12\nStudent\t#\nBo\t13"
+  expect read(text).map(line => line.name) == ["Ana", "Bo"]
+  expect read("Name, Notes\nAna") fails e
+    and e.message
+      == "The line “Name, Notes” has “Name” in it. Take out that column, or the line if it's a heading."
+}
+
 test "a list has up to 200 students" {
   expect read("Ana\n".repeat(200)).size == 200
   expect read("Ana\n".repeat(201)) fails e and e.message.contains("up to 200")
