@@ -1,9 +1,10 @@
 import test_tabs { css }
 import server/scenarios
 import ./account { joined, signed_in }
+import ./loans
 import ./lookup
 import ./main { play }
-import ./school { loan_list, named, small_school }
+import ./school { add_class, loan_list, move, named, small_school }
 
 const period_1 = Details { name: "Period 1", teacher: "Ms. Rivera", room: "114" }
 
@@ -50,6 +51,21 @@ test "a class can be deleted once its calculators are back" with scenarios, test
     tab.click("Delete")
     expect tab.texts(css(".tile h2")) == ["Period 1"]
     expect teacher.send(Server.lookup.find("14"))?.history.size == 0
+  })
+}
+
+test "deleting a class doesn't take a student who has just been moved into it"
+    with scenarios, test_tabs {
+  play(() => {
+    teacher = small_school()
+    class_id = add_class(teacher, "Period 3", "Ms. Rivera", "", "Hal")
+    tab = teacher.open_tab("/classes/{class_id}")
+    tab.click("Delete class")
+    move(teacher, "Hal", named(teacher, "Ann").class_id)
+    move(teacher, "Gus", class_id)
+    tab.click("Delete")
+    expect teacher.send(Server.loans.list()).any(student => student.name == "Gus")
+    expect tab.has_text(css("body"), "has changed")
   })
 }
 

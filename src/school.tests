@@ -1,4 +1,5 @@
 // A small department for scenes to start from.
+import calls { Edit }
 import server/scenarios { TestClient }
 import ../share/limits { Number }
 import ./account { signed_in }
@@ -39,6 +40,13 @@ pub fn add_class(client: TestClient, name: Str, teacher: Str, room: Str, list: S
 pub fn named(teacher: TestClient, name: Str) -> Borrower {
   everyone = teacher.send(Server.loans.list())
   everyone.first_where(it => it.name == name) else panic("they aren't listed")
+}
+
+pub fn move(teacher: TestClient, name: Str, class_id: Str) {
+  student = named(teacher, name)
+  before = students.Details { name: student.name, email: student.email, class_id: student.class_id }
+  moved = students.Details { ..before, class_id }
+  _ = teacher.send(Server.students.update(student.id, Edit.of(before, moved)))
 }
 
 // Returns the loan list in a line, such as "Ann 11, Bo 12". It leaves out those with no loan.

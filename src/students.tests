@@ -4,7 +4,7 @@ import ./account { joined }
 import ./main { play }
 import ./own_loans
 import ./reports
-import ./school { checked_school, first_loans, loan_list, named, record, small_school }
+import ./school { checked_school, first_loans, loan_list, move, named, record, small_school }
 import ./loans
 
 with scenarios
@@ -115,6 +115,18 @@ test "a teacher moves a student to another class, and then removes him" with tes
     tab.click("Remove student")
     tab.click("Remove")
     expect tab.texts(css("tbody a")) == ["Ann", "Bo", "Cy"]
+  })
+}
+
+test "a student isn't removed if a colleague has just moved him to her class" with test_tabs {
+  play(() => {
+    teacher = small_school()
+    tab = teacher.open_tab("/students/{named(teacher, "Gus").id}")
+    tab.click("Remove student")
+    move(teacher, "Gus", named(teacher, "Ann").class_id)
+    tab.click("Remove")
+    expect teacher.send(Server.loans.list()).any(student => student.name == "Gus")
+    expect tab.has_text(css("body"), "has changed")
   })
 }
 
