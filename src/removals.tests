@@ -1,0 +1,87 @@
+// Removing a student or a class can't be undone, so it mustn't erase what the teacher hasn't seen.
+import calls { Edit, Seen }
+import test_tabs
+import server/scenarios { TestClient }
+import ./borrowers { Borrower }
+import ./check_days
+import ./loans { ShownLoan }
+import ./main { play }
+import ./rows { Entry }
+import ./school { add_class, checked_school, move, named, record }
+import ./students { Details }
+
+with scenarios
+
+// What a colleague does meanwhile. At first Hal is alone in the class.
+type Change =
+  | hal_leaves
+  | gus_arrives
+  | someone_enrolls
+  | hal_gets_an_address
+  | hal_loses_a_calculator
+  | hal_reports_a_stray
+  | the_check_goes_on
+
+fn make(colleague: TestClient, change: Change, class_id: Str) {
+  hal = named(colleague, "Hal")
+  match change {
+    :hal_leaves => move(colleague, "Hal", named(colleague, "Ann").class_id)
+    :gus_arrives => move(colleague, "Gus", class_id)
+    :someone_enrolls => _ = colleague.send(Server.students.add(class_id, "Ivy"))
+    :hal_gets_an_address => {
+      before = Details { name: hal.name, email: hal.email, class_id: hal.class_id }
+      after = Details { ..before, email: "hal@example.com" }
+      _ = colleague.send(Server.students.update(hal.id, Edit.of(before, after)))
+    }
+    :hal_loses_a_calculator => {
+      colleague.send(Server.loans.lend(hal.id, 20))
+      loan = ShownLoan { student_id: hal.id, number: 20 }
+      colleague.send(Server.loans.end(Seen.of([loan]), :lost))
+    }
+    :hal_reports_a_stray => record(colleague, "Hal 99")
+    :the_check_goes_on => {
+      record(colleague, "Ann 12")
+      colleague.send(Server.check_days.set_open(1, false))
+    }
+  }
+}
+
+fn everyone(teacher: TestClient) -> List<(Borrower, List<Entry>)> {
+  teacher.send(Server.loans.list()).map(student => {
+    (student, teacher.send(Server.students.one(student.id)).history)
+  })
+}
+
+// Returns the students whom the teacher's answer would remove.
+fn at_stake(teacher: TestClient, class_id: Text?) -> List<(Borrower, List<Entry>)> {
+  everyone(teacher).filter(((student, _)) => {
+    if class_id is some(id) { student.class_id == id } else { student.name == "Hal" }
+  })
+}
+
+test "whatever a colleague does first, a removal erases just what the teacher saw, or nothing"
+    with test_tabs {
+  set_time_limit(5m)
+  (first, second) = (each(0..Change.all.size), each(0..Change.all.size))
+  if second < first { return }
+  (is_whole_class, is_page_behind) = (each(false, true), each(false, true))
+  play(() => {
+    teacher = checked_school("")
+    class_id = add_class(teacher, "Period 3", "Ms. Rivera", "", "Hal")
+    whole_class = if is_whole_class { some(class_id) } else { none }
+    seen = at_stake(teacher, whole_class)
+    tab = teacher.open_tab(
+      if is_whole_class { "/classes/{class_id}" } else { "/students/{seen[0].0.id}" }
+    )
+    tab.click(if is_whole_class { "Delete class" } else { "Remove student" })
+
+    if is_page_behind { tab.set_network(:hold_streams) }
+    make(teacher, Change.all[first], class_id)
+    if second != first { make(teacher, Change.all[second], class_id) }
+    scenarios.wait(2s)
+
+    (before, is_as_seen) = (everyone(teacher), at_stake(teacher, whole_class) == seen)
+    tab.click(if is_whole_class { "Delete" } else { "Remove" })
+    expect everyone(teacher) == before.filter(student => not (is_as_seen and seen.has(student)))
+  })
+}
