@@ -21,6 +21,7 @@
 - A number that two students report is shown as a conflict, and joins no circle.
 - Every change to a loan is written in that student's history, as one line with its number and its kind, and no other line is added. A line of history is never edited, and goes only when the student is removed.
 - A student who has a calculator on loan can't be removed, and nor can her class.
+- Removing a student or a class erases only what the teacher saw. It's refused if a student's details, reported number or history have changed since, or if anyone has joined or left that class.
 
 ## Other rules
 - There is one check at a time, for the whole department. Starting one clears the reports of the last.

@@ -8,10 +8,13 @@ import ./access
 import ./borrowers { Borrower }
 import ./rows { Class }
 import ./state { State }
-import ./students
+import ./students { Snapshot }
 
 pub data Details { name: Name, teacher: Name, room: Room }
 pub data ListedClass { key id: Text, details: Details, student_count: Int, loan_count: Int }
+
+// What deleting a class would erase.
+pub data ClassFile { listed: ListedClass, students: List<Snapshot> }
 
 fn Details.new(class: Class) -> Details {
   Details { name: class.name, teacher: class.teacher, room: class.room }
@@ -31,13 +34,21 @@ fn listed(db: State, staff: Staff, id: Str) -> ListedClass {
   }
 }
 
+fn file_of(db: State, staff: Staff, id: Str) -> ClassFile {
+  viewer = access.teacher(staff)
+  ClassFile {
+    listed: listed(db, staff, id),
+    students: student_ids(db, id).map(student_id => students.snapshot_of(db, viewer, student_id)),
+  }
+}
+
 export query list(staff: Staff, db: State) -> List<ListedClass> {
   var found = db.classes.all().keys().map(id => listed(db, staff, id))
   text_order.sort_by(edit found, class => class.details.name)
   found
 }
 
-export query one(staff: Staff, db: State, id: Text) -> ListedClass { listed(db, staff, id) }
+export query one(staff: Staff, db: State, id: Text) -> ClassFile { file_of(db, staff, id) }
 
 export query students_of(staff: Staff, db: State, id: Text) -> List<Borrower> {
   borrowers.several(db, access.teacher(staff), student_ids(db, id))
@@ -55,9 +66,9 @@ export mutation update(staff: Staff, edit db: State, id: Text, change: Edit<Deta
   details
 }
 
-export mutation delete(staff: Staff, edit db: State, seen: Seen<ListedClass>) {
-  id = seen.value.id
-  seen.check_unchanged(listed(db, staff, id))
+export mutation delete(staff: Staff, edit db: State, seen: Seen<ClassFile>) {
+  id = seen.value.listed.id
+  seen.check_unchanged(file_of(db, staff, id))
   for student_id in student_ids(db, id) {
     students.forget(edit db, access.teacher(staff), student_id)
   }

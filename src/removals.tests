@@ -46,15 +46,17 @@ fn make(colleague: TestClient, change: Change, class_id: Str) {
   }
 }
 
-fn everyone(teacher: TestClient) -> List<(Borrower, List<Entry>)> {
+type Saved = (Borrower, List<Entry>)
+
+fn everyone(teacher: TestClient) -> List<Saved> {
   teacher.send(Server.loans.list()).map(student => {
     (student, teacher.send(Server.students.one(student.id)).history)
   })
 }
 
 // Returns the students whom the teacher's answer would remove.
-fn at_stake(teacher: TestClient, class_id: Text?) -> List<(Borrower, List<Entry>)> {
-  everyone(teacher).filter(((student, _)) => {
+fn at_stake(all: [Saved], class_id: Text?) -> List<Saved> {
+  all.filter(((student, _)) => {
     if class_id is some(id) { student.class_id == id } else { student.name == "Hal" }
   })
 }
@@ -64,24 +66,30 @@ test "whatever a colleague does first, a removal erases just what the teacher sa
   set_time_limit(5m)
   (first, second) = (each(0..Change.all.size), each(0..Change.all.size))
   if second < first { return }
-  (is_whole_class, is_page_behind) = (each(false, true), each(false, true))
+  (is_whole_class, is_call_late) = (each(false, true), each(false, true))
   play(() => {
     teacher = checked_school("")
     class_id = add_class(teacher, "Period 3", "Ms. Rivera", "", "Hal")
     whole_class = if is_whole_class { some(class_id) } else { none }
-    seen = at_stake(teacher, whole_class)
+    seen = at_stake(everyone(teacher), whole_class)
     tab = teacher.open_tab(
       if is_whole_class { "/classes/{class_id}" } else { "/students/{seen[0].0.id}" }
     )
     tab.click(if is_whole_class { "Delete class" } else { "Remove student" })
 
-    if is_page_behind { tab.set_network(:hold_streams) }
+    // The page can't know of a change that's made while its call is on the way.
+    answer = if is_whole_class { "Delete" } else { "Remove" }
+    if is_call_late {
+      tab.set_network(:late_request(1500ms))
+      tab.click(answer)
+    }
+
     make(teacher, Change.all[first], class_id)
     if second != first { make(teacher, Change.all[second], class_id) }
-    scenarios.wait(2s)
-
-    (before, is_as_seen) = (everyone(teacher), at_stake(teacher, whole_class) == seen)
-    tab.click(if is_whole_class { "Delete" } else { "Remove" })
+    before = everyone(teacher)
+    is_as_seen = at_stake(before, whole_class) == seen
+    scenarios.wait(3s)
+    if not is_call_late { tab.click(answer) }
     expect everyone(teacher) == before.filter(student => not (is_as_seen and seen.has(student)))
   })
 }

@@ -1,10 +1,10 @@
 // Who is on each class's list.
-import calls { Edit }
+import calls { Edit, Seen }
 import email { Email }
 import unicode
 import server/backend { Staff, Tx }
 import server/private_rows { Private }
-import ../share/limits { Name }
+import ../share/limits { Name, Number }
 import ../share/roster
 import ./access { Viewer }
 import ./borrowers { Borrower }
@@ -14,7 +14,28 @@ import ./state { State }
 
 pub data Details { name: Name, email: Text?, class_id: Text }
 
-pub data StudentFile { student: Borrower, check_day: CheckDay?, history: List<Entry> }
+// What removing a student would erase. Her history only grows, so its size shows any change.
+pub data Snapshot { key id: Text, details: Details, found: Number?, history_size: Int }
+
+pub data StudentFile {
+  student: Borrower,
+  check_day: CheckDay?,
+  history: List<Entry>,
+  snapshot: Snapshot,
+}
+
+fn Details.new(student: Student) -> Details {
+  Details { name: student.name, email: student.email, class_id: student.class_id }
+}
+
+pub fn snapshot_of(db: State, viewer: Viewer, id: Str) -> Snapshot {
+  Snapshot {
+    id,
+    details: Details(viewer.student(db, id)),
+    found: viewer.report(db, id)?.found,
+    history_size: db.history.count_under(id),
+  }
+}
 
 export query one(staff: Staff, db: State, id: Text) -> StudentFile {
   viewer = access.teacher(staff)
@@ -22,6 +43,7 @@ export query one(staff: Staff, db: State, id: Text) -> StudentFile {
     student: borrowers.one(db, viewer, id),
     check_day: db.check_day,
     history: viewer.history(db, id),
+    snapshot: snapshot_of(db, viewer, id),
   }
 }
 
@@ -40,15 +62,16 @@ export mutation add(staff: Staff, edit db: State, edit tx: Tx, class_id: Text, l
 }
 
 export mutation update(staff: Staff, edit db: State, id: Text, change: Edit<Details>) -> Details {
-  saved = access.teacher(staff).student(db, id)
-  typed = change.over(Details { name: saved.name, email: saved.email, class_id: saved.class_id })
+  typed = change.over(Details(access.teacher(staff).student(db, id)))
   address = typed.email.map(text => read_email(text))
   save(edit db, staff, id, Student { name: typed.name, email: address, class_id: typed.class_id })
   Details { ..typed, email: address }
 }
 
-export mutation remove(staff: Staff, edit db: State, id: Text) {
-  forget(edit db, access.teacher(staff), id)
+export mutation remove(staff: Staff, edit db: State, seen: Seen<Snapshot>) {
+  (viewer, id) = (access.teacher(staff), seen.value.id)
+  seen.check_unchanged(snapshot_of(db, viewer, id))
+  forget(edit db, viewer, id)
 }
 
 // Removes a student and everything that's saved about her, apart from her account.

@@ -1,5 +1,5 @@
 import test_tabs { css }
-import server/scenarios
+import server/scenarios { TestClient }
 import ./account { joined }
 import ./main { play }
 import ./own_loans
@@ -8,6 +8,10 @@ import ./school { checked_school, first_loans, loan_list, move, named, record, s
 import ./loans
 
 with scenarios
+
+fn as_seen(teacher: TestClient, name: Str) -> Seen<Snapshot> {
+  Seen.of(teacher.send(Server.students.one(named(teacher, name).id)).snapshot)
+}
 
 test "a list with one bad line adds nobody, and says why" {
   play(() => {
@@ -56,9 +60,9 @@ test "a student who moves to another class keeps her loan" {
 test "a student can't be removed while she has a loan" {
   play(() => {
     teacher = small_school()
-    expect teacher.send(Server.students.remove(named(teacher, "Ann").id)) fails e
+    expect teacher.send(Server.students.remove(as_seen(teacher, "Ann"))) fails e
       and e.message == "Ann still has #11 on loan. End that loan first."
-    teacher.send(Server.students.remove(named(teacher, "Gus").id))
+    teacher.send(Server.students.remove(as_seen(teacher, "Gus")))
     expect teacher.send(Server.loans.list()).size == 6
   })
 }
@@ -68,7 +72,7 @@ test "a student who is removed keeps her account, which then shows nothing" {
     (teacher, hal) = (checked_school(""), joined("hal"))
     _ = teacher.send(Server.students.add(named(teacher, "Ann").class_id, "Hal, hal@example.com"))
     hal.send(Server.reports.send(1, 99))
-    teacher.send(Server.students.remove(named(teacher, "Hal").id))
+    teacher.send(Server.students.remove(as_seen(teacher, "Hal")))
     expect hal.send(Server.own_loans.show()) == :unlisted("hal@example.com")
     expect hal.send(Server.reports.send(1, 99)) fails e and e.kind is :forbidden
   })
@@ -77,10 +81,10 @@ test "a student who is removed keeps her account, which then shows nothing" {
 test "a student can't be removed while she has someone else's calculator" {
   play(() => {
     teacher = checked_school("Gus 11")
-    removal = Server.students.remove(named(teacher, "Gus").id)
-    expect teacher.send(removal) fails e and e.message.contains("Gus has Ann's calculator, #11.")
+    expect teacher.send(Server.students.remove(as_seen(teacher, "Gus"))) fails e
+      and e.message.contains("Gus has Ann's calculator, #11.")
     record(teacher, "Gus none")
-    teacher.send(removal)
+    teacher.send(Server.students.remove(as_seen(teacher, "Gus")))
   })
 }
 

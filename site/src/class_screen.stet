@@ -11,9 +11,10 @@ import ./parts { whereabouts }
 import ./roster_dialog { RosterDialog }
 
 view ClassScreen(id: Text) at "/classes/{id}" in Shell {
-  live class = await Server.classes.one(id)
+  live file = await Server.classes.one(id)
   live students = await Server.classes.students_of(id)
-  live decision = calls.deciding_on(@class)
+  live class = @file.listed
+  live decision = calls.deciding_on(@file)
   var is_editing = false
   var is_adding = false
 

@@ -5,7 +5,7 @@ import widgets/dialog
 import ../../src/borrowers { Borrower }
 import ../../src/loans { Ending, ShownLoan }
 import ../../src/rows { CheckDay }
-import ../../src/students
+import ../../src/students { Snapshot }
 import ./answer_dialog { AnswerDialog, RecordButton }
 import ./history_list { HistoryRow }
 import ./layout { Field, Shell }
@@ -17,7 +17,7 @@ view StudentScreen(id: Text) at "/students/{id}" in Shell {
   live file = await Server.students.one(id)
 
   <title>{@file.student.name}</title>
-  <Heading student={@file.student}/>
+  <Heading student={@file.student} snapshot={@file.snapshot}/>
   <div class="tiles large">
     <LoanCard student={@file.student}/>
     if @file.check_day is some(day) { <ReportCard student={@file.student} day={day}/> }
@@ -33,7 +33,8 @@ view StudentScreen(id: Text) at "/students/{id}" in Shell {
   </section>
 }
 
-view Heading(student: Borrower) {
+view Heading(student: Borrower, snapshot: Snapshot) {
+  live decision = calls.deciding_on(snapshot)
   var is_editing = false
 
   fn remove() {
@@ -44,7 +45,7 @@ view Heading(student: Borrower) {
       accept: "Remove",
       is_destructive: true,
     ) {
-      await Server.students.remove(student.id)
+      await Server.students.remove(@decision.seen)
       router.replace("/classes/{student.class_id}")
     }
   }
