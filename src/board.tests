@@ -4,7 +4,7 @@ import ./account { joined }
 import ./check_days
 import ./main { play }
 import ./reports
-import ./school { checked_school, named, record, small_school }
+import ./school { add_class, checked_school, move, named, record, small_school }
 
 with scenarios
 
@@ -32,6 +32,18 @@ test "the totals count each status, for the department or for one class" with te
     expect tab.texts(css(".progress dd")) == ["1", "2", "3", "0", "1"]
     tab.type("Class", "Period 1")
     expect tab.texts(css(".progress dd")) == ["1", "0", "2", "0", "0"]
+  })
+}
+
+test "the board shows every class once the chosen one has nobody in it" with test_tabs {
+  play(() => {
+    teacher = checked_school("Ann 12, Bo 11")
+    _ = add_class(teacher, "Period 3", "Ms. Rivera", "", "Hal")
+    tab = teacher.open_tab("/check")
+    tab.type("Class", "Period 3")
+    move(teacher, "Hal", named(teacher, "Ann").class_id)
+    expect becomes_true(10s, () => tab.is_visible("2 of 6 reported"))
+    expect tab.is_visible("A straight swap")
   })
 }
 
