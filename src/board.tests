@@ -1,7 +1,9 @@
+import calls { Seen }
 import test_tabs { css }
 import server/scenarios { becomes_true }
 import ./account { joined }
 import ./check_days
+import ./classes
 import ./main { play }
 import ./reports
 import ./school { add_class, checked_school, move, named, record, small_school }
@@ -44,6 +46,36 @@ test "the board shows every class once the chosen one has nobody in it" with tes
     move(teacher, "Hal", named(teacher, "Ann").class_id)
     expect becomes_true(10s, () => tab.is_visible("2 of 6 reported"))
     expect tab.is_visible("A straight swap")
+  })
+}
+
+type Fate = stays | is_emptied | is_deleted | is_refilled
+
+test "whatever becomes of the chosen class, the board shows what its filter says" with test_tabs {
+  (fate, is_bookmarked) = (Fate.all[each(0..Fate.all.size)], each(false, true))
+  play(() => {
+    teacher = checked_school("Ann 12, Bo 11")
+    class_id = add_class(teacher, "Period 3", "Ms. Rivera", "", "Hal, 20")
+    tab = teacher.open_tab("/check")
+    tab.type("Class", "Period 3")
+    bookmark = tab.address()
+    if is_bookmarked { tab.visit("/account") }
+
+    if fate is not :stays { move(teacher, "Hal", named(teacher, "Ann").class_id) }
+    scenarios.wait(3s)
+    if fate is :is_refilled { move(teacher, "Di", class_id) }
+    if fate is :is_deleted {
+      teacher.send(Server.classes.delete(Seen.of(teacher.send(Server.classes.one(class_id)))))
+    }
+
+    scenarios.wait(3s)
+    if is_bookmarked { tab.visit(bookmark) }
+
+    chosen = tab.value("Class")
+    expect chosen == class_id or (chosen == "" and fate is not :stays)
+    (total, counts) = if chosen == "" { ("2 of 7", "1 0 0 5") } else { ("0 of 1", "0 0 0 1") }
+    expect tab.is_visible("{total} reported")
+    expect tab.texts(css("[role=tab] .badge")).join(" ") == counts
   })
 }
 
