@@ -25,15 +25,15 @@ view BoardScreen(edit show: Topic = :circles, edit class: Text = "") at "/check"
   <title>"Check day"</title>
   if @latest.check_day is some(day) {
     <CheckHeader day={day}/>
-    <Findings latest={@latest} class_id={edit @class} topic={edit @show}/>
+    <Findings latest={@latest} chosen_class={edit @class} topic={edit @show}/>
     <AnswerDialog check_id={day.id}/>
   } else {
     <FirstSteps student_count={@latest.students.size}/>
   }
 }
 
-view ClassFilter(students: [Borrower], edit class_id: Text) {
-  <select aria-label="Class" class="class-filter" value={edit @class_id}>
+view ClassFilter(students: [Borrower], class_id: Text, on.choose: Text) {
+  <select aria-label="Class" class="class-filter" value={class_id} on.change={on.choose(value)}>
     <option value="">"All classes"</option>
     for classmates in by_class(students) key classmates[0].class_id {
       <option value={classmates[0].class_id}>{classmates[0].class}</option>
@@ -50,7 +50,9 @@ fn involves(students: [Borrower], class_id: Str) -> Bool {
   students.any(student => is_shown(student, class_id))
 }
 
-view Findings(latest: Board, edit class_id: Text, edit topic: Topic) {
+view Findings(latest: Board, edit chosen_class: Text, edit topic: Topic) {
+  // A class that has been emptied or deleted would hide every mix-up, so all are shown instead.
+  live class_id = latest.students.first_where(it => it.class_id == @chosen_class)?.class_id else ""
   live students = latest.students.filter(student => is_shown(student, @class_id))
   live waiting = @students.filter(student => student.status is :waiting)
   live circles = latest.mixups.circles.filter(it => involves(it.students, @class_id))
@@ -69,7 +71,7 @@ view Findings(latest: Board, edit class_id: Text, edit topic: Topic) {
   }
 
   <Progress students={@students}>
-    <ClassFilter students={latest.students} class_id={edit @class_id}/>
+    <ClassFilter students={latest.students} class_id={@class_id} on.choose={@chosen_class = value}/>
   </Progress>
   <tabs.Tabs
     id="findings"
