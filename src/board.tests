@@ -7,6 +7,7 @@ import ./classes
 import ./main { play }
 import ./reports
 import ./school { add_class, checked_school, move, named, record, small_school }
+import ./settling
 
 with scenarios
 
@@ -95,6 +96,17 @@ test "a teacher reports for those who haven't" with test_tabs {
     tab.click("Save")
     expect tab.is_visible("Everyone who has a loan has reported.")
     expect ["Bo", "Di", "Flo"].map(name => named(teacher, name).found else 0) == [12, 0, 14]
+  })
+}
+
+test "the Record dialog doesn't call a calculator hers once it has been reassigned" with test_tabs {
+  play(() => {
+    teacher = checked_school("Ann 12, Bo 11")
+    tab = teacher.open_tab("/students/{named(teacher, "Ann").id}")
+    tab.click("Record for Ann")
+    links = copy teacher.send(Server.board.show()).mixups.circles[0].links
+    teacher.send(Server.settling.accept(Seen.of(links)))
+    expect becomes_true(10s, () => tab.is_visible("Their own, #12"))
   })
 }
 
