@@ -4,6 +4,7 @@ import server/scenarios { becomes_true }
 import ./account { joined }
 import ./check_days
 import ./classes
+import ./loans { ShownLoan }
 import ./main { play }
 import ./reports
 import ./school { add_class, checked_school, move, named, record, small_school }
@@ -107,6 +108,33 @@ test "the Record dialog doesn't call a calculator hers once it has been reassign
     links = copy teacher.send(Server.board.show()).mixups.circles[0].links
     teacher.send(Server.settling.accept(Seen.of(links)))
     expect becomes_true(10s, () => tab.is_visible("Their own, #12"))
+  })
+}
+
+test "whatever becomes of her loan, the Record dialog offers only the one that she has now"
+    with test_tabs {
+  (is_on_board, had_one, new_loan) =
+    (each(false, true), each(false, true), each<Int?>(none, 11, 20))
+  play(() => {
+    teacher = checked_school("Ann 13, Bo 13")
+    ann = named(teacher, "Ann").id
+    ending = Server.loans.end(Seen.of([ShownLoan { student_id: ann, number: 11 }]), :mistake)
+    if not had_one { teacher.send(ending) }
+    tab = teacher.open_tab(if is_on_board { "/check?show=conflicts" } else { "/students/{ann}" })
+    tab.click("Record for Ann")
+    if had_one { teacher.send(ending) }
+    if new_loan is some(number) { teacher.send(Server.loans.lend(ann, number)) }
+    scenarios.wait(3s)
+
+    offered = tab.texts(css("dialog button")).filter(label => label.starts_with("Their own"))
+    number = new_loan else {
+      expect offered.is_empty()
+      return
+    }
+
+    expect offered == ["Their own, #{number}"]
+    tab.click(offered[0])
+    expect named(teacher, "Ann").status is :has_own
   })
 }
 
