@@ -26,7 +26,7 @@ view BoardScreen(edit show: Topic = :circles, edit class: Text = "") at "/check"
   if @latest.check_day is some(day) {
     <CheckHeader day={day}/>
     <Findings latest={@latest} chosen_class={edit @class} topic={edit @show}/>
-    <AnswerDialog check_id={day.id}/>
+    <AnswerDialog check_id={day.id} students={@latest.students}/>
   } else {
     <FirstSteps student_count={@latest.students.size}/>
   }

@@ -116,6 +116,6 @@ view ReportCard(student: Borrower, day: CheckDay) {
       }
     </p>
     <div class="row"><RecordButton student={student}/><StatusLabel status={student.status}/></div>
-    <AnswerDialog check_id={day.id}/>
+    <AnswerDialog check_id={day.id} students={[student]}/>
   </div>
 }
