@@ -1,7 +1,11 @@
 # Notes
 
 ## Open questions
-- **Which reports stop a circle from being accepted?** The brief says "any report". We take that as any report that bears on the circle: one of its students', or a newcomer's report of one of its numbers. Reports elsewhere don't count, since on a check day they arrive every few seconds and nothing could ever be accepted.
+- **Should "Mark as returned" be refused when another student has reported that calculator?** Today it isn't. If Ann has #11 on loan but has swapped with Di, ticking Ann's class records #11 as returned and clears Di's report of it, so nothing says any longer that it's in Di's bag. The question gives only a count. It could name those calculators, or refuse them as Lost does.
+- **Should a lost calculator stay on record once its student is removed?** Today her history goes with her, so looking up one that turns up later finds nothing. The other way keeps a removed student's name.
+- **Should lending a calculator clear another student's report of it?** Today it doesn't. If a teacher takes a stray #99 from Ann and lends it to Gus, the board tells Ann to hand it to him until someone records her answer again. Clearing it would be wrong when the teacher is only correcting the list.
+- **Should the history tell apart two teachers of one name?** Today a line has only the name, and a teacher can change hers to a colleague's.
+- **Which reports stop a circle from being accepted?** The brief says "any report". We take that as any report that bears on the circle: one of its students', or a newcomer's report of one of its numbers, for as long as that stands. Reports elsewhere don't count, since on a check day they arrive every few seconds and nothing could ever be accepted.
 - **May a student be told whose calculator she has?** We say no, since that is someone else's loan. She learns only that it isn't hers, and a teacher tells her whom to hand it to.
 - **May a teacher act outside her own classes?** We say yes, since mix-ups cross classes.
 
@@ -34,5 +38,6 @@
 - A student who has reported someone else's calculator can't be removed. Removing a student leaves her account.
 - A pasted list of up to 200 students is added whole, or not at all. Its names can't have digits, so that a missing comma is noticed.
 - A pasted line is skipped only if it's nothing but column titles, such as Name or Email. One that has such a title beside anything else is refused, and so is one whose quotation marks run on to the next line.
+- Up to 600 people an hour can create an account from one network address, which a whole school may share.
 - A student is in one class. No two students share an email address, no two classmates share a name, and nor do two classes.
 - A calculator's number is a whole number from 1 to 999,999.

@@ -37,6 +37,7 @@ A head gives out roles, and can demote or disable any other head. A teacher can 
 - Those about mix-ups suppose that every loan and report is a listed student's, and that no number is on loan twice. The checks below see to that.
 - "Accepted" and "taken" mean that the mutation agrees. That the checks below then let its change be saved is only tested.
 - They cover neither the page, nor the query that hands the mix-ups to it.
+- They don't cover what a student can work out from a teacher's change to her own rows. If her report is cleared, she may guess that the calculator has been returned.
 - A table's keys and indexes aren't private, so a new query for students needs its own proof in src/privacy.stet.
 
 **Checked on every change,** which isn't saved if it fails:
@@ -48,6 +49,8 @@ A head gives out roles, and can demote or disable any other head. A teacher can 
 **Only tested:**
 - That a report which changes and changes back counts as changed, even from one check to the next.
 - Which students a conflict names, each student's status, and the teacher and the time on a line of history.
+- That a loan can be ended at all, and that one which another student has reported can't be marked as lost.
+- That a pasted list loses no student, and that removing a student or a class erases only what the teacher saw.
 - Class lists, accounts and roles, which reports are cleared by a new check or a change to a loan, and that no other route tells a student about another's loan or report.
 - A whole check day, with restarts, against the plain model in src/model.tests.
 - Races. Any three of eight calls that compete for a circle are made in every order, 512 in all, and compared with that model. Four at once are tried in about 500 runs, and have to end as they would in some order. Two smaller races get about 200 runs each.
