@@ -2,20 +2,14 @@
 
 ## Open questions
 - **Should "Mark as returned" be refused when another student has reported that calculator?** Today it isn't. If Ann has #11 on loan but has swapped with Di, ticking Ann's class records #11 as returned and clears Di's report of it, so nothing says any longer that it's in Di's bag. The question gives only a count. It could name those calculators, or refuse them as Lost does.
-- **Should a lost calculator stay on record once its student is removed?** Today her history goes with her, so looking up one that turns up later finds nothing. The other way keeps a removed student's name.
-- **Should lending a calculator clear another student's report of it?** Today it doesn't. If a teacher takes a stray #99 from Ann and lends it to Gus, the board tells Ann to hand it to him until someone records her answer again. Clearing it would be wrong when the teacher is only correcting the list.
-- **Should the history tell apart two teachers of one name?** Today a line has only the name, and a teacher can change hers to a colleague's.
-- **Which reports stop a circle from being accepted?** The brief says "any report". We take that as any report that bears on the circle: one of its students', or a newcomer's report of one of its numbers, for as long as that stands. Reports elsewhere don't count, since on a check day they arrive every few seconds and nothing could ever be accepted.
-- **May a student be told whose calculator she has?** We say no, since that is someone else's loan. She learns only that it isn't hers, and a teacher tells her whom to hand it to.
-- **May a teacher act outside her own classes?** We say yes, since mix-ups cross classes.
 
 ## Rules that must always hold
 
 ### Who may see and do what
 - **A visitor** can only sign in, create an account or reset a password.
-- **A student** sees her own class, loan, report and history, and nothing about any other student. She changes only her own report, and only while a check is open.
+- **A student** sees her own class, loan, report and history, and nothing about any other student. So she isn't told whose calculator she has. She changes only her own report, and only while a check is open.
 - **An account is a student's** if a teacher has put its confirmed email address on a class list. Any other account sees nothing, and can't report.
-- **A teacher** sees every class. Only teachers change classes, class lists, loans and check days, or report for someone else.
+- **A teacher** sees every class, and may act in any. Only teachers change classes, class lists, loans and check days, or report for someone else.
 - **A department head** is a teacher who also gives out roles.
 
 ### Calculators
@@ -32,10 +26,12 @@
 - Closing a check stops students from reporting. Teachers can still record answers and settle mix-ups.
 - A student can report that she has no calculator. Any number is taken, even one that isn't on loan.
 - A student's latest answer counts, whether she or a teacher gave it. Giving the same answer again isn't a change.
+- Only reports that bear on a circle stop it from being accepted: one of its students', or a newcomer's report of one of its numbers, for as long as that stands.
 - A chain can't be accepted. It can be marked as handed over if its last student has no calculator, which leaves its first student with none.
 - A loan ends as returned, as lost or as a wrong number. The first two also clear any report of that calculator. One that another student has reported can't be marked as lost.
-- Lending a calculator to a student who had reported having none asks her to report again.
-- A student who has reported someone else's calculator can't be removed. Removing a student leaves her account.
+- Lending a calculator to a student who had reported having none asks her to report again. Lending one leaves another student's report of it.
+- A line of history has only the teacher's name, so it doesn't tell apart two teachers of one name.
+- A student who has reported someone else's calculator can't be removed. Removing a student erases all of her history, even of a calculator that she lost, and leaves her account.
 - A pasted list of up to 200 students is added whole, or not at all. Its names can't have digits, so that a missing comma is noticed.
 - A pasted line is skipped only if it's nothing but column titles, such as Name or Email. One that has such a title beside anything else is refused, and so is one whose quotation marks run on to the next line.
 - Up to 600 people an hour can create an account from one network address, which a whole school may share.
