@@ -27,6 +27,16 @@ pub spec fn has_reported(db: State, student_id: Str, found: Number?) -> Bool {
   db.reports.row(student_id) is not none and found_by(db, student_id) == found
 }
 
+// This student's report puts the calculator in doubt. Either she has reported it and isn't its
+// borrower, or she is its borrower and has reported another number, or none.
+pub spec fn casts_doubt(db: State, student_id: Str, number: Number) -> Bool {
+  if loan_of(db, student_id) == number {
+    db.reports.row(student_id) is not none and found_by(db, student_id) != number
+  } else {
+    found_by(db, student_id) == number
+  }
+}
+
 pub spec fn line_at(db: State, student_id: Str, line_id: Str) -> (Number, LoanChange)? {
   stored = try db.history.row((student_id, line_id))
   entry = try stored.read(private_rows.read_as(student_id))

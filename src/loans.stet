@@ -11,8 +11,12 @@ import ./state { State }
 
 pub type Ending = rows.Ending
 
-// A loan as the teacher saw it when she chose to end it.
-pub data ShownLoan { student_id: Text, number: Number }
+// `found` is none if the student has said that she has no calculator.
+pub data ShownReport { student_id: Text, found: Number? }
+
+// A loan as the teacher saw it when she chose to end it. For a return, `doubts` are the reports
+// that she was told put its calculator in doubt.
+pub data ShownLoan { student_id: Text, number: Number, doubts: List<ShownReport> = [] }
 
 export query list(staff: Staff, db: State) -> List<Borrower> {
   borrowers.all(db, access.teacher(staff))
@@ -48,6 +52,16 @@ export mutation end(
     (any shown in seen.value { shown.student_id == id }) or loan_of(db, id) == loan_of(old db, id)
   }
 
+  // No calculator is returned while it's in doubt by a report that she wasn't shown.
+  claim if succeeds and ending is :returned {
+    every shown in seen.value { has_every_doubt(old db, shown) }
+  }
+
+  // Nothing else stops a return of loans that are as she saw them.
+  claim if ending is :returned and facts.is_consistent(old db) and are_as_seen(old db, seen.value) {
+    succeeds
+  }
+
   viewer = access.teacher(staff)
   var ended = List<ShownLoan>()
   for shown in seen.value {
@@ -67,6 +81,24 @@ export mutation end(
     ended,
     message: "A loan has changed since you saw it, so none was ended. Please look again.",
   )
+}
+
+spec fn has_every_doubt(db: State, loan: ShownLoan) -> Bool {
+  every id: Text {
+    if facts.casts_doubt(db, id, loan.number) {
+      any report in loan.doubts {
+        report.student_id == id and report.found == facts.found_by(db, id)
+      }
+    }
+  }
+}
+
+spec fn are_as_seen(db: State, loans: [ShownLoan]) -> Bool {
+  every i in 0..loans.size {
+    loan_of(db, loans[i].student_id) == loans[i].number
+      and has_every_doubt(db, loans[i])
+      and every j in 0..i { loans[j].student_id != loans[i].student_id }
+  }
 }
 
 spec fn has_ended(before: State, after: State, loan: ShownLoan, ending: Ending) -> Bool {

@@ -13,6 +13,8 @@ import server/http
 import server/private_rows
 import server/saved_state
 import ./access
+import ./ledger
+import ./loans
 import ./people
 import ./privacy  // so that its claims are proved
 import ./routes
@@ -25,6 +27,9 @@ claim never uses private_rows.read_as except [
   state.State.rules,
   state.State.invariants,
 ]
+
+// So what's claimed of `loans.end` holds for every return.
+claim never uses ledger.end except [loans.end]
 
 fn main() {
   system.private_file_modes()  // so that this machine's other users can't read what it saves
