@@ -4,7 +4,7 @@ import server/scenarios { TestClient, kill, start }
 import ./account { joined, signed_in }
 import ./board
 import ./check_days
-import ./loans { ShownLoan }
+import ./loans { ShownLoan, ShownReport }
 import ./main { play }
 import ./mixups { Link }
 import ./model { Model, Row, Step, Tag, Who }
@@ -22,6 +22,7 @@ pub type Department {
   ids: List<Text>,
   check_id: Int = 1,
   seen: List<Link> = [],
+  seen_doubts: Map<Int, List<ShownReport>> = Map(),  // by calculator
 }
 
 // Ann, Bo and Cy have 1, 2 and 3 on loan. Ann and Bo have swapped, and the teacher has seen that.
@@ -46,7 +47,8 @@ pub fn Department.send(self, step: Step) -> Bool {
     :hand_back => @teacher.post_call(Server.settling.hand_back(Seen.of(@seen)))
     :lend(who, number) => @teacher.post_call(Server.loans.lend(@ids[Int(who)], number))
     :end(who, number, ending) => {
-      shown = ShownLoan { student_id: @ids[Int(who)], number }
+      doubts = @seen_doubts.get(number) else []
+      shown = ShownLoan { student_id: @ids[Int(who)], number, doubts }
       @teacher.post_call(Server.loans.end(Seen.of([shown]), ending))
     }
     :start_check => @teacher.post_call(Server.check_days.start(@check_id, "A check"))
@@ -73,13 +75,17 @@ pub fn Department.take_steps(edit self, steps: [Step]) {
   for step in steps { expect @send(step) == @model.apply(step) }
 }
 
-// The teacher looks at the circle or the chain that this student is in, if there's one.
+// The teacher looks at the circle or the chain that this student is in, if there's one, and is told
+// of the doubts about every calculator.
 fn Department.look_at(edit self, who: Who) {
   shown = @teacher.send(Server.board.show())
   @check_id = shown.check_day?.id else panic("a check was started")
   all = shown.mixups.circles.map(it => it.links) + shown.mixups.chains.map(it => it.links)
   @seen = all.first_where(links => links.any(it => it.student_id == @ids[Int(who)])) else []
   mixup = @seen.filter_map(link => some(Who.all[try @ids.find(link.student_id)]))
+  loans = [1, 2, 3, 4].map(number => ShownLoan { student_id: @ids[Int(who)], number })
+  returns = @teacher.send(Server.loans.with_doubts(loans))
+  @seen_doubts = Map.of(returns, it => (Int(it.loan.number), it.loan.doubts))
   @model.look_at(mixup)
 }
 

@@ -2,7 +2,7 @@
 import calls { Seen }
 import server/backend { Staff, Tx }
 import ../share/limits { Number }
-import ./access
+import ./access { Viewer }
 import ./borrowers { Borrower }
 import ./facts { loan_of }
 import ./ledger
@@ -17,6 +17,10 @@ pub data ShownReport { student_id: Text, found: Number? }
 // A loan as the teacher saw it when she chose to end it. For a return, `doubts` are the reports
 // that she was told put its calculator in doubt.
 pub data ShownLoan { student_id: Text, number: Number, doubts: List<ShownReport> = [] }
+
+// What a teacher is asked before a return. `doubters` are the students who made the reports that
+// are in `loan.doubts`.
+pub data Return { loan: ShownLoan, doubters: List<Borrower> }
 
 export query list(staff: Staff, db: State) -> List<Borrower> {
   borrowers.all(db, access.teacher(staff))
@@ -35,7 +39,42 @@ export mutation lend(staff: Staff, edit db: State, edit tx: Tx, student_id: Text
   ledger.lend(edit db, edit tx, access.teacher(staff), student_id, number)
 }
 
-// Ends all of these loans, or none if one of them has changed.
+// Adds to each loan the reports that now put its calculator in doubt, from every class.
+export query with_doubts(staff: Staff, db: State, loans: List<ShownLoan>) -> List<Return> {
+  viewer = access.teacher(staff)
+  loans.map(loan => {
+    doubts = doubts_about(db, viewer, loan.number)
+    doubters = borrowers.several(db, viewer, doubts.map(report => report.student_id))
+    Return { loan: ShownLoan { ..loan, doubts }, doubters }
+  })
+}
+
+fn doubts_about(db: State, viewer: Viewer, number: Number) -> List<ShownReport> {
+  proved require viewer.is_teacher
+  claim every report in result {
+    facts.casts_doubt(db, report.student_id, number)
+      and report.found == facts.found_by(db, report.student_id)
+  }
+
+  claim every id: Text {
+    if facts.casts_doubt(db, id, number) {
+      any report in result { report.student_id == id }
+    }
+  }
+
+  borrower = db.loans.find(it => it.number, number).map(((id, _)) => id)
+  holders = db.reports.all_with_key(it => it.found, number).keys()
+  var doubts =
+    holders.filter(id => borrower != id).map(id => ShownReport { student_id: id, found: number })
+  if borrower is some(id) and viewer.report(db, id) is some(report) and report.found != number {
+    doubts.push(ShownReport { student_id: id, found: report.found })
+  }
+
+  doubts
+}
+
+// Ends all of these loans, or none if one of them has changed. A return is also refused if one of
+// its calculators is in doubt by a report that the teacher wasn't shown.
 export mutation end(
   staff: Staff,
   edit db: State,
@@ -63,6 +102,10 @@ export mutation end(
   }
 
   viewer = access.teacher(staff)
+
+  // All are checked first, since returning one calculator can clear a report about the next.
+  if ending is :returned { check_doubts(db, viewer, seen.value) }
+
   var ended = List<ShownLoan>()
   for shown in seen.value {
     invariant facts.keeps_history(old db, db)
@@ -81,6 +124,19 @@ export mutation end(
     ended,
     message: "A loan has changed since you saw it, so none was ended. Please look again.",
   )
+}
+
+fn check_doubts(db: State, viewer: Viewer, loans: [ShownLoan]) {
+  proved require viewer.is_teacher
+  claim succeeds == every loan in loans { has_every_doubt(db, loan) }
+
+  for loan in loans {
+    if not doubts_about(db, viewer, loan.number).all(report => loan.doubts.has(report)) {
+      fail calls.invalid(
+        "A new report puts #{loan.number} in doubt, so nothing was returned. Please look again."
+      )
+    }
+  }
 }
 
 spec fn has_every_doubt(db: State, loan: ShownLoan) -> Bool {

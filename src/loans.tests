@@ -64,7 +64,8 @@ test "of three loans of one calculator that are made at once, one is saved" (_se
 test "a returned calculator is in nobody's bag, but correcting a mistake leaves the reports" {
   play(() => {
     teacher = checked_school("Bo 11, Gus none")
-    anns = Seen.of([ShownLoan { student_id: named(teacher, "Ann").id, number: 11 }].list())
+    doubts = [ShownReport { student_id: named(teacher, "Bo").id, found: 11 }].list()
+    anns = Seen.of([ShownLoan { student_id: named(teacher, "Ann").id, number: 11, doubts }].list())
     expect teacher.send(Server.loans.end(anns, :lost)) fails e
       and e.message == "#11 isn't lost. Bo (Period 1) has reported it."
 
@@ -74,6 +75,24 @@ test "a returned calculator is in nobody's bag, but correcting a mistake leaves 
 
     teacher.send(Server.loans.lend(named(teacher, "Gus").id, 20))
     expect named(teacher, "Gus").status is :waiting
+  })
+}
+
+test "a doubt stops a return, though an earlier calculator in it would clear that report" {
+  play(() => {
+    teacher = checked_school("Di 11")
+    (ann, di) = (named(teacher, "Ann").id, named(teacher, "Di").id)
+    shown: List<ShownLoan> = [
+      ShownLoan {
+        student_id: ann,
+        number: 11,
+        doubts: [ShownReport { student_id: di, found: 11 }],
+      },
+      ShownLoan { student_id: di, number: 14 },
+    ]
+    expect teacher.send(Server.loans.end(Seen.of(shown), :returned)) fails e
+      and e.message.starts_with("A new report puts #14 in doubt")
+    expect loan_list(teacher) == first_loans and named(teacher, "Di").found == 11
   })
 }
 

@@ -5,7 +5,8 @@ import ./rows { Ending, LoanChange }
 pub type Who = ann | bo | cy | di
 pub type Tag = Int where 1 <= it <= 4
 
-// `accept` and `hand_back` are about the mix-up that the teacher last looked at.
+// `accept` and `hand_back` are about the mix-up that the teacher last looked at. For a return, she
+// has been told of the doubts that there were then.
 pub type Step =
   | record(Who, Tag?)
   | bo_reports(Tag?)
@@ -26,12 +27,16 @@ data Student {
   report_changes: Int = 0,
 }
 
+// A calculator, and a report that puts it in doubt.
+data Doubt { number: Int, who: Who, found: Int? }
+
 pub type Model {
   students: List<Student> = List.filled(4, Student {}),
   history: List<(Who, Int, LoanChange)> = [],
   is_open: Bool = true,
   shows_latest_check: Bool = true,
   seen: List<(Who, Student)> = [],
+  seen_doubts: List<Doubt> = [],
 }
 
 pub fn Model.new() -> Model { Model {} }
@@ -48,6 +53,7 @@ pub fn Model.rows(self) -> List<Row> {
 pub fn Model.look_at(edit self, mixup: [Who]) {
   @shows_latest_check = true
   @seen = mixup.map(who => (who, @students[Int(who)]))
+  @seen_doubts = @doubts()
 }
 
 // Takes the step, or returns false if it has to be refused.
@@ -102,9 +108,22 @@ fn Model.allows(self, step: Step) -> Bool {
     :end(who, number, ending) => {
       student = @students[Int(who)]
       another_has_it = @reporters(number) > Int(student.found == number)
-      student.loan == number and not (ending is :lost and another_has_it)
+      student.loan == number and match ending {
+        :returned => @doubts().all(doubt => doubt.number != number or @seen_doubts.has(doubt))
+        :lost => not another_has_it
+        :mistake => true
+      }
     }
   }
+}
+
+// A student who has reported anything but her own puts both calculators in doubt.
+fn Model.doubts(self) -> List<Doubt> {
+  Who.all.flat_map(who => {
+    Student { loan, found, has_reported, .. } = @students[Int(who)]
+    numbers: List<Int?> = if has_reported and found != loan { [loan, found] } else { [] }
+    numbers.filter_map(number => some(Doubt { number: try number, who, found }))
+  })
 }
 
 fn Model.reporters(self, number: Int?) -> Int {
