@@ -1,7 +1,7 @@
 # Notes
 
 ## Open questions
-- **Should "Mark as returned" be refused when another student has reported that calculator?** Today it isn't. If Ann has #11 on loan but has swapped with Di, ticking Ann's class records #11 as returned and clears Di's report of it, so nothing says any longer that it's in Di's bag. The question gives only a count. It could name those calculators, or refuse them as Lost does.
+There are none.
 
 ## Rules that must always hold
 
@@ -17,6 +17,8 @@
 - Accepting a circle reassigns all of its calculators together, or none. Each student gets the one that she reported.
 - Accepting a circle is refused if any of its reports has changed since the teacher saw it, even if it has changed back.
 - A number that two students report is shown as a conflict, and joins no circle.
+- No calculator in doubt is recorded as returned unless the teacher was shown every report that puts it in doubt. It's *in doubt* if a student other than its borrower has reported it, or if its borrower has reported another number, or none, whether the check is open or closed.
+- A return ends all of the loans that the teacher chose, or none. It's never refused if those loans and the reports that bear on them are as she saw them.
 - Every change to a loan is written in that student's history, as one line with its number and its kind, and no other line is added. A line of history is never edited, and goes only when the student is removed.
 - A student who has a calculator on loan can't be removed, and nor can her class.
 - Removing a student or a class erases only what the teacher saw. It's refused if a student's details, reported number or history have changed since, or if anyone has joined or left that class.
@@ -29,6 +31,8 @@
 - Only reports that bear on a circle stop it from being accepted: one of its students', or a newcomer's report of one of its numbers, for as long as that stands.
 - A chain can't be accepted. It can be marked as handed over if its last student has no calculator, which leaves its first student with none.
 - A loan ends as returned, as lost or as a wrong number. The first two also clear any report of that calculator. One that another student has reported can't be marked as lost.
+- Before a return, the question names each calculator in doubt, with the reports, their students and their classes. The teacher can cancel, return only the others, or say that she has the doubtful ones in her hand too, which is never the default. One that she leaves out keeps its loan and its reports.
+- Only a doubt that she wasn't shown stops a return. A report that has been withdrawn doesn't, and nor does one that has changed and changed back.
 - Lending a calculator to a student who had reported having none asks her to report again. Lending one leaves another student's report of it.
 - A line of history has only the teacher's name, so it doesn't tell apart two teachers of one name.
 - A student who has reported someone else's calculator can't be removed. Removing a student erases all of her history, even of a calculator that she lost, and leaves her account.

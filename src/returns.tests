@@ -1,21 +1,156 @@
 // A calculator mustn't be recorded as returned while it's in someone's bag.
-import test_tabs { css, in_row }
+import calls { Seen }
+import test_tabs { BrowserTab, css, in_row }
 import server/scenarios { TestClient }
+import ./board
+import ./borrowers { Borrower }
 import ./check_days
 import ./loans
 import ./main { play }
-import ./school { checked_school, named, record }
+import ./rows { Entry }
+import ./school { checked_school, first_loans, loan_list, move, named, record }
+import ./settling
 import ./students
 
 with scenarios
 
+fn ask_about_period_1(teacher: TestClient) -> BrowserTab {
+  tab = teacher.open_tab("/classes/{named(teacher, "Ann").class_id}")
+  tab.click(css("thead input[type=checkbox]"))
+  tab.click("Mark as returned")
+  tab
+}
+
+fn ask_on_page_of(teacher: TestClient, name: Str) -> BrowserTab {
+  tab = teacher.open_tab("/students/{named(teacher, name).id}")
+  tab.click("Returned")
+  tab
+}
+
+// Returns the reported numbers in a line, such as "Ann 14, Di 11".
+fn reported(teacher: TestClient) -> Text {
+  teacher.send(Server.loans.list()).filter_map(it => some("{it.name} {try it.found}")).join(", ")
+}
+
+fn everyone(teacher: TestClient) -> List<(Borrower, List<Entry>)> {
+  teacher.send(Server.loans.list()).map(student => {
+    (student, teacher.send(Server.students.one(student.id)).history)
+  })
+}
+
 test "the question names a calculator that another student has reported" with test_tabs {
   play(() => {
+    tab = ask_about_period_1(checked_school("Ann 14, Di 11, Bo 12"))
+    expect tab.texts(css("dialog .tag")) == ["#11"]
+    expect tab.texts(css("dialog li li"))
+      == ["Di (Period 2) has reported it.", "Ann (Period 1) has reported #14."]
+    expect tab.is_focused("Cancel")
+    expect tab.texts(css("dialog .primary")) == ["Return only the other 2"]
+  })
+}
+
+test "a calculator that's left out stays on loan, and its circle can be accepted" with test_tabs {
+  play(() => {
     teacher = checked_school("Ann 14, Di 11, Bo 12")
-    tab = teacher.open_tab("/classes/{named(teacher, "Ann").class_id}")
-    tab.click(css("thead input[type=checkbox]"))
+    tab = ask_about_period_1(teacher)
+    tab.click("Return only the other 2")
+    expect tab.is_visible("2 calculators returned.")
+    expect loan_list(teacher) == "Ann 11, Di 14, Ed 15, Flo 16"
+    expect reported(teacher) == "Ann 14, Di 11"
+    for name in ["Bo", "Cy"] {
+      history = teacher.send(Server.students.one(named(teacher, name).id)).history
+      expect history.map(line => line.change) == [:ended(:returned), :lent]
+    }
+
+    links = copy teacher.send(Server.board.show()).mixups.circles[0].links
+    teacher.send(Server.settling.accept(Seen.of(links)))
+    expect loan_list(teacher) == "Ann 14, Di 11, Ed 15, Flo 16"
+  })
+}
+
+test "a doubtful calculator that's in her hand is returned like the rest" with test_tabs {
+  play(() => {
+    teacher = checked_school("Ann 14, Di 11, Bo 12")
+    ask_about_period_1(teacher).click("I have #11 in my hand too")
+    expect loan_list(teacher) == "Di 14, Ed 15, Flo 16" and reported(teacher) == "Ann 14"
+  })
+}
+
+test "a report that arrives during the plain question stops it only by a doubt" with test_tabs {
+  is_doubt = each(true, false)
+  play(() => {
+    teacher = checked_school("")
+    tab = teacher.open_tab("/loans")
+    for name in ["Ann", "Bo"] { tab.click(in_row(name, css("input[type=checkbox]"))) }
     tab.click("Mark as returned")
-    expect tab.has_text(css("dialog"), "Di (Period 2) has reported it.")
+    expect tab.is_visible("Mark 2 calculators as returned?")
+    record(teacher, if is_doubt { "Di 11" } else { "Bo 12, Di 14" })
+    before = everyone(teacher)
+    tab.click("Yes, returned")
+    if is_doubt {
+      expect tab.has_text(css("body"), "A new report puts #11 in doubt, so nothing was returned.")
+      expect everyone(teacher) == before
+    } else {
+      expect loan_list(teacher) == "Cy 13, Di 14, Ed 15, Flo 16"
+    }
+  })
+}
+
+test "a second doubt stops a return until she has been told of both" with test_tabs {
+  play(() => {
+    teacher = checked_school("Di 11")
+    tab = ask_on_page_of(teacher, "Ann")
+    expect tab.texts(css("dialog li li")) == ["Di (Period 2) has reported it."]
+    record(teacher, "Cy 11")
+    scenarios.wait(3s)
+    tab.click("I have #11 in my hand")
+    expect tab.has_text(css("body"), "nothing was returned") and loan_list(teacher) == first_loans
+
+    tab.click("Returned")
+    expect tab.texts(css("dialog li li"))
+      == ["Cy (Period 1) has reported it.", "Di (Period 2) has reported it."]
+    tab.click("I have #11 in my hand")
+    expect named(teacher, "Ann").issued is none and reported(teacher) == ""
+  })
+}
+
+test "having none is a doubt, even after the check, and she can cancel" with test_tabs {
+  play(() => {
+    teacher = checked_school("Cy none")
+    teacher.send(Server.check_days.set_open(1, false))
+    before = everyone(teacher)
+    tab = ask_on_page_of(teacher, "Cy")
+    expect tab.texts(css("dialog li li")) == ["Cy (Period 1) has reported having none."]
+    expect tab.texts(css("dialog button")) == ["Cancel", "I have #13 in my hand"]
+    if each(true, false) { tab.click("Cancel") } else { tab.press("escape") }
+    expect tab.count(css("dialog")) == 0 and everyone(teacher) == before
+  })
+}
+
+test "a report that she was shown stops nothing, though it has changed back or moved class"
+    with test_tabs {
+  play(() => {
+    teacher = checked_school("Di 11")
+    tab = ask_on_page_of(teacher, "Ann")
+    record(teacher, "Di 14, Di 11")
+    move(teacher, "Di", named(teacher, "Ann").class_id)
+    tab.click("I have #11 in my hand")
+    expect named(teacher, "Ann").issued is none
+  })
+}
+
+test "saying that she has a doubtful calculator doesn't end a loan that has changed"
+    with test_tabs {
+  play(() => {
+    teacher = checked_school("Ann 14, Di 11")
+    is_table = each(true, false)
+    tab = if is_table { ask_about_period_1(teacher) } else { ask_on_page_of(teacher, "Ann") }
+    links = copy teacher.send(Server.board.show()).mixups.circles[0].links
+    teacher.send(Server.settling.accept(Seen.of(links)))
+    scenarios.wait(3s)
+    before = everyone(teacher)
+    tab.click(css("dialog button", showing: "I have #11"))
+    expect tab.has_text(css("body"), "A loan has changed") and everyone(teacher) == before
   })
 }
 
@@ -50,7 +185,7 @@ fn give(teacher: TestClient, answers: Answers, edit reports: Reports) {
 
 // What the teacher has to be told about this student's calculator.
 fn doubts_about(borrower: Who, reports: Reports) -> List<Text> {
-  Who.all.filter_map(who => {
+  Who.all.sorted_by(who => who == borrower).filter_map(who => {
     found = try reports.get(who)
     if (who == borrower) == (found == borrower.loan) { return none }
     what = if who != borrower { "it" } else { found.map(number => "#{number}") else "having none" }

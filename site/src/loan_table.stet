@@ -5,7 +5,8 @@ import extra/data_table { Column, DataTable, FilterOption, column }
 import widgets/dialog
 import widgets/toasts
 import ../../src/borrowers { Borrower, Status }
-import ../../src/loans { ShownLoan }
+import ../../src/loans { Return, ShownLoan }
+import ./doubt_dialog { DoubtDialog, is_in_doubt }
 import ./parts { Tag }
 import ./status { StatusLabel }
 
@@ -29,6 +30,7 @@ pub view LoanTable(students: List<Borrower>, is_one_class: Bool, empty: Str) {
     default_sort: "name",
     selectable: true,
   )
+  var doubtful: List<Return>? = none
 
   fn mark_returned() {
     shown = @table.rows_when_selected().filter_map(student => {
@@ -39,16 +41,21 @@ pub view LoanTable(students: List<Borrower>, is_one_class: Bool, empty: Str) {
       return toasts.show("None of those students has a calculator on loan.")
     }
 
-    calculators = shown.size.with_noun("calculator", "calculators")
-    if not await dialog.confirm("Mark {calculators} as returned?", accept: "Yes, returned") {
-      return
+    returns = await Server.loans.with_doubts(shown)
+    if returns.any(is_in_doubt) {
+      @doubtful = returns
+    } else if await dialog.confirm("Mark {counted(shown)} as returned?", accept: "Yes, returned") {
+      await take_back(shown)
     }
+  }
 
+  fn take_back(chosen: List<ShownLoan>) {
+    @doubtful = none
     @table.clear_selection()
 
-    // allow(unchecked-edit): these are the rows as they were when they were ticked.
-    await Server.loans.end(Seen.of(shown), :returned)
-    toasts.show("{calculators} returned.", kind: :success)
+    // allow(unchecked-edit): these are the loans that were ticked, and the doubts that were shown.
+    await Server.loans.end(Seen.of(chosen), :returned)
+    toasts.show("{counted(chosen)} returned.", kind: :success)
   }
 
   <DataTable table={@table} label="Loans" empty={empty}>
@@ -77,7 +84,12 @@ pub view LoanTable(students: List<Borrower>, is_one_class: Bool, empty: Str) {
       }
     }
   </DataTable>
+  if @doubtful is some(returns) {
+    <DoubtDialog returns={returns} on.choose={await take_back(value)} on.close={@doubtful = none}/>
+  }
 }
+
+fn counted(chosen: [ShownLoan]) -> Text { chosen.size.with_noun("calculator", "calculators") }
 
 // With this a teacher can go down the list as she hands out calculators.
 view LendField(student: Borrower) {

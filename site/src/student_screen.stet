@@ -1,12 +1,13 @@
 // One student, as a teacher sees her.
-import calls
+import calls { Seen }
 import router
 import widgets/dialog
 import ../../src/borrowers { Borrower }
-import ../../src/loans { Ending, ShownLoan }
+import ../../src/loans { Ending, Return, ShownLoan }
 import ../../src/rows { CheckDay }
 import ../../src/students { Snapshot }
 import ./answer_dialog { AnswerDialog, RecordButton }
+import ./doubt_dialog { DoubtDialog, is_in_doubt }
 import ./history_list { HistoryRow }
 import ./layout { Field, Shell }
 import ./parts { Tag, whereabouts }
@@ -85,6 +86,24 @@ view LoanCard(student: Borrower) {
 
 view EndButtons(loan: ShownLoan) {
   live decision = calls.deciding_on([loan].list())
+  var doubtful: List<Return>? = none
+
+  fn mark_returned() {
+    shown = [loan].list()
+    returns = await Server.loans.with_doubts(shown)
+    if returns.any(is_in_doubt) {
+      @doubtful = returns
+    } else if await dialog.confirm("Do you have #{shown[0].number} back?", accept: "End the loan") {
+      await take_back(shown)
+    }
+  }
+
+  fn take_back(chosen: List<ShownLoan>) {
+    @doubtful = none
+
+    // allow(unchecked-edit): this is the loan that the question named, with its doubts.
+    await Server.loans.end(Seen.of(chosen), :returned)
+  }
 
   fn end(ending: Ending, question: Str) {
     if await dialog.confirm(question, accept: "End the loan") {
@@ -93,9 +112,7 @@ view EndButtons(loan: ShownLoan) {
   }
 
   <div class="row">
-    <button class="small" on.click={await end(:returned, "Do you have #{loan.number} back?")}>
-      "Returned"
-    </button>
+    <button class="small" on.click={await mark_returned()}>"Returned"</button>
     <button class="small" on.click={await end(:lost, "Write off #{loan.number} as lost?")}>
       "Lost"
     </button>
@@ -103,6 +120,9 @@ view EndButtons(loan: ShownLoan) {
       "Wrong number"
     </button>
   </div>
+  if @doubtful is some(returns) {
+    <DoubtDialog returns={returns} on.choose={await take_back(value)} on.close={@doubtful = none}/>
+  }
 }
 
 view ReportCard(student: Borrower, day: CheckDay) {
