@@ -4,6 +4,7 @@ import fields
 import extra/text_order
 import ../share/limits { Name, Number }
 import ./access { Viewer }
+import ./facts
 import ./rows { Report }
 import ./state { State }
 
@@ -64,11 +65,26 @@ pub fn all(db: State, viewer: Viewer) -> List<Borrower> {
 
 // Returns the student who has this calculator on loan.
 pub fn of_number(db: State, viewer: Viewer, number: Number) -> Borrower? {
+  one(db, viewer, try id_of_number(db, number))
+}
+
+pub fn id_of_number(db: State, number: Number) -> Text? {
+  claim every id: Text { (result == id) == (facts.loan_of(db, id) == number) }
+
   (id, _) = try db.loans.find(it => it.number, number)
-  one(db, viewer, id)
+  id
 }
 
 // Returns the students who say that they have this calculator.
 pub fn holding(db: State, viewer: Viewer, number: Number) -> List<Borrower> {
-  several(db, viewer, db.reports.all_with_key(it => it.found, number).keys())
+  several(db, viewer, ids_holding(db, number))
+}
+
+pub fn ids_holding(db: State, number: Number) -> List<Text> {
+  claim every id in result { facts.found_by(db, id) == number }
+  claim every id: Text {
+    if facts.found_by(db, id) == number { result.has(id) }
+  }
+
+  db.reports.all_with_key(it => it.found, number).keys()
 }

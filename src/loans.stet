@@ -62,10 +62,11 @@ fn doubts_about(db: State, viewer: Viewer, number: Number) -> List<ShownReport> 
     }
   }
 
-  borrower = db.loans.find(it => it.number, number).map(((id, _)) => id)
-  holders = db.reports.all_with_key(it => it.found, number).keys()
-  var doubts =
-    holders.filter(id => borrower != id).map(id => ShownReport { student_id: id, found: number })
+  borrower = borrowers.id_of_number(db, number)
+  var doubts = borrowers.ids_holding(db, number)
+    .filter(id => borrower != id)
+    .map(id => { ShownReport { student_id: id, found: number } })
+
   if borrower is some(id) and viewer.report(db, id) is some(report) and report.found != number {
     doubts.push(ShownReport { student_id: id, found: report.found })
   }
@@ -107,13 +108,19 @@ export mutation end(
   if ending is :returned { check_doubts(db, viewer, seen.value) }
 
   var ended = List<ShownLoan>()
-  for shown in seen.value {
+  for done, shown in seen.value {
     invariant facts.keeps_history(old db, db)
     invariant every id: Text {
       loan_of(db, id) is none or loan_of(db, id) == loan_of(old db, id)
     }
 
     invariant every loan in ended { has_ended(old db, db, loan, ending) }
+    invariant if facts.is_consistent(old db) { facts.is_consistent(db) }
+    invariant if are_as_seen(old db, seen.value) {
+      ended == seen.value[..done] and every i in done..seen.value.size {
+        loan_of(db, seen.value[i].student_id) == seen.value[i].number
+      }
+    }
 
     loan = viewer.loan(db, shown.student_id) else continue
     ledger.end(edit db, edit tx, viewer, shown.student_id, loan.number, ending)
