@@ -41,17 +41,36 @@ pub fn end(
   number: Number,
   ending: Ending,
 ) {
-  for holder in borrowers.holding(db, viewer, number) {
-    if ending is :lost and holder.id != student_id {
-      fail calls.invalid("#{number} isn't lost. {holder.name} ({holder.class}) has reported it.")
-    }
-
-    // A calculator that's been returned or lost is in nobody's bag.
-    if ending is not :mistake { db.reports.remove(holder.id) }
+  if ending is :lost
+      and borrowers.holding(db, viewer, number).first_where(it => it.id != student_id)
+        is some(holder) {
+    fail calls.invalid("#{number} isn't lost. {holder.name} ({holder.class}) has reported it.")
   }
+
+  // A calculator that's been returned or lost is in nobody's bag.
+  if ending is not :mistake { clear_reports_of(edit db, number) }
 
   db.loans.remove(student_id)
   write_entry(edit db, edit tx, student_id, number, :ended(ending))
+}
+
+fn clear_reports_of(edit db: State, number: Number) {
+  claim every id: Text {
+    if facts.found_by(old db, id) == number {
+      db.reports.row(id) is none
+    } else {
+      identical(db.reports.row(id), (old db).reports.row(id))
+    }
+  }
+
+  claim identical(db, State { ..old db, reports: db.reports })
+
+  holders = borrowers.ids_holding(db, number)
+  for done, id in holders {
+    invariant every i in 0..done { db.reports.row(holders[i]) is none }
+
+    db.reports.remove(id)
+  }
 }
 
 fn write_entry(edit db: State, edit tx: Tx, student_id: Str, number: Number, change: LoanChange) {

@@ -41,6 +41,10 @@ export mutation lend(staff: Staff, edit db: State, edit tx: Tx, student_id: Text
 
 // Adds to each loan the reports that now put its calculator in doubt, from every class.
 export query with_doubts(staff: Staff, db: State, loans: List<ShownLoan>) -> List<Return> {
+  claim if succeeds {
+    every asked in result { has_every_doubt(db, asked.loan) }
+  }
+
   viewer = access.teacher(staff)
   loans.map(loan => {
     doubts = doubts_about(db, viewer, loan.number)
@@ -98,9 +102,10 @@ export mutation end(
   }
 
   // Nothing else stops a return of loans that are as she saw them.
-  claim if ending is :returned and facts.is_consistent(old db) and are_as_seen(old db, seen.value) {
-    succeeds
-  }
+  claim if ending is :returned and are_as_seen(old db, seen.value) { succeeds }
+
+  // A return clears the reports of its calculators, and leaves every other.
+  claim if succeeds and ending is :returned { clears_only_reports_of(old db, db, seen.value) }
 
   viewer = access.teacher(staff)
 
@@ -115,7 +120,7 @@ export mutation end(
     }
 
     invariant every loan in ended { has_ended(old db, db, loan, ending) }
-    invariant if facts.is_consistent(old db) { facts.is_consistent(db) }
+    invariant if ending is :returned { clears_only_reports_of(old db, db, ended) }
     invariant if are_as_seen(old db, seen.value) {
       ended == seen.value[..done] and every i in done..seen.value.size {
         loan_of(db, seen.value[i].student_id) == seen.value[i].number
@@ -152,6 +157,16 @@ spec fn has_every_doubt(db: State, loan: ShownLoan) -> Bool {
       any report in loan.doubts {
         report.student_id == id and report.found == facts.found_by(db, id)
       }
+    }
+  }
+}
+
+spec fn clears_only_reports_of(before: State, after: State, loans: [ShownLoan]) -> Bool {
+  every id: Text {
+    if any loan in loans { facts.found_by(before, id) == loan.number } {
+      after.reports.row(id) is none
+    } else {
+      identical(after.reports.row(id), before.reports.row(id))
     }
   }
 }
