@@ -38,6 +38,14 @@ test "a student isn't taken for a heading, or for part of the line above" {
   expect read(text) fails e and e.message.starts_with("The line “{quoted}")
 }
 
+test "a nickname is kept as it was typed" {
+  text = "Ana Díaz, 41\nRobert \"Bobby\" Lee, 42".replace(",", each(",", "\t"))
+  expect read(text) == [
+    Line { name: "Ana Díaz", email: none, number: 41 },
+    Line { name: `Robert "Bobby" Lee`, email: none, number: 42 },
+  ]
+}
+
 test "a heading is skipped wherever it is, but one that might be a student is refused" {
   text = "Full name\t\"Calculator\nnumber\"\nAna\t12\nStudent\t#\nBo\t13"
   expect read(text).map(line => line.name) == ["Ana", "Bo"]
