@@ -119,3 +119,54 @@ test "every student on a list is read, on a line of her own, or the list is refu
     }
   }
 }
+
+// ## Quotation marks
+
+const spaces: List<Text> = ["", " ", "  ", "\u{a0}", " \u{2003}", "\u{feff}"]
+const name_parts: List<Text> = ["\"", "\"\"", " \"", "\" ", " Lee", "é"]
+
+type Space = Int where 0 <= it < spaces.size
+type NamePart = Int where 0 <= it < name_parts.size
+type NameParts = List<NamePart> where it.size <= 4
+
+// A spreadsheet puts quotation marks around such a name, and doubles those in it. A person doesn't.
+data Nicknamed { parts: NameParts, indent: Space, is_from_sheet: Bool, is_number_first: Bool }
+
+type NicknamedRows = List<Nicknamed> where it.size <= 4
+
+fn nicknamed_name(row: Nicknamed) -> Text {
+  "Bo{row.parts.map(part => name_parts[part]).join("")}".trim()
+}
+
+fn nicknamed_lines(rows: [Nicknamed], separator: Str) -> List<Text> {
+  rows.map(row => {
+    name = nicknamed_name(row)
+    doubled = name.replace("\"", "\"\"")
+    cell = if row.is_from_sheet { "\"{doubled}\"" } else { "{spaces[row.indent]}{name}" }
+    if row.is_number_first { "7{separator}{cell}" } else { "{cell}{separator}7" }
+  })
+}
+
+test "a name is read as it was typed, wherever else it has quotation marks" (rows: NicknamedRows) {
+  for separator in [",", "\t"] {
+    for line_end in ["\n", "\r\n", "\r"] {
+      expect read(nicknamed_lines(rows, separator).join(line_end))
+        == rows.map(row => Line { name: nicknamed_name(row), email: none, number: 7 })
+    }
+  }
+}
+
+test "a cell that begins with a quotation mark is refused, unless a spreadsheet could have written it" (
+  above: NicknamedRows,
+  below: NicknamedRows,
+  indent: Space,
+) {
+  for cell in [`"`, `"x`, `"Bobby" Lee`, `"Bobby"`] {
+    if cell == `"Bobby"` and indent == 0 { continue }
+    for separator in [",", "\t"] {
+      eve = "Eve{separator}{spaces[indent]}{cell}"
+      lines = nicknamed_lines(above, separator) + [eve] + nicknamed_lines(below, separator)
+      expect read(lines.join("\n")) fails _
+    }
+  }
+}
