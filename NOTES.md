@@ -23,6 +23,9 @@ There are none.
 - A student who has a calculator on loan can't be removed, and nor can her class.
 - Removing a student or a class erases only what the teacher saw. It's refused if a student's details, reported number or history have changed since, or if anyone has joined or left that class.
 
+### Class lists
+- No student on a pasted list is left out or run together with another.
+
 ## Other rules
 - There is one check at a time, for the whole department. Starting one clears the reports of the last.
 - Closing a check stops students from reporting. Teachers can still record answers and settle mix-ups.

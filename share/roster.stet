@@ -13,7 +13,8 @@ pub data Unreadable { message: Text }
 // Each line has a name, and may have an email address and a calculator's number, in any order.
 pub fn read(text: Str) -> List<Line> fails Unreadable {
   separator: csv.Separator = if text.has('\t') { '\t' } else { ',' }
-  rows = csv.rows(csv.repair(text, separator), separator) catch error {
+  strict = csv.repair(escape_ordinary_quotes(text, separator), separator)
+  rows = csv.rows(strict, separator) catch error {
     fail Unreadable { message: "Check the quotation marks on line {error.line}." }
   }
 
@@ -35,6 +36,32 @@ pub fn read(text: Str) -> List<Line> fails Unreadable {
   }
 
   lines
+}
+
+// Quotation marks are ordinary characters in a cell that doesn't begin with one, spaces aside, so
+// this writes such a cell as CSV would. csv's `:allow_bare` won't do, since it also takes some
+// cells that begin with a space and a quotation mark.
+fn escape_ordinary_quotes(text: Str, separator: csv.Separator) -> Text {
+  var escaped = "", start = 0, is_in_quotes = false
+  for end in 0..=text.size {
+    if end < text.size and text[end] != separator and text[end] is not '\n' | '\r' { continue }
+
+    // This is a whole cell, unless a quoted one has a separator or a line break in it.
+    piece = text[start..end]
+    if is_in_quotes or unicode.trim(piece).starts_with("\"") {
+      if piece.bytes.count(byte => byte == '"') % 2 == 1 { is_in_quotes = not is_in_quotes }
+      escaped.add(piece)
+    } else if piece.has('"') {
+      escaped.add("\"{piece.replace("\"", "\"\"")}\"")
+    } else {
+      escaped.add(piece)
+    }
+
+    if end < text.size { escaped.add(text[end..end + 1]) }
+    start = end + 1
+  }
+
+  escaped
 }
 
 const titles: List<Text> = [

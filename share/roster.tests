@@ -46,6 +46,14 @@ test "a nickname is kept as it was typed" {
   ]
 }
 
+test "a cell that begins with a quotation mark is read as CSV, or stops the list" {
+  expect read(`"Lee, Robert ""Bobby""",44`)
+    == [Line { name: `Lee, Robert "Bobby"`, email: none, number: 44 }]
+  expect read("Eve, \"\nFay, \"") fails e and e.message == "Check the quotation marks on line 1."
+  expect read("Bo \"B\" Lee\n\"Cy\" Lee") fails e
+    and e.message == "Check the quotation marks on line 2."
+}
+
 test "a heading is skipped wherever it is, but one that might be a student is refused" {
   text = "Full name\t\"Calculator\nnumber\"\nAna\t12\nStudent\t#\nBo\t13"
   expect read(text).map(line => line.name) == ["Ana", "Bo"]

@@ -4,7 +4,7 @@ import ./account { joined, signed_in }
 import ./loans
 import ./lookup
 import ./main { play }
-import ./school { add_class, loan_list, move, named, small_school }
+import ./school { add_class, first_loans, loan_list, move, named, small_school }
 
 const period_1 = Details { name: "Period 1", teacher: "Ms. Rivera", room: "114" }
 
@@ -29,6 +29,24 @@ test "a teacher adds a class, pastes in its students and renames it" with scenar
     tab.click("Save")
     tab.click("Classes")
     expect tab.texts(css(".tile h2, .tile .badge")) == ["Period 2", "3 students", "2 on loan"]
+  })
+}
+
+test "a list with a nickname is added, but not one with ditto marks" with scenarios, test_tabs {
+  play(() => {
+    teacher = small_school()
+    tab = teacher.open_tab("/classes/{named(teacher, "Ann").class_id}")
+    tab.click("Add students")
+    tab.type("Name, email, calculator number", "Eve, \"\nFay, \"")
+    tab.click("Add to the class")
+    expect tab.has_text(css("dialog"), "Check the quotation marks on line 1.")
+    expect teacher.send(Server.loans.list()).size == 7
+
+    list = "Ana Díaz, 41\nRobert \"Bobby\" Lee, 42".replace(",", each(",", "\t"))
+    tab.type("Name, email, calculator number", list)
+    expect tab.texts(css(".preview span")) == ["Ana Díaz", "#41", `Robert "Bobby" Lee`, "#42"]
+    tab.click("Add to the class")
+    expect loan_list(teacher) == "Ana Díaz 41, {first_loans}, Robert \"Bobby\" Lee 42"
   })
 }
 
