@@ -34,6 +34,7 @@ test "a student isn't taken for a heading, or for part of the line above" {
     ("Ana\tStudent\tana@example.com\t12\nCy\tAide\tcy@example.com\t14", "Ana, Student"),
     ("Kim, Name\nBo", "Kim, Name"),
     ("Ana\t\"\nBo\t\"", "Ana, Bo"),
+    ("Ana\t\"\rBo\t\"", "Ana, Bo"),
   )
   expect read(text) fails e and e.message.starts_with("The line “{quoted}")
 }
