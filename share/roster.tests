@@ -79,6 +79,7 @@ test "no text makes the reader panic" (text: Text) {
 
 const names: List<Text> = ["Ana Díaz", "Bo", "Cy Student", "Di"]
 const headings: List<Text> = ["", "Name", "First name,Last name,Email,Calculator"]
+const line_ends: List<Text> = ["\n", "\r\n", "\r"]
 
 // What else a spreadsheet's row may have in it.
 const strays: List<Text> = [
@@ -114,7 +115,8 @@ test "every student on a list is read, on a line of her own, or the list is refu
 ) {
   for heading in headings {
     typed = "{heading}\n{text_of(rows)}"
-    for text in [typed, typed.replace(",", "\t")] {
+    with_commas = line_ends.map(line_end => typed.replace("\n", line_end))
+    for text in with_commas + with_commas.map(it => it.replace(",", "\t")) {
       lines = read(text) catch _ {
         expect rows.any(row => strays[row.stray] != "")
         continue
@@ -158,7 +160,7 @@ fn nicknamed_lines(rows: [Nicknamed], separator: Str) -> List<Text> {
 
 test "a name is read as it was typed, wherever else it has quotation marks" (rows: NicknamedRows) {
   for separator in [",", "\t"] {
-    for line_end in ["\n", "\r\n", "\r"] {
+    for line_end in line_ends {
       expect read(nicknamed_lines(rows, separator).join(line_end))
         == rows.map(row => Line { name: nicknamed_name(row), email: none, number: 7 })
     }
