@@ -24,7 +24,7 @@ pub fn read(text: Str) -> List<Line> fails Unreadable {
 
     // A line is skipped only if it's blank or is nothing but titles, so no student can be on it.
     if cells.all(is_title) { continue }
-    if row.any(cell => cell.has('\n')) {
+    if row.any(cell => cell.has('\n') or cell.has('\r')) {
       fail problem(cells, "has quotation marks that run on to the next line")
     }
 
