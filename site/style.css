@@ -74,7 +74,8 @@ dialog textarea { min-height: 7rem; max-height: 12rem }
 .ask > svg { margin-top: 0.2rem; color: var(--warning) }
 .ask small { display: block; margin-bottom: 0.25rem; color: var(--muted-foreground) }
 .conflict { border-color: color-mix(in oklab, var(--destructive) 50%, transparent) }
-@media print { button, .class-filter { display: none } }
+@media print { button:not(th button), .class-filter { display: none } }
+@media screen { .print-only { display: none } }
 
 .class-filter { width: auto; max-width: min(15rem, 38vw) }
 @media (max-width: 40rem) { [role=tablist] { gap: 0.75rem } }

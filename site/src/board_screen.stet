@@ -19,6 +19,8 @@ table Topic | title: Str {
   waiting   | "Waiting"
 }
 
+const all_classes = "All classes"
+
 view BoardScreen(edit show: Topic = :circles, edit class: Text = "") at "/check" in Shell {
   live latest = await Server.board.show()
 
@@ -34,7 +36,7 @@ view BoardScreen(edit show: Topic = :circles, edit class: Text = "") at "/check"
 
 view ClassFilter(students: [Borrower], class_id: Text, on.choose: Text) {
   <select aria-label="Class" class="class-filter" value={class_id} on.change={on.choose(value)}>
-    <option value="">"All classes"</option>
+    <option value="">{all_classes}</option>
     for classmates in by_class(students) key classmates[0].class_id {
       <option value={classmates[0].class_id}>{classmates[0].class}</option>
     }
@@ -54,6 +56,8 @@ view Findings(latest: Board, edit chosen_class: Text, edit topic: Topic) {
   // A class that has been emptied or deleted would hide every mix-up, so all are shown instead.
   live class_id = latest.students.first_where(it => it.class_id == @chosen_class)?.class_id else ""
   live students = latest.students.filter(student => is_shown(student, @class_id))
+  live class_name =
+    latest.students.first_where(it => it.class_id == @class_id)?.class else all_classes
   live waiting = @students.filter(student => student.status is :waiting)
   live circles = latest.mixups.circles.filter(it => involves(it.students, @class_id))
   live chains = latest.mixups.chains.filter(it => involves(it.students, @class_id))
@@ -70,6 +74,7 @@ view Findings(latest: Board, edit chosen_class: Text, edit topic: Topic) {
     }
   }
 
+  <h2 class="print-only">"{@class_name} · {@topic.title}"</h2>
   <Progress students={@students}>
     <ClassFilter students={latest.students} class_id={@class_id} on.choose={@chosen_class = value}/>
   </Progress>

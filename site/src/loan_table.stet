@@ -8,6 +8,7 @@ import ../../src/borrowers { Borrower, Status }
 import ../../src/loans { Return, ShownLoan }
 import ./doubt_dialog { DoubtDialog, is_in_doubt }
 import ./parts { Tag }
+import ./printed_filters { PrintedFilters }
 import ./status { StatusLabel }
 
 pub view LoanTable(students: List<Borrower>, is_one_class: Bool, empty: Str) {
@@ -58,6 +59,7 @@ pub view LoanTable(students: List<Borrower>, is_one_class: Bool, empty: Str) {
     toasts.show("{counted(chosen)} returned.", kind: :success)
   }
 
+  <PrintedFilters table={@table}/>
   <DataTable table={@table} label="Loans" empty={empty}>
     view cell(student, field) {
       match field {

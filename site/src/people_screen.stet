@@ -8,6 +8,7 @@ import ../../src/account
 import ../../src/people { Person }
 import ../../src/roles { Role }
 import ./layout { Field, Shell }
+import ./printed_filters { PrintedFilters }
 
 table title(role: Role) -> Str {
   :student => "Student"
@@ -44,6 +45,7 @@ view PeopleScreen() at "/people" in Shell {
       <Icon name={icons.mail}/>"Invite someone"
     </button>
   </header>
+  <PrintedFilters table={@accounts}/>
   <DataTable table={@accounts} label="Accounts">
     view cell(person, field) {
       match field {
