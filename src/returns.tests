@@ -154,6 +154,38 @@ test "saying that she has a doubtful calculator doesn't end a loan that has chan
   })
 }
 
+test "a calculator that changes hands between two ticks is asked about, and refused"
+    with test_tabs {
+  play(() => {
+    teacher = checked_school("Ann 14, Di 11")
+    tab = teacher.open_tab("/loans")
+    tab.click("Select Ann")
+    links = copy teacher.send(Server.board.show()).mixups.circles[0].links
+    teacher.send(Server.settling.accept(Seen.of(links)))
+    record(teacher, "Cy 11")
+    scenarios.wait(3s)
+    tab.click("Select Di")
+    tab.click("Mark as returned")
+    expect tab.texts(css("dialog .tag")) == ["#11", "#11"]
+    before = everyone(teacher)
+    tab.click(css("dialog button", showing: "in my hand"))
+    expect tab.has_text(css("body"), "A loan has changed") and everyone(teacher) == before
+  })
+}
+
+test "a question that's slow to come isn't asked on another student's page" with test_tabs {
+  play(() => {
+    teacher = checked_school(each("", "Di 11"))
+    tab = teacher.open_tab("/students/{named(teacher, "Ann").id}")
+    tab.set_network(:late_request(5s), only: "/_calls/loans/with_doubts")
+    tab.click("Returned")
+    tab.click("Loan list")
+    tab.click("Bo")
+    scenarios.wait(10s)
+    expect tab.is_visible("#12") and tab.count(css("dialog")) == 0
+  })
+}
+
 // ## Any reports, before the question and while it's open
 
 table Who | title: Str | class: Str | loan: Int? {

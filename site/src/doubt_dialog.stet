@@ -17,7 +17,7 @@ pub view DoubtDialog(returns: List<Return>, on.choose: List<ShownLoan>, on.close
       "Returning a calculator clears the reports of it. One that you leave out stays on loan."
     </p>
     <ul class="list doubts">
-      for asked in @doubted key asked.loan.number {
+      for asked in @doubted key asked.loan.student_id {
         <li>
           <Tag number={asked.loan.number}/>
           <ul>
