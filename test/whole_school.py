@@ -1,5 +1,5 @@
 #!/usr/bin/env python3
-"""Runs the built server with 2,000 students, who are all in one circle."""
+"""Runs the built server with 2,000 students, who are all in one circle, and then all in doubt."""
 import json
 import os
 import subprocess
@@ -82,3 +82,16 @@ with server():
     loans = {student["id"]: student["issued"] for student in call("loans/list")}
     assert len(loans) == STUDENTS
     assert loans == {student["id"]: next_number(student) for student in students}
+
+    # Each reports the next one's again, so every calculator is in doubt by two reports.
+    students = call("loans/list")
+    with ThreadPoolExecutor(8) as pool:
+        list(pool.map(report_next_number, students))
+
+    began = time.monotonic()
+    ticked = [{"student_id": student["id"], "number": student["issued"]} for student in students]
+    shown = [asked["loan"] for asked in call("loans/with_doubts", loans=ticked)]
+    call("loans/end", seen=shown, ending="returned")
+    print(f"Asking about every calculator and returning them took {time.monotonic() - began:.2f} s.")
+    assert [len(loan["doubts"]) for loan in shown] == [2] * STUDENTS
+    assert [student["status"] for student in call("loans/list")] == ["no_loan"] * STUDENTS
