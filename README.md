@@ -8,7 +8,7 @@ Teachers paste in their class lists, and students join with the email address th
 - **Chains,** which lead to a calculator that nobody has reported, with the student to ask.
 - **Conflicts,** where two students have reported the same number.
 
-Teachers can also look up a stray calculator, lend and take back calculators, and download the list. NOTES.md has the rules, and the open questions.
+Teachers can also look up a stray calculator, lend and take back calculators, and download the list. Before a return, they're told of any report that puts a calculator in doubt. NOTES.md has the rules.
 
 ## Pasting a class list
 Each line has a name, and may have an email address and a calculator's number. Its cells are separated by commas, or by tabs if the list has any. Look at the preview before you add it, since there are two limits:
@@ -29,11 +29,14 @@ A head gives out roles, and can demote or disable any other head. A teacher can 
     stet prove --thorough
     stet test --thorough --scripts
 
+The tests of what's printed need Chromium.
+
 **Proved:**
 - **Finding mix-ups.** The circles, chains and conflicts that are found are exactly those that the saved loans and reports make. In a circle or a chain, each student has the next one's calculator, which no second student has reported. A chain gives the true reasons why it starts and ends where it does. No student is in two circles or chains, and none who alone has reported another's calculator is left out.
 - **Accepting a circle.** It's accepted if it's a whole circle, its loans and reports are still those that the teacher saw, and no second student has reported one of its numbers. Otherwise it's refused, and nothing changes. Each of its students then has on loan the calculator that she reported, and nobody else's number changes.
 - **Swapping back.** It's recorded on the same terms, for a circle or for a chain whose last student has no calculator. Each student is then reported to have her own, except the first of a chain, who has none. It puts none of them in a conflict, and changes no loan, no history and no report outside that mix-up.
 - **Loans.** A calculator is lent just when it's free and the student has no loan. A loan is ended only if it has the number that the teacher saw. Neither changes anyone else's number. Lending one, ending a loan and accepting a circle each add a line to the student's history, with the right number and the right kind of change.
+- **Returns.** A return is taken only if the page sends with it every report that puts one of its calculators in doubt, and the server leaves none of those out when the page asks. If they're all sent, and each loan is listed once and is as the teacher saw it, the return is taken. It then ends all of those loans, clears the reports of those calculators, and leaves every other report as it was.
 - **Reports.** An account is matched to the student who has its address on a class list. Her report is taken just when it's for the latest check and that is open. A teacher's is taken for any student, even once that check has closed.
 - **What a student can change.** She can't change a class, a class list, a loan, the history or the check. She can change only her own report, and only while a check is open.
 - **What a student can learn.** Her access opens only her own rows. Neither her home screen's data nor the reply to her report depends on another student's loan or report.
@@ -42,7 +45,8 @@ A head gives out roles, and can demote or disable any other head. A teacher can 
 - They take Stet's store at its word, and say nothing of a call that panics.
 - Those about mix-ups suppose that every loan and report is a listed student's, and that no number is on loan twice. The checks below see to that.
 - "Accepted" and "taken" mean that the mutation agrees. That the checks below then let its change be saved is only tested.
-- They cover neither the page, nor the query that hands the mix-ups to it.
+- They cover neither the page, nor the query that hands the mix-ups to it. So it's only tested that the question before a return shows just the reports that the page then sends, with the right students and classes.
+- A refused return changes nothing because the store drops a failed change. That's tested.
 - They don't cover what a student can work out from a teacher's change to her own rows. If her report is cleared, she may guess that the calculator has been returned.
 - A table's keys and indexes aren't private, so a new query for students needs its own proof in src/privacy.stet.
 
@@ -55,13 +59,13 @@ A head gives out roles, and can demote or disable any other head. A teacher can 
 **Only tested:**
 - That a report which changes and changes back counts as changed, even from one check to the next.
 - Which students a conflict names, each student's status, and the teacher and the time on a line of history.
-- That a loan can be ended at all, and that one which another student has reported can't be marked as lost.
-- That a pasted list loses no student, and that removing a student or a class erases only what the teacher saw.
-- Class lists, accounts and roles, which reports are cleared by a new check or a change to a loan, and that no other route tells a student about another's loan or report.
+- That a loan can be ended as lost or as a wrong number at all, and that one which another student has reported can't be marked as lost.
+- That a pasted list loses no student and keeps a name's quotation marks, and that removing a student or a class erases only what the teacher saw.
+- Class lists, accounts and roles, which reports are cleared by a new check or by a change to a loan other than a return, and that no other route tells a student about another's loan or report.
 - A whole check day, with restarts, against the plain model in src/model.tests.
 - Races. Any three of eight calls that compete for a circle are made in every order, 512 in all, and compared with that model. Four at once are tried in about 500 runs, and have to end as they would in some order. Two smaller races get about 200 runs each.
-- Everything on the page, and what happens with old screens, lost replies and crashes.
-- A circle of 2,000 students, on the built server.
+- Everything on the page and on paper, and what happens with old screens, lost replies and crashes.
+- A circle of 2,000 students, and a return of 2,000 calculators in doubt, on the built server.
 
 ## Reading the code
 
