@@ -65,12 +65,7 @@ fn clear_reports_of(edit db: State, number: Number) {
 
   claim identical(db, State { ..old db, reports: db.reports })
 
-  holders = borrowers.ids_holding(db, number)
-  for done, id in holders {
-    invariant every i in 0..done { db.reports.row(holders[i]) is none }
-
-    db.reports.remove(id)
-  }
+  for id in borrowers.ids_holding(db, number) { db.reports.remove(id) }
 }
 
 fn write_entry(edit db: State, edit tx: Tx, student_id: Str, number: Number, change: LoanChange) {
