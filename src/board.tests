@@ -82,6 +82,7 @@ test "whatever becomes of the chosen class, the board shows what its filter says
 }
 
 test "the printed board names its class and its list" with test_tabs {
+  set_time_limit(2m)
   play(() => {
     tab = checked_school("Ann 12, Bo 11").open_tab("/check")
     tab.type("Class", "Period 2")

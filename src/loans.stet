@@ -42,7 +42,10 @@ export mutation lend(staff: Staff, edit db: State, edit tx: Tx, student_id: Text
 // Adds to each loan the reports that now put its calculator in doubt, from every class.
 export query with_doubts(staff: Staff, db: State, loans: List<ShownLoan>) -> List<Return> {
   claim if succeeds {
-    every asked in result { has_every_doubt(db, asked.loan) }
+    result.size == loans.size and every at, asked in result {
+      asked.loan == ShownLoan { ..loans[at], doubts: asked.loan.doubts }
+        and has_every_doubt(db, asked.loan)
+    }
   }
 
   viewer = access.teacher(staff)
@@ -69,7 +72,7 @@ fn doubts_about(db: State, viewer: Viewer, number: Number) -> List<ShownReport> 
   borrower = borrowers.id_of_number(db, number)
   var doubts = borrowers.ids_holding(db, number)
     .filter(id => borrower != id)
-    .map(id => { ShownReport { student_id: id, found: number } })
+    .map(id => ShownReport { student_id: id, found: number })
 
   if borrower is some(id) and viewer.report(db, id) is some(report) and report.found != number {
     doubts.push(ShownReport { student_id: id, found: report.found })
