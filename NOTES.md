@@ -7,9 +7,9 @@ There are none.
 
 ### Who may see and do what
 - **A visitor** can only sign in, create an account or reset a password.
-- **A student** sees her own class, loan, report and history, and nothing about any other student. So she isn't told whose calculator she has. She changes only her own report, and only while a check is open.
+- **A student** sees her own class, loan, report and history, and nothing about any other student. So she isn't told whose calculator she has. She learns nothing about the missing list, and reporting a missing number looks like reporting any other that isn't hers. She changes only her own report, and only while a check is open.
 - **An account is a student's** if a teacher has put its confirmed email address on a class list. Any other account sees nothing, and can't report.
-- **A teacher** sees every class, and may act in any. Only teachers change classes, class lists, loans and check days, or report for someone else.
+- **A teacher** sees every class, and may act in any. Only teachers change classes, class lists, loans, the missing list and check days, or report for someone else.
 - **A department head** is a teacher who also gives out roles.
 
 ### Calculators
@@ -17,6 +17,8 @@ There are none.
 - Accepting a circle reassigns all of its calculators together, or none. Each student gets the one that she reported.
 - Accepting a circle is refused if any of its reports has changed since the teacher saw it, even if it has changed back.
 - A number that two students report is shown as a conflict, and joins no circle.
+- Accepting a chain changes all of its loans and the missing list together, or nothing, and only for a whole chain that's as the teacher saw it.
+- No calculator drops out of sight. One that's on loan or missing stays exactly one of the two, until a teacher records it as returned, found or a wrong number.
 - No calculator in doubt is recorded as returned unless the teacher was shown every report that puts it in doubt. It's *in doubt* if a student other than its borrower has reported it, or if its borrower has reported another number, or none, whether the check is open or closed.
 - A return ends all of the loans that the teacher chose, or none. It's never refused if those loans and the reports that bear on them are as she saw them.
 - Every change to a loan is written in that student's history, as one line with its number and its kind, and no other line is added. A line of history is never edited, and goes only when the student is removed.
@@ -32,16 +34,31 @@ There are none.
 - A student can report that she has no calculator. Any number is taken, even one that isn't on loan.
 - A student's latest answer counts, whether she or a teacher gave it. Giving the same answer again isn't a change.
 - Only reports that bear on a circle stop it from being accepted: one of its students', or a newcomer's report of one of its numbers, for as long as that stands.
-- A chain can't be accepted. It can be marked as handed over if its last student has no calculator, which leaves its first student with none.
+- A chain can be marked as handed over if its last student has no calculator, which leaves its first student with none.
 - A loan ends as returned, as lost or as a wrong number. The first two also clear any report of that calculator. One that another student has reported can't be marked as lost.
 - Before a return, the question names each calculator in doubt, with the reports, their students and their classes. The teacher can cancel, return only the others, or say that she has the doubtful ones in her hand too, which is never the default. One that she leaves out keeps its loan and its reports.
 - Only a doubt that she wasn't shown stops a return. A report that has been withdrawn doesn't, and nor does one that has changed and changed back.
 - Lending a calculator to a student who had reported having none asks her to report again. Lending one leaves another student's report of it.
 - A line of history has only the teacher's name, so it doesn't tell apart two teachers of one name.
-- A student who has reported someone else's calculator can't be removed. Removing a student erases all of her history, even of a calculator that she lost, and leaves her account.
+- A student who has reported someone else's calculator, or a missing one, can't be removed, and nor can her class. Removing a student erases all of her history, even of a calculator that she lost, and leaves her account.
 - A pasted list of up to 200 students is added whole, or not at all. Its names can't have digits, so that a missing comma is noticed.
 - A pasted line is skipped only if it's nothing but column titles, such as Name or Email. One that has such a title beside anything else is refused, and so is one whose quotation marks run on to the next line.
 - The printed board names its class, or says All classes, and says which list it is. A printed table says how it's filtered.
 - Up to 600 people an hour can create an account from one network address, which a whole school may share.
 - A student is in one class. No two students share an email address, no two classmates share a name, and nor do two classes.
 - A calculator's number is a whole number from 1 to 999,999.
+
+### Accepting a chain
+- A chain, even of one student, can be accepted if its last student has reported having none, or has alone reported a number that isn't on loan. It can't if its first student's calculator is in a conflict.
+- Each student who reported a number then has it on loan, and one who reported none has no loan. The first student's old calculator, if she had one, goes on the missing list. Reports stay as they are.
+- Each student's line of history names no other student. It says that she kept one in place of another, or borrowed one, or that hers was passed on. For a lone student who has none, it says that hers was written off as lost.
+- First, a question says who keeps what, who is left with none, and what goes missing or stops being missing. It says how many students the whole check is waiting for, whichever class the board shows. It warns that a number which is neither on loan nor missing may be misread.
+- It's refused if any of the chain's loans or reports has changed since the teacher saw it, even if it has changed back. It's also refused if it's no longer that whole chain, or its last number has joined or left the missing list. Nothing else stops it.
+
+### The missing list
+- Teachers can print and download it, in number order. An entry has the date, the last borrower and the class that she's in now, and anyone who has reported it in the latest check.
+- A calculator joins it by an accepted chain, or when its loan ends as lost. It stays through new checks. If its last borrower is removed, her name and class go, and the number and date stay.
+- One that was written off before there was a list is on it, with that date, if that was the number's latest line of history. A removed student's lines are gone, so they don't count either way.
+- It leaves when a teacher marks it Found, or accepts a chain whose last student has it. Until then it can't be lent, by hand or in a pasted list, and the refusal says that it's missing.
+- Found changes no loan, history or report. It's refused if anything in that entry has changed since the teacher saw it, including who has reported it, or if it has left the list and come back.
+- Look up says that it's missing, and since when. When a student reports it, the board says that it has turned up, and who has it. One class's board says so if she or its last borrower is in that class.
