@@ -2,7 +2,8 @@
 import calls
 import server/backend { Staff, Tx, User }
 import server/private_rows { Private }
-import ./rows { Class, Entry, Loan, Report, Student }
+import ../share/limits { Number }
+import ./rows { Class, Entry, Loan, Loss, Report, Student }
 import ./state { State }
 
 // Only this module can make one, so a query can't look as someone else.
@@ -40,6 +41,8 @@ pub fn Viewer.loan(self, db: State, student_id: Str) -> Loan? { @open(db.loans.g
 pub fn Viewer.report(self, db: State, student_id: Str) -> Report? {
   @open(db.reports.get(student_id))
 }
+
+pub fn Viewer.loss(self, db: State, number: Number) -> Loss? { @open(db.missing.get(number)) }
 
 // The newest entry comes first.
 pub fn Viewer.history(self, db: State, student_id: Str) -> List<Entry> {

@@ -6,11 +6,12 @@ import ./account { joined, signed_in }
 import ./check_days
 import ./loans
 import ./main { play }
+import ./missing { MissingCalculator }
 import ./people { invited }
 import ./reports
 import ./reset
 import ./settling
-import ./school { add_class, checked_school, named }
+import ./school { add_class, checked_school, end_loan, named }
 
 // This fails if a user can see or change what's another's, or use what's only for staff. It finds
 // each export by itself.
@@ -69,6 +70,23 @@ test "nothing that a student is sent depends on another's loan" with scenarios {
   })
 }
 
+test "nothing that a student is sent depends on the missing list" with scenarios {
+  set_time_limit(5m)
+  two_worlds.run(play, worlds => {
+    (teacher, bo, cy) = (checked_school(""), invited("bo").0, invited("cy").0)
+    end_loan(teacher, "Cy", :lost)
+    bo.send(Server.reports.send(1, 13))
+    entry = Seen.of(teacher.send(Server.missing.list())[0])
+    _ = worlds.secretly(
+      owner: teacher,
+      outsiders: [bo, cy],
+      () => teacher.post_call(Server.missing.mark_found(entry)),
+    )
+    cy.send(Server.reports.send(1, 13))
+    for outsider in [bo, cy] { try_deciding(outsider) }
+  })
+}
+
 // two_worlds can't make up the arguments for these calls by itself.
 fn try_deciding(outsider: TestClient) {
   shown = loans.ShownLoan { student_id: "someone", number: 11 }
@@ -77,11 +95,21 @@ fn try_deciding(outsider: TestClient) {
   expect outsider.send(Server.reports.record(1, "someone", 11)) fails _
   expect outsider.send(Server.settling.accept(Seen.of([]))) fails _
   expect outsider.send(Server.settling.hand_back(Seen.of([]))) fails _
+  entry = MissingCalculator {
+    number: 13,
+    since: Moment.epoch(),
+    last_borrower: none,
+    holders: [],
+    revision: "",
+  }
+
+  expect outsider.send(Server.missing.mark_found(Seen.of(entry))) fails _
   expect outsider.send(Server.reset.set_password("a-guess", "a-password")) fails _
 }
 
 const only_for_teachers = """
-  board/* check_days/* classes/* loans/* lookup/* people/* reports/record settling/* students/*
+  board/* check_days/* classes/* loans/* lookup/* missing/* people/* reports/record settling/*
+  students/*
   """
 
 // List what a lower role may use after `except`, so that a route that's added later is refused too.

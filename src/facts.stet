@@ -12,6 +12,12 @@ pub spec fn loan_of(db: State, student_id: Str) -> Number? {
   stored.read(private_rows.read_as(stored.owner))?.number
 }
 
+pub spec fn is_on_loan(db: State, number: Number) -> Bool {
+  any id: Text { loan_of(db, id) == number }
+}
+
+pub spec fn is_missing(db: State, number: Number) -> Bool { db.missing.row(number) is not none }
+
 pub spec fn found_by(db: State, student_id: Str) -> Number? {
   stored = try db.reports.row(student_id)
   stored.read(private_rows.read_as(stored.owner))?.found

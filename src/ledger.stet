@@ -7,7 +7,7 @@ import ./access { Viewer }
 import ./account
 import ./borrowers
 import ./facts
-import ./rows { Ending, Entry, Loan, LoanChange }
+import ./rows { Ending, Entry, Loan, LoanChange, Loss }
 import ./state { State }
 
 pub fn lend(edit db: State, edit tx: Tx, viewer: Viewer, student_id: Str, number: Number) {
@@ -18,6 +18,10 @@ pub fn lend(edit db: State, edit tx: Tx, viewer: Viewer, student_id: Str, number
 
   if borrowers.of_number(db, viewer, number) is some(other) {
     fail calls.invalid("#{number} is already on loan to {other.name} ({other.class}).")
+  }
+
+  if db.missing.has(number) {
+    fail calls.invalid("#{number} is missing. If you have it, mark it Found on the missing list.")
   }
 
   db.loans.put(student_id, Private(student_id, Loan { number, since: tx.now }))
@@ -52,6 +56,12 @@ pub fn end(
 
   db.loans.remove(student_id)
   write_entry(edit db, edit tx, student_id, number, :ended(ending))
+  if ending is :lost { list_as_missing(edit db, edit tx, student_id, number) }
+}
+
+fn list_as_missing(edit db: State, edit tx: Tx, student_id: Str, number: Number) {
+  loss = Loss { since: tx.now, borrower_id: student_id, revision: tx.new_id() }
+  db.missing.put(number, Private(rows.teachers_only, loss))
 }
 
 fn clear_reports_of(edit db: State, number: Number) {

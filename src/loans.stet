@@ -27,7 +27,7 @@ export query list(staff: Staff, db: State) -> List<Borrower> {
 }
 
 export mutation lend(staff: Staff, edit db: State, edit tx: Tx, student_id: Text, number: Number) {
-  spec is_free = every id: Text { loan_of(old db, id) != number }
+  spec is_free = not facts.is_on_loan(old db, number) and not facts.is_missing(old db, number)
   spec may_borrow = facts.is_student(old db, student_id) and loan_of(old db, student_id) is none
   claim succeeds == (is_free and may_borrow)
   claim if succeeds {

@@ -33,6 +33,7 @@ data Doubt { number: Int, who: Who, found: Int? }
 pub type Model {
   students: List<Student> = List.filled(4, Student {}),
   history: List<(Who, Int, LoanChange)> = [],
+  missing: List<(Int, Who)> = [],  // with its last borrower
   is_open: Bool = true,
   shows_latest_check: Bool = true,
   seen: List<(Who, Student)> = [],
@@ -82,6 +83,7 @@ pub fn Model.apply(edit self, step: Step) -> Bool {
     :end(who, number, ending) => {
       @history.push((who, number, :ended(ending)))
       @students[Int(who)].loan = none
+      if ending is :lost { @missing.push((number, who)) }
       for edit student in @students {
         if student.found == number and ending is not :mistake { student.clear_report() }
       }
@@ -103,8 +105,9 @@ fn Model.allows(self, step: Step) -> Bool {
     :bo_reports(_) => @shows_latest_check and @is_open
     :accept => @sees_circle()
     :hand_back => @sees_circle() or @sees_empty_handed_chain()
-    :lend(who, number) =>
-      @students[Int(who)].loan is none and @students.all(it => it.loan != number)
+    :lend(who, number) => @students[Int(who)].loan is none
+      and @students.all(it => it.loan != number)
+      and not @is_missing(number)
     :end(who, number, ending) => {
       student = @students[Int(who)]
       another_has_it = @reporters(number) > Int(student.found == number)
@@ -125,6 +128,8 @@ fn Model.doubts(self) -> List<Doubt> {
     numbers.filter_map(number => some(Doubt { number: try number, who, found }))
   })
 }
+
+fn Model.is_missing(self, number: Int?) -> Bool { @missing.any(it => it.0 == number) }
 
 fn Model.reporters(self, number: Int?) -> Int {
   @students.count(student => number is not none and student.found == number)

@@ -8,6 +8,7 @@ import ./check_days
 import ./classes
 import ./loans
 import ./lookup
+import ./missing
 import ./own_loans
 import ./people
 import ./reports
@@ -30,6 +31,7 @@ pub fn add(edit router: backend.Router) {
   classes.add_routes(edit router)
   loans.add_routes(edit router)
   lookup.add_routes(edit router)
+  missing.add_routes(edit router)
   own_loans.add_routes(edit router)
   people.add_routes(edit router)
   reports.add_routes(edit router)

@@ -1,4 +1,5 @@
-// The rows that the server saves, and their indexes. A Private row's owner is its student's id.
+// The rows that the server saves, and their indexes. A Private row's owner is its student's id,
+// except on the missing list.
 import json { Json }
 import server/private_rows { Private }
 import server/store
@@ -68,5 +69,21 @@ pub ReportIndexes is store.Indexes<Text, Private<Report>> {
   fn add_keys(edit self, _id: Text, stored: Private<Report>) {
     report = copy stored.read_for_index(@found)
     if report.found is some(number) { @found.add(number) }
+  }
+}
+
+// Why a calculator is on the missing list. `borrower_id` is none once its last borrower has been
+// removed. One that's found and lost again gets a new `revision`.
+pub data Loss { since: Moment, borrower_id: Text?, revision: Text }
+
+// The owner of every Loss. It's no student's id, so not even the last borrower can open one.
+pub const teachers_only = "teachers"
+
+pub data LossIndexes { borrower: store.Index<Text> }
+
+pub LossIndexes is store.Indexes<Number, Private<Loss>> {
+  fn add_keys(edit self, _number: Number, stored: Private<Loss>) {
+    loss = copy stored.read_for_index(@borrower)
+    if loss.borrower_id is some(id) { @borrower.add(id) }
   }
 }

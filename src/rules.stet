@@ -43,7 +43,11 @@ fn loans_are_recorded(before: State, after: State) -> Bool {
   })
 }
 
-fn State.number_on_loan(self, student_id: Str) -> Int? { inside(try @loans.get(student_id)).number }
+fn State.number_on_loan(self, student_id: Str) -> Number? {
+  inside(try @loans.get(student_id)).number
+}
+
+fn State.is_on_loan(self, number: Int) -> Bool { @loans.count_by(it => it.number, number) > 0 }
 
 // Each new line says just what this change did to its student's loan.
 fn new_lines_are_true(before: State, after: State) -> Bool {
@@ -54,7 +58,8 @@ fn new_lines_are_true(before: State, after: State) -> Bool {
     line.owner == id and match change {
       :lent => had is none and has == number
       :reassigned(instead_of) => had == instead_of and has == number and had != has
-      :ended(_) => had == number and has is none
+      :ended(ending) =>
+        had == number and has is none and after.missing.has(number) == (ending is :lost)
     }
   })
 }
@@ -62,6 +67,39 @@ fn new_lines_are_true(before: State, after: State) -> Bool {
 fn history_is_kept(before: State, after: State) -> Bool {
   after.history.all_changes(before.history, ((id, _), earlier, later) => {
     earlier is none or (later is none and not after.students.has(id))
+  })
+}
+
+// A calculator that was on loan or missing is still one or the other, unless this change records it
+// as returned, as a wrong number or as found.
+fn none_drops_out_of_sight(before: State, after: State) -> Bool {
+  after.loans.all_changes(before.loans, (id, _, _) => {
+    number = before.number_on_loan(id) else return true
+    after.is_on_loan(number) or after.missing.has(number) or after.has_just_given_back(id)
+  })
+    and after.missing.all_changes(before.missing, (number, _, _) => {
+      after.is_on_loan(number) or after.missing.has(number) or is_only_found(before, after, number)
+    })
+}
+
+fn State.has_just_given_back(self, student_id: Str) -> Bool {
+  @history.all().under(student_id).reversed().limit(1).values() is [latest]
+    and inside(latest).change is :ended(:returned | :mistake)
+}
+
+// Found takes one calculator off the missing list, and does nothing else.
+fn is_only_found(before: State, after: State, number: Number) -> Bool {
+  lists_are_untouched(before, after)
+    and after.reports.all_changes(before.reports, (_, _, _) => false)
+    and after.missing.all_changes(before.missing, (other, _, _) => other == number)
+}
+
+// An entry begins as its borrower's loan ends, and after that it can only lose her name.
+fn losses_are_true(before: State, after: State, now: Moment) -> Bool {
+  after.missing.all_changes(before.missing, (number, earlier, later) => {
+    loss = inside(later else return true)
+    if earlier is some(stored) { return loss == Loss { ..inside(stored), borrower_id: none } }
+    loss.since == now and loss.borrower_id is some(id) and before.number_on_loan(id) == number
   })
 }
 
@@ -87,4 +125,25 @@ fn reports_have_students(before: State, after: State) -> Bool {
     before.reports,
     (id, _, report) => report is none or (report?.owner == id and students.has(id)),
   ) and students.all_changes(before.students, (id, _, _) => students.has(id) or not reports.has(id))
+}
+
+fn none_is_both(before: State, after: State) -> Bool {
+  State { loans, missing, .. } = after
+  loans.all_new_values(before.loans, it => inside(it).number, number => not missing.has(number))
+    and missing.all_changes(before.missing, (number, _, loss) => {
+      loss is none or not after.is_on_loan(number)
+    })
+}
+
+fn losses_have_students(before: State, after: State) -> Bool {
+  State { students, missing, .. } = after
+  missing.all_changes(before.missing, (_, _, later) => {
+    stored = later else return true
+    id = inside(stored).borrower_id
+    stored.owner == rows.teachers_only
+      and (id is none or (id is some(known) and students.has(known)))
+  })
+    and students.all_changes(before.students, (id, _, _) => {
+      students.has(id) or missing.count_by(it => it.borrower, id) == 0
+    })
 }

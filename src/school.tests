@@ -1,5 +1,5 @@
 // A small department for scenes to start from.
-import calls { Edit }
+import calls { Edit, Seen }
 import server/scenarios { TestClient }
 import ../share/limits { Number }
 import ./account { signed_in }
@@ -7,6 +7,7 @@ import ./borrowers { Borrower }
 import ./check_days
 import ./classes
 import ./loans
+import ./missing
 import ./reports
 import ./students
 
@@ -72,4 +73,21 @@ pub fn record(teacher: TestClient, answers: Str) {
     student = everyone.first_where(it => it.name == name) else panic("they aren't listed")
     teacher.send(Server.reports.record(1, student.id, Number.of(number.to_int() else 0)))
   }
+}
+
+pub fn end_loan(teacher: TestClient, name: Str, ending: loans.Ending) {
+  student = named(teacher, name)
+  number = student.issued else panic("they have no loan")
+  teacher.send(
+    Server.loans.end(Seen.of([loans.ShownLoan { student_id: student.id, number }]), ending)
+  )
+}
+
+// Returns the missing list in a line, such as "11 Ann (Period 1), 13 nobody".
+pub fn missing_list(teacher: TestClient) -> Text {
+  teacher.send(Server.missing.list())
+    .map(entry => {
+      "{entry.number} {entry.last_borrower.map(it => "{it.name} ({it.class})") else "nobody"}"
+    })
+    .join(", ")
 }

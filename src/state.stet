@@ -5,11 +5,12 @@ import server/members
 import server/private_rows { Private }
 import server/saved_state
 import server/store { InMemory, Table }
+import ../share/limits { Number }
 import ./facts
 import ./roles { Role }
 import ./rows {
-  Account, CheckDay, Class, Entry, EntryIndexes, Loan, LoanIndexes, Report, ReportIndexes, Student,
-  StudentIndexes,
+  Account, CheckDay, Class, Entry, EntryIndexes, Loan, LoanIndexes, Loss, LossIndexes, Report,
+  ReportIndexes, Student, StudentIndexes,
 }
 
 pub type State {
@@ -23,6 +24,8 @@ pub type State {
   pub reports: Table<Text, Private<Report>, InMemory, ReportIndexes> = Table(),
 
   pub check_day: CheckDay? = none,  // The latest, which all of the reports belong to.
+
+  pub missing: Table<Number, Private<Loss>, InMemory, LossIndexes> = Table(),
 }
 
 pub State is store.Tables
@@ -47,7 +50,17 @@ pub State is saved_state.Stored {
   // This runs after every change. If a rule is broken, nothing is saved.
   fn rules(before: State, after: State, edit tx: saved_state.Tx) {
     // A new table won't compile until it's listed here, as a reminder to give it a rule.
-    State { accounts: _, classes: _, students: _, loans: _, history: _, reports, check_day } = after
+    State {
+      accounts: _,
+      classes: _,
+      students: _,
+      loans: _,
+      history: _,
+      reports,
+      check_day,
+      missing,
+    } = after
+
     is_teacher = tx.role >= Role.teacher.rank()
 
     tx.guard_rule(
@@ -63,6 +76,12 @@ pub State is saved_state.Stored {
       is_teacher or lists_are_untouched(before, after),
     )
     proved require kept_lists
+
+    kept_missing = tx.keeps_rule(
+      "only teachers change the missing list",
+      is_teacher or missing.all_changes(before.missing, (_, _, _) => false),
+    )
+    proved require kept_missing
 
     only_own_report = reports.all_changes(before.reports, (id, _, _) => {
       before.student_id_of(tx.user_id) == id and check_day?.is_open == true
@@ -81,12 +100,16 @@ pub State is saved_state.Stored {
     tx.guard_rule("every change to a loan is in the history", loans_are_recorded(before, after))
     tx.guard_rule("a line of history says what happened", new_lines_are_true(before, after))
     tx.guard_rule("the history isn't rewritten", history_is_kept(before, after))
+    tx.guard_rule("no calculator drops out of sight", none_drops_out_of_sight(before, after))
+    tx.guard_rule("the missing list says who lost what", losses_are_true(before, after, tx.now))
   }
 
   fn invariants(before: State, after: State, edit checks: saved_state.Checks) {
     checks.guard_rule("every student is in a class", students_have_classes(before, after))
     checks.guard_rule("every loan is a student's", loans_have_students(before, after))
     checks.guard_rule("every report is a student's", reports_have_students(before, after))
+    checks.guard_rule("no calculator is both on loan and missing", none_is_both(before, after))
+    checks.guard_rule("a last borrower is a student", losses_have_students(before, after))
   }
 }
 

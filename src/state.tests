@@ -112,6 +112,7 @@ test "of all the lines that could be written for a change, only the true one is 
         if id == "ann" { reassign(edit db, "bo", 2, 1) }
         set_loan(edit db, id, new_loan)
         add_entry(edit db, id, number, change)
+        if id == "cy" { list_as_missing(edit db, 3, "cy") }
       })
 
       expect broken == if (number, change) == (true_number, true_change) { "" } else { false_line }
@@ -246,4 +247,96 @@ fn swap_ann_and_bo(edit db: State) {
 fn reassign(edit db: State, id: Str, earlier: Int, number: Int) {
   set_loan(edit db, id, number)
   add_entry(edit db, id, number, :reassigned(earlier))
+}
+
+fn list_as_missing(edit db: State, number: Number, borrower_id: Text?) {
+  loss = Loss { since: Moment.epoch(), borrower_id, revision: "1" }
+  db.missing.put(number, Private(rows.teachers_only, loss))
+}
+
+fn end_loan(edit db: State, id: Str, number: Int, change: LoanChange) {
+  set_loan(edit db, id, none)
+  add_entry(edit db, id, number, change)
+}
+
+// Di has lost 8 and 9.
+fn state_with_losses() -> State {
+  var db = sample_state()
+  for number in [8, 9] { list_as_missing(edit db, number, "di") }
+  db
+}
+
+test "only teachers change the missing list" {
+  (who, rule) = each(("teacher", ""), ("di", "only teachers change the missing list"))
+  expect broken_rule_from(state_with_losses(), who, db => db.missing.remove(9)) == rule
+}
+
+test "a calculator whose loan ends goes on the missing list just when it's lost" {
+  (ending, is_listed) = (rows.Ending.all[each(0..3)], each(false, true))
+  broken = broken_rule("teacher", db => {
+    end_loan(edit db, "cy", 3, :ended(ending))
+    if is_listed { list_as_missing(edit db, 3, "cy") }
+  })
+
+  expect broken == if is_listed == (ending is :lost) { "" } else { false_line }
+}
+
+test "a missing calculator doesn't drop out of sight along with some other change" {
+  other_change = each(0..4)
+  broken = broken_rule_from(state_with_losses(), "teacher", db => {
+    db.missing.remove(9)
+    match other_change {
+      0 => db.missing.remove(8)
+      1 => db.check_day = CheckDay { ..march_check, id: 2 }
+      2 => report(edit db, "ann", 1)
+      else => enroll(edit db, "ed", "algebra")
+    }
+  })
+
+  expect broken == "no calculator drops out of sight"
+}
+
+test "an entry on the missing list is made by a loss, and keeps its date" {
+  rule = "the missing list says who lost what"
+  expect broken_rule("teacher", db => list_as_missing(edit db, 9, "di")) == rule
+  expect broken_rule_from(state_with_losses(), "teacher", db => list_as_missing(edit db, 9, "ann"))
+    == rule
+
+  blamed_on_ann = broken_rule("teacher", db => {
+    end_loan(edit db, "cy", 3, :ended(:lost))
+    list_as_missing(edit db, 3, "ann")
+  })
+
+  expect blamed_on_ann == rule
+
+  redated = Private(rows.teachers_only, Loss {
+    since: Moment.epoch() + 1h,
+    borrower_id: none,
+    revision: "1",
+  })
+
+  expect broken_rule_from(state_with_losses(), "teacher", db => db.missing.put(9, redated)) == rule
+}
+
+test "no calculator is both on loan and missing" {
+  var reported = state_with_losses()
+  report(edit reported, "di", 9)
+  expect broken_rule_from(reported, "teacher", db => lend(edit db, "di", 9))
+    == "no calculator is both on loan and missing"
+}
+
+test "the missing list doesn't name a removed student, and no student can open it" {
+  rule = "a last borrower is a student"
+  expect broken_rule_from(state_with_losses(), "teacher", db => db.students.remove("di")) == rule
+
+  for_cy = broken_rule("teacher", db => {
+    end_loan(edit db, "cy", 3, :ended(:lost))
+    db.missing.put(3, Private("cy", Loss {
+      since: Moment.epoch(),
+      borrower_id: "cy",
+      revision: "1",
+    }))
+  })
+
+  expect for_cy == rule
 }

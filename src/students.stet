@@ -9,6 +9,7 @@ import ../share/roster
 import ./access { Viewer }
 import ./borrowers { Borrower }
 import ./ledger
+import ./missing
 import ./rows { CheckDay, Entry, Student }
 import ./state { State }
 
@@ -87,6 +88,11 @@ pub fn forget(edit db: State, viewer: Viewer, id: Str) {
     )
   }
 
+  if student.found is some(number) and db.missing.has(number) {
+    fail calls.invalid("{student.name} has the missing calculator #{number}. Get that back first.")
+  }
+
+  missing.forget_borrower(edit db, viewer, id)
   db.students.remove(id)
   db.reports.remove(id)
   _ = db.history.remove_range(:under(id))

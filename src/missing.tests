@@ -1,0 +1,138 @@
+import server/scenarios { TestClient, checkpoint, kill, start, wait }
+import ./check_days
+import ./classes
+import ./loans
+import ./main { play }
+import ./school {
+  add_class, checked_school, end_loan, loan_list, missing_list, move, named, record,
+}
+import ./students
+
+with scenarios
+
+fn first_entry(teacher: TestClient) -> Seen<MissingCalculator> {
+  Seen.of(teacher.send(Server.missing.list())[0])
+}
+
+fn remove(teacher: TestClient, name: Str) {
+  snapshot = teacher.send(Server.students.one(named(teacher, name).id)).snapshot
+  teacher.send(Server.students.remove(Seen.of(snapshot)))
+}
+
+fn delete_class(teacher: TestClient, id: Str) {
+  teacher.send(Server.classes.delete(Seen.of(teacher.send(Server.classes.one(id)))))
+}
+
+test "only a lost calculator joins the list, which is in number order" {
+  play(() => {
+    teacher = checked_school("")
+    teacher.send(Server.loans.lend(named(teacher, "Gus").id, 9))
+    end_loan(teacher, "Ann", :returned)
+    end_loan(teacher, "Bo", :mistake)
+    wait(3h)
+    earliest = checkpoint().at
+    for name in ["Di", "Gus", "Cy"] { end_loan(teacher, name, :lost) }
+    expect missing_list(teacher) == "9 Gus (Period 2), 13 Cy (Period 1), 14 Di (Period 2)"
+    expect earliest <= first_entry(teacher).value.since.ms() <= checkpoint().at
+  })
+}
+
+test "a missing calculator outlasts its borrower, a check and a restart, and is lent once found" {
+  play(() => {
+    teacher = checked_school("")
+    end_loan(teacher, "Cy", :lost)
+    since = first_entry(teacher).value.since
+    wait(3h)
+    remove(teacher, "Cy")
+    teacher.send(Server.check_days.start(1, "April check"))
+    kill()
+    start([])
+    expect missing_list(teacher) == "13 nobody" and first_entry(teacher).value.since == since
+
+    gus = named(teacher, "Gus")
+    expect teacher.send(Server.loans.lend(gus.id, 13)) fails e
+      and e.message.starts_with("#13 is missing.")
+    expect teacher.send(Server.students.add(gus.class_id, "Hal, 20\nIvy, 13")) fails e
+      and e.message.starts_with("#13 is missing.")
+    expect teacher.send(Server.loans.list()).size == 6
+
+    teacher.send(Server.missing.mark_found(first_entry(teacher)))
+    teacher.send(Server.loans.lend(gus.id, 13))
+    expect missing_list(teacher) == "" and named(teacher, "Gus").issued == 13
+  })
+}
+
+test "an entry follows its last borrower to another class, and stays when that's deleted" {
+  play(() => {
+    teacher = checked_school("")
+    class_id = add_class(teacher, "Period 3", "Ms. Rivera", "", "Hal")
+    for name in ["Bo", "Cy"] { end_loan(teacher, name, :lost) }
+    move(teacher, "Cy", class_id)
+    expect missing_list(teacher) == "12 Bo (Period 1), 13 Cy (Period 3)"
+    delete_class(teacher, class_id)
+    expect missing_list(teacher) == "12 Bo (Period 1), 13 nobody"
+  })
+}
+
+test "a student who has a missing calculator can't be removed, and nor can her class" {
+  play(() => {
+    teacher = checked_school("")
+    class_id = add_class(teacher, "Period 3", "Ms. Rivera", "", "Hal")
+    end_loan(teacher, "Cy", :lost)
+    record(teacher, "Hal 13")
+    refusal = "Hal has the missing calculator #13. Get that back first."
+    expect remove(teacher, "Hal") fails e and e.message == refusal
+    expect delete_class(teacher, class_id) fails e and e.message == refusal
+
+    teacher.send(Server.missing.mark_found(first_entry(teacher)))
+    delete_class(teacher, class_id)
+  })
+}
+
+test "Found changes no loan, history or report, and no other entry" {
+  play(() => {
+    teacher = checked_school("")
+    for name in ["Bo", "Cy"] { end_loan(teacher, name, :lost) }
+    record(teacher, "Di 12, Bo none")
+    ids = teacher.send(Server.loans.list()).map(it => it.id)
+    before = ids.map(id => teacher.send(Server.students.one(id)))
+    teacher.send(Server.missing.mark_found(first_entry(teacher)))
+    expect ids.map(id => teacher.send(Server.students.one(id))) == before
+    expect missing_list(teacher) == "13 Cy (Period 1)"
+  })
+}
+
+type Change = is_found | is_lost_again | is_reported | loses_its_borrower | nothing_in_it
+
+test "Found is refused just when its entry has changed" {
+  change = Change.all[each(0..Change.all.size)]
+  play(() => {
+    teacher = checked_school("")
+    end_loan(teacher, "Cy", :lost)
+    (seen, cy) = (first_entry(teacher), named(teacher, "Cy").id)
+    match change {
+      :is_found => teacher.send(Server.missing.mark_found(seen))
+      :is_lost_again => {
+        teacher.send(Server.missing.mark_found(seen))
+        teacher.send(Server.loans.lend(cy, 13))
+        end_loan(teacher, "Cy", :lost)
+      }
+      :is_reported => record(teacher, "Di 13")
+      :loses_its_borrower => remove(teacher, "Cy")
+      :nothing_in_it => {
+        teacher.send(Server.loans.lend(cy, 20))
+        record(teacher, "Cy 11")
+        end_loan(teacher, "Flo", :lost)
+      }
+    }
+
+    before = missing_list(teacher)
+    if change is :nothing_in_it {
+      teacher.send(Server.missing.mark_found(seen))
+      expect missing_list(teacher) == "16 Flo (Period 2)"
+    } else {
+      expect teacher.send(Server.missing.mark_found(seen)) fails e and e.message.contains("#13")
+      expect missing_list(teacher) == before
+    }
+  })
+}
