@@ -11,6 +11,7 @@ import ./people { invited }
 import ./reports
 import ./reset
 import ./settling
+import ./students
 import ./school { add_class, checked_school, end_loan, named }
 
 // This fails if a user can see or change what's another's, or use what's only for staff. It finds
@@ -104,6 +105,9 @@ fn try_deciding(outsider: TestClient) {
   }
 
   expect outsider.send(Server.missing.mark_found(Seen.of(entry))) fails _
+  details = students.Details { name: "Cy", email: none, class_id: "some class" }
+  snapshot = students.Snapshot { id: "someone", details, found: 13, history_size: 2 }
+  expect outsider.send(Server.students.remove(Seen.of(snapshot))) fails _
   expect outsider.send(Server.reset.set_password("a-guess", "a-password")) fails _
 }
 

@@ -19,13 +19,15 @@ import ./people
 import ./privacy  // so that its claims are proved
 import ./routes
 import ./state { database }
+import ./upgrade
 
-// Apart from the rules, only a Viewer can look inside a student's rows. This doesn't cover their
-// keys, or a copy of what's in them.
+// Apart from the rules and the upgrade, which answer nobody, only a Viewer can look inside a
+// student's rows. This doesn't cover their keys, or a copy of what's in them.
 claim never uses private_rows.read_as except [
   access.Viewer.open,
   state.State.rules,
   state.State.invariants,
+  upgrade.start_missing_list,
 ]
 
 // So what's claimed of `loans.end` holds for every return.
@@ -40,6 +42,7 @@ fn main() {
   with saved_state.Store = database.open(state.store_options) {
     // After a deploy, a returning visitor then downloads only what has changed in the scripts.
     earlier_pages.remember(edit page, database.upload_folder().path)
+    upgrade.start_missing_list()
     people.add_first_admin()
 
     // Up to four cores serve requests. They share what's provided above, and each has its own

@@ -26,6 +26,8 @@ pub type State {
   pub check_day: CheckDay? = none,  // The latest, which all of the reports belong to.
 
   pub missing: Table<Number, Private<Loss>, InMemory, LossIndexes> = Table(),
+  // It's false until upgrade.stet has added the earlier losses.
+  pub has_missing_list: Bool = false,
 }
 
 pub State is store.Tables
@@ -59,6 +61,7 @@ pub State is saved_state.Stored {
       reports,
       check_day,
       missing,
+      has_missing_list,
     } = after
 
     is_teacher = tx.role >= Role.teacher.rank()
@@ -77,9 +80,16 @@ pub State is saved_state.Stored {
     )
     proved require kept_lists
 
+    // The list is started once, by the server itself.
+    is_upgrade = tx.user_id == "" and has_missing_list and not before.has_missing_list
+    tx.guard_rule(
+      "the missing list is started only once",
+      is_upgrade or has_missing_list == before.has_missing_list,
+    )
+
     kept_missing = tx.keeps_rule(
       "only teachers change the missing list",
-      is_teacher or missing.all_changes(before.missing, (_, _, _) => false),
+      is_teacher or is_upgrade or missing.all_changes(before.missing, (_, _, _) => false),
     )
     proved require kept_missing
 
@@ -101,7 +111,10 @@ pub State is saved_state.Stored {
     tx.guard_rule("a line of history says what happened", new_lines_are_true(before, after))
     tx.guard_rule("the history isn't rewritten", history_is_kept(before, after))
     tx.guard_rule("no calculator drops out of sight", none_drops_out_of_sight(before, after))
-    tx.guard_rule("the missing list says who lost what", losses_are_true(before, after, tx.now))
+    tx.guard_rule(
+      "the missing list says who lost what",
+      is_upgrade or losses_are_true(before, after, tx.now),
+    )
   }
 
   fn invariants(before: State, after: State, edit checks: saved_state.Checks) {

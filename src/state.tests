@@ -58,7 +58,8 @@ fn broken_rule(who: Str, make_edit: fn(edit State)) -> Text {
 
 fn broken_rule_from(before: State, who: Str, make_edit: fn(edit State)) -> Text {
   role = if who == "teacher" { Role.teacher } else { Role.student }
-  var after = copy before, tx = saved_state.fake_tx("user-{who}", Moment.epoch(), role.rank())
+  user_id: Text = if who == "server" { "" } else { "user-{who}" }
+  var after = copy before, tx = saved_state.fake_tx(user_id, Moment.epoch(), role.rank())
   make_edit(edit after)
   saved_state.run_rules(before, after, edit tx)
   if tx.broken_rule is some(rule) { "{rule.text()}" } else { "" }
@@ -339,4 +340,21 @@ test "the missing list doesn't name a removed student, and no student can open i
   })
 
   expect for_cy == rule
+}
+
+test "only the server starts the missing list, and only once" {
+  rule = "the missing list is started only once"
+  (who, expected) = each(("server", ""), ("teacher", rule), ("ann", rule))
+  starting = broken_rule(who, db => {
+    db.has_missing_list = true
+    list_as_missing(edit db, 9, "di")
+  })
+
+  expect starting == expected
+
+  var started = sample_state()
+  started.has_missing_list = true
+  expect broken_rule_from(started, who, db => db.has_missing_list = false) == rule
+  expect broken_rule_from(started, "server", db => list_as_missing(edit db, 9, "di"))
+    == "only teachers change the missing list"
 }
