@@ -7,6 +7,7 @@ import ./check_days
 import ./loans
 import ./main { play }
 import ./missing { MissingCalculator }
+import ./mixups { Acceptance }
 import ./people { invited }
 import ./reports
 import ./reset
@@ -95,6 +96,8 @@ fn try_deciding(outsider: TestClient) {
   expect outsider.send(Server.check_days.set_open(1, false)) fails _
   expect outsider.send(Server.reports.record(1, "someone", 11)) fails _
   expect outsider.send(Server.settling.accept(Seen.of([]))) fails _
+  chain = Acceptance { links: [], history_sizes: [], is_last_missing: true }
+  expect outsider.send(Server.settling.accept_chain(Seen.of(chain))) fails _
   expect outsider.send(Server.settling.hand_back(Seen.of([]))) fails _
   entry = MissingCalculator {
     number: 13,

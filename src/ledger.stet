@@ -7,6 +7,7 @@ import ./access { Viewer }
 import ./account
 import ./borrowers
 import ./facts
+import ./mixups { Link }
 import ./rows { Ending, Entry, Loan, LoanChange, Loss }
 import ./state { State }
 
@@ -24,17 +25,36 @@ pub fn lend(edit db: State, edit tx: Tx, viewer: Viewer, student_id: Str, number
     fail calls.invalid("#{number} is missing. If you have it, mark it Found on the missing list.")
   }
 
-  db.loans.put(student_id, Private(student_id, Loan { number, since: tx.now }))
-  write_entry(edit db, edit tx, student_id, number, :lent)
+  start(edit db, edit tx, student_id, number)
 
   // If she had said that she has no calculator, that's no longer so.
   if student.found is none { db.reports.remove(student_id) }
 }
 
-// `State.rules` lets this be saved only together with the rest of her circle.
+fn start(edit db: State, edit tx: Tx, student_id: Str, number: Number) {
+  db.loans.put(student_id, Private(student_id, Loan { number, since: tx.now }))
+  write_entry(edit db, edit tx, student_id, number, :lent)
+}
+
+// `State.rules` lets this be saved only together with the rest of her circle or chain.
 pub fn reassign(edit db: State, edit tx: Tx, student_id: Str, earlier: Number, number: Number) {
   db.loans.put(student_id, Private(student_id, Loan { number, since: tx.now }))
   write_entry(edit db, edit tx, student_id, number, :reassigned(earlier))
+}
+
+// Gives one student of a chain the calculator that she has reported, if any. `State.rules` lets
+// this be saved only together with the rest of her chain.
+pub fn lend_as_reported(edit db: State, edit tx: Tx, link: Link, is_alone: Bool) {
+  id = link.student_id
+  match (link.issued, link.found) {
+    (some(issued), some(found)) => reassign(edit db, edit tx, id, issued, found)
+    (none, some(found)) => start(edit db, edit tx, id, found)
+    (some(issued), none) => {
+      db.loans.remove(id)
+      write_entry(edit db, edit tx, id, issued, if is_alone { :ended(:lost) } else { :passed_on })
+    }
+    (none, none) => panic("a student with no loan and no calculator is in no chain")
+  }
 }
 
 pub fn end(
@@ -59,7 +79,7 @@ pub fn end(
   if ending is :lost { list_as_missing(edit db, edit tx, student_id, number) }
 }
 
-fn list_as_missing(edit db: State, edit tx: Tx, student_id: Str, number: Number) {
+pub fn list_as_missing(edit db: State, edit tx: Tx, student_id: Str, number: Number) {
   loss = Loss { since: tx.now, borrower_id: student_id, revision: tx.new_id() }
   db.missing.put(number, Private(rows.teachers_only, loss))
 }

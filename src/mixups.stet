@@ -14,13 +14,19 @@ pub data Link { student_id: Text, issued: Number?, found: Number?, revision: Tex
 // Each student has the next one's calculator, and the last has the first's. `id` is the first's.
 pub data Circle { key id: Text, students: List<Borrower>, links: List<Link> }
 
-// Each student but the last has the next one's calculator.
+// All that accepting a chain rests on. A student's history grows with each change to her loan, so
+// its size shows one that has changed back.
+pub data Acceptance { links: List<Link>, history_sizes: List<Int>, is_last_missing: Bool }
+
+// Each student but the last has the next one's calculator. `acceptance` is none if the chain can't
+// be accepted.
 pub data Chain {
   key id: Text,
   students: List<Borrower>,
   links: List<Link>,
   start: ChainStart,
   end: ChainEnd,
+  acceptance: Acceptance?,
 }
 
 pub data Conflict { key number: Number, owner: Borrower?, students: List<Borrower> }
@@ -130,6 +136,25 @@ fn chain_of(db: State, viewer: Viewer, all: [Link], chain: tangle.Chain) -> Chai
     links,
     start: chain.start,
     end: chain.end,
+    acceptance: if can_accept(chain.start, chain.end) {
+      some(acceptance_of(db, links))
+    } else {
+      none
+    },
+  }
+}
+
+pub table can_accept(start: ChainStart, end: ChainEnd) -> Bool {
+  :disputed(_) | _                                => false
+  _            | :empty_handed or :not_on_loan(_) => true
+  _            | _                                => false
+}
+
+pub fn acceptance_of(db: State, links: [Link]) -> Acceptance {
+  Acceptance {
+    links,
+    history_sizes: links.map(link => db.history.count_under(link.student_id)),
+    is_last_missing: links.last()?.found is some(number) and db.missing.has(number),
   }
 }
 

@@ -38,7 +38,8 @@ pub LoanIndexes is store.Indexes<Text, Private<Loan>> {
 
 pub type Ending = returned | lost | mistake
 
-pub type LoanChange = lent | reassigned(instead_of: Number) | ended(Ending)
+// `passed_on` isn't an Ending, since it can only come of accepting a chain.
+pub type LoanChange = lent | reassigned(instead_of: Number) | ended(Ending) | passed_on
 
 // A line of a student's history. `teacher` is the name of whoever made the change.
 pub data Entry { at: Moment, teacher: Text, number: Number, change: LoanChange }

@@ -21,21 +21,25 @@ fn lists_are_untouched(before: State, after: State) -> Bool {
     and after.check_day == before.check_day
 }
 
-// If a student's loan goes straight from one number to another, she alone had reported the new one,
-// it came from another student, and her old one went to another in the same change.
-fn only_whole_circles(before: State, after: State) -> Bool {
-  after.loans.all_changes(before.loans, (id, old_loan, new_loan) => {
-    (some(earlier), some(later)) = (old_loan, new_loan) else return true
-    (given, kept) = (inside(earlier).number, inside(later).number)
-    if given == kept { return true }
-    before.reports.get(id) is some(report)
-      and inside(report).found == kept
-      and before.reports.count_by(it => it.found, kept) == 1
-      and before.loans.count_by(it => it.number, kept) == 1
-      and after.loans.find(it => it.number, given) is some((taker, _))
-      and before.loans.has(taker)
+// A student is in a mix-up if her loan goes straight from one number to another, or if she gives or
+// takes a calculator with no return or Found in between. She then ends up with just what she alone
+// had reported. Her old one goes to another student, or goes missing if nobody had reported it.
+fn only_whole_mixups(before: State, after: State) -> Bool {
+  after.loans.all_changes(before.loans, (id, _, _) => {
+    (had, has) = (before.number_on_loan(id), after.number_on_loan(id))
+    gives = had is some(given) and (has is not none or after.is_on_loan(given))
+    takes = has is some(taken) and (before.is_on_loan(taken) or before.missing.has(taken))
+    if had == has or not (gives or takes) { return true }
+
+    report = before.reports.get(id) else return false
+    if inside(report).found != has { return false }
+    if has is some(kept) and before.reporters_of(kept) != 1 { return false }
+    number = had else return true
+    after.is_on_loan(number) or (after.missing.has(number) and before.reporters_of(number) == 0)
   })
 }
+
+fn State.reporters_of(self, number: Int) -> Int { @reports.count_by(it => it.found, number) }
 
 fn loans_are_recorded(before: State, after: State) -> Bool {
   after.loans.all_changes(before.loans, (id, _, _) => {
@@ -58,8 +62,11 @@ fn new_lines_are_true(before: State, after: State) -> Bool {
     line.owner == id and match change {
       :lent => had is none and has == number
       :reassigned(instead_of) => had == instead_of and has == number and had != has
-      :ended(ending) =>
-        had == number and has is none and after.missing.has(number) == (ending is :lost)
+      :ended(ending) => had == number
+        and has is none
+        and not after.is_on_loan(number)
+        and after.missing.has(number) == (ending is :lost)
+      :passed_on => had == number and has is none and after.is_on_loan(number)
     }
   })
 }

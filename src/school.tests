@@ -3,11 +3,13 @@ import calls { Edit, Seen }
 import server/scenarios { TestClient }
 import ../share/limits { Number }
 import ./account { signed_in }
+import ./board
 import ./borrowers { Borrower }
 import ./check_days
 import ./classes
 import ./loans
 import ./missing
+import ./mixups { Acceptance }
 import ./reports
 import ./students
 
@@ -90,4 +92,22 @@ pub fn missing_list(teacher: TestClient) -> Text {
       "{entry.number} {entry.last_borrower.map(it => "{it.name} ({it.class})") else "nobody"}"
     })
     .join(", ")
+}
+
+// The department of the chains' examples: Ann, Bo, Cy, Di and Gus, during a check.
+pub fn smaller_school(answers: Str) -> TestClient {
+  teacher = signed_in("admin")
+  first = "Ann, ann@example.com, 11\nBo, bo@example.com, 12\nCy, cy@example.com, 13"
+  _ = add_class(teacher, "Period 1", "Ms. Rivera", "114", first)
+  _ = add_class(teacher, "Period 2", "Mr. Okafor", "", "Di, di@example.com, 14\nGus")
+  teacher.send(Server.check_days.start(none, "March check"))
+  record(teacher, answers)
+  teacher
+}
+
+// What a teacher would now see of this student's chain, if she were to accept it.
+pub fn chain_of(teacher: TestClient, name: Str) -> Seen<Acceptance> {
+  chains = teacher.send(Server.board.show()).mixups.chains
+  chain = chains.first_where(it => it.students.any(student => student.name == name))
+  Seen.of(chain?.acceptance else panic("they aren't in a chain that can be accepted"))
 }

@@ -1,4 +1,4 @@
-// The two ways in which a teacher settles a mix-up.
+// The ways in which a teacher settles a mix-up.
 part proofs/settling
 
 import calls { Seen }
@@ -7,7 +7,7 @@ import ../share/limits { Number }
 import ./access { Viewer }
 import ./facts { is_among, loan_of }
 import ./ledger
-import ./mixups { Link, link_of }
+import ./mixups { Acceptance, Link, link_of }
 import ./reports
 import ./state { State }
 
@@ -89,6 +89,26 @@ fn reassign_all(edit db: State, edit tx: Tx, links: [Link]) {
 
     (some(issued), some(found)) = (link.issued, link.found) else panic("a circle has no gaps")
     ledger.reassign(edit db, edit tx, link.student_id, issued, found)
+  }
+}
+
+// Each student in a chain keeps what she has, and its first student's calculator goes missing.
+export mutation accept_chain(staff: Staff, edit db: State, edit tx: Tx, seen: Seen<Acceptance>) {
+  links = seen.value.links
+  seen.check_unchanged(mixups.acceptance_of(db, links), message: has_changed)
+  chains = mixups.find(db, access.teacher(staff)).chains
+  if not chains.any(chain => chain.links == links and mixups.can_accept(chain.start, chain.end)) {
+    fail calls.invalid(has_changed)
+  }
+
+  for link in links {
+    ledger.lend_as_reported(edit db, edit tx, link, links.size == 1)
+  }
+
+  (first, last) = (links[0], links[links.size - 1])
+  if last.found is some(number) { db.missing.remove(number) }
+  if first.issued is some(number) {
+    ledger.list_as_missing(edit db, edit tx, first.student_id, number)
   }
 }
 

@@ -104,8 +104,8 @@ pub State is saved_state.Stored {
     proved require kept_reports
 
     tx.guard_rule(
-      "calculators are reassigned only in whole circles",
-      only_whole_circles(before, after),
+      "calculators are reassigned only in whole circles or chains",
+      only_whole_mixups(before, after),
     )
     tx.guard_rule("every change to a loan is in the history", loans_are_recorded(before, after))
     tx.guard_rule("a line of history says what happened", new_lines_are_true(before, after))

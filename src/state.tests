@@ -42,7 +42,7 @@ fn add_entry(edit db: State, id: Str, number: Int, change: LoanChange) {
   db.history.put((id, "{db.history.count_under(id)}"), entry(id, number, change))
 }
 
-fn report(edit db: State, id: Str, number: Int) {
+fn report(edit db: State, id: Str, number: Int?) {
   db.reports.put(id, Private(id, Report {
     found: number,
     at: Moment.epoch(),
@@ -106,7 +106,9 @@ test "of all the lines that could be written for a change, only the true one is 
     ("cy", none, 3, :ended(:lost)),
     ("ann", 2, 2, :reassigned(1)),
   )
-  changes: List<LoanChange> = [:lent, :ended(:lost), :reassigned(1), :reassigned(2), :reassigned(3)]
+  changes: List<LoanChange> = [
+    :lent, :ended(:lost), :passed_on, :reassigned(1), :reassigned(2), :reassigned(3),
+  ]
   for number in 1..=4 {
     for change in changes {
       broken = broken_rule_from(swapped, "teacher", db => {
@@ -238,6 +240,63 @@ test "a student who had no loan can't close a circle" {
   })
 
   expect passed_along.contains("whole circles")
+}
+
+// Ann has reported Bo's 2, Bo has reported Cy's 3, and Cy has reported none.
+fn state_with_chain() -> State {
+  var db = sample_state()
+  for (id, found) in [("ann", some(2)), ("bo", some(3)), ("cy", none)] {
+    report(edit db, id, found)
+  }
+
+  db
+}
+
+fn accept_chain(edit db: State, skipped: Int?, cys_line: LoanChange = :passed_on) {
+  if skipped != 0 { list_as_missing(edit db, 1, "ann") }
+  if skipped != 1 { reassign(edit db, "ann", 1, 2) }
+  if skipped != 2 { reassign(edit db, "bo", 2, 3) }
+  if skipped != 3 { end_loan(edit db, "cy", 3, cys_line) }
+}
+
+test "a chain is saved whole, or not at all" {
+  skipped = each<Int?>(none, 0, 1, 2, 3)
+  broken = broken_rule_from(state_with_chain(), "teacher", db => accept_chain(edit db, skipped))
+
+  // The store checks its unique index apart from the rules. That stops Cy from keeping his loan.
+  var after = state_with_chain()
+  accept_chain(edit after, skipped)
+  is_lent_twice = after.loans.count_by(it => it.number, 3) > 1
+  expect (broken == "" and not is_lent_twice) == (skipped is none)
+}
+
+test "a chain isn't saved over a report that bears on it" {
+  var chain = state_with_chain()
+  (id, number) = each(("di", 1), ("di", 2), ("di", 3), ("cy", 9), ("bo", 9))
+  report(edit chain, id, number)
+  expect broken_rule_from(chain, "teacher", db => accept_chain(edit db, none))
+    .contains("whole circles or chains")
+}
+
+test "a calculator that's passed on isn't written down as returned, lost or a wrong number" {
+  line = LoanChange.ended(rows.Ending.all[each(0..3)])
+  broken = broken_rule_from(state_with_chain(), "teacher", db => {
+    accept_chain(edit db, none, cys_line: line)
+  })
+
+  expect broken == false_line
+}
+
+test "a missing calculator goes straight on loan only to a student who has reported it" {
+  var before = state_with_losses()
+  has_reported = each(false, true)
+  if has_reported { report(edit before, "di", 9) }
+  broken = broken_rule_from(before, "teacher", db => {
+    db.missing.remove(9)
+    lend(edit db, "di", 9)
+  })
+
+  expect (broken == "") == has_reported
 }
 
 fn swap_ann_and_bo(edit db: State) {

@@ -10,6 +10,7 @@ fn describe(entry: Entry) -> Text {
     :ended(:returned) => "Returned #{number}"
     :ended(:lost) => "#{number} was written off as lost"
     :ended(:mistake) => "#{number} had been listed by mistake"
+    :passed_on => "#{number} was passed on"
   }
 }
 
