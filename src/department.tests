@@ -6,7 +6,8 @@ import ./board
 import ./check_days
 import ./loans { ShownLoan, ShownReport }
 import ./main { play }
-import ./mixups { Link }
+import ./missing { MissingCalculator }
+import ./mixups { Acceptance }
 import ./model { Model, Row, Step, Tag, Who }
 import ./reports
 import ./school { add_class }
@@ -21,7 +22,8 @@ pub type Department {
   bo: TestClient,
   ids: List<Text>,
   check_id: Int = 1,
-  seen: List<Link> = [],
+  seen: Acceptance = Acceptance { links: [], history_sizes: [], is_last_missing: false },
+  seen_entries: List<MissingCalculator> = [],
   seen_doubts: Map<Int, List<ShownReport>> = Map(),  // by calculator
 }
 
@@ -43,8 +45,13 @@ pub fn Department.send(self, step: Step) -> Bool {
     :record(who, found) =>
       @teacher.post_call(Server.reports.record(@check_id, @ids[Int(who)], found))
     :bo_reports(found) => @bo.post_call(Server.reports.send(@check_id, found))
-    :accept => @teacher.post_call(Server.settling.accept(Seen.of(@seen)))
-    :hand_back => @teacher.post_call(Server.settling.hand_back(Seen.of(@seen)))
+    :accept => @teacher.post_call(Server.settling.accept(Seen.of(@seen.links)))
+    :accept_chain => @teacher.post_call(Server.settling.accept_chain(Seen.of(@seen)))
+    :hand_back => @teacher.post_call(Server.settling.hand_back(Seen.of(@seen.links)))
+    :mark_found(number) => {
+      entry = @seen_entries.first_where(it => it.number == number) else return false
+      @teacher.post_call(Server.missing.mark_found(Seen.of(entry)))
+    }
     :lend(who, number) => @teacher.post_call(Server.loans.lend(@ids[Int(who)], number))
     :end(who, number, ending) => {
       doubts = @seen_doubts.get(number) else []
@@ -60,6 +67,7 @@ pub fn Department.send(self, step: Step) -> Bool {
 }
 
 pub fn Department.rows(self) -> List<Row> {
+  entries = @teacher.send(Server.missing.list())
   @ids.map(id => {
     students.StudentFile { student, history, .. } = @teacher.send(Server.students.one(id))
     Row {
@@ -67,6 +75,7 @@ pub fn Department.rows(self) -> List<Row> {
       found: student.found,
       is_late: student.status is :waiting,
       history: history.map(entry => (Int(entry.number), entry.change)),
+      lost: entries.filter(it => it.last_borrower?.id == id).map(it => Int(it.number)),
     }
   })
 }
@@ -75,18 +84,28 @@ pub fn Department.take_steps(edit self, steps: [Step]) {
   for step in steps { expect @send(step) == @model.apply(step) }
 }
 
-// The teacher looks at the circle or the chain that this student is in, if there's one, and is told
-// of the doubts about every calculator.
-fn Department.look_at(edit self, who: Who) {
+// The teacher looks at the circle or the chain that this student is in, if there's one, and at the
+// missing list. She's told of the doubts about every calculator.
+pub fn Department.look_at(edit self, who: Who) {
   shown = @teacher.send(Server.board.show())
   @check_id = shown.check_day?.id else panic("a check was started")
   all = shown.mixups.circles.map(it => it.links) + shown.mixups.chains.map(it => it.links)
-  @seen = all.first_where(links => links.any(it => it.student_id == @ids[Int(who)])) else []
-  mixup = @seen.filter_map(link => some(Who.all[try @ids.find(link.student_id)]))
+  links = all.first_where(them => them.any(it => it.student_id == @ids[Int(who)])) else []
+  @seen_entries = @teacher.send(Server.missing.list())
+
+  // This is made up even where the board doesn't offer it, as it might be for a straight call.
+  @seen = Acceptance {
+    links,
+    history_sizes: links.map(it => @teacher.send(Server.students.one(it.student_id)).history.size),
+    is_last_missing: @seen_entries.any(it => it.number == links.last()?.found),
+  }
+
+  mixup = links.filter_map(link => some(Who.all[try @ids.find(link.student_id)]))
   loans = [1, 2, 3, 4].map(number => ShownLoan { student_id: @ids[Int(who)], number })
   returns = @teacher.send(Server.loans.with_doubts(loans))
   @seen_doubts = Map.of(returns, it => (Int(it.loan.number), it.loan.doubts))
   @model.look_at(mixup)
+  expect shown.mixups.chains.any(it => it.acceptance == @seen) == @model.allows(:accept_chain)
 }
 
 // Each of these students reports the next one's calculator, and the teacher looks at the result.
@@ -100,11 +119,20 @@ fn Department.pass_around(edit self, group: [Who]) {
   @look_at(group[0])
 }
 
-// Steps at random seldom make a circle, so some of these make one on purpose.
+// One student reports another's calculator, who reports this, and the teacher looks at the result.
+fn Department.pass_along(edit self, first: Who, last: Who, found: Tag?) {
+  @look_at(first)
+  passed = @model.rows()[Int(last)].loan.map(number => Tag(number))
+  @take_steps([:record(first, passed), :record(last, found)])
+  @look_at(first)
+}
+
+// Steps at random seldom make a circle or a chain, so some of these make one on purpose.
 type Event =
   | step(Step)
   | swap(Who, Who)
   | rotate(Who, Who, Who)
+  | chain(Who, Who, Tag?, then: Step?)
   | look(Who)
   | settle(Bool)
   | restart
@@ -120,6 +148,11 @@ test "the server agrees with the model, whatever happens on a check day" (events
         :step(step) => department.take_steps([step])
         :swap(a, b) => department.pass_around([a, b])
         :rotate(a, b, c) => department.pass_around([a, b, c])
+        :chain(first, last, found, then) => {
+          department.pass_along(first, last, found)
+          if then is some(step) { department.take_steps([step]) }
+          department.take_steps([:accept_chain])
+        }
         :look(who) => department.look_at(who)
         :settle(is_accepted) =>
           department.take_steps([if is_accepted { :accept } else { :hand_back }])

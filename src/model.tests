@@ -5,20 +5,23 @@ import ./rows { Ending, LoanChange }
 pub type Who = ann | bo | cy | di
 pub type Tag = Int where 1 <= it <= 4
 
-// `accept` and `hand_back` are about the mix-up that the teacher last looked at. For a return, she
-// has been told of the doubts that there were then.
+// `accept`, `accept_chain` and `hand_back` are about the mix-up that the teacher last looked at. For
+// a return or Found, she has been shown the doubts and the missing list that there were then.
 pub type Step =
   | record(Who, Tag?)
   | bo_reports(Tag?)
   | accept
+  | accept_chain
   | hand_back
+  | mark_found(Tag)
   | lend(Who, Tag)
   | end(Who, Tag, Ending)
   | start_check
   | set_open(Bool)
 
-// What a teacher can see of one student. The newest of her history comes first.
-pub data Row { loan: Int?, found: Int?, is_late: Bool, history: List<(Int, LoanChange)> }
+// What a teacher can see of one student. The newest of her history comes first. `lost` has the
+// missing calculators that she was the last to borrow.
+pub data Row { loan: Int?, found: Int?, is_late: Bool, history: List<(Int, LoanChange)>, lost: List<Int> }
 
 data Student {
   loan: Int? = none,
@@ -30,14 +33,19 @@ data Student {
 // A calculator, and a report that puts it in doubt.
 data Doubt { number: Int, who: Who, found: Int? }
 
+// `when` is how long the history was, which tells two losses of one calculator apart.
+data Loss { number: Int, who: Who, when: Int }
+
 pub type Model {
   students: List<Student> = List.filled(4, Student {}),
   history: List<(Who, Int, LoanChange)> = [],
-  missing: List<(Int, Who)> = [],  // with its last borrower
+  missing: List<Loss> = [],
   is_open: Bool = true,
   shows_latest_check: Bool = true,
   seen: List<(Who, Student)> = [],
   seen_doubts: List<Doubt> = [],
+  seen_history_size: Int = 0,
+  seen_entries: List<(Loss, List<Who>)> = [],
 }
 
 pub fn Model.new() -> Model { Model {} }
@@ -46,7 +54,8 @@ pub fn Model.rows(self) -> List<Row> {
   Who.all.map(who => {
     Student { loan, found, has_reported, .. } = @students[Int(who)]
     history = @history.filter(line => line.0 == who).map(line => (line.1, line.2)).reversed()
-    Row { loan, found, is_late: loan is not none and not has_reported, history }
+    lost = @missing.filter(it => it.who == who).map(it => it.number).sorted()
+    Row { loan, found, is_late: loan is not none and not has_reported, history, lost }
   })
 }
 
@@ -55,6 +64,8 @@ pub fn Model.look_at(edit self, mixup: [Who]) {
   @shows_latest_check = true
   @seen = mixup.map(who => (who, @students[Int(who)]))
   @seen_doubts = @doubts()
+  @seen_history_size = @history.size
+  @seen_entries = @entries()
 }
 
 // Takes the step, or returns false if it has to be refused.
@@ -68,6 +79,19 @@ pub fn Model.apply(edit self, step: Step) -> Bool {
       @students[Int(who)].loan = has
       @history.push((who, has, :reassigned(had)))
     }
+    :accept_chain => for at, (who, student) in copy @seen {
+      @students[Int(who)].loan = student.found
+      @history.push(match (student.loan, student.found) {
+        (some(had), some(has)) => (who, has, :reassigned(had))
+        (none, some(has)) => (who, has, :lent)
+        (some(had), none) => (who, had, if at == 0 { :ended(:lost) } else { :passed_on })
+        (none, none) => panic("she isn't in a chain")
+      })
+
+      @missing.retain(it => it.number != student.found)
+      if at == 0 and student.loan is some(number) { @lose(who, number) }
+    }
+    :mark_found(number) => @missing.retain(it => it.number != number)
     :hand_back => {
       is_circle = @sees_circle()
       for at, (who, student) in copy @seen {
@@ -83,7 +107,7 @@ pub fn Model.apply(edit self, step: Step) -> Bool {
     :end(who, number, ending) => {
       @history.push((who, number, :ended(ending)))
       @students[Int(who)].loan = none
-      if ending is :lost { @missing.push((number, who)) }
+      if ending is :lost { @lose(who, number) }
       for edit student in @students {
         if student.found == number and ending is not :mistake { student.clear_report() }
       }
@@ -99,11 +123,13 @@ pub fn Model.apply(edit self, step: Step) -> Bool {
   true
 }
 
-fn Model.allows(self, step: Step) -> Bool {
+pub fn Model.allows(self, step: Step) -> Bool {
   match step {
     :record(_, _) | :start_check | :set_open(_) => @shows_latest_check
     :bo_reports(_) => @shows_latest_check and @is_open
     :accept => @sees_circle()
+    :accept_chain => @sees_chain_to_accept()
+    :mark_found(number) => @entries().any(it => it.0.number == number and @seen_entries.has(it))
     :hand_back => @sees_circle() or @sees_empty_handed_chain()
     :lend(who, number) => @students[Int(who)].loan is none
       and @students.all(it => it.loan != number)
@@ -129,7 +155,16 @@ fn Model.doubts(self) -> List<Doubt> {
   })
 }
 
-fn Model.is_missing(self, number: Int?) -> Bool { @missing.any(it => it.0 == number) }
+fn Model.is_missing(self, number: Int?) -> Bool { @missing.any(it => it.number == number) }
+
+fn Model.lose(edit self, who: Who, number: Int) {
+  @missing.push(Loss { number, who, when: @history.size })
+}
+
+// Returns the missing list, with those who have reported each calculator.
+fn Model.entries(self) -> List<(Loss, List<Who>)> {
+  @missing.map(loss => (loss, Who.all.filter(who => @students[Int(who)].found == loss.number)))
+}
 
 fn Model.reporters(self, number: Int?) -> Int {
   @students.count(student => number is not none and student.found == number)
@@ -152,6 +187,17 @@ fn Model.sees_circle(self) -> Bool {
 fn Model.sees_empty_handed_chain(self) -> Bool {
   (first, last) = @unchanged_ends() else return false
   last.has_reported and last.found is none and @reporters(first.loan) != 1
+}
+
+fn Model.sees_chain_to_accept(self) -> Bool {
+  (first, last) = @unchanged_ends() else return false
+  has_new_loan = @history[@seen_history_size..].any(line => @seen.any(it => it.0 == line.0))
+  has_stray = @reporters(last.found) == 1 and @students.all(it => it.loan != last.found)
+  was_missing = @seen_entries.any(it => it.0.number == last.found)
+  not has_new_loan
+    and @reporters(first.loan) == 0
+    and (has_stray or (last.has_reported and last.found is none))
+    and @is_missing(last.found) == was_missing
 }
 
 fn Model.report(edit self, who: Who, found: Int?) {

@@ -1,5 +1,5 @@
-// Calls that compete for one circle. The store makes one change at a time, so however they overlap,
-// they have to end as they would in some order. The model says how each order ends.
+// Calls that compete for one circle or chain. The store makes one change at a time, so however they
+// overlap, they have to end as they would in some order. The model says how each order ends.
 import tasks
 import server/scenarios
 import ./department { Department }
@@ -41,6 +41,53 @@ test "an acceptance and three rival calls at once end as they would in some orde
   steps: List<Step> = [:accept, rivals[a], rivals[b], rivals[c]]
   play(() => {
     department = Department()
+    calls = simulate(only: [], () => tasks.map_index(4, i => (steps[i], department.send(steps[i]))))
+    expect has_order(department.model, calls, department.rows())
+  })
+}
+
+// Each of these bears on the chain in `with_chain`, or on a calculator at one of its ends.
+const chain_rivals: List<Step> = [
+  :accept_chain,
+  :mark_found(3),
+  :bo_reports(4),
+  :record(:bo, 3),
+  :record(:di, 1),
+  :end(:ann, 1, :lost),
+  :lend(:di, 3),
+]
+
+type ChainRival = Int where 0 <= it < chain_rivals.size
+
+// Ann has Bo's 2, Bo has the missing 3, and nobody has reported Ann's 1. The teacher has seen that.
+fn with_chain() -> Department {
+  var department = Department()
+  department.take_steps([:end(:cy, 3, :lost), :record(:bo, 3)])
+  department.look_at(:ann)
+  expect department.model.allows(:accept_chain)
+  department
+}
+
+test "any three calls that compete for a chain end as the model says, in every order" {
+  set_time_limit(5m)
+  count = chain_rivals.size
+  steps = [each(0..count), each(0..count), each(0..count)].map(at => chain_rivals[at])
+  play(() => {
+    var department = with_chain()
+    department.take_steps(steps)
+    expect department.rows() == department.model.rows()
+  })
+}
+
+test "accepting a chain and three rival calls at once end as they would in some order" (
+  a: ChainRival,
+  b: ChainRival,
+  c: ChainRival,
+) {
+  set_time_limit(5m)
+  steps: List<Step> = [:accept_chain, chain_rivals[a], chain_rivals[b], chain_rivals[c]]
+  play(() => {
+    department = with_chain()
     calls = simulate(only: [], () => tasks.map_index(4, i => (steps[i], department.send(steps[i]))))
     expect has_order(department.model, calls, department.rows())
   })
