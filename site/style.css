@@ -19,6 +19,8 @@ dialog textarea { min-height: 7rem; max-height: 12rem }
 .lend { position: relative; z-index: 1; display: inline-flex; flex-flow: row wrap; align-items: center; justify-content: end; gap: 0.25rem; max-width: 12rem; white-space: normal }
 .lend input { width: 5rem }
 .preview { max-height: 12rem; overflow-y: auto }
+.named { white-space: normal; overflow-wrap: anywhere }
+@media screen { .missing { max-height: 75dvh } }
 .doubts > li { align-items: baseline }
 .doubts ul { flex: 1; margin: 0; padding: 0; list-style: none }
 @media screen { .doubts { max-height: 45dvh; overflow-y: auto } }

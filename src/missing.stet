@@ -1,5 +1,6 @@
 // The list of calculators that have gone missing.
 import calls { Seen }
+import fields
 import server/backend { Staff }
 import server/private_rows { Private }
 import ../share/limits { Number }
@@ -19,6 +20,8 @@ pub data MissingCalculator {
   holders: List<Named>,
   revision: Text,
 }
+
+pub MissingCalculator is fields.Fields
 
 fn Named.new(student: Borrower) -> Named {
   Named { id: student.id, name: student.name, class_id: student.class_id, class: student.class }

@@ -1,3 +1,5 @@
+import csv
+import test_tabs { css }
 import server/scenarios { TestClient, checkpoint, kill, start, wait }
 import ./check_days
 import ./classes
@@ -134,5 +136,53 @@ test "Found is refused just when its entry has changed" {
       expect teacher.send(Server.missing.mark_found(seen)) fails e and e.message.contains("#13")
       expect missing_list(teacher) == before
     }
+  })
+}
+
+test "a teacher reads the list, downloads it, and marks a calculator Found" with test_tabs {
+  set_time_limit(2m)
+  play(() => {
+    teacher = checked_school("")
+    tab = teacher.open_tab("/check")
+    tab.click("Missing")
+    expect tab.has_text(css("main"), "0 calculators are missing")
+
+    teacher.send(Server.loans.lend(named(teacher, "Gus").id, 9))
+    for name in ["Di", "Gus"] { end_loan(teacher, name, :lost) }
+    wait(48h)
+    end_loan(teacher, "Cy", :lost)
+    remove(teacher, "Gus")
+    record(teacher, "Ed 13, Ann 13, Bo 14")
+    tab.reload()
+    expect tab.texts(css("tbody td")).chunks(5).map(cells => cells.join(" | ")) == [
+      "#9 | Mar 1, 2027 |  |  | Found",
+      "#13 | Mar 3, 2027 | Cy (Period 1) | Ann (Period 1) Ed (Period 2) | Found",
+      "#14 | Mar 1, 2027 | Di (Period 2) | Bo (Period 1) | Found",
+    ]
+
+    tab.click("Download")
+    expect csv.rows(tab.downloads()[0].text(), ',')[1..].map(cells => cells.join(" | ")) == [
+      "9 | 2027-03-01 |  |  | ",
+      "13 | 2027-03-03 | Cy | Period 1 | Ann (Period 1) and Ed (Period 2)",
+      "14 | 2027-03-01 | Di | Period 2 | Bo (Period 1)",
+    ]
+
+    tab.click("Found: #13")
+    tab.click("Yes, found")
+    expect tab.texts(css("tbody .tag")) == ["#9", "#14"]
+  })
+}
+
+test "Found isn't saved if a student reports it while the question is open" with test_tabs {
+  set_time_limit(2m)
+  play(() => {
+    teacher = checked_school("")
+    end_loan(teacher, "Cy", :lost)
+    tab = teacher.open_tab("/missing")
+    tab.click("Found: #13")
+    record(teacher, "Di 13")
+    wait(each(0s, 5s))
+    tab.click("Yes, found")
+    expect missing_list(teacher) == "13 Cy (Period 1)" and tab.has_text(css("body"), "changed")
   })
 }

@@ -5,8 +5,8 @@ import ./rows { Ending, LoanChange }
 pub type Who = ann | bo | cy | di
 pub type Tag = Int where 1 <= it <= 4
 
-// `accept`, `accept_chain` and `hand_back` are about the mix-up that the teacher last looked at. For
-// a return or Found, she has been shown the doubts and the missing list that there were then.
+// `accept`, `accept_chain` and `hand_back` are about the mix-up that the teacher last looked at.
+// For a return or Found, she has been shown the doubts and the missing list that there were then.
 pub type Step =
   | record(Who, Tag?)
   | bo_reports(Tag?)
@@ -21,7 +21,13 @@ pub type Step =
 
 // What a teacher can see of one student. The newest of her history comes first. `lost` has the
 // missing calculators that she was the last to borrow.
-pub data Row { loan: Int?, found: Int?, is_late: Bool, history: List<(Int, LoanChange)>, lost: List<Int> }
+pub data Row {
+  loan: Int?,
+  found: Int?,
+  is_late: Bool,
+  history: List<(Int, LoanChange)>,
+  lost: List<Int>,
+}
 
 data Student {
   loan: Int? = none,

@@ -1,7 +1,9 @@
 // Paper has no buttons, so it has to say in words what was chosen with them. These tests need
 // Chromium, for its print styles.
+import calls { Seen }
 import test_tabs { css }
 import server/scenarios
+import ./loans { ShownLoan }
 import ./main { play }
 import ./school { add_class, checked_school, move, named }
 
@@ -67,5 +69,22 @@ test "a printed list of people says how it's filtered" {
     tab.press("escape")
     tab.set_printing(true)
     expect tab.is_visible("Role: Teacher")
+  })
+}
+
+test "all of a long missing list is printed, in number order" {
+  set_time_limit(2m)
+  play(() => {
+    teacher = checked_school("")
+    lines = List.filled_by(150, i => "{Char(u8(65 + i / 26))}{Char(u8(97 + i % 26))}, {17 + i}")
+    _ = add_class(teacher, "Period 3", "Ms. Rivera", "", lines.join("\n"))
+    all = teacher.send(Server.loans.list())
+      .filter_map(it => some(ShownLoan { student_id: it.id, number: try it.issued }))
+    teacher.send(Server.loans.end(Seen.of(all), :lost))
+
+    tab = teacher.open_tab("/missing")
+    tab.set_printing(true)
+    expect tab.texts(css("tbody .tag")) == List.filled_by(156, i => "#{11 + i}")
+    expect tab.has_text(css("thead"), "Missing since") and not tab.is_visible("Found: #11")
   })
 }

@@ -10,6 +10,7 @@ import ./classes_screen
 import ./home_screen
 import ./loans_screen
 import ./lookup_screen
+import ./missing_screen
 import ./people_screen
 import ./reset_screens
 import ./student_screen

@@ -57,6 +57,10 @@ view TeacherNav() {
       <Icon name={icons.list}/>
       "Loan list"
     </a>
+    <a href="/missing" aria-current={if @section == "missing" { "page" }}>
+      <Icon name={icons.search_x}/>
+      "Missing"
+    </a>
     <a href="/classes" aria-current={if @section == "classes" { "page" }}>
       <Icon name={icons.school}/>
       "Classes"

@@ -1,6 +1,7 @@
 // Small pieces that several screens draw.
 import locale
 import ../../src/borrowers { Borrower }
+import ../../src/missing { Named }
 
 // A calculator's number, drawn as the yellow sticker on its back.
 pub view Tag(number: Int) { <span class="tag">"#{number}"</span> }
@@ -8,6 +9,11 @@ pub view Tag(number: Int) { <span class="tag">"#{number}"</span> }
 // Says where to find a class, as in "Ms. Rivera, room 114".
 pub fn whereabouts(teacher: Str, room: Str) -> Text {
   if room.is_blank() { Text(teacher) } else { "{teacher}, room {room}" }
+}
+
+// Lists students, as in "Di (Period 2) and Bo (Period 1)".
+pub fn with_classes(students: [Named]) -> Text {
+  students.map(student => "{student.name} ({student.class})").join(" and ")
 }
 
 // Groups students by class, in the order of the classes' names. No group is empty.
