@@ -10,6 +10,12 @@
   --radius: 10px;
 }
 
+/* As a teacher's bar narrows, the account's name goes and then the links' icons, until the look
+   moves the links to the bottom of the window. */
+nav + * .account-name { max-width: 9rem; overflow: hidden; text-overflow: ellipsis; white-space: nowrap }
+@media (width < 70rem) { nav + * .account-name { display: none } }
+@media (48rem < width < 60rem) { .shell > header nav svg { display: none } }
+
 .small-form { max-width: 26rem }
 .tiles { display: grid; grid-template-columns: repeat(auto-fill, minmax(min(18rem, 100%), 1fr)); gap: 1rem; padding: 0; list-style: none }
 .tile { height: 100%; color: inherit; text-decoration: none }

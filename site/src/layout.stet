@@ -76,7 +76,7 @@ view AccountMenu(name: Str) {
   <menus.Menu class="ghost" aria-label="Your account">
     view label() {
       <Avatar name={name}/>
-      <span class="wide-only">{name}</span>
+      <span class="wide-only account-name">{name}</span>
     }
     <menus.MenuLink href="/account">"Name and password"</menus.MenuLink>
     <menus.MenuItem on.click={Server.sign_out("/")}>"Sign out"</menus.MenuItem>
