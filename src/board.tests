@@ -7,7 +7,7 @@ import ./classes
 import ./loans { ShownLoan }
 import ./main { play }
 import ./reports
-import ./school { add_class, checked_school, move, named, record, small_school }
+import ./school { add_class, checked_school, end_loan, move, named, record, small_school }
 import ./settling
 
 with scenarios
@@ -166,8 +166,35 @@ test "a student who opens a teacher's screen is refused" with test_tabs {
   play(() => {
     _ = checked_school("Bo 11")
     tab = joined("ann")
-      .open_tab(each("/check", "/loans", "/classes", "/people", "/whose?number=12"))
+      .open_tab(each("/check", "/loans", "/missing", "/classes", "/people", "/whose?number=12"))
     expect tab.is_visible("You don't have permission to do that.")
     expect not tab.received_text().contains("bo@example.com")
+  })
+}
+
+test "the board says which missing calculators have turned up, and who has them" with test_tabs {
+  play(() => {
+    teacher = checked_school("")
+    _ = add_class(teacher, "Period 3", "Ms. Rivera", "", "Hal")
+    for name in ["Cy", "Ed", "Flo"] { end_loan(teacher, name, :lost) }
+    tab = teacher.open_tab("/check?show=chains")
+    expect not tab.has_text(css("main"), "turned up")
+
+    record(teacher, "Di 13, Gus 16, Hal 16, Ann 99")
+    tab.reload()
+    dis = "Di (Period 2) has the missing #13."
+    disputed = "Gus (Period 2) and Hal (Period 3) have each reported the missing #16."
+    expect tab.texts(css(".turned-up :is(strong, p)"))
+      == ["2 missing calculators have turned up", dis, disputed]
+    expect tab.texts(css(".ask p")) == [
+      "They reported #99, which isn't on loan to anyone. Have them read it again.",
+      "They have the missing #13. They can keep it, or hand it in.",
+    ]
+
+    tab.type("Class", "Period 1")
+    expect tab.texts(css(".turned-up :is(strong, p)"))
+      == ["A missing calculator has turned up", dis]
+    tab.type("Class", "Period 3")
+    expect tab.texts(css(".turned-up p")) == [disputed]
   })
 }

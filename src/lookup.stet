@@ -12,6 +12,7 @@ pub data PastLoan { student: Borrower, entry: Entry }
 pub data Calculator {
   number: Number,
   owner: Borrower?,
+  missing_since: Moment?,
   holders: List<Borrower>,
   history: List<PastLoan>,
 }
@@ -32,6 +33,7 @@ export query find(staff: Staff, db: State, typed: Text) -> Calculator? {
   Calculator {
     number,
     owner: borrowers.of_number(db, viewer, number),
+    missing_since: viewer.loss(db, number)?.since,
     holders: borrowers.holding(db, viewer, number),
     history,
   }

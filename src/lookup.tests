@@ -3,7 +3,7 @@ import test_tabs { css }
 import server/scenarios { wait }
 import ./board
 import ./main { play }
-import ./school { checked_school, record }
+import ./school { checked_school, end_loan, record }
 import ./settling
 
 test "a number gives its borrower, who has reported it, and who had it before"
@@ -25,5 +25,17 @@ test "a number gives its borrower, who has reported it, and who had it before"
     tab.type("Calculator number", "99")
     wait(1s)
     expect tab.texts(css(".card p")) == ["Nobody", "Nobody"] and not tab.is_visible("Its history")
+  })
+}
+
+test "a missing calculator is said to be missing, and since when" with scenarios, test_tabs {
+  play(() => {
+    teacher = checked_school("")
+    end_loan(teacher, "Cy", :lost)
+    wait(48h)
+    tab = teacher.open_tab("/whose?number=13")
+    expect tab.has_text(css(".alert"), "#13 has been missing since Mar 1, 2027.")
+    tab.visit("/whose?number=99")
+    expect not tab.has_text(css("main"), "missing")
   })
 }

@@ -45,6 +45,13 @@ export query list(staff: Staff, db: State) -> List<MissingCalculator> {
   db.missing.all().keys().filter_map(number => one(db, viewer, number))
 }
 
+pub fn turned_up(db: State, viewer: Viewer) -> List<MissingCalculator> {
+  db.missing.all()
+    .keys()
+    .filter(number => db.reports.count_by(it => it.found, number) > 0)
+    .filter_map(number => one(db, viewer, number))
+}
+
 export mutation mark_found(staff: Staff, edit db: State, seen: Seen<MissingCalculator>) {
   number = seen.value.number
   current = one(db, access.teacher(staff), number)

@@ -3,7 +3,7 @@ import server/scenarios { becomes_true, wait }
 import ./account { joined }
 import ./check_days
 import ./main { play }
-import ./school { checked_school, named, small_school }
+import ./school { checked_school, end_loan, named, small_school }
 import ./students
 
 with scenarios
@@ -62,5 +62,21 @@ test "a report arrives even if the network drops it or its reply" with test_tabs
     tab.click("Send")
     wait(45s)
     expect tab.is_visible("#11 is yours") and named(teacher, "Ann").status is :has_own
+  })
+}
+
+test "reporting a missing number looks like reporting any other that isn't hers" with test_tabs {
+  play(() => {
+    (teacher, tab) = (checked_school(""), joined("di").open_tab("/"))
+    end_loan(teacher, "Ann", :lost)
+    var screens = List<Text>()
+    for number in ["11", "99", "12"] {
+      tab.type("Number on your calculator", number)
+      tab.click("Send")
+      screens.push(tab.screen().replace("#{number}", "that number"))
+      tab.click("Change my answer")
+    }
+
+    expect screens[0].contains("that number") and screens.all(screen => screen == screens[0])
   })
 }

@@ -2,13 +2,14 @@
 import widgets/tabs
 import ../../src/board { Board }
 import ../../src/borrowers { Borrower }
+import ../../src/missing { MissingCalculator }
 import ./answer_dialog { AnswerDialog }
 import ./chain_card { ChainCard }
 import ./check_header { CheckHeader, FirstSteps }
 import ./circle_card { CircleCard }
 import ./conflict_card { ConflictCard }
 import ./layout { Shell }
-import ./parts { by_class }
+import ./parts { by_class, with_classes }
 import ./progress { Progress }
 import ./waiting_list { WaitingList }
 
@@ -52,6 +53,30 @@ fn involves(students: [Borrower], class_id: Str) -> Bool {
   students.any(student => is_shown(student, class_id))
 }
 
+fn concerns(entry: MissingCalculator, class_id: Str) -> Bool {
+  class_id == ""
+    or entry.last_borrower?.class_id == class_id
+    or entry.holders.any(student => student.class_id == class_id)
+}
+
+view TurnedUp(entries: [MissingCalculator]) {
+  <div class="alert success turned-up">
+    <div>
+      <strong>
+        if entries.size == 1 {
+          "A missing calculator has turned up"
+        } else {
+          "{entries.size} missing calculators have turned up"
+        }
+      </strong>
+      for entry in entries {
+        verb = if entry.holders.size == 1 { "has" } else { "have each reported" }
+        <p>"{with_classes(entry.holders)} {verb} the missing #{entry.number}."</p>
+      }
+    </div>
+  </div>
+}
+
 view Findings(latest: Board, edit chosen_class: Text, edit topic: Topic) {
   // A class that has been emptied or deleted would hide every mix-up, so all are shown instead.
   live class_id = latest.students.first_where(it => it.class_id == @chosen_class)?.class_id else ""
@@ -65,6 +90,8 @@ view Findings(latest: Board, edit chosen_class: Text, edit topic: Topic) {
     it => involves(it.students, @class_id) or it.owner?.class_id == @class_id
   )
 
+  live turned_up = latest.turned_up.filter(entry => concerns(entry, @class_id))
+
   fn count(of: Topic) -> Int {
     match of {
       :circles => @circles.size
@@ -74,10 +101,13 @@ view Findings(latest: Board, edit chosen_class: Text, edit topic: Topic) {
     }
   }
 
+  fn is_missing(reported: Int?) -> Bool { latest.turned_up.any(it => it.number == reported) }
+
   <h2 class="print-only">"{@class_name} · {@topic.title}"</h2>
   <Progress students={@students}>
     <ClassFilter students={latest.students} class_id={@class_id} on.choose={@chosen_class = value}/>
   </Progress>
+  if not @turned_up.is_empty() { <TurnedUp entries={@turned_up}/> }
   <tabs.Tabs
     id="findings"
     aria-label="Findings"
@@ -104,7 +134,9 @@ view Findings(latest: Board, edit chosen_class: Text, edit topic: Topic) {
           </p>
         }
         <div class="tiles large">
-          for chain in @chains { <ChainCard chain={chain}/> }
+          for chain in @chains {
+            <ChainCard chain={chain} is_last_missing={is_missing(chain.students.last()?.found)}/>
+          }
         </div>
       }
       :conflicts => {

@@ -12,13 +12,15 @@ data Lead { student: Borrower, advice: Text }
 fn Lead.new(student: Borrower, advice: Str) -> Lead { Lead { student, advice } }
 
 // Returns the student who is likeliest to know more.
-fn best_lead(chain: Chain) -> Lead {
+fn best_lead(chain: Chain, is_last_missing: Bool) -> Lead {
   (first, last) = (chain.students[0], chain.students[chain.students.size - 1])
   match (chain.start, chain.end) {
     (:unreported(number), :not_reported) =>
       Lead(last, "They haven't reported. If they have #{number}, this becomes a circle.")
     (_, :not_reported) =>
       Lead(last, "They haven't reported, and may not know that someone else has theirs.")
+    (_, :not_on_loan(number)) if is_last_missing =>
+      Lead(last, "They have the missing #{number}. They can keep it, or hand it in.")
     (_, :not_on_loan(number)) =>
       Lead(last, "They reported #{number}, which isn't on loan to anyone. Have them read it again.")
     (_, :disputed(number)) =>
@@ -31,7 +33,7 @@ fn best_lead(chain: Chain) -> Lead {
   }
 }
 
-pub view ChainCard(chain: Chain) {
+pub view ChainCard(chain: Chain, is_last_missing: Bool) {
   live first = chain.students[0]
   live has_handovers = chain.students.size > 1
 
@@ -48,7 +50,7 @@ pub view ChainCard(chain: Chain) {
       }
     </h3>
     if @has_handovers { <Handovers students={chain.students}/> }
-    <Ask lead={best_lead(chain)}/>
+    <Ask lead={best_lead(chain, is_last_missing)}/>
     if @has_handovers and chain.end is :empty_handed {
       <p>
         <button

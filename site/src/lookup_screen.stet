@@ -1,4 +1,5 @@
 // Looks up a calculator by its number.
+import locale
 import ../../src/lookup { Calculator }
 import ./handovers { Who }
 import ./history_list { HistoryRow }
@@ -31,6 +32,15 @@ view LookupScreen(edit number: Text = "") at "/whose" in Shell {
 }
 
 view Answer(calculator: Calculator) {
+  if calculator.missing_since is some(since) {
+    <div class="alert warning">
+      <p>
+        "#{calculator.number} has been missing since {locale.moment_date(since)}. If you have it, mark it Found on "
+        <a href="/missing">"the missing list"</a>
+        "."
+      </p>
+    </div>
+  }
   <div class="columns">
     <div class="card stack owner">
       <h2>"#{calculator.number} is on loan to"</h2>

@@ -18,7 +18,9 @@ view MissingScreen() at "/missing" in Shell {
   <header>
     <hgroup>
       <h1>"Missing calculators"</h1>
-      <p>"{@entries.size.with_noun("calculator is", "calculators are")} missing. Reports are from the latest check."</p>
+      <p>
+        "{@entries.size.with_noun("calculator is", "calculators are")} missing. Reports are from the latest check."
+      </p>
     </hgroup>
     <button on.click={Files.download(File([spreadsheet(@entries)], "missing-calculators.csv"))}>
       <Icon name={icons.download}/>
@@ -31,7 +33,7 @@ view MissingScreen() at "/missing" in Shell {
 view MissingTable(entries: List<MissingCalculator>) {
   live columns: List<Column> = [
     column("number", "Calculator", sortable: false, width: 104),
-    column("since", "Missing since", sortable: false, width: 144),
+    column("since", "Missing since", sortable: false, width: 168),
     column("borrower", "Last borrower", has_data: false),
     column("holder", "Reported by", has_data: false),
     actions_column("Mark as found", width: 104),
