@@ -29,7 +29,8 @@ dialog textarea { min-height: 7rem; max-height: 12rem }
 @media screen { .missing { max-height: 75dvh } }
 .doubts > li { align-items: baseline }
 .doubts ul { flex: 1; margin: 0; padding: 0; list-style: none }
-@media screen { .doubts { max-height: 45dvh; overflow-y: auto } }
+.outcomes { margin: 0; padding: 0; list-style: none }
+@media screen { .doubts, .outcomes { max-height: 45dvh; overflow-y: auto } }
 
 .tag {
   display: inline-block;

@@ -1,4 +1,4 @@
-// Accepts chains by calls to the server. mixups.tests does it on the page.
+// Accepts chains by calls to the server. chain_question.tests does it on the page.
 import calls { Seen }
 import server/scenarios { TestClient }
 import ./account { joined }

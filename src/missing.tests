@@ -4,10 +4,12 @@ import server/scenarios { TestClient, checkpoint, kill, start, wait }
 import ./check_days
 import ./classes
 import ./loans
+import ./lookup
 import ./main { play }
 import ./school {
-  add_class, checked_school, end_loan, loan_list, missing_list, move, named, record,
+  add_class, chain_of, checked_school, end_loan, loan_list, missing_list, move, named, record,
 }
+import ./settling
 import ./students
 
 with scenarios
@@ -41,8 +43,13 @@ test "only a lost calculator joins the list, which is in number order" {
 
 test "a missing calculator outlasts its borrower, a check and a restart, and is lent once found" {
   play(() => {
-    teacher = checked_school("")
-    end_loan(teacher, "Cy", :lost)
+    teacher = checked_school("Cy none")
+    if each(false, true) {
+      teacher.send(Server.settling.accept_chain(chain_of(teacher, "Cy")))
+    } else {
+      end_loan(teacher, "Cy", :lost)
+    }
+
     since = first_entry(teacher).value.since
     wait(3h)
     remove(teacher, "Cy")
@@ -50,6 +57,7 @@ test "a missing calculator outlasts its borrower, a check and a restart, and is 
     kill()
     start([])
     expect missing_list(teacher) == "13 nobody" and first_entry(teacher).value.since == since
+    expect teacher.send(Server.lookup.find("13"))?.missing_since == since
 
     gus = named(teacher, "Gus")
     expect teacher.send(Server.loans.lend(gus.id, 13)) fails e

@@ -5,6 +5,7 @@ import ../../src/borrowers { Borrower }
 import ../../src/missing { MissingCalculator }
 import ./answer_dialog { AnswerDialog }
 import ./chain_card { ChainCard }
+import ./chain_dialog { ChainDialog, ChainQuestion }
 import ./check_header { CheckHeader, FirstSteps }
 import ./circle_card { CircleCard }
 import ./conflict_card { ConflictCard }
@@ -92,6 +93,14 @@ view Findings(latest: Board, edit chosen_class: Text, edit topic: Topic) {
 
   live turned_up = latest.turned_up.filter(entry => concerns(entry, @class_id))
 
+  // The question outlasts its card, so that only the server decides whether a change stops it.
+  var asked: ChainQuestion? = none
+
+  fn accept(question: ChainQuestion) {
+    @asked = none
+    await chain_dialog.accept(question)
+  }
+
   fn count(of: Topic) -> Int {
     match of {
       :circles => @circles.size
@@ -135,7 +144,11 @@ view Findings(latest: Board, edit chosen_class: Text, edit topic: Topic) {
         }
         <div class="tiles large">
           for chain in @chains {
-            <ChainCard chain={chain} is_last_missing={is_missing(chain.students.last()?.found)}/>
+            <ChainCard
+              chain={chain}
+              is_last_missing={is_missing(chain.students.last()?.found)}
+              on.accept={@asked = value}
+            />
           }
         </div>
       }
@@ -152,4 +165,12 @@ view Findings(latest: Board, edit chosen_class: Text, edit topic: Topic) {
       :waiting => <WaitingList students={@waiting}/>
     }
   </tabs.Panel>
+  if @asked is some(question) {
+    <ChainDialog
+      question={question}
+      waiting_count={latest.students.count(student => student.status is :waiting)}
+      on.accept={await accept(question)}
+      on.close={@asked = none}
+    />
+  }
 }

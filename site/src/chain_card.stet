@@ -3,6 +3,7 @@ import icons { Icon }
 import ../../src/borrowers { Borrower }
 import ../../src/mixups { Chain }
 import ./answer_dialog { RecordButton }
+import ./chain_dialog { ChainQuestion }
 import ./handovers { Handovers }
 import ./parts { Tag, whereabouts }
 import ./settle
@@ -33,9 +34,10 @@ fn best_lead(chain: Chain, is_last_missing: Bool) -> Lead {
   }
 }
 
-pub view ChainCard(chain: Chain, is_last_missing: Bool) {
+pub view ChainCard(chain: Chain, is_last_missing: Bool, on.accept: ChainQuestion) {
   live first = chain.students[0]
   live has_handovers = chain.students.size > 1
+  live can_hand_back = @has_handovers and chain.end is :empty_handed
 
   <article class="card stack chain">
     <h3>
@@ -51,15 +53,25 @@ pub view ChainCard(chain: Chain, is_last_missing: Bool) {
     </h3>
     if @has_handovers { <Handovers students={chain.students}/> }
     <Ask lead={best_lead(chain, is_last_missing)}/>
-    if @has_handovers and chain.end is :empty_handed {
-      <p>
-        <button
-          aria-label="These have been handed over: {@first.name}"
-          on.click={settle.hand_back(chain.students[1..], chain.links)}
-        >
-          "These have been handed over"
-        </button>
-      </p>
+    if chain.acceptance is not none or @can_hand_back {
+      <div class="row">
+        if chain.acceptance is some(acceptance) {
+          <button
+            aria-label="Accept this chain: {@first.name}"
+            on.click={on.accept(ChainQuestion { students: chain.students, acceptance })}
+          >
+            "Accept this chain"
+          </button>
+        }
+        if @can_hand_back {
+          <button
+            aria-label="These have been handed over: {@first.name}"
+            on.click={settle.hand_back(chain.students[1..], chain.links)}
+          >
+            "These have been handed over"
+          </button>
+        }
+      </div>
     }
   </article>
 }
