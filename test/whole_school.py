@@ -1,5 +1,7 @@
 #!/usr/bin/env python3
-"""Runs the built server with 2,000 students, who are all in one circle, and then all in doubt."""
+"""Runs the built server with 2,000 students, who are all in one circle, then all in doubt, then all
+in one chain, and who then lose every calculator.
+"""
 import time
 from concurrent.futures import ThreadPoolExecutor
 
@@ -57,3 +59,29 @@ with server():
     print(f"Asking about every calculator and returning them took {time.monotonic() - began:.2f} s.")
     assert [len(loan["doubts"]) for loan in shown] == [2] * STUDENTS
     assert [student["status"] for student in call("loans/list")] == ["no_loan"] * STUDENTS
+
+    # Each reports the next one's once more, but the last has none.
+    for number, student in enumerate(students, 1):
+        call("loans/lend", student_id=student["id"], number=number)
+    with ThreadPoolExecutor(8) as pool:
+        list(pool.map(report_next_number, call("loans/list")[:-1]))
+    call("reports/record", check_id=1, student_id=students[-1]["id"], found=None)
+
+    began = time.monotonic()
+    [chain] = call("board/show")["mixups"]["chains"]
+    call("settling/accept_chain", seen=chain["acceptance"])
+    print(f"Showing the chain and accepting it took {time.monotonic() - began:.2f} s.")
+    students = call("loans/list")
+    assert [student.get("issued") for student in students] == [*range(2, STUDENTS + 1), None]
+    assert [entry["number"] for entry in call("missing/list")] == [1]
+
+    began = time.monotonic()
+    lost = [{"student_id": student["id"], "number": student["issued"]} for student in students[:-1]]
+    call("loans/end", seen=lost, ending="lost")
+    entries = call("missing/list")
+    call("missing/mark_found", seen=entries[0])
+    for listed in call("classes/list"):
+        call("classes/delete", seen=call("classes/one", id=listed["id"]))
+    print(f"Losing them all and deleting the classes took {time.monotonic() - began:.2f} s.")
+    assert [entry["number"] for entry in entries] == [*range(1, STUDENTS + 1)]
+    assert [entry.get("last_borrower") for entry in call("missing/list")] == [None] * (STUDENTS - 1)
