@@ -3,7 +3,7 @@ import test_tabs { css }
 import server/scenarios { wait }
 import ./board
 import ./main { play }
-import ./school { checked_school, end_loan, record }
+import ./school { chain_of, checked_school, end_loan, record }
 import ./settling
 
 test "a number gives its borrower, who has reported it, and who had it before"
@@ -37,5 +37,15 @@ test "a missing calculator is said to be missing, and since when" with scenarios
     expect tab.has_text(css(".alert"), "#13 has been missing since Mar 1, 2027.")
     tab.visit("/whose?number=99")
     expect not tab.has_text(css("main"), "missing")
+  })
+}
+
+test "a calculator's history ends with the student who kept it from a chain"
+    with scenarios, test_tabs {
+  play(() => {
+    teacher = checked_school("Bo 13, Cy none")
+    teacher.send(Server.settling.accept_chain(chain_of(teacher, "Bo")))
+    expect teacher.open_tab("/whose?number=13").texts(css(".history span, .history a"))
+      == ["Kept #13 in place of #12", "Bo", "#13 was passed on", "Cy", "Borrowed #13", "Cy"]
   })
 }

@@ -101,7 +101,8 @@ export mutation accept_chain(staff: Staff, edit db: State, edit tx: Tx, seen: Se
     fail calls.invalid(has_changed)
   }
 
-  for link in links {
+  // This goes from the last student back, so that Look up shows a calculator's keeper as its latest.
+  for link in reverse links {
     ledger.lend_as_reported(edit db, edit tx, link, links.size == 1)
   }
 
