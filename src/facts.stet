@@ -2,7 +2,7 @@
 // with the code that they judge.
 import server/private_rows
 import ../share/limits { Number }
-import ./mixups { Link }
+import ./mixups { Acceptance, Link }
 import ./rows { LoanChange }
 import ./state { State }
 import ./tangle { ChainEnd, ChainStart }
@@ -17,6 +17,23 @@ pub spec fn is_on_loan(db: State, number: Number) -> Bool {
 }
 
 pub spec fn is_missing(db: State, number: Number) -> Bool { db.missing.row(number) is not none }
+
+// It's on the missing list under this student's name.
+pub spec fn was_lost_by(db: State, student_id: Str, number: Number) -> Bool {
+  db.missing.row(number) is some(stored)
+    and stored.read(private_rows.read_as(stored.owner))?.borrower_id == student_id
+}
+
+pub spec fn is_in_sight(db: State, number: Number) -> Bool {
+  is_on_loan(db, number) or is_missing(db, number)
+}
+
+// `State.invariants` keeps this true of all that's saved.
+pub spec fn lends_none_missing(db: State) -> Bool {
+  every id: Text {
+    if loan_of(db, id) is some(number) { not is_missing(db, number) }
+  }
+}
 
 pub spec fn found_by(db: State, student_id: Str) -> Number? {
   stored = try db.reports.row(student_id)
@@ -161,6 +178,29 @@ pub spec fn is_chain(db: State, links: [Link], start: ChainStart, end: ChainEnd)
 
 pub spec fn can_be_handed_back(db: State, links: [Link]) -> Bool {
   is_circle(db, links) or any start: ChainStart { is_chain(db, links, start, :empty_handed) }
+}
+
+// It's a whole chain. Its first student has no loan, or nobody has reported her calculator. Its
+// last has none, or has alone reported one that isn't on loan.
+pub spec fn can_be_accepted(db: State, links: [Link]) -> Bool {
+  any start: ChainStart {
+    any end: ChainEnd {
+      start is :unreported(_) | :no_loan
+        and end is :empty_handed | :not_on_loan(_)
+        and is_chain(db, links, start, end)
+    }
+  }
+}
+
+// Each of its students has as much history as she had, and its last number is still missing, or
+// still isn't.
+pub spec fn is_as_seen(db: State, seen: Acceptance) -> Bool {
+  Acceptance { links, history_sizes, is_last_missing } = seen
+  history_sizes.size == links.size
+    and (every i in 0..links.size {
+      history_sizes[i] == db.history.count_under(links[i].student_id)
+    })
+    and is_last_missing == (links.last()?.found is some(number) and is_missing(db, number))
 }
 
 // `State.invariants` and the unique index on loans keep this true of all that's saved.

@@ -99,6 +99,9 @@ export mutation end(
     (any shown in seen.value { shown.student_id == id }) or loan_of(db, id) == loan_of(old db, id)
   }
 
+  // Those that are lost go on the missing list, and no other entry changes.
+  claim if succeeds { lists_only_losses(old db, db, seen.value, ending) }
+
   // No calculator is returned while it's in doubt by a report that she wasn't shown.
   claim if succeeds and ending is :returned {
     every shown in seen.value { has_every_doubt(old db, shown) }
@@ -123,6 +126,7 @@ export mutation end(
     }
 
     invariant every loan in ended { has_ended(old db, db, loan, ending) }
+    invariant lists_only_losses(old db, db, ended, ending)
     invariant if ending is :returned { clears_only_reports_of(old db, db, ended) }
     invariant if are_as_seen(old db, seen.value) {
       ended == seen.value[..done] and every i in done..seen.value.size {
@@ -170,6 +174,16 @@ spec fn clears_only_reports_of(before: State, after: State, loans: [ShownLoan]) 
       after.reports.row(id) is none
     } else {
       identical(after.reports.row(id), before.reports.row(id))
+    }
+  }
+}
+
+spec fn lists_only_losses(before: State, after: State, loans: [ShownLoan], ending: Ending) -> Bool {
+  every number: Number {
+    if ending is :lost and any loan in loans { loan.number == number } {
+      facts.is_missing(after, number)
+    } else {
+      identical(after.missing.row(number), before.missing.row(number))
     }
   }
 }

@@ -6,6 +6,7 @@ import server/private_rows { Private }
 import ../share/limits { Number }
 import ./access { Viewer }
 import ./borrowers { Borrower }
+import ./facts
 import ./rows { Loss }
 import ./state { State }
 
@@ -53,6 +54,15 @@ pub fn turned_up(db: State, viewer: Viewer) -> List<MissingCalculator> {
 }
 
 export mutation mark_found(staff: Staff, edit db: State, seen: Seen<MissingCalculator>) {
+  // It takes that one calculator off the list, and changes nothing else.
+  claim if succeeds {
+    facts.is_missing(old db, seen.value.number) and not facts.is_missing(db, seen.value.number)
+  }
+
+  claim db.missing.differs_only_at((old db).missing, seen.value.number)
+  claim identical(db, State { ..old db, missing: db.missing })
+  claim if fails { identical(db, old db) }
+
   number = seen.value.number
   current = one(db, access.teacher(staff), number)
     else fail calls.invalid("#{number} is no longer on the missing list.")

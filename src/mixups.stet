@@ -151,6 +151,8 @@ pub table can_accept(start: ChainStart, end: ChainEnd) -> Bool {
 }
 
 pub fn acceptance_of(db: State, links: [Link]) -> Acceptance {
+  claim result.links == links and facts.is_as_seen(db, result)
+
   Acceptance {
     links,
     history_sizes: links.map(link => db.history.count_under(link.student_id)),

@@ -1,15 +1,17 @@
-// Proves that a student learns nothing of another's loan or report. A Viewer keeps her out of those
-// rows, but a reply could still give one away through an index, a count or a refusal.
+// Proves that a student learns nothing of another's loan or report, or of the missing list. A
+// Viewer keeps her out of those rows, but a reply could still give one away through an index, a
+// count or a refusal.
 import server/backend { Tx, User }
 import server/private_rows { Private }
 import ../share/limits { Number }
 import ./own_loans
 import ./reports
-import ./rows { Loan, Report }
+import ./rows { Loan, Loss, Report }
 import ./state { State }
 
-// Any loan and report at all, or none, for one student.
-pub data Secret { student_id: Text, loan: Loan?, report: Report? }
+// Any loan and report at all, or none, for one student. And any entry on the missing list, or none,
+// for one calculator, whoever lost it.
+pub data Secret { student_id: Text, loan: Loan?, report: Report?, number: Number, loss: Loss? }
 
 pub fn secret_changes_no_screen(edit db: State, user: User, secret: Secret) -> ProofOnly<Bool>
     fails nothing {
@@ -54,5 +56,11 @@ fn put_secret(edit db: State, secret: Secret) {
     db.reports.put(id, Private(id, report))
   } else {
     db.reports.remove(id)
+  }
+
+  if secret.loss is some(loss) {
+    db.missing.put(secret.number, Private(rows.teachers_only, loss))
+  } else {
+    db.missing.remove(secret.number)
   }
 }

@@ -9,6 +9,7 @@ import ./facts { is_among, loan_of }
 import ./ledger
 import ./mixups { Acceptance, Link, link_of }
 import ./reports
+import ./rows { LoanChange }
 import ./state { State }
 
 const has_changed = "A report or a loan has changed since you saw this mix-up, so nothing was saved. Please look again."
@@ -94,22 +95,120 @@ fn reassign_all(edit db: State, edit tx: Tx, links: [Link]) {
 
 // Each student in a chain keeps what she has, and its first student's calculator goes missing.
 export mutation accept_chain(staff: Staff, edit db: State, edit tx: Tx, seen: Seen<Acceptance>) {
+  spec chain = seen.value.links
+  spec is_valid = facts.is_consistent(old db)
+
+  // Every such chain is accepted if it's as the teacher saw it, and nothing else is.
+  claim if is_valid {
+    succeeds == (facts.can_be_accepted(old db, chain) and facts.is_as_seen(old db, seen.value))
+  }
+
+  // Each of its students now has on loan what she reported, and her history says how.
+  claim if succeeds and is_valid {
+    every link in chain {
+      loan_of(db, link.student_id) == link.found and tells_of(old db, db, link, chain.size == 1)
+    }
+  }
+
+  claim every id: Text {
+    is_among(chain, id) or loan_of(db, id) == loan_of(old db, id)
+  }
+
+  // Its first student's calculator joins the missing list, and its last student's leaves.
+  claim if succeeds and is_valid { lists_its_ends(old db, db, chain) }
+
+  // No calculator drops out of sight, is lent twice, or ends up both on loan and missing.
+  claim if is_valid {
+    every number: Number {
+      if facts.is_in_sight(old db, number) { facts.is_in_sight(db, number) }
+    }
+  }
+
+  claim if is_valid { facts.is_consistent(db) }
+  claim if is_valid and facts.lends_none_missing(old db) { facts.lends_none_missing(db) }
+
+  // The reports stay as they are, and nothing changes if it's refused.
+  claim identical(db, State { ..old db, loans: db.loans, history: db.history, missing: db.missing })
+  claim if fails { identical(db, old db) }
+
   links = seen.value.links
   seen.check_unchanged(mixups.acceptance_of(db, links), message: has_changed)
   chains = mixups.find(db, access.teacher(staff)).chains
-  if not chains.any(chain => chain.links == links and mixups.can_accept(chain.start, chain.end)) {
+  if not chains.any(it => it.links == links and mixups.can_accept(it.start, it.end)) {
     fail calls.invalid(has_changed)
   }
 
-  // This goes from the last student back, so that Look up shows a calculator's keeper as its latest.
-  for link in reverse links {
-    ledger.lend_as_reported(edit db, edit tx, link, links.size == 1)
-  }
+  proof nobody_comes_twice(db, links)
+  lend_all_as_reported(edit db, edit tx, links)
+  update_missing_list(edit db, edit tx, links)
+  prove if is_valid { is_accounted_for(old db, db) } by { chain_loses_nothing(old db, db, links) }
+}
+
+fn update_missing_list(edit db: State, edit tx: Tx, links: [Link]) {
+  proved require links.size >= 1
+  claim lists_its_ends(old db, db, links)
+  claim identical(db, State { ..old db, missing: db.missing })
 
   (first, last) = (links[0], links[links.size - 1])
   if last.found is some(number) { db.missing.remove(number) }
   if first.issued is some(number) {
     ledger.list_as_missing(edit db, edit tx, first.student_id, number)
+  }
+}
+
+spec fn lists_its_ends(before: State, after: State, links: [Link]) -> Bool {
+  links.size >= 1 and every number: Number {
+    if links[0].issued == number {
+      facts.was_lost_by(after, links[0].student_id, number)
+    } else if links[links.size - 1].found == number {
+      not facts.is_missing(after, number)
+    } else {
+      identical(after.missing.row(number), before.missing.row(number))
+    }
+  }
+}
+
+spec fn tells_of(before: State, after: State, link: Link, is_alone: Bool) -> Bool {
+  if link.found is none {
+    change: LoanChange = if is_alone { :ended(:lost) } else { :passed_on }
+    facts.has_new_line(before, after, link.student_id, link.issued, change)
+  } else if link.issued is none {
+    facts.has_new_line(before, after, link.student_id, link.found, :lent)
+  } else {
+    is_in_history(before, after, link)
+  }
+}
+
+// This goes from the last student back, so that Look up shows a calculator's keeper as its latest.
+fn lend_all_as_reported(edit db: State, edit tx: Tx, links: [Link]) {
+  claim if are_different(links) {
+    every link in links { loan_of(db, link.student_id) == link.found }
+  }
+
+  claim every link in links { tells_of(old db, db, link, links.size == 1) }
+  claim every id: Text {
+    is_among(links, id) or loan_of(db, id) == loan_of(old db, id)
+  }
+
+  claim every id: Text {
+    is_among(links, id) or identical(db.loans.row(id), (old db).loans.row(id))
+  }
+
+  claim identical(db, State { ..old db, loans: db.loans, history: db.history })
+
+  for done in 0..links.size {
+    invariant facts.keeps_history(old db, db)
+    invariant every i in links.size - done..links.size {
+      tells_of(old db, db, links[i], links.size == 1)
+    }
+
+    invariant if are_different(links) {
+      every i in links.size - done..links.size {
+        loan_of(db, links[i].student_id) == links[i].found
+      }
+    }
+
+    ledger.lend_as_reported(edit db, edit tx, links[links.size - 1 - done], links.size == 1)
   }
 }
 

@@ -8,6 +8,7 @@ import ../share/limits { Name, Number }
 import ../share/roster
 import ./access { Viewer }
 import ./borrowers { Borrower }
+import ./facts
 import ./ledger
 import ./missing
 import ./rows { CheckDay, Entry, Student }
@@ -77,6 +78,18 @@ export mutation remove(staff: Staff, edit db: State, seen: Seen<Snapshot>) {
 
 // Removes a student and everything that's saved about her, apart from her account.
 pub fn forget(edit db: State, viewer: Viewer, id: Str) {
+  // She doesn't take a missing calculator away with her.
+  claim if viewer.is_teacher
+      and facts.found_by(old db, id) is some(number)
+      and facts.is_missing(old db, number) {
+    fails
+  }
+
+  // No calculator leaves the missing list, even one that she lost.
+  claim every number: Number {
+    if facts.is_missing(old db, number) { facts.is_missing(db, number) }
+  }
+
   student = borrowers.one(db, viewer, id)
   if student.issued is some(number) {
     fail calls.invalid("{student.name} still has #{number} on loan. End that loan first.")

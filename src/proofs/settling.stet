@@ -7,12 +7,16 @@ spec fn are_different(links: [Link]) -> Bool {
   }
 }
 
+spec fn can_be_settled(db: State, links: [Link]) -> Bool {
+  facts.can_be_handed_back(db, links) or facts.can_be_accepted(db, links)
+}
+
 // If a student came twice, so would the one who hands her a calculator, and so on back to the
 // first.
 proof fn nobody_comes_twice(db: State, links: [Link]) {
-  claim if facts.can_be_handed_back(db, links) { are_different(links) }
+  claim if can_be_settled(db, links) { are_different(links) }
 
-  if facts.can_be_handed_back(db, links) {
+  if can_be_settled(db, links) {
     prove every i in 1..links.size { links[i].student_id != links[0].student_id } by {
       prove facts.should_hand(db, links[i - 1], links[i]) and facts.is_current(db, links[i - 1])
     }
@@ -35,4 +39,37 @@ proof fn no_outsider_has_one(db: State, links: [Link]) {
       }
     }
   }
+}
+
+spec fn is_accounted_for(before: State, after: State) -> Bool {
+  (every number: Number {
+    if facts.is_in_sight(before, number) { facts.is_in_sight(after, number) }
+  })
+    and facts.is_consistent(after)
+    and if facts.lends_none_missing(before) { facts.lends_none_missing(after) }
+}
+
+// Each calculator in a chain goes to the student before its borrower, apart from the first one's.
+proof fn chain_loses_nothing(before: State, after: State, links: [Link]) {
+  require facts.is_consistent(before), facts.can_be_accepted(before, links)
+  require identical(after.students, before.students), identical(after.reports, before.reports)
+  require every link in links { loan_of(after, link.student_id) == link.found }
+  require every id: Text {
+    is_among(links, id) or identical(after.loans.row(id), before.loans.row(id))
+  }
+
+  require lists_its_ends(before, after, links)
+  claim is_accounted_for(before, after)
+
+  prove every i in 1..links.size { loan_of(after, links[i - 1].student_id) == links[i].issued }
+  prove every i in 0..links.size {
+    every id: Text {
+      if links[i].found is some(number) and loan_of(before, id) == number {
+        i + 1 < links.size and links[i + 1].student_id == id
+      }
+    }
+  }
+
+  prove every i in 0..links.size { links[i].found is none or links[i].found != links[0].issued }
+  prove facts.is_consistent(after)
 }
