@@ -5,8 +5,10 @@ A math department's loan list, which untangles the numbered calculators that stu
 Teachers paste in their class lists, and students join with the email address that's listed. On a check day, each student types in the number on the calculator in her bag, or a teacher does it for her. As the reports come in, teachers see who should hand what to whom, across all classes:
 
 - **Circles,** which one exchange will fix. A teacher can have the students swap back, or accept the circle as the new assignment.
-- **Chains,** which lead to a calculator that nobody has reported, with the student to ask.
+- **Chains,** which lead to a calculator that nobody has reported, with the student to ask. Once its last student has answered, a teacher can accept a chain too, which puts that calculator on the missing list.
 - **Conflicts,** where two students have reported the same number.
+
+The **missing list** has every calculator that has been lost, until a teacher marks it Found or lets a student keep it. It can be printed and downloaded, and the board says when one has turned up.
 
 Teachers can also look up a stray calculator, lend and take back calculators, and download the list. Before a return, they're told of any report that puts a calculator in doubt. NOTES.md has the rules.
 
@@ -29,30 +31,34 @@ A head gives out roles, and can demote or disable any other head. A teacher can 
     stet prove --thorough
     stet test --thorough --scripts
 
-The tests of what's printed need Chromium.
+The tests of what's printed, of the missing list's table and of the bar's links need Chromium.
 
 **Proved:**
 - **Finding mix-ups.** The circles, chains and conflicts that are found are exactly those that the saved loans and reports make. In a circle or a chain, each student has the next one's calculator, which no second student has reported. A chain gives the true reasons why it starts and ends where it does. No student is in two circles or chains, and none who alone has reported another's calculator is left out.
 - **Accepting a circle.** It's accepted if it's a whole circle, its loans and reports are still those that the teacher saw, and no second student has reported one of its numbers. Otherwise it's refused, and nothing changes. Each of its students then has on loan the calculator that she reported, and nobody else's number changes.
-- **Swapping back.** It's recorded on the same terms, for a circle or for a chain whose last student has no calculator. Each student is then reported to have her own, except the first of a chain, who has none. It puts none of them in a conflict, and changes no loan, no history and no report outside that mix-up.
-- **Loans.** A calculator is lent just when it's free and the student has no loan. A loan is ended only if it has the number that the teacher saw. Neither changes anyone else's number. Lending one, ending a loan and accepting a circle each add a line to the student's history, with the right number and the right kind of change.
+- **Accepting a chain.** It's accepted if it's a whole chain that may be accepted, its loans and reports are those that the teacher saw, none of its students' histories has grown, and its last number is missing just if it was then. Otherwise it's refused, and nothing changes. Each of its students then has on loan what she reported, with the right line of history, and nobody else's number changes. Its first student's calculator joins the missing list under her name, its last student's leaves, and no other entry or report changes. Every calculator that was on loan or missing is then exactly one of the two.
+- **The missing list.** Ending loans as lost puts those calculators on it, and ending them in any other way leaves it alone. Found takes that one calculator off it, and changes nothing else. A student who has reported a missing calculator isn't removed, and removing a student takes no number off it.
+- **Swapping back.** It's recorded on the same terms as a circle is accepted, for a circle or for a chain whose last student has no calculator. Each student is then reported to have her own, except the first of a chain, who has none. It puts none of them in a conflict, and changes no loan, no history and no report outside that mix-up.
+- **Loans.** A calculator is lent just when it's neither on loan nor missing, and the student has no loan. A loan is ended only if it has the number that the teacher saw. Neither changes anyone else's number. Lending one, ending a loan and accepting a circle each add a line to the student's history, with the right number and the right kind of change.
 - **Returns.** A return is taken only if the page sends with it every report that puts one of its calculators in doubt, and the server leaves none of those out when the page asks. If they're all sent, and each loan is listed once and is as the teacher saw it, the return is taken. It then ends all of those loans, clears the reports of those calculators, and leaves every other report as it was.
 - **Reports.** An account is matched to the student who has its address on a class list. Her report is taken just when it's for the latest check and that is open. A teacher's is taken for any student, even once that check has closed.
-- **What a student can change.** She can't change a class, a class list, a loan, the history or the check. She can change only her own report, and only while a check is open.
-- **What a student can learn.** Her access opens only her own rows. Neither her home screen's data nor the reply to her report depends on another student's loan or report.
+- **What a student can change.** She can't change a class, a class list, a loan, the history, the missing list or the check. She can change only her own report, and only while a check is open.
+- **What a student can learn.** Her access opens only her own rows. Neither her home screen's data nor the reply to her report depends on another student's loan or report, or on the missing list.
 
 **Where the proofs stop:**
 - They take Stet's store at its word, and say nothing of a call that panics.
-- Those about mix-ups suppose that every loan and report is a listed student's, and that no number is on loan twice. The checks below see to that.
+- Those about mix-ups suppose that every loan and report is a listed student's, that no number is on loan twice, and that none is both on loan and missing. The checks below see to that.
 - "Accepted" and "taken" mean that the mutation agrees. That the checks below then let its change be saved is only tested.
-- They cover neither the page, nor the query that hands the mix-ups to it. So it's only tested that the question before a return shows just the reports that the page then sends, with the right students and classes.
+- They cover neither the page, nor the query that hands the mix-ups to it. So it's only tested that the question before a return shows just the reports that the page then sends, with the right students and classes. The same goes for the question before a chain is accepted, and for which chains the board offers to accept.
 - A refused return changes nothing because the store drops a failed change. That's tested.
 - They don't cover what a student can work out from a teacher's change to her own rows. If her report is cleared, she may guess that the calculator has been returned.
 - A table's keys and indexes aren't private, so a new query for students needs its own proof in src/privacy.stet.
 
 **Checked on every change,** which isn't saved if it fails:
-- Calculators are reassigned only in whole circles, and none is on loan to two students.
-- Each change to a loan adds exactly one line to its student's history. Each new line has the number that changed, and says truly whether it was lent, reassigned or ended. No line is edited, and one goes only with its student.
+- Calculators are reassigned only in whole circles or chains, and none is on loan to two students.
+- A calculator that's on loan or missing stays exactly one of the two, unless the change records it as returned or a wrong number, or only takes it off the missing list.
+- An entry on the missing list begins as its last borrower's loan ends, keeps its date, and names no student who has been removed. Those from before there was a list are let through once, at its start.
+- Each change to a loan adds exactly one line to its student's history. Each new line has the number that changed, and says truly whether it was lent, reassigned, passed on or ended. No line is edited, and one goes only with its student.
 - Every loan and report is a listed student's, and every student is in a class. So no student or class is removed with a loan outstanding.
 - An account keeps its address, and only a teacher changes someone else's.
 
@@ -60,16 +66,18 @@ The tests of what's printed need Chromium.
 - That a report which changes and changes back counts as changed, even from one check to the next.
 - Which students a conflict names, each student's status, and the teacher and the time on a line of history.
 - That a loan can be ended as lost or as a wrong number at all, and that one which another student has reported can't be marked as lost.
+- What the missing list, Look up and the board say of a missing calculator, and that Found is refused just when its entry has changed.
+- Which earlier losses the missing list starts with. That's tried on drawn histories, and on a folder that the earlier program saved.
 - That a pasted list loses no student and keeps a name's quotation marks, and that removing a student or a class erases only what the teacher saw.
 - Class lists, accounts and roles, which reports are cleared by a new check or by a change to a loan other than a return, and that no other route tells a student about another's loan or report.
 - A whole check day, with restarts, against the plain model in src/model.tests.
-- Races. Any three of eight calls that compete for a circle are made in every order, 512 in all, and compared with that model. Four at once are tried in about 500 runs, and have to end as they would in some order. Two smaller races get about 200 runs each.
+- Races. Any three of eight calls that compete for a circle are made in every order, 512 in all, and compared with that model. Four at once are tried in about 500 runs, and have to end as they would in some order. Seven calls that compete for a chain are tried in the same two ways, in 343 orders. Two smaller races get about 200 runs each.
 - Everything on the page and on paper, and what happens with old screens, lost replies and crashes.
-- A circle of 2,000 students, and a return of 2,000 calculators in doubt, on the built server.
+- A circle and a chain of 2,000 students, a return of 2,000 calculators in doubt, and a missing list of 2,000, on the built server.
 
 ## Reading the code
 
-Begin with src/tangle.stet, which finds the mix-ups, and src/settling.stet, which settles them. The data is in src/rows.stet and src/state.stet, its rules are there and in src/rules.stet, and src/access.stet says who may see it. The claims' terms are in src/tangle_terms.stet and src/facts.stet, and their lemmas in src/proofs/. The page starts in site/src/app.stet. After changing a saved type, run `stet accept`.
+Begin with src/tangle.stet, which finds the mix-ups, and src/settling.stet, which settles them. The missing list is in src/missing.stet. The data is in src/rows.stet and src/state.stet, its rules are there and in src/rules.stet, and src/access.stet says who may see it. The claims' terms are in src/tangle_terms.stet and src/facts.stet, and their lemmas in src/proofs/. The page starts in site/src/app.stet. After changing a saved type, run `stet accept`.
 
 The page uses Stet's look, data_table, dialog, toasts, tabs, menus and icons. It leaves out:
 - combobox, since a department's classes fit in a plain select.
@@ -85,3 +93,5 @@ For a hosting service, run `stet release --verify --target x86_64-linux-gnu` and
 - DATA is the folder that it saves in, which has to be on a disk that lasts. After the first start, set DATA_THERE=1, so that it won't start empty if that disk is missing. Back it up with `out/backup --from FOLDER --to NEW_FOLDER`, and never with cp.
 - ADMIN_EMAIL and ADMIN_PASSWORD add a department head. Use an address that's yours, since its mail can reset the password. If no head can sign in, a new address adds another.
 - SMTP is the mail relay's HOST:PORT, and SMTP_LOGIN is user:password@HOST if it needs a login. MAIL_FROM is the sender's address, and SITE_URL is where a mail's links lead.
+
+The first start on data from before the missing list adds the calculators that had been written off. The earlier program then refuses that data, so take a backup first if you may want to go back.
