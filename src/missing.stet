@@ -10,7 +10,7 @@ import ./facts
 import ./rows { Loss }
 import ./state { State }
 
-// This leaves out her own loan and report, which can change without changing an entry.
+// A student as an entry names her. Her own loan and report are left out, so they don't stop Found.
 pub data Named { key id: Text, name: Text, class_id: Text, class: Text }
 
 // An entry on the list. `holders` are the students who have reported it in the latest check.

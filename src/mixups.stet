@@ -15,7 +15,8 @@ pub data Link { student_id: Text, issued: Number?, found: Number?, revision: Tex
 pub data Circle { key id: Text, students: List<Borrower>, links: List<Link> }
 
 // All that accepting a chain rests on. A student's history grows with each change to her loan, so
-// its size shows one that has changed back.
+// its size shows one that has changed back. The last number can't go missing while a report of it
+// stands, so it can't have left the list and come back.
 pub data Acceptance { links: List<Link>, history_sizes: List<Int>, is_last_missing: Bool }
 
 // Each student but the last has the next one's calculator. `acceptance` is none if the chain can't
