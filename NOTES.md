@@ -16,6 +16,8 @@ There are none.
 - No calculator is on loan to two students, and no student has two on loan.
 - Accepting a circle reassigns all of its calculators together, or none. Each student gets the one that she reported.
 - Accepting a circle is refused if any of its reports has changed since the teacher saw it, even if it has changed back.
+- Accept all gives each student of an accepted circle the same loan, and the same one line of history, as accepting that circle by itself would. It changes no other loan, no report, and nothing on the missing list.
+- Accept all never fails because a report has come in. It leaves out just the circles that would be refused by themselves, and accepts none that its question didn't count.
 - A number that two students report is shown as a conflict, and joins no circle.
 - Accepting a chain changes all of its loans and the missing list together, or nothing, and only for a whole chain that's as the teacher saw it.
 - No calculator drops out of sight. One that's on loan or missing stays exactly one of the two, until a teacher records it as returned, found or a wrong number.
@@ -47,6 +49,12 @@ There are none.
 - Up to 600 people an hour can create an account from one network address, which a whole school may share.
 - A student is in one class. No two students share an email address, no two classmates share a name, and nor do two classes.
 - A calculator's number is a whole number from 1 to 999,999.
+
+### Accepting all of the circles
+- Accept all comes above the circles when the board lists two or more, whether the check is open or closed. It isn't printed.
+- It's about the circles that the board listed, for one class or for all, when the button was pressed. One that forms while the question is open stays on the board.
+- The question has no names. It counts the circles and their students, and for one class, those who are in other classes, if any are.
+- The message counts the circles that were accepted and the calculators that were reassigned. If any circles were left out, because they had changed or someone had settled them, it counts those too, and stays until it's dismissed.
 
 ### Accepting a chain
 - A chain, even of one student, can be accepted if its last student has reported having none, or has alone reported a number that isn't on loan. It can't if its first student's calculator is in a conflict.
