@@ -96,6 +96,7 @@ fn try_deciding(outsider: TestClient) {
   expect outsider.send(Server.check_days.set_open(1, false)) fails _
   expect outsider.send(Server.reports.record(1, "someone", 11)) fails _
   expect outsider.send(Server.settling.accept(Seen.of([]))) fails _
+  expect outsider.send(Server.settling.accept_all([])) fails _
   chain = Acceptance { links: [], history_sizes: [], is_last_missing: true }
   expect outsider.send(Server.settling.accept_chain(Seen.of(chain))) fails _
   expect outsider.send(Server.settling.hand_back(Seen.of([]))) fails _

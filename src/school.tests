@@ -9,7 +9,7 @@ import ./check_days
 import ./classes
 import ./loans
 import ./missing
-import ./mixups { Acceptance }
+import ./mixups { Acceptance, Link }
 import ./reports
 import ./students
 
@@ -110,4 +110,23 @@ pub fn chain_of(teacher: TestClient, name: Str) -> Seen<Acceptance> {
   chains = teacher.send(Server.board.show()).mixups.chains
   chain = chains.first_where(it => it.students.any(student => student.name == name))
   Seen.of(chain?.acceptance else panic("they aren't in a chain that can be accepted"))
+}
+
+// The department of Accept all's examples, during a check. Ann, Bo, Cy and Di are in Period 1, and
+// Ed, Flo, Gus and Hal in Period 2. They have 11 to 18 on loan, in that order.
+pub fn school_of_eight(answers: Str) -> TestClient {
+  teacher = signed_in("admin")
+  first = "Ann, ann@example.com, 11\nBo, 12\nCy, 13\nDi, 14"
+  _ = add_class(teacher, "Period 1", "Ms. Rivera", "114", first)
+  _ = add_class(teacher, "Period 2", "Mr. Okafor", "", "Ed, 15\nFlo, 16\nGus, 17\nHal, 18")
+  teacher.send(Server.check_days.start(none, "March check"))
+  record(teacher, answers)
+  teacher
+}
+
+pub const eight_loans = "Ann 11, Bo 12, Cy 13, Di 14, Ed 15, Flo 16, Gus 17, Hal 18"
+
+// What a teacher would now see of the circles, under All classes.
+pub fn all_circles(teacher: TestClient) -> List<List<Link>> {
+  teacher.send(Server.board.show()).mixups.circles.map(circle => circle.links)
 }

@@ -93,6 +93,18 @@ fn reassign_all(edit db: State, edit tx: Tx, links: [Link]) {
   }
 }
 
+pub data Tally { circles: Int, calculators: Int }
+
+// Accepts each of these circles that `accept` would, and returns how much that came to. It leaves
+// out the rest, so that one student's new report doesn't hold up everyone else.
+export mutation accept_all(staff: Staff, edit db: State, edit tx: Tx, seen: List<List<Link>>) -> Tally {
+  wanted = Set.of(seen)
+  circles = mixups.find(db, access.teacher(staff)).circles.filter(it => wanted.has(it.links))
+  links = circles.flat_map(circle => circle.links)
+  reassign_all(edit db, edit tx, links)
+  Tally { circles: circles.size, calculators: links.size }
+}
+
 // Each student in a chain keeps what she has, and its first student's calculator goes missing.
 export mutation accept_chain(staff: Staff, edit db: State, edit tx: Tx, seen: Seen<Acceptance>) {
   spec chain = seen.value.links
