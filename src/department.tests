@@ -7,7 +7,7 @@ import ./check_days
 import ./loans { ShownLoan, ShownReport }
 import ./main { play }
 import ./missing { MissingCalculator }
-import ./mixups { Acceptance }
+import ./mixups { Acceptance, Link }
 import ./model { Model, Row, Step, Tag, Who }
 import ./reports
 import ./school { add_class }
@@ -23,6 +23,7 @@ pub type Department {
   ids: List<Text>,
   check_id: Int = 1,
   seen: Acceptance = Acceptance { links: [], history_sizes: [], is_last_missing: false },
+  seen_circles: List<List<Link>> = [],
   seen_entries: List<MissingCalculator> = [],
   seen_doubts: Map<Int, List<ShownReport>> = Map(),  // by calculator
 }
@@ -46,6 +47,7 @@ pub fn Department.send(self, step: Step) -> Bool {
       @teacher.post_call(Server.reports.record(@check_id, @ids[Int(who)], found))
     :bo_reports(found) => @bo.post_call(Server.reports.send(@check_id, found))
     :accept => @teacher.post_call(Server.settling.accept(Seen.of(@seen.links)))
+    :accept_all => @teacher.post_call(Server.settling.accept_all(@seen_circles))
     :accept_chain => @teacher.post_call(Server.settling.accept_chain(Seen.of(@seen)))
     :hand_back => @teacher.post_call(Server.settling.hand_back(Seen.of(@seen.links)))
     :mark_found(number) => {
@@ -84,12 +86,13 @@ pub fn Department.take_steps(edit self, steps: [Step]) {
   for step in steps { expect @send(step) == @model.apply(step) }
 }
 
-// The teacher looks at the circle or the chain that this student is in, if there's one, and at the
-// missing list. She's told of the doubts about every calculator.
+// The teacher looks at the circle or the chain that this student is in, if there's one, and at all
+// of the circles and the missing list. She's told of the doubts about every calculator.
 pub fn Department.look_at(edit self, who: Who) {
   shown = @teacher.send(Server.board.show())
   @check_id = shown.check_day?.id else panic("a check was started")
-  all = shown.mixups.circles.map(it => it.links) + shown.mixups.chains.map(it => it.links)
+  @seen_circles = shown.mixups.circles.map(it => it.links)
+  all = @seen_circles + shown.mixups.chains.map(it => it.links)
   links = all.first_where(them => them.any(it => it.student_id == @ids[Int(who)])) else []
   @seen_entries = @teacher.send(Server.missing.list())
 
@@ -119,6 +122,13 @@ fn Department.pass_around(edit self, group: [Who]) {
   @look_at(group[0])
 }
 
+// If everyone has a loan once Di has been offered 4, this makes two circles.
+pub fn Department.swap_in_pairs(edit self) {
+  @take_steps([:lend(:di, 4)])
+  @pass_around([:ann, :bo])
+  @pass_around([:cy, :di])
+}
+
 // One student reports another's calculator, who reports this, and the teacher looks at the result.
 fn Department.pass_along(edit self, first: Who, last: Who, found: Tag?) {
   @look_at(first)
@@ -132,6 +142,7 @@ type Event =
   | step(Step)
   | swap(Who, Who)
   | rotate(Who, Who, Who)
+  | pairs(then: Step?)
   | chain(Who, Who, Tag?, then: Step?)
   | look(Who)
   | settle(Bool)
@@ -148,6 +159,11 @@ test "the server agrees with the model, whatever happens on a check day" (events
         :step(step) => department.take_steps([step])
         :swap(a, b) => department.pass_around([a, b])
         :rotate(a, b, c) => department.pass_around([a, b, c])
+        :pairs(then) => {
+          department.swap_in_pairs()
+          if then is some(step) { department.take_steps([step]) }
+          department.take_steps([:accept_all])
+        }
         :chain(first, last, found, then) => {
           department.pass_along(first, last, found)
           if then is some(step) { department.take_steps([step]) }

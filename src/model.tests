@@ -6,11 +6,13 @@ pub type Who = ann | bo | cy | di
 pub type Tag = Int where 1 <= it <= 4
 
 // `accept`, `accept_chain` and `hand_back` are about the mix-up that the teacher last looked at.
-// For a return or Found, she has been shown the doubts and the missing list that there were then.
+// For a return or Found, she has been shown the doubts and the missing list that there were then,
+// and for `accept_all`, the circles.
 pub type Step =
   | record(Who, Tag?)
   | bo_reports(Tag?)
   | accept
+  | accept_all
   | accept_chain
   | hand_back
   | mark_found(Tag)
@@ -49,6 +51,7 @@ pub type Model {
   is_open: Bool = true,
   shows_latest_check: Bool = true,
   seen: List<(Who, Student)> = [],
+  seen_circles: List<List<(Who, Student)>> = [],
   seen_doubts: List<Doubt> = [],
   seen_history_size: Int = 0,
   seen_entries: List<(Loss, List<Who>)> = [],
@@ -69,6 +72,7 @@ pub fn Model.rows(self) -> List<Row> {
 pub fn Model.look_at(edit self, mixup: [Who]) {
   @shows_latest_check = true
   @seen = mixup.map(who => (who, @students[Int(who)]))
+  @seen_circles = @circles()
   @seen_doubts = @doubts()
   @seen_history_size = @history.size
   @seen_entries = @entries()
@@ -80,10 +84,9 @@ pub fn Model.apply(edit self, step: Step) -> Bool {
   match step {
     :record(who, found) => @report(who, found)
     :bo_reports(found) => @report(:bo, found)
-    :accept => for (who, student) in copy @seen {
-      (some(had), some(has)) = (student.loan, student.found) else panic("a circle has no gaps")
-      @students[Int(who)].loan = has
-      @history.push((who, has, :reassigned(had)))
+    :accept => @reassign(copy @seen)
+    :accept_all => for circle in copy @seen_circles {
+      if @is_circle(circle) { @reassign(circle) }
     }
     :accept_chain => for at, (who, student) in copy @seen {
       @students[Int(who)].loan = student.found
@@ -99,7 +102,7 @@ pub fn Model.apply(edit self, step: Step) -> Bool {
     }
     :mark_found(number) => @missing.retain(it => it.number != number)
     :hand_back => {
-      is_circle = @sees_circle()
+      is_circle = @is_circle(@seen)
       for at, (who, student) in copy @seen {
         @report(who, if at == 0 and not is_circle { none } else { student.loan })
       }
@@ -133,10 +136,11 @@ pub fn Model.allows(self, step: Step) -> Bool {
   match step {
     :record(_, _) | :start_check | :set_open(_) => @shows_latest_check
     :bo_reports(_) => @shows_latest_check and @is_open
-    :accept => @sees_circle()
+    :accept => @is_circle(@seen)
+    :accept_all => true
     :accept_chain => @sees_chain_to_accept()
     :mark_found(number) => @entries().any(it => it.0.number == number and @seen_entries.has(it))
-    :hand_back => @sees_circle() or @sees_empty_handed_chain()
+    :hand_back => @is_circle(@seen) or @sees_empty_handed_chain()
     :lend(who, number) => @students[Int(who)].loan is none
       and @students.all(it => it.loan != number)
       and not @is_missing(number)
@@ -176,27 +180,50 @@ fn Model.reporters(self, number: Int?) -> Int {
   @students.count(student => number is not none and student.found == number)
 }
 
-// Returns the first and the last student of the seen mix-up, if its handovers are as they were.
-fn Model.unchanged_ends(self) -> (Student, Student)? {
-  for at, (who, student) in @seen {
+// Returns the first and the last student of a seen mix-up, if its handovers are as they were.
+fn Model.unchanged_ends(self, mixup: [(Who, Student)]) -> (Student, Student)? {
+  for at, (who, student) in mixup {
     if @students[Int(who)] != student or (at > 0 and @reporters(student.loan) != 1) { return none }
   }
 
-  ((try @seen.first()).1, (try @seen.last()).1)
+  ((try mixup.first()).1, (try mixup.last()).1)
 }
 
-fn Model.sees_circle(self) -> Bool {
-  (first, last) = @unchanged_ends() else return false
+fn Model.is_circle(self, mixup: [(Who, Student)]) -> Bool {
+  (first, last) = @unchanged_ends(mixup) else return false
   last.found == first.loan and @reporters(first.loan) == 1
 }
 
+// From each student, this follows the reports through those who come after her in `Who`.
+fn Model.circles(self) -> List<List<(Who, Student)>> {
+  Who.all.filter_map(first => {
+    var trail: List<(Who, Student)> = [(first, @students[Int(first)])]
+    for _ in Who.all {
+      found = try (try trail.last()).1.found
+      next = try Who.all[Int(first) + 1..].first_where(who => @students[Int(who)].loan == found)
+      trail.push((next, @students[Int(next)]))
+      if @is_circle(trail) { return some(trail) }
+    }
+
+    none
+  })
+}
+
+fn Model.reassign(edit self, circle: [(Who, Student)]) {
+  for (who, student) in circle {
+    (some(had), some(has)) = (student.loan, student.found) else panic("a circle has no gaps")
+    @students[Int(who)].loan = has
+    @history.push((who, has, :reassigned(had)))
+  }
+}
+
 fn Model.sees_empty_handed_chain(self) -> Bool {
-  (first, last) = @unchanged_ends() else return false
+  (first, last) = @unchanged_ends(@seen) else return false
   last.has_reported and last.found is none and @reporters(first.loan) != 1
 }
 
 fn Model.sees_chain_to_accept(self) -> Bool {
-  (first, last) = @unchanged_ends() else return false
+  (first, last) = @unchanged_ends(@seen) else return false
   has_new_loan = @history[@seen_history_size..].any(line => @seen.any(it => it.0 == line.0))
   has_stray = @reporters(last.found) == 1 and @students.all(it => it.loan != last.found)
   was_missing = @seen_entries.any(it => it.0.number == last.found)

@@ -1,4 +1,4 @@
-// Calls that compete for one circle or chain. The store makes one change at a time, so however they
+// Calls that compete for circles or a chain. The store makes one change at a time, so however they
 // overlap, they have to end as they would in some order. The model says how each order ends.
 import tasks
 import server/scenarios
@@ -41,6 +41,49 @@ test "an acceptance and three rival calls at once end as they would in some orde
   steps: List<Step> = [:accept, rivals[a], rivals[b], rivals[c]]
   play(() => {
     department = Department()
+    calls = simulate(only: [], () => tasks.map_index(4, i => (steps[i], department.send(steps[i]))))
+    expect has_order(department.model, calls, department.rows())
+  })
+}
+
+// Each of these bears on Ann and Bo's circle, or on Cy and Di's. `accept` is about the second.
+const pair_rivals: List<Step> = [
+  :accept_all,
+  :accept,
+  :bo_reports(3),
+  :record(:bo, 1),
+  :end(:ann, 1, :returned),
+  :start_check,
+]
+
+type PairRival = Int where 0 <= it < pair_rivals.size
+
+fn with_pairs() -> Department {
+  var department = Department()
+  department.swap_in_pairs()
+  department
+}
+
+test "any three calls that compete for two circles end as the model says, in every order" {
+  set_time_limit(5m)
+  count = pair_rivals.size
+  steps = [each(0..count), each(0..count), each(0..count)].map(at => pair_rivals[at])
+  play(() => {
+    var department = with_pairs()
+    department.take_steps(steps)
+    expect department.rows() == department.model.rows()
+  })
+}
+
+test "accepting all and three rival calls at once end as they would in some order" (
+  a: PairRival,
+  b: PairRival,
+  c: PairRival,
+) {
+  set_time_limit(5m)
+  steps: List<Step> = [:accept_all, pair_rivals[a], pair_rivals[b], pair_rivals[c]]
+  play(() => {
+    department = with_pairs()
     calls = simulate(only: [], () => tasks.map_index(4, i => (steps[i], department.send(steps[i]))))
     expect has_order(department.model, calls, department.rows())
   })
