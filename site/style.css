@@ -74,6 +74,7 @@ dialog textarea { min-height: 7rem; max-height: 12rem }
 .student-status { white-space: nowrap }
 .student-status::before { content: ""; display: inline-block; width: 0.6em; height: 0.6em; margin-inline-end: 0.5em; border-radius: 50%; background: var(--status-color) }
 
+.accept-all { justify-self: start; align-self: start }
 .mixup { display: flex; flex-wrap: wrap; align-items: center; justify-content: center; gap: 1rem 2.5rem; break-inside: avoid }
 .mixup > .stack { flex: 2 1 22rem; min-width: 0 }
 .tiles.large { grid-template-columns: repeat(auto-fill, minmax(min(27rem, 100%), 1fr)); align-items: start }

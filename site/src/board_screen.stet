@@ -3,6 +3,7 @@ import widgets/tabs
 import ../../src/board { Board }
 import ../../src/borrowers { Borrower }
 import ../../src/missing { MissingCalculator }
+import ./accept_all_dialog { AcceptAllDialog, AcceptAllQuestion }
 import ./answer_dialog { AnswerDialog }
 import ./chain_card { ChainCard }
 import ./chain_dialog { ChainDialog, ChainQuestion }
@@ -101,6 +102,16 @@ view Findings(latest: Board, edit chosen_class: Text, edit topic: Topic) {
     await chain_dialog.accept(question)
   }
 
+  // This one outlasts its button, which goes if a report leaves fewer than two circles.
+  var asked_all: AcceptAllQuestion? = none
+
+  fn ask_about_all() {
+    @asked_all = AcceptAllQuestion {
+      circles: @circles.map(circle => circle.links),
+      outsider_count: @circles.sum(circle => circle.students.count(it => not is_shown(it, @class_id))),
+    }
+  }
+
   fn count(of: Topic) -> Int {
     match of {
       :circles => @circles.size
@@ -134,6 +145,9 @@ view Findings(latest: Board, edit chosen_class: Text, edit topic: Topic) {
             "No circles. One shows up when a group of students all have each other's calculators."
           </p>
         }
+        if @circles.size >= 2 {
+          <button class="accept-all" on.click={ask_about_all()}>"Accept all"</button>
+        }
         for circle in @circles { <CircleCard circle={circle}/> }
       }
       :chains => {
@@ -165,6 +179,13 @@ view Findings(latest: Board, edit chosen_class: Text, edit topic: Topic) {
       :waiting => <WaitingList students={@waiting}/>
     }
   </tabs.Panel>
+  if @asked_all is some(question) {
+    <AcceptAllDialog
+      question={question}
+      on.accept={@asked_all = none; accept_all_dialog.accept(question)}
+      on.close={@asked_all = none}
+    />
+  }
   if @asked is some(question) {
     <ChainDialog
       question={question}
