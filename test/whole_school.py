@@ -1,6 +1,6 @@
 #!/usr/bin/env python3
-"""Runs the built server with 2,000 students, who are all in one circle, then all in doubt, then all
-in one chain, and who then lose every calculator.
+"""Runs the built server with 2,000 students, who are all in one circle, then in 1,000 swaps, then
+all in doubt, then all in one chain, and who then lose every calculator.
 """
 import time
 from concurrent.futures import ThreadPoolExecutor
@@ -26,6 +26,11 @@ def report_next_number(student):
     call("reports/record", check_id=1, student_id=student["id"], found=next_number(student))
 
 
+def report_partners_number(student):
+    number = student["issued"]
+    call("reports/record", check_id=1, student_id=student["id"], found=number + 1 if number % 2 else number - 1)
+
+
 with server():  # It has to start with no settings and no data.
     pass
 
@@ -46,6 +51,17 @@ with server():
     loans = {student["id"]: student["issued"] for student in call("loans/list")}
     assert len(loans) == STUDENTS
     assert loans == {student["id"]: next_number(student) for student in students}
+
+    with ThreadPoolExecutor(8) as pool:
+        list(pool.map(report_partners_number, call("loans/list")))
+
+    began = time.monotonic()
+    swaps = [circle["links"] for circle in call("board/show")["mixups"]["circles"]]
+    tally = call("settling/accept_all", seen=swaps)
+    print(f"Showing the swaps and accepting them all took {time.monotonic() - began:.2f} s.")
+    assert tally == {"circles": STUDENTS // 2, "calculators": STUDENTS}
+    loans = {student["id"]: student["issued"] for student in call("loans/list")}
+    assert loans == {link["student_id"]: link["found"] for links in swaps for link in links}
 
     # Each reports the next one's again, so every calculator is in doubt by two reports.
     students = call("loans/list")
