@@ -78,7 +78,7 @@ fn reassign_all(edit db: State, edit tx: Tx, links: [Link]) {
   claim every link in links { loan_of(db, link.student_id) == link.found }
   claim every link in links { is_in_history(old db, db, link) }
   claim every id: Text {
-    is_among(links, id) or loan_of(db, id) == loan_of(old db, id)
+    is_among(links, id) or identical(db.loans.row(id), (old db).loans.row(id))
   }
 
   claim identical(db, State { ..old db, loans: db.loans, history: db.history })
@@ -93,16 +93,71 @@ fn reassign_all(edit db: State, edit tx: Tx, links: [Link]) {
   }
 }
 
+// How many circles were accepted, and how many calculators that reassigned.
 pub data Tally { circles: Int, calculators: Int }
 
-// Accepts each of these circles that `accept` would, and returns how much that came to. It leaves
-// out the rest, so that one student's new report doesn't hold up everyone else.
-export mutation accept_all(staff: Staff, edit db: State, edit tx: Tx, seen: List<List<Link>>) -> Tally {
-  wanted = Set.of(seen)
-  circles = mixups.find(db, access.teacher(staff)).circles.filter(it => wanted.has(it.links))
-  links = circles.flat_map(circle => circle.links)
+// Accepts each of these circles that `accept` would. It leaves out the rest, so that one student's
+// new report doesn't hold up everyone else.
+export mutation accept_all(
+  staff: Staff,
+  edit db: State,
+  edit tx: Tx,
+  seen: List<List<Link>>,
+) -> Tally {
+  spec is_valid = facts.is_consistent(old db)
+
+  // No report can make it fail.
+  claim if is_valid { succeeds }
+
+  // Each circle that's as the teacher saw it gets the loans and the history that `accept` gives.
+  claim if is_valid {
+    every circle in seen {
+      if facts.is_circle(old db, circle) {
+        every link in circle {
+          loan_of(db, link.student_id) == link.found and is_in_history(old db, db, link)
+        }
+      }
+    }
+  }
+
+  // Nobody else's loan changes, so none does for a report that the teacher hasn't seen.
+  claim every id: Text {
+    is_in_seen_circle(old db, seen, id) or identical(db.loans.row(id), (old db).loans.row(id))
+  }
+
+  // No calculator drops out of sight, is lent twice, or ends up both on loan and missing.
+  claim if is_valid { is_accounted_for(old db, db) }
+
+  // The reports and the missing list stay as they are.
+  claim identical(db, State { ..old db, loans: db.loans, history: db.history })
+
+  circles = unchanged_circles(db, access.teacher(staff), seen)
+  links = circles.flat_map(circle => circle)
+  proof join_circles(db, circles, links)
   reassign_all(edit db, edit tx, links)
+  prove if is_valid { is_accounted_for(old db, db) } by { circles_lose_nothing(old db, db, links) }
   Tally { circles: circles.size, calculators: links.size }
+}
+
+fn unchanged_circles(db: State, viewer: Viewer, seen: [List<Link>]) -> List<List<Link>> {
+  proved require viewer.is_teacher
+  claim if facts.is_consistent(db) { succeeds }
+  claim if succeeds {
+    every circle in result { facts.is_circle(db, circle) and seen.has(circle) }
+  }
+
+  claim if succeeds and facts.is_consistent(db) {
+    every circle in seen {
+      if facts.is_circle(db, circle) { result.has(circle) }
+    }
+  }
+
+  wanted = Set.of(seen)
+  mixups.find(db, viewer).circles.map(circle => circle.links).filter(links => wanted.has(links))
+}
+
+spec fn is_in_seen_circle(db: State, seen: [List<Link>], student_id: Str) -> Bool {
+  any circle in seen { facts.is_circle(db, circle) and is_among(circle, student_id) }
 }
 
 // Each student in a chain keeps what she has, and its first student's calculator goes missing.

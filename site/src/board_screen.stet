@@ -108,7 +108,9 @@ view Findings(latest: Board, edit chosen_class: Text, edit topic: Topic) {
   fn ask_about_all() {
     @asked_all = AcceptAllQuestion {
       circles: @circles.map(circle => circle.links),
-      outsider_count: @circles.sum(circle => circle.students.count(it => not is_shown(it, @class_id))),
+      outsider_count: @circles.sum(
+        circle => circle.students.count(it => not is_shown(it, @class_id))
+      ),
     }
   }
 
@@ -182,7 +184,10 @@ view Findings(latest: Board, edit chosen_class: Text, edit topic: Topic) {
   if @asked_all is some(question) {
     <AcceptAllDialog
       question={question}
-      on.accept={@asked_all = none; accept_all_dialog.accept(question)}
+      on.accept={
+        @asked_all = none
+        accept_all_dialog.accept(question)
+      }
       on.close={@asked_all = none}
     />
   }

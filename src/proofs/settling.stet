@@ -73,3 +73,51 @@ proof fn chain_loses_nothing(before: State, after: State, links: [Link]) {
   prove every i in 0..links.size { links[i].found is none or links[i].found != links[0].issued }
   prove facts.is_consistent(after)
 }
+
+// These students only trade among themselves: each takes a calculator that one of them gives.
+spec fn is_exchange(db: State, links: [Link]) -> Bool {
+  every link in links {
+    facts.is_current(db, link)
+      and facts.is_undisputed(db, link)
+      and (any giver in links { giver.issued == link.found })
+      and any taker in links { taker.found == link.issued }
+  }
+}
+
+proof fn circle_is_exchange(db: State, links: [Link]) {
+  require facts.is_circle(db, links)
+  claim is_exchange(db, links)
+
+  prove every i in 0..links.size {
+    links[i].found == links[if i + 1 < links.size { i + 1 } else { 0 }].issued
+      and links[i].issued == links[if i > 0 { i - 1 } else { links.size - 1 }].found
+      and facts.is_undisputed(db, links[i])
+  }
+}
+
+proof fn join_circles(db: State, circles: [List<Link>], links: [Link]) {
+  require every circle in circles { facts.is_circle(db, circle) }
+  require links == circles.flat_map(circle => circle)
+  claim every circle in circles {
+    every link in circle { links.has(link) }
+  }
+
+  claim every link in links {
+    any circle in circles { circle.has(link) }
+  }
+
+  claim is_exchange(db, links)
+
+  prove every circle in circles { is_exchange(db, circle) } by { circle_is_exchange(db, circle) }
+}
+
+proof fn circles_lose_nothing(before: State, after: State, links: [Link]) {
+  require facts.is_consistent(before), is_exchange(before, links)
+  require identical(after, State { ..before, loans: after.loans, history: after.history })
+  require every link in links { loan_of(after, link.student_id) == link.found }
+  require every id: Text {
+    is_among(links, id) or identical(after.loans.row(id), before.loans.row(id))
+  }
+
+  claim is_accounted_for(before, after)
+}
