@@ -4,7 +4,7 @@ A math department's loan list, which untangles the numbered calculators that stu
 
 Teachers paste in their class lists, and students join with the email address that's listed. On a check day, each student types in the number on the calculator in her bag, or a teacher does it for her. As the reports come in, teachers see who should hand what to whom, across all classes:
 
-- **Circles,** which one exchange will fix. A teacher can have the students swap back, or accept the circle as the new assignment.
+- **Circles,** which one exchange will fix. A teacher can have the students swap back, or accept the circle as the new assignment. Accept all does that for every circle on the board, apart from any that changes while its question is open.
 - **Chains,** which lead to a calculator that nobody has reported, with the student to ask. Once its last student has answered, a teacher can accept a chain too, which puts that calculator on the missing list.
 - **Conflicts,** where two students have reported the same number.
 
@@ -36,6 +36,7 @@ The tests of what's printed, of the missing list's table and of the bar's links 
 **Proved:**
 - **Finding mix-ups.** The circles, chains and conflicts that are found are exactly those that the saved loans and reports make. In a circle or a chain, each student has the next one's calculator, which no second student has reported. A chain gives the true reasons why it starts and ends where it does. No student is in two circles or chains, and none who alone has reported another's calculator is left out.
 - **Accepting a circle.** It's accepted if it's a whole circle, its loans and reports are still those that the teacher saw, and no second student has reported one of its numbers. Otherwise it's refused, and nothing changes. Each of its students then has on loan the calculator that she reported, and nobody else's number changes.
+- **Accepting all of the circles.** No report makes it fail. Of the circles that the page sends, it accepts just those that would be accepted by themselves. Each of their students then has on loan the calculator that she reported, with the right line of history. No other loan changes, and nor does any report or the missing list. Every calculator that was on loan still is, to one student.
 - **Accepting a chain.** It's accepted if it's a whole chain that may be accepted, its loans and reports are those that the teacher saw, none of its students' histories has grown, and its last number is missing just if it was then. Otherwise it's refused, and nothing changes. Each of its students then has on loan what she reported, with the right line of history, and nobody else's number changes. Its first student's calculator joins the missing list under her name, its last student's leaves, and no other entry or report changes. Every calculator that was on loan or missing is then exactly one of the two.
 - **The missing list.** Ending loans as lost puts those calculators on it, and ending them in any other way leaves it alone. Found takes that one calculator off it, and changes nothing else. A student who has reported a missing calculator isn't removed, and removing a student takes no number off it.
 - **Swapping back.** It's recorded on the same terms as a circle is accepted, for a circle or for a chain whose last student has no calculator. Each student is then reported to have her own, except the first of a chain, who has none. It puts none of them in a conflict, and changes no loan, no history and no report outside that mix-up.
@@ -49,7 +50,7 @@ The tests of what's printed, of the missing list's table and of the bar's links 
 - They take Stet's store at its word, and say nothing of a call that panics.
 - Those about mix-ups suppose that every loan and report is a listed student's, that no number is on loan twice, and that none is both on loan and missing. The checks below see to that.
 - "Accepted" and "taken" mean that the mutation agrees. That the checks below then let its change be saved is only tested.
-- They cover neither the page, nor the query that hands the mix-ups to it. So it's only tested that the question before a return shows just the reports that the page then sends, with the right students and classes. The same goes for the question before a chain is accepted, and for which chains the board offers to accept.
+- They cover neither the page, nor the query that hands the mix-ups to it. So it's only tested that the question before a return shows just the reports that the page then sends, with the right students and classes. The same goes for the question before a chain is accepted, for which chains the board offers to accept, and for which circles Accept all sends.
 - A refused return changes nothing because the store drops a failed change. That's tested.
 - They don't cover what a student can work out from a teacher's change to her own rows. If her report is cleared, she may guess that the calculator has been returned.
 - A table's keys and indexes aren't private, so a new query for students needs its own proof in src/privacy.stet.
@@ -64,6 +65,7 @@ The tests of what's printed, of the missing list's table and of the bar's links 
 
 **Only tested:**
 - That a report which changes and changes back counts as changed, even from one check to the next.
+- The numbers in Accept all's question and in its message.
 - Which students a conflict names, each student's status, and the teacher and the time on a line of history.
 - That a loan can be ended as lost or as a wrong number at all, and that one which another student has reported can't be marked as lost.
 - What the missing list, Look up and the board say of a missing calculator, and that Found is refused just when its entry has changed.
@@ -71,9 +73,9 @@ The tests of what's printed, of the missing list's table and of the bar's links 
 - That a pasted list loses no student and keeps a name's quotation marks, and that removing a student or a class erases only what the teacher saw.
 - Class lists, accounts and roles, which reports are cleared by a new check or by a change to a loan other than a return, and that no other route tells a student about another's loan or report.
 - A whole check day, with restarts, against the plain model in src/model.tests.
-- Races. Any three of eight calls that compete for a circle are made in every order, 512 in all, and compared with that model. Four at once are tried in about 500 runs, and have to end as they would in some order. Seven calls that compete for a chain are tried in the same two ways, in 343 orders. Two smaller races get about 200 runs each.
+- Races. Any three of eight calls that compete for a circle are made in every order, 512 in all, and compared with that model. Four at once are tried in about 500 runs, and have to end as they would in some order. Seven calls that compete for a chain are tried in the same two ways, in 343 orders, and so are six that compete with Accept all for two circles, in 216. Two smaller races get about 200 runs each.
 - Everything on the page and on paper, and what happens with old screens, lost replies and crashes.
-- A circle and a chain of 2,000 students, a return of 2,000 calculators in doubt, and a missing list of 2,000, on the built server.
+- A circle and a chain of 2,000 students, 1,000 swaps accepted at once, a return of 2,000 calculators in doubt, and a missing list of 2,000, on the built server.
 
 ## Reading the code
 
