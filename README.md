@@ -33,45 +33,48 @@ A head gives out roles, and can demote or disable any other head. A teacher can 
 
 The tests of what's printed, of the missing list's table and of the bar's links need Chromium.
 
-**Proved:**
-- **Finding mix-ups.** The circles, chains and conflicts that are found are exactly those that the saved loans and reports make. In a circle or a chain, each student has the next one's calculator, which no second student has reported. A chain gives the true reasons why it starts and ends where it does. No student is in two circles or chains, and none who alone has reported another's calculator is left out.
-- **Accepting a circle.** It's accepted if it's a whole circle, its loans and reports are still those that the teacher saw, and no second student has reported one of its numbers. Otherwise it's refused, and nothing changes. Each of its students then has on loan the calculator that she reported, and nobody else's number changes.
-- **Accepting all of the circles.** No report makes it fail. Of the circles that the page sends, it accepts just those that would be accepted by themselves. Each of their students then has on loan the calculator that she reported, with the right line of history. No other loan changes, and nor does any report or the missing list. Every calculator that was on loan still is, to one student.
-- **Accepting a chain.** It's accepted if it's a whole chain that may be accepted, its loans and reports are those that the teacher saw, none of its students' histories has grown, and its last number is missing just if it was then. Otherwise it's refused, and nothing changes. Each of its students then has on loan what she reported, with the right line of history, and nobody else's number changes. Its first student's calculator joins the missing list under her name, its last student's leaves, and no other entry or report changes. Every calculator that was on loan or missing is then exactly one of the two.
-- **The missing list.** Ending loans as lost puts those calculators on it, and ending them in any other way leaves it alone. Found takes that one calculator off it, and changes nothing else. A student who has reported a missing calculator isn't removed, and removing a student takes no number off it.
-- **Swapping back.** It's recorded on the same terms as a circle is accepted, for a circle or for a chain whose last student has no calculator. Each student is then reported to have her own, except the first of a chain, who has none. It puts none of them in a conflict, and changes no loan, no history and no report outside that mix-up.
-- **Loans.** A calculator is lent just when it's neither on loan nor missing, and the student has no loan. A loan is ended only if it has the number that the teacher saw. Neither changes anyone else's number. Lending one, ending a loan and accepting a circle each add a line to the student's history, with the right number and the right kind of change.
-- **Returns.** A return is taken only if the page sends with it every report that puts one of its calculators in doubt, and the server leaves none of those out when the page asks. If they're all sent, and each loan is listed once and is as the teacher saw it, the return is taken. It then ends all of those loans, clears the reports of those calculators, and leaves every other report as it was.
-- **Reports.** An account is matched to the student who has its address on a class list. Her report is taken just when it's for the latest check and that is open. A teacher's is taken for any student, even once that check has closed.
-- **What a student can change.** She can't change a class, a class list, a loan, the history, the missing list or the check. She can change only her own report, and only while a check is open.
-- **What a student can learn.** Her access opens only her own rows. Neither her home screen's data nor the reply to her report depends on another student's loan or report, or on the missing list.
+**Proved,** of the server:
+- **Finding mix-ups.** The circles, chains and conflicts that are found are exactly those that the saved loans and reports make. In a circle or a chain, each student has the next one's calculator, which no second student has reported. A chain gives the true reasons why it starts and ends where it does. No student is in two circles or chains. One who has reported another's calculator is always in one, unless that number is in a conflict.
+- **Accepting a circle.** It's accepted if it's a whole circle, its loans and reports are still those that the teacher saw, and no second student has reported one of its numbers. Otherwise it's refused, and nothing changes. Once it's accepted, each of its students has on loan the calculator that she reported, and nobody else's number changes.
+- **Accepting all of the circles.** Of the circles that the page sends, it accepts just those that would be accepted by themselves. A new report can leave a circle out, but never stops the rest. Each student in an accepted circle then has on loan the calculator that she reported. No other loan changes, and nor does any report or the missing list. Every calculator that was on loan still is, to one student.
+- **Accepting a chain.** It's accepted if it's a whole chain of a kind that NOTES.md allows, and it's still as the teacher saw it. That covers its students' loans, reports and histories, and whether its last number is missing. Otherwise it's refused, and nothing changes. Once it's accepted:
+  - Each of its students has on loan what she reported. Nobody else's number changes, and no report does.
+  - The first student's old calculator is on the missing list under her name, and the one that the last student keeps is not. The rest of that list stays as it was.
+  - Every calculator that was on loan or missing is exactly one of the two.
+- **Swapping back.** It's recorded just for a whole circle, or a whole chain whose last student has no calculator, with the loans and reports that the teacher saw. Each student is then reported to have her own, except the first of a chain, who has none. It puts none of them in a conflict, and changes no loan, no history and nobody else's report.
+- **Loans.** A teacher can lend a calculator just when it's neither on loan nor missing, and the student has no loan. A loan is ended only if it has the number that the teacher saw. Neither changes anyone else's number. Lending from a pasted list isn't proved, but the checks below apply to it.
+- **History.** Lending a calculator, ending a loan, and accepting circles or a chain each give the student a line of history, with the right number and the right kind of change.
+- **Returns.** The server tells the page of every report that puts a calculator in doubt, and refuses a return unless the page sends them all back. If it does, and each loan is listed once and is as the teacher saw it, the return is accepted. It ends all of those loans, clears the reports of those calculators, and leaves every other report as it was.
+- **The missing list.** Ending loans as lost puts those calculators on it, and ending them in any other way leaves it alone. Found takes that one calculator off it, and changes nothing else. The step that erases a student refuses one who has reported a missing calculator, and takes no number off the list. That Remove student and Delete class go through that step is only tested.
+- **Reports.** An account is matched to the student who has its address on a class list. Her report is accepted just when it's for the latest check, and that check is open. A teacher can report for any student in the latest check, even once it has closed.
+- **What a student can change.** She can't change a class, a class list, a loan, the history, the missing list or the check. She can change no report but her own, and that only while a check is open.
+- **What a student can learn.** Of the records about students, she can open only her own. What her home screen is sent, and the reply to her report, are the same whatever another student's loan or report is, and whatever is on the missing list.
 
 **Where the proofs stop:**
-- They take Stet's store at its word, and say nothing of a call that panics.
-- Those about mix-ups suppose that every loan and report is a listed student's, that no number is on loan twice, and that none is both on loan and missing. The checks below see to that.
-- "Accepted" and "taken" mean that the mutation agrees. That the checks below then let its change be saved is only tested.
-- They cover neither the page, nor the query that hands the mix-ups to it. So it's only tested that the question before a return shows just the reports that the page then sends, with the right students and classes. The same goes for the question before a chain is accepted, for which chains the board offers to accept, and for which circles Accept all sends.
-- A refused return changes nothing because the store drops a failed change. That's tested.
-- They don't cover what a student can work out from a teacher's change to her own rows. If her report is cleared, she may guess that the calculator has been returned.
-- A table's keys and indexes aren't private, so a new query for students needs its own proof in src/privacy.stet.
+- **The page isn't proved,** and nor is the code that hands it the mix-ups. Above, "what the teacher saw" means what her page sent. It's only tested that this is what she chose and what the question showed, such as the loans that she ticked, the doubts before a return, or the circles for Accept all.
+- **Saving isn't proved.** "Accepted" means that the server agrees to a change. It's only tested that the change then passes the checks below and is saved, and that a refused return or removal leaves nothing half done. The proofs trust Stet's store, and say nothing of a call that crashes.
+- **Signing in and roles aren't proved.** The rules about students suppose that the server knows who is calling, and who is a teacher.
+- **The proofs about mix-ups suppose sound data:** every loan and report is a listed student's, no number is on loan twice, and none is both on loan and missing. The checks below see to that.
+- **A student can still guess** from what a teacher does to her own records. If her report is cleared, the calculator has probably been returned. If her history says that hers was written off, it went on the missing list.
+- **A new screen for students isn't covered.** It could give something away by a count or a lookup, so it needs its own proof in src/privacy.stet.
 
 **Checked on every change,** which isn't saved if it fails:
 - Calculators are reassigned only in whole circles or chains, and none is on loan to two students.
-- A calculator that's on loan or missing stays exactly one of the two, unless the change records it as returned or a wrong number, or only takes it off the missing list.
-- An entry on the missing list begins as its last borrower's loan ends, keeps its date, and names no student who has been removed. Those from before there was a list are let through once, at its start.
+- A calculator that's on loan or missing stays exactly one of the two, until it's recorded as returned, as a wrong number or as found.
+- An entry on the missing list begins as its last borrower's loan ends, apart from the earlier losses that the list started with. It keeps its date, and names no student who has been removed.
 - Each change to a loan adds exactly one line to its student's history. Each new line has the number that changed, and says truly whether it was lent, reassigned, passed on or ended. No line is edited, and one goes only with its student.
 - Every loan and report is a listed student's, and every student is in a class. So no student or class is removed with a loan outstanding.
-- An account keeps its address, and only a teacher changes someone else's.
+- Nobody can change an account's email address. Only a teacher can change someone else's account in any other way.
 
 **Only tested:**
 - That a report which changes and changes back counts as changed, even from one check to the next.
-- The numbers in Accept all's question and in its message.
+- Which chains the board offers to accept, and the numbers in Accept all's question and in its message.
 - Which students a conflict names, each student's status, and the teacher and the time on a line of history.
 - That a loan can be ended as lost or as a wrong number at all, and that one which another student has reported can't be marked as lost.
 - What the missing list, Look up and the board say of a missing calculator, and that Found is refused just when its entry has changed.
 - Which earlier losses the missing list starts with. That's tried on drawn histories, and on a folder that the earlier program saved.
 - That a pasted list loses no student and keeps a name's quotation marks, and that removing a student or a class erases only what the teacher saw.
-- Class lists, accounts and roles, which reports are cleared by a new check or by a change to a loan other than a return, and that no other route tells a student about another's loan or report.
+- Class lists, accounts and roles, which reports are cleared by a new check or by a change to a loan other than a return, and that nothing else on the server tells a student about another's loan or report.
 - A whole check day, with restarts, against the plain model in src/model.tests.
 - Races. Any three of eight calls that compete for a circle are made in every order, 512 in all, and compared with that model. Four at once are tried in about 500 runs, and have to end as they would in some order. Seven calls that compete for a chain are tried in the same two ways, in 343 orders, and so are six that compete with Accept all for two circles, in 216. Two smaller races get about 200 runs each.
 - Everything on the page and on paper, and what happens with old screens, lost replies and crashes.
