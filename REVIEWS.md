@@ -31,3 +31,36 @@ All of this was on the built server, with its page in Chromium, apart from a few
   - `Last,First,Calc` becomes a student called "Last First Calc", as README.md warns.
   - `Ann Lee, Bo Chan, Cy Diaz` on one line, or names in two columns side by side, become one student a line.
   - A column of row numbers headed `#` lends calculators #1, #2 and so on.
+
+## 2027-01-08, a second review, at commit 86855f9
+This looked where the first didn't, and found two more small bugs. Neither loses a saved record or shows one to the wrong person. The code hasn't changed since the first review, so its three bugs stand.
+
+### What was tried
+All of this was on the built server, with its page in Chromium.
+- Accounts: addresses in mixed case or with stray marks, invitations that are repeated, withdrawn or sent to a member, joining while invited or disabled, a role changed under an open screen, and two heads demoting each other at once, 100 times. One was always left.
+- A shared computer: signing out with a second tab open, Back after signing out, and a student signing in after a teacher. Also ten tabs over plain HTTP.
+- The keypad with double clicks and quick taps, and two answers from one page while it's slow or offline.
+- The loan list's search, sorting and filters, odd numbers in Lend, rows that move under half-typed text, and editing a student before her form has loaded.
+- A class list left half typed, sent during a restart, or meant for a class that's deleted meanwhile.
+- Dates in two time zones a day apart, a circle of 30 on a phone, and printing in dark mode, with a search, and with long names and addresses.
+- The store's files cut short, emptied or with a bit changed, and its folder missing or behind a link. The server either had every loan and report, or refused to start.
+
+`stet release` passes. Its `--verify` and `stet deploy docker` need tools that weren't installed, so README.md's Dockerfile and backup are untried.
+
+### Bugs, worst first
+1. **Two classmates, or two classes, can share a name if a space inside it differs.**
+   - Input: add `Ann Lee` to a class, and then add her again with two spaces between the words, or with a no-break space, as text from a web page may have. Or add `Algebra 1, period 1`, and then add it again with two spaces after the comma.
+   - Right answer: a refusal, as there is for `ann lee`. NOTES.md says that no two classmates share a name, and nor do two classes. For a list of names alone, that's all that stops it from being added twice.
+   - What it did: it added them all. The class had three rows that each read "Ann Lee", and Classes had two tiles that each read "Algebra 1, period 1".
+2. **The loan list's search doesn't find a calculator's number as the list writes it.**
+   - Input: lend Ann #11, and search the loan list for `#11`.
+   - Right answer: Ann's row, which shows "#11". Look up takes `#11`, and so does a pasted list.
+   - What it did: it said "No results", as if nobody had that calculator. Searching for `11` finds her.
+
+### For the owner to decide
+- **Should making someone a department head ask first?** In People, "Make a department head" is just above "Disable", and takes effect at one click, even for a student. She can then see every student's records, and demote the head who slipped.
+- **Should ticks outlast a search?** A teacher with a box of calculators searches for Ann and ticks her, and then does the same for Bo and Cy. Each search clears the earlier tick, so Mark as returned asks about only one calculator. Only the counts show that.
+- **Should searching for a class's name find just that class?** Each word is matched in any column, so `Algebra 1, period 2` also lists Bo of period 1, who has #12. Selecting all of those rows would take him in, and the plain question before a return names nobody. The Class filter is exact.
+- **Should a typed class list survive a slip?** Escape, or a click beside Add students' dialog, closes it and discards the list, with no question.
+- **Should a Record dialog close when a colleague starts a new check?** It stays open, and its answer is saved in the new check, which the dialog doesn't mention.
+- **Are 60 password resets an hour enough for a school?** The 61st request from one network address is refused with "Try again later", though 600 may join from it. That could be reached on a check day months after students last signed in, since a session lasts 30 days. A teacher can still report for them.
