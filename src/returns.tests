@@ -3,12 +3,10 @@ import calls { Seen }
 import test_tabs { BrowserTab, css, in_row }
 import server/scenarios { TestClient }
 import ./board
-import ./borrowers { Borrower }
 import ./check_days
 import ./loans
 import ./main { play }
-import ./rows { Entry }
-import ./school { checked_school, first_loans, loan_list, move, named, record }
+import ./school { all_records, checked_school, first_loans, loan_list, move, named, record }
 import ./settling
 import ./students
 
@@ -30,12 +28,6 @@ fn ask_on_page_of(teacher: TestClient, name: Str) -> BrowserTab {
 // Returns the reported numbers in a line, such as "Ann 14, Di 11".
 fn reported(teacher: TestClient) -> Text {
   teacher.send(Server.loans.list()).filter_map(it => some("{it.name} {try it.found}")).join(", ")
-}
-
-fn everyone(teacher: TestClient) -> List<(Borrower, List<Entry>)> {
-  teacher.send(Server.loans.list()).map(student => {
-    (student, teacher.send(Server.students.one(student.id)).history)
-  })
 }
 
 test "the question names a calculator that another student has reported" with test_tabs {
@@ -85,11 +77,11 @@ test "a report that arrives during the plain question stops it only by a doubt" 
     tab.click("Mark as returned")
     expect tab.is_visible("Mark 2 calculators as returned?")
     record(teacher, if is_doubt { "Di 11" } else { "Bo 12, Di 14" })
-    before = everyone(teacher)
+    before = all_records(teacher)
     tab.click("Yes, returned")
     if is_doubt {
       expect tab.has_text(css("body"), "A new report puts #11 in doubt, so nothing was returned.")
-      expect everyone(teacher) == before
+      expect all_records(teacher) == before
     } else {
       expect loan_list(teacher) == "Cy 13, Di 14, Ed 15, Flo 16"
     }
@@ -118,12 +110,12 @@ test "having none is a doubt, even after the check, and she can cancel" with tes
   play(() => {
     teacher = checked_school("Cy none")
     teacher.send(Server.check_days.set_open(1, false))
-    before = everyone(teacher)
+    before = all_records(teacher)
     tab = ask_on_page_of(teacher, "Cy")
     expect tab.texts(css("dialog li li")) == ["Cy (Period 1) has reported having none."]
     expect tab.texts(css("dialog button")) == ["Cancel", "I have #13 in my hand"]
     if each(true, false) { tab.click("Cancel") } else { tab.press("escape") }
-    expect tab.count(css("dialog")) == 0 and everyone(teacher) == before
+    expect tab.count(css("dialog")) == 0 and all_records(teacher) == before
   })
 }
 
@@ -148,9 +140,9 @@ test "saying that she has a doubtful calculator doesn't end a loan that has chan
     links = copy teacher.send(Server.board.show()).mixups.circles[0].links
     teacher.send(Server.settling.accept(Seen.of(links)))
     scenarios.wait(3s)
-    before = everyone(teacher)
+    before = all_records(teacher)
     tab.click(css("dialog button", showing: "I have #11"))
-    expect tab.has_text(css("body"), "A loan has changed") and everyone(teacher) == before
+    expect tab.has_text(css("body"), "A loan has changed") and all_records(teacher) == before
   })
 }
 
@@ -167,9 +159,9 @@ test "a calculator that changes hands between two ticks is asked about, and refu
     tab.click("Select Di")
     tab.click("Mark as returned")
     expect tab.texts(css("dialog .tag")) == ["#11", "#11"]
-    before = everyone(teacher)
+    before = all_records(teacher)
     tab.click(css("dialog button", showing: "in my hand"))
-    expect tab.has_text(css("body"), "A loan has changed") and everyone(teacher) == before
+    expect tab.has_text(css("body"), "A loan has changed") and all_records(teacher) == before
   })
 }
 

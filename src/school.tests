@@ -11,6 +11,7 @@ import ./loans
 import ./missing
 import ./mixups { Acceptance, Link }
 import ./reports
+import ./rows { Entry }
 import ./students
 
 // Ann, Bo and Cy are in Period 1, and Di, Ed and Flo in Period 2. They have 11 to 16 on loan, in
@@ -55,6 +56,13 @@ pub fn move(teacher: TestClient, name: Str, class_id: Str) {
 // Returns the loan list in a line, such as "Ann 11, Bo 12". It leaves out those with no loan.
 pub fn loan_list(teacher: TestClient) -> Text {
   teacher.send(Server.loans.list()).filter_map(it => some("{it.name} {try it.issued}")).join(", ")
+}
+
+// Returns every student with her history, to show that nothing has changed.
+pub fn all_records(teacher: TestClient) -> List<(Borrower, List<Entry>)> {
+  teacher.send(Server.loans.list()).map(student => {
+    (student, teacher.send(Server.students.one(student.id)).history)
+  })
 }
 
 pub const first_loans = "Ann 11, Bo 12, Cy 13, Di 14, Ed 15, Flo 16"
