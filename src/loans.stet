@@ -18,6 +18,9 @@ pub data ShownReport { student_id: Text, found: Number? }
 // that she was told put its calculator in doubt.
 pub data ShownLoan { student_id: Text, number: Number, doubts: List<ShownReport> = [] }
 
+// A row of a loan table, as it was when the teacher ticked it.
+pub data Tick { student_id: Text, number: Number? }
+
 // What a teacher is asked before a return. `doubters` are the students who made the reports that
 // are in `loan.doubts`.
 pub data Return { loan: ShownLoan, doubters: List<Borrower> }
@@ -37,6 +40,33 @@ export mutation lend(staff: Staff, edit db: State, edit tx: Tx, student_id: Text
   claim every id: Text { id == student_id or loan_of(db, id) == loan_of(old db, id) }
 
   ledger.lend(edit db, edit tx, access.teacher(staff), student_id, number)
+}
+
+// Returns what to ask a teacher who has ticked these rows and pressed Mark as returned.
+export query ticked(staff: Staff, db: State, ticks: List<Tick>) -> List<Return> {
+  // No ticked student's calculator is passed over.
+  claim if succeeds {
+    every tick in ticks {
+      loan_of(db, tick.student_id) is none or any asked in result {
+        asked.loan.student_id == tick.student_id
+          and loan_of(db, tick.student_id) == asked.loan.number
+      }
+    }
+  }
+
+  // She's asked only about loans that she ticked, and is told of every doubt.
+  claim if succeeds {
+    every asked in result {
+      ticks.has(Tick { student_id: asked.loan.student_id, number: asked.loan.number })
+        and has_every_doubt(db, asked.loan)
+    }
+  }
+
+  shown = ticks.filter_map(tick => {
+    some(ShownLoan { student_id: tick.student_id, number: try tick.number })
+  })
+
+  with_doubts(staff, db, shown)
 }
 
 // Adds to each loan the reports that now put its calculator in doubt, from every class.

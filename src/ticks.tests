@@ -1,6 +1,7 @@
 // A return mustn't pass over a ticked student who has a calculator on loan.
 import test_tabs { BrowserTab, css }
-import server/scenarios { wait }
+import server/scenarios { TestClient, wait }
+import ../share/limits { Number }
 import ./loans
 import ./main { play }
 import ./school { all_records, checked_school, end_loan, first_loans, loan_list, named }
@@ -74,5 +75,52 @@ test "a new loan isn't skipped by leaving out the calculator that it replaced" {
     wait(3s)
     tab.click("Mark as returned")
     expect says_a_loan_has_changed(tab)
+  })
+}
+
+// ## Every way for two loans to change between the ticks and the press
+
+type Change = nothing | ended | lent | lent_and_ended
+
+// Changes a student's loan, and returns the number that she's left with.
+fn change_loan(teacher: TestClient, name: Str, change: Change, new_number: Number) -> Number? {
+  student = named(teacher, name)
+  if change is :nothing { return student.issued }
+  if student.issued is not none { end_loan(teacher, name, :mistake) }
+  if change is not :ended { teacher.send(Server.loans.lend(student.id, new_number)) }
+  if change is :lent_and_ended { end_loan(teacher, name, :mistake) }
+  if change is :lent { new_number } else { none }
+}
+
+// Whether Di's #14 is in doubt, and if so, what the teacher says.
+type Doubt = no_doubt | in_her_hand | left_out
+
+test "a return ends every ticked student's loan or none, apart from one that's left out" {
+  set_time_limit(5m)
+  (dis_change, gus_change, doubt) = (each(Change.all), each(Change.all), each(Doubt.all))
+  play(() => {
+    teacher = checked_school(if doubt is :no_doubt { "" } else { "Ann 14" })
+    tab = teacher.open_tab("/loans")
+    tick(tab, ["Di", "Ed", "Gus"])
+    dis_loan = change_loan(teacher, "Di", dis_change, 20)
+    gus_loan = change_loan(teacher, "Gus", gus_change, 21)
+    wait(3s)
+    before = all_records(teacher)
+    tab.click("Mark as returned")
+    if tab.count(css("dialog")) == 1 {
+      tab.click(match doubt {
+        :no_doubt => "Yes, returned"
+        :in_her_hand => "I have #14 in my hand too"
+        :left_out => "Return only the other one"
+      })
+    }
+
+    is_dis_as_ticked = dis_loan == 14 or (dis_loan is none and doubt is :left_out)
+    if is_dis_as_ticked and gus_loan is none {
+      kept = if doubt is :left_out and dis_loan == 14 { "Di 14, " } else { "" }
+      expect loan_list(teacher) == "Ann 11, Bo 12, Cy 13, {kept}Flo 16"
+    } else {
+      expect says_a_loan_has_changed(tab) and all_records(teacher) == before
+    }
   })
 }

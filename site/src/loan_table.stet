@@ -5,7 +5,7 @@ import extra/data_table { Column, DataTable, FilterOption, column }
 import widgets/dialog
 import widgets/toasts
 import ../../src/borrowers { Borrower, Status }
-import ../../src/loans { Return, ShownLoan }
+import ../../src/loans { Return, ShownLoan, Tick }
 import ./doubt_dialog { DoubtDialog, is_in_doubt }
 import ./parts { Tag }
 import ./printed_filters { PrintedFilters }
@@ -34,15 +34,13 @@ pub view LoanTable(students: List<Borrower>, is_one_class: Bool, empty: Str) {
   var doubtful: List<Return>? = none
 
   fn mark_returned() {
-    shown = @table.rows_when_selected().filter_map(student => {
-      some(ShownLoan { student_id: student.id, number: try student.issued })
-    })
-
+    ticks = @table.rows_when_selected().map(it => Tick { student_id: it.id, number: it.issued })
+    returns = await Server.loans.ticked(ticks)
+    shown = returns.map(it => it.loan)
     if shown.is_empty() {
       return toasts.show("None of those students has a calculator on loan.")
     }
 
-    returns = await Server.loans.with_doubts(shown)
     if returns.any(is_in_doubt) {
       @doubtful = returns
     } else if await dialog.confirm("Mark {counted(shown)} as returned?", accept: "Yes, returned") {
