@@ -22,7 +22,8 @@ There are none.
 - Accepting a chain changes all of its loans and the missing list together, or nothing, and only for a whole chain that's as the teacher saw it.
 - No calculator drops out of sight. One that's on loan or missing stays exactly one of the two, until a teacher records it as returned, found or a wrong number.
 - No calculator in doubt is recorded as returned unless the teacher was shown every report that puts it in doubt. It's *in doubt* if a student other than its borrower has reported it, or if its borrower has reported another number, or none, whether the check is open or closed.
-- A return ends all of the loans that the teacher chose, or none. It's never refused if those loans and the reports that bear on them are as she saw them.
+- A return ends all of the loans that the teacher chose, or none. In a table, those are the loans of every ticked student whose row shows one when she presses the button, apart from doubtful ones that she leaves out.
+- A return is never refused if the chosen students' loans, and the reports that bear on them, are as she saw them.
 - Every change to a loan is written in that student's history, as one line with its number and its kind, and no other line is added. A line of history is never edited, and goes only when the student is removed.
 - A student who has a calculator on loan can't be removed, and nor can her class.
 - Removing a student or a class erases only what the teacher saw. It's refused if a student's details, reported number or history have changed since, or if anyone has joined or left that class.
@@ -38,6 +39,8 @@ There are none.
 - Only reports that bear on a circle stop it from being accepted: one of its students', or a newcomer's report of one of its numbers, for as long as that stands.
 - A chain can be marked as handed over if its last student has no calculator, which leaves its first student with none.
 - A loan ends as returned, as lost or as a wrong number. The first two also clear any report of that calculator. One that another student has reported can't be marked as lost.
+- If a ticked student has a calculator that she didn't have when she was ticked, even one that her row doesn't show yet, Mark as returned says that a loan has changed. It asks nothing, returns nothing and clears the ticks. A ticked student who had no loan and has none now is passed over, and so is one who is lent a calculator while the question is open.
+- A row that leaves the table, as when it stops fitting the filters, no longer counts as ticked.
 - Before a return, the question names each calculator in doubt, with the reports, their students and their classes. The teacher can cancel, return only the others, or say that she has the doubtful ones in her hand too, which is never the default. One that she leaves out keeps its loan and its reports.
 - Only a doubt that she wasn't shown stops a return. A report that has been withdrawn doesn't, and nor does one that has changed and changed back.
 - Lending a calculator to a student who had reported having none asks her to report again. Lending one leaves another student's report of it.

@@ -54,6 +54,8 @@ fn status(db: State, issued: Number?, report: Report?) -> Status {
 
 // Returns these students in the order of their names.
 pub fn several(db: State, viewer: Viewer, ids: [Text]) -> List<Borrower> {
+  claim if viewer.is_teacher and every id in ids { facts.is_student(db, id) } { succeeds }
+
   var found = ids.map(id => one(db, viewer, id))
   text_order.sort_by(edit found, borrower => borrower.name)
   found

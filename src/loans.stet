@@ -25,6 +25,9 @@ pub data Tick { student_id: Text, number: Number? }
 // are in `loan.doubts`.
 pub data Return { loan: ShownLoan, doubters: List<Borrower> }
 
+const loan_has_changed =
+  "A loan has changed since you saw it, so none was ended. Please look again."
+
 export query list(staff: Staff, db: State) -> List<Borrower> {
   borrowers.all(db, access.teacher(staff))
 }
@@ -62,6 +65,20 @@ export query ticked(staff: Staff, db: State, ticks: List<Tick>) -> List<Return> 
     }
   }
 
+  // It's refused just if a student has a calculator that she didn't have when she was ticked.
+  claim if facts.is_consistent(db) {
+    fails == any tick in ticks {
+      loan_of(db, tick.student_id) is some(has) and tick.number != has
+    }
+  }
+
+  viewer = access.teacher(staff)
+  for tick in ticks {
+    if viewer.loan(db, tick.student_id) is some(loan) and tick.number != loan.number {
+      fail calls.invalid(loan_has_changed)
+    }
+  }
+
   shown = ticks.filter_map(tick => {
     some(ShownLoan { student_id: tick.student_id, number: try tick.number })
   })
@@ -71,6 +88,7 @@ export query ticked(staff: Staff, db: State, ticks: List<Tick>) -> List<Return> 
 
 // Adds to each loan the reports that now put its calculator in doubt, from every class.
 export query with_doubts(staff: Staff, db: State, loans: List<ShownLoan>) -> List<Return> {
+  claim if facts.is_consistent(db) { succeeds }
   claim if succeeds {
     result.size == loans.size and every at, asked in result {
       asked.loan == ShownLoan { ..loans[at], doubts: asked.loan.doubts }
@@ -169,10 +187,7 @@ export mutation end(
     ended.push(ShownLoan { ..shown, number: loan.number })
   }
 
-  seen.check_unchanged(
-    ended,
-    message: "A loan has changed since you saw it, so none was ended. Please look again.",
-  )
+  seen.check_unchanged(ended, message: loan_has_changed)
 }
 
 fn check_doubts(db: State, viewer: Viewer, loans: [ShownLoan]) {

@@ -6,7 +6,9 @@ import ./board
 import ./check_days
 import ./loans
 import ./main { play }
-import ./school { all_records, checked_school, first_loans, loan_list, move, named, record }
+import ./school {
+  all_records, checked_school, end_loan, first_loans, loan_list, move, named, record,
+}
 import ./settling
 import ./students
 
@@ -149,6 +151,25 @@ test "saying that she has a doubtful calculator doesn't end a loan that has chan
 test "a calculator that changes hands between two ticks is asked about, and refused"
     with test_tabs {
   play(() => {
+    teacher = checked_school("")
+    tab = teacher.open_tab("/loans")
+    tab.click("Select Ann")
+    end_loan(teacher, "Ann", :returned)
+    teacher.send(Server.loans.lend(named(teacher, "Gus").id, 11))
+    record(teacher, "Cy 11")
+    scenarios.wait(3s)
+    tab.click("Select Gus")
+    tab.click("Mark as returned")
+    expect tab.texts(css("dialog .tag")) == ["#11", "#11"]
+    before = all_records(teacher)
+    tab.click(css("dialog button", showing: "in my hand"))
+    expect tab.has_text(css("body"), "A loan has changed") and all_records(teacher) == before
+  })
+}
+
+test "a circle that's accepted between two ticks stops a return before its question"
+    with test_tabs {
+  play(() => {
     teacher = checked_school("Ann 14, Di 11")
     tab = teacher.open_tab("/loans")
     tab.click("Select Ann")
@@ -157,10 +178,9 @@ test "a calculator that changes hands between two ticks is asked about, and refu
     record(teacher, "Cy 11")
     scenarios.wait(3s)
     tab.click("Select Di")
-    tab.click("Mark as returned")
-    expect tab.texts(css("dialog .tag")) == ["#11", "#11"]
     before = all_records(teacher)
-    tab.click(css("dialog button", showing: "in my hand"))
+    tab.click("Mark as returned")
+    expect tab.count(css("dialog")) == 0
     expect tab.has_text(css("body"), "A loan has changed") and all_records(teacher) == before
   })
 }

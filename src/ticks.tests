@@ -78,6 +78,47 @@ test "a new loan isn't skipped by leaving out the calculator that it replaced" {
   })
 }
 
+test "a new loan stops a return though its row doesn't show it yet" {
+  play(() => {
+    teacher = checked_school("")
+    tab = teacher.open_tab("/loans")
+    tick(tab, ["Di", "Gus"])
+    tab.set_network(:late_request(20s), only: "/_calls/loans/list")
+    teacher.send(Server.loans.lend(named(teacher, "Gus").id, 21))
+    wait(3s)
+    expect not tab.is_visible("#21")
+    tab.click("Mark as returned")
+    expect says_a_loan_has_changed(tab)
+    tab.set_network(:ok)
+    wait(1m)
+    expect loan_list(teacher) == "{first_loans}, Gus 21"
+  })
+}
+
+test "a loan that's made while the question is open isn't part of the return" {
+  play(() => {
+    teacher = checked_school("")
+    tab = teacher.open_tab("/loans")
+    tick(tab, ["Di", "Gus"])
+    tab.click("Mark as returned")
+    teacher.send(Server.loans.lend(named(teacher, "Gus").id, 21))
+    wait(3s)
+    tab.click("Yes, returned")
+    expect loan_list(teacher) == "Ann 11, Bo 12, Cy 13, Ed 15, Flo 16, Gus 21"
+  })
+}
+
+test "the ticks stay if the server can't be reached" {
+  play(() => {
+    tab = checked_school("").open_tab("/loans")
+    tick(tab, ["Di"])
+    tab.set_network(:offline)
+    tab.click("Mark as returned")
+    wait(1m)
+    expect tab.is_checked("Select Di")
+  })
+}
+
 // ## Every way for two loans to change between the ticks and the press
 
 type Change = nothing | ended | lent | lent_and_ended

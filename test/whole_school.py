@@ -70,7 +70,7 @@ with server():
 
     began = time.monotonic()
     ticked = [{"student_id": student["id"], "number": student["issued"]} for student in students]
-    shown = [asked["loan"] for asked in call("loans/with_doubts", loans=ticked)]
+    shown = [asked["loan"] for asked in call("loans/ticked", ticks=ticked)]
     call("loans/end", seen=shown, ending="returned")
     print(f"Asking about every calculator and returning them took {time.monotonic() - began:.2f} s.")
     assert [len(loan["doubts"]) for loan in shown] == [2] * STUDENTS

@@ -35,7 +35,12 @@ pub view LoanTable(students: List<Borrower>, is_one_class: Bool, empty: Str) {
 
   fn mark_returned() {
     ticks = @table.rows_when_selected().map(it => Tick { student_id: it.id, number: it.issued })
-    returns = await Server.loans.ticked(ticks)
+    returns = await Server.loans.ticked(ticks) catch refusal {
+      // A tick keeps its row as it was, so only a new one takes in a new loan.
+      if refusal.kind is :invalid { @table.clear_selection() }
+      fail refusal
+    }
+
     shown = returns.map(it => it.loan)
     if shown.is_empty() {
       return toasts.show("None of those students has a calculator on loan.")
