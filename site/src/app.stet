@@ -13,8 +13,12 @@ import ./lookup_screen
 import ./missing_screen
 import ./people_screen
 import ./reset_screens
+import ./spreadsheets
 import ./student_screen
 import ./welcome { Welcome }
+
+// So every download is fit for Excel.
+claim never uses Files.download except [spreadsheets.download]
 
 // The page's settings, which an ordinary app leaves as they are.
 const config = site.Config {}

@@ -1,11 +1,10 @@
 // The whole department's loan list.
-import browser
-import csv
 import icons { Icon }
 import ../../src/borrowers { Borrower }
 import ../../src/loans
 import ./layout { Shell }
 import ./loan_table { LoanTable }
+import ./spreadsheets
 import ./status
 
 view LoansScreen() at "/loans" in Shell {
@@ -20,7 +19,7 @@ view LoansScreen() at "/loans" in Shell {
         "{@students.size.with_noun("student", "students")}, and {@on_loan.with_noun("calculator", "calculators")} on loan"
       </p>
     </hgroup>
-    <button on.click={Files.download(File([spreadsheet(@students)], "calculator-loans.csv"))}>
+    <button on.click={spreadsheets.download("calculator-loans.csv", sheet_rows(@students))}>
       <Icon name={icons.download}/>
       "Download"
     </button>
@@ -32,11 +31,11 @@ view LoansScreen() at "/loans" in Shell {
   />
 }
 
-fn spreadsheet(students: [Borrower]) -> Text {
-  var sheet = csv.Writer.for_people(',')
-  sheet.write_row(["Student", "Email", "Class", "On loan", "In their bag", "Latest check"])
+fn sheet_rows(students: [Borrower]) -> List<List<Text>> {
+  var rows = List<List<Text>>()
+  rows.push(["Student", "Email", "Class", "On loan", "In their bag", "Latest check"])
   for student in students {
-    sheet.write_row([
+    rows.push([
       student.name,
       student.email else "",
       student.class,
@@ -46,5 +45,5 @@ fn spreadsheet(students: [Borrower]) -> Text {
     ])
   }
 
-  sheet.take_text()
+  rows
 }

@@ -1,7 +1,5 @@
 // The calculators that have gone missing.
-import browser
 import calls
-import csv
 import icons { Icon }
 import locale
 import extra/data_table { Column, actions_column, column }
@@ -10,6 +8,7 @@ import widgets/toasts
 import ../../src/missing { MissingCalculator, Named }
 import ./layout { Shell }
 import ./parts { Tag, with_classes }
+import ./spreadsheets
 
 view MissingScreen() at "/missing" in Shell {
   live entries = await Server.missing.list()
@@ -22,7 +21,7 @@ view MissingScreen() at "/missing" in Shell {
         "{@entries.size.with_noun("calculator is", "calculators are")} missing. Reports are from the latest check."
       </p>
     </hgroup>
-    <button on.click={Files.download(File([spreadsheet(@entries)], "missing-calculators.csv"))}>
+    <button on.click={spreadsheets.download("missing-calculators.csv", sheet_rows(@entries))}>
       <Icon name={icons.download}/>
       "Download"
     </button>
@@ -81,12 +80,12 @@ view FoundButton(entry: MissingCalculator) {
   </button>
 }
 
-fn spreadsheet(entries: [MissingCalculator]) -> Text {
-  var sheet = csv.Writer.for_people(',')
-  sheet.write_row(["Calculator", "Missing since", "Last borrower", "Class", "Reported by"])
+fn sheet_rows(entries: [MissingCalculator]) -> List<List<Text>> {
+  var rows = List<List<Text>>()
+  rows.push(["Calculator", "Missing since", "Last borrower", "Class", "Reported by"])
   for entry in entries {
     day = locale.local_date(entry.since) else panic("a browser knows its own time zone")
-    sheet.write_row([
+    rows.push([
       "{entry.number}",
       "{day}",
       entry.last_borrower?.name else "",
@@ -95,5 +94,5 @@ fn spreadsheet(entries: [MissingCalculator]) -> Text {
     ])
   }
 
-  sheet.take_text()
+  rows
 }
