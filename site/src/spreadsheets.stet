@@ -12,5 +12,5 @@ fn text_of(rows: [List<Text>]) -> Text {
 
   var sheet = csv.Writer.for_people(',')
   for row in rows { sheet.write_row(row) }
-  sheet.take_text()
+  "\u{feff}{sheet.take_text()}"
 }
