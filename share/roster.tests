@@ -63,6 +63,14 @@ test "a heading is skipped wherever it is, but one that might be a student is re
       == "The line “Name, Notes” has “Name” in it. Take out that column, or the line if it's a heading."
 }
 
+test "a word processor's soft line break ends a line" {
+  soft = each("\u{2028}", "\u{2029}", "\u{85}", "\u{b}", "\u{c}")
+  expect read("Ivy Lee{soft}Jo Chan{soft}Kim Diaz").map(line => line.name)
+    == ["Ivy Lee", "Jo Chan", "Kim Diaz"]
+  expect read("Ivy Lee, 31{soft}Jo Chan, 32").map(line => line.number) == [31, 32]
+  expect read("\"Ivy{soft}Lee\"") fails e and e.message.contains("run on to the next line")
+}
+
 test "a list has up to 200 students" {
   expect read("Ana\n".repeat(200)).size == 200
   expect read("Ana\n".repeat(201)) fails e and e.message.contains("up to 200")

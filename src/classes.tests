@@ -50,6 +50,27 @@ test "a list with a nickname is added, but not one with ditto marks" with scenar
   })
 }
 
+test "a list with soft line breaks is previewed and added a student to a line"
+    with scenarios, test_tabs {
+  play(() => {
+    teacher = small_school()
+    tab = teacher.open_tab("/classes/{named(teacher, "Ann").class_id}")
+    tab.click("Add students")
+    tab.type("Name, email, calculator number", "\"Ivy\u{2028}Lee\"")
+    tab.click("Add to the class")
+    expect tab.has_text(css("dialog"), "has quotation marks that run on to the next line")
+
+    tab.type("Name, email, calculator number", "Ivy Lee\u{2028}Jo Chan\u{2028}Kim Diaz")
+    expect tab.texts(css(".preview span")) == ["Ivy Lee", "Jo Chan", "Kim Diaz"]
+    tab.click("Add to the class")
+    expect tab.texts(css("tbody a")) == ["Ann", "Bo", "Cy", "Ivy Lee", "Jo Chan", "Kim Diaz"]
+
+    list = "Ivy Lee, 31\u{b}Jo Chan, 32"
+    expect teacher.send(Server.students.add(named(teacher, "Di").class_id, list)) == 2
+    expect loan_list(teacher) == "{first_loans}, Ivy Lee 31, Jo Chan 32"
+  })
+}
+
 test "a class can be deleted once its calculators are back" with scenarios, test_tabs {
   play(() => {
     teacher = small_school()
