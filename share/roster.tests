@@ -189,3 +189,63 @@ test "a cell that begins with a quotation mark is refused, unless a spreadsheet 
     }
   }
 }
+
+// ## Line breaks
+
+// These come from Unicode's tables and not from the reader: all white space but tabs and spaces.
+fn line_breaks() -> List<Text> {
+  var found: List<Text> = ["\r\n"]
+  for code in 0..0xd800 {
+    char = Char.of(code) else continue
+    if char.is_space() and char != '\t' and unicode.category(char) is not :space_separator {
+      found.push("{char}")
+    }
+  }
+
+  found
+}
+
+const every_break: List<Text> = line_breaks()
+
+expect every_break.size == 8
+
+// Between them, these make good lines, bad ones, and quoted cells that go over two lines.
+const fragments: List<Text> = [
+  "Ivy Lee", "", "Jo, 7", "Kim\tkim@example.com", "Name", "\"Calculator", "number\"", "\"Ivy",
+  "Lee\", 8", "Bo \"B\" Lee", "\"Cy\" Lee", "Di 9",
+]
+
+type Fragment = Int where 0 <= it < fragments.size
+type Break = Int where 0 <= it < every_break.size
+type BrokenLines = List<(Fragment, Break)> where it.size <= 6
+
+type Outcome = added(List<Line>) | refused(Text)
+
+fn outcome(text: Str) -> Outcome {
+  :added(read(text) catch e { return :refused(e.message) })
+}
+
+fn expect_same_as_plain(lines: [(Fragment, Break)]) {
+  var plain = "", pasted = ""
+  for (fragment, kind) in lines {
+    plain.add("{fragments[fragment]}\n")
+    pasted.add(fragments[fragment])
+
+    // An LF straight after a CR would be part of the same break.
+    is_joined = pasted.ends_with("\r") and every_break[kind] == "\n"
+    pasted.add(if is_joined { "\r\n" } else { every_break[kind] })
+  }
+
+  expect outcome(pasted) == outcome(plain)
+}
+
+test "any two lines are read the same way, whichever line breaks end them" {
+  (first, second) = (each(0..fragments.size), each(0..fragments.size))
+  for one in 0..every_break.size {
+    for other in 0..every_break.size { expect_same_as_plain([(first, one), (second, other)]) }
+  }
+}
+
+test "a list is read or refused the same way, whichever line breaks it has" (lines: BrokenLines) {
+  expect_same_as_plain(lines)
+}
