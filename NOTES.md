@@ -30,6 +30,7 @@ There are none.
 
 ### Class lists
 - No student on a pasted list is left out or run together with another.
+- A pasted list gives the same students, or is refused just the same, whichever kinds of line break it has.
 
 ## Other rules
 - There is one check at a time, for the whole department. Starting one clears the reports of the last.

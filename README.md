@@ -13,7 +13,7 @@ The **missing list** has every calculator that has been lost, until a teacher ma
 Teachers can also look up a stray calculator, lend and take back calculators, and download the list. Before a return, they're told of any report that puts a calculator in doubt. NOTES.md has the rules.
 
 ## Pasting a class list
-Each line has a name, and may have an email address and a calculator's number. Its cells are separated by commas, or by tabs if the list has any. Look at the preview before you add it, since there are two limits:
+Each line has a name, and may have an email address and a calculator's number. Its cells are separated by commas, or by tabs if the list has any. Any kind of line break ends a line, including a word processor's soft ones: U+2028, U+2029, U+0085, a vertical tab and a form feed. Look at the preview before you add it, since there are two limits:
 
 - **Quotation marks** are ordinary characters in a cell that doesn't begin with one, spaces aside, so `Robert "Bobby" Lee` is added as it's typed. A cell that does begin with one has to be as a spreadsheet writes it, as in `"Lee, Robert ""Bobby"""`: with no space around it, on one line, and with the marks inside it doubled. Otherwise the list is refused, as it is for `"Bobby" Lee` or a ditto mark.
 - **A heading** is skipped only if each of its cells is one of these column titles, in upper or lower case: Name, Student, Student name, First name, Last name, Full name, Email, E-mail, Email address, Calculator, Calculator number, Calculator #, Number and #. A line that has one of those beside anything else is refused. A heading with none of them, such as `Last,First,Calc`, is read as a student, so delete it first.

@@ -13,7 +13,7 @@ pub data Unreadable { message: Text }
 // Each line has a name, and may have an email address and a calculator's number, in any order.
 pub fn read(text: Str) -> List<Line> fails Unreadable {
   separator: csv.Separator = if text.has('\t') { '\t' } else { ',' }
-  strict = csv.repair(escape_ordinary_quotes(text, separator), separator)
+  strict = escape_ordinary_quotes(with_line_feeds(text), separator)
   rows = csv.rows(strict, separator) catch error {
     fail Unreadable { message: "Check the quotation marks on line {error.line}." }
   }
@@ -24,7 +24,7 @@ pub fn read(text: Str) -> List<Line> fails Unreadable {
 
     // A line is skipped only if it's blank or is nothing but titles, so no student can be on it.
     if cells.all(is_title) { continue }
-    if row.any(cell => cell.has('\n') or cell.has('\r')) {
+    if row.any(cell => cell.has('\n')) {
       fail problem(cells, "has quotation marks that run on to the next line")
     }
 
@@ -38,13 +38,31 @@ pub fn read(text: Str) -> List<Line> fails Unreadable {
   lines
 }
 
+// CR LF comes before CR, so that it's one break. A word processor may use any of the last five.
+const other_line_breaks: List<Text> = [
+  "\r\n",
+  "\r",
+  "\u{b}",
+  "\u{c}",
+  "\u{85}",
+  "\u{2028}",
+  "\u{2029}",
+]
+
+// Makes every line break an LF, so that the rest of the reader can't treat two kinds differently.
+fn with_line_feeds(text: Str) -> Text {
+  var plain = Text(text)
+  for line_break in other_line_breaks { plain = plain.replace(line_break, "\n") }
+  plain
+}
+
 // Quotation marks are ordinary characters in a cell that doesn't begin with one, spaces aside, so
 // this writes such a cell as CSV would. csv's `:allow_bare` won't do, since it also takes some
 // cells that begin with a space and a quotation mark.
 fn escape_ordinary_quotes(text: Str, separator: csv.Separator) -> Text {
   var escaped = "", start = 0, is_in_quotes = false
   for end in 0..=text.size {
-    if end < text.size and text[end] != separator and text[end] is not '\n' | '\r' { continue }
+    if end < text.size and text[end] != separator and text[end] != '\n' { continue }
 
     // This is a whole cell, unless a quoted one has a separator or a line break in it.
     piece = text[start..end]
