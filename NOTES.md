@@ -49,6 +49,7 @@ There are none.
 - A student who has reported someone else's calculator, or a missing one, can't be removed, and nor can her class. Removing a student erases all of her history, even of a calculator that she lost, and leaves her account.
 - A pasted list of up to 200 students is added whole, or not at all. Its names can't have digits, so that a missing comma is noticed.
 - A pasted line is skipped only if it's nothing but column titles, such as Name or Email. One that has such a title beside anything else is refused, and so is one whose quotation marks run on to the next line.
+- In a loan table, searching for #11 finds each row that shows #11, or a longer number that begins so, and no row that 11 doesn't find. A # with no number after it is searched for as it's typed.
 - Each download is CSV in UTF-8, and begins with one byte-order mark, for Excel.
 - The printed board names its class, or says All classes, and says which list it is. A printed table says how it's filtered.
 - Up to 600 people an hour can create an account from one network address, which a whole school may share.

@@ -19,7 +19,7 @@ test "#11 finds those who have it on loan or in their bag, as 11 does" {
     class_page = "/classes/{named(teacher, "Ann").class_id}"
     tab = teacher.open_tab(if is_one_class { class_page } else { "/loans" })
     for search in ["11", "#11"] { expect found(tab, search) == ["Ann", "Bo"] }
-    expect found(tab, "#99").is_empty()
+    expect found(tab, "#99").is_empty() and found(tab, "bo #11") == ["Bo"]
   })
 }
 
@@ -56,5 +56,13 @@ test "a # that has no number after it finds only the names that have one" {
     _ = add_class(teacher, "Lab #B", "Ms. Rivera", "", "Hal")
     tab = teacher.open_tab("/loans")
     for search in ["#", "#b", "lab #"] { expect found(tab, search) == ["Hal"] }
+  })
+}
+
+test "a search clears the ticks" {
+  play(() => {
+    tab = checked_school("").open_tab("/loans")
+    tab.click("Select Ann")
+    expect found(tab, each("ann", "#11")) == ["Ann"] and not tab.is_checked("Select Ann")
   })
 }

@@ -1,9 +1,11 @@
 // A table of students and their calculators, for one class or for the whole department.
 import calls { Seen }
+import fields
 import icons { Icon }
-import extra/data_table { Column, DataTable, FilterOption, column }
+import extra/data_table { Column, DataTable, FilterOption, Query, column }
 import widgets/dialog
 import widgets/toasts
+import ../../share/limits
 import ../../src/borrowers { Borrower, Status }
 import ../../src/loans { Return, ShownLoan, Tick }
 import ./doubt_dialog { DoubtDialog, is_in_doubt }
@@ -11,30 +13,49 @@ import ./parts { Tag }
 import ./printed_filters { PrintedFilters }
 import ./status { StatusLabel }
 
+// The search reads fields and not cells, so `tags` has her numbers as they're drawn, as in "#11".
+data LoanRow { student: Borrower, tags: Text }
+
+LoanRow is fields.Fields
+
+fn LoanRow.new(student: Borrower) -> LoanRow {
+  numbers = [student.issued, student.found].filter_map(number => some("#{try number}"))
+  LoanRow { student, tags: numbers.join(" ") }
+}
+
 pub view LoanTable(students: List<Borrower>, is_one_class: Bool, empty: Str) {
+  var query = Query {}
+  live rows = students.map(student => LoanRow(student))
+
+  // A # with no number after it is part of a name, and would otherwise find every loan.
+  live seeks_number = @query.search_words()
+    .any(word => word.starts_with("#") and limits.read_number(word) is not none)
   live columns: List<Column> = [
-    column("name", "Student"),
-    column("class", "Class", filter: not is_one_class, hidden: is_one_class),
-    column("teacher", "Teacher", hidden: is_one_class, cell_class: "wide-only"),
-    column("email", "Email", hidden: not is_one_class, cell_class: "wide-only"),
-    column("issued", "On loan"),
-    column("found", "In their bag"),
-    column("status", "Latest check", options: Status.all.map(it => FilterOption {
+    column("student.name", "Student"),
+    column("student.class", "Class", filter: not is_one_class, hidden: is_one_class),
+    column("student.teacher", "Teacher", hidden: is_one_class, cell_class: "wide-only"),
+    column("student.email", "Email", hidden: not is_one_class, cell_class: "wide-only"),
+    column("student.issued", "On loan", also_shows: if @seeks_number { ["tags"] } else { [] }),
+    column("student.found", "In their bag"),
+    column("student.status", "Latest check", options: Status.all.map(it => FilterOption {
       value: it.name,
       label: status.label(it),
     })),
   ]
   live table = data_table.table(
-    students,
-    student => student.id,
+    @rows,
+    row => row.student.id,
     @columns,
-    default_sort: "name",
+    @query,
+    default_sort: "student.name",
     selectable: true,
+    on.query: @query = value,
   )
   var doubtful: List<Return>? = none
 
   fn mark_returned() {
-    ticks = @table.rows_when_selected().map(it => Tick { student_id: it.id, number: it.issued })
+    ticks = @table.rows_when_selected()
+      .map(row => Tick { student_id: row.student.id, number: row.student.issued })
     returns = await Server.loans.ticked(ticks) catch refusal {
       // A tick keeps its row as it was, so only a new one takes in a new loan.
       if refusal.kind is :invalid { @table.clear_selection() }
@@ -64,23 +85,24 @@ pub view LoanTable(students: List<Borrower>, is_one_class: Bool, empty: Str) {
 
   <PrintedFilters table={@table}/>
   <DataTable table={@table} label="Loans" empty={empty}>
-    view cell(student, field) {
+    view cell(row, field) {
+      student = row.student
       match field {
-        "name" => <a class="row-link" href="/students/{student.id}">{student.name}</a>
-        "issued" => if student.issued is some(number) {
+        "student.name" => <a class="row-link" href="/students/{student.id}">{student.name}</a>
+        "student.issued" => if student.issued is some(number) {
           <Tag number={number}/>
         } else {
           <LendField student={student}/>
         }
-        "found" => if student.found is some(number) {
+        "student.found" => if student.found is some(number) {
           if student.status is :has_own {
             <span class="muted">"#{number}"</span>
           } else {
             <Tag number={number}/>
           }
         }
-        "status" => <StatusLabel status={student.status}/>
-        else => "{@table.cell_text(student, field)}"
+        "student.status" => <StatusLabel status={student.status}/>
+        else => "{@table.cell_text(row, field)}"
       }
     }
     view buttons() {
