@@ -1,0 +1,55 @@
+// Two classmates, or two classes, mustn't have names that read the same.
+import calls { Edit }
+import server/scenarios { TestClient }
+import ./classes
+import ./loans
+import ./main { play }
+import ./school { checked_school, move, named }
+import ./students
+
+with scenarios
+
+fn rename(teacher: TestClient, from: Str, to: Str) {
+  student = named(teacher, from)
+  before = students.Details { name: student.name, email: student.email, class_id: student.class_id }
+  after = students.Details { ..before, name: Text(to) }
+  _ = teacher.send(Server.students.update(student.id, Edit.of(before, after)))
+}
+
+fn class_called(name: Str) -> classes.Details {
+  classes.Details { name: Text(name), teacher: "Mr. Okafor", room: "" }
+}
+
+test "a classmate's twin can't be added, made by renaming or moved in" {
+  twin = each("Ann  Lee", "Ann\u{a0}Lee")
+  play(() => {
+    teacher = checked_school("")
+    (first, second) = (named(teacher, "Ann").class_id, named(teacher, "Di").class_id)
+    _ = teacher.send(Server.students.add(first, "Ann Lee"))
+    refusal = "{twin} is already in Period 1. If there are two, add an initial."
+    expect teacher.send(Server.students.add(first, twin)) fails e and e.message == refusal
+    expect rename(teacher, "Bo", twin) fails e and e.message == refusal
+
+    _ = teacher.send(Server.students.add(second, twin))
+    expect move(teacher, twin, first) fails e and e.message == refusal
+    expect teacher.send(Server.students.add(first, "Jo Chan\nJo  Chan")) fails e
+      and e.message.starts_with("Jo  Chan is already in Period 1.")
+
+    _ = teacher.send(Server.students.add(first, "AnnLee"))
+    expect teacher.send(Server.classes.students_of(first)).map(it => it.name).sorted()
+      == ["Ann", "Ann Lee", "AnnLee", "Bo", "Cy"]
+  })
+}
+
+test "a class's twin can't be added, or made by renaming" {
+  play(() => {
+    teacher = checked_school("")
+    twin = class_called("Period  1")
+    refusal = "Another class has that name. Try adding the period."
+    expect teacher.send(Server.classes.add(twin)) fails e and e.message == refusal
+
+    renaming = Edit.of(class_called("Period 2"), twin)
+    expect teacher.send(Server.classes.update(named(teacher, "Di").class_id, renaming)) fails e
+      and e.message == refusal
+  })
+}
