@@ -9,6 +9,18 @@ import ./students
 
 with scenarios
 
+test "any run of white space counts as one space, and a space still counts" {
+  for code in 0..0xd800 {
+    space = Char.of(code) else continue
+    if not space.is_space() { continue }
+    for gap in ["{space}", " {space}", "{space}{space} "] {
+      expect key("{gap}Ann{gap}B.{gap}Lee{gap}") == key("ann b. lee")
+    }
+  }
+
+  expect key("AnnLee") != key("Ann Lee") and key("An nLee") != key("Ann Lee")
+}
+
 fn rename(teacher: TestClient, from: Str, to: Str) {
   student = named(teacher, from)
   before = students.Details { name: student.name, email: student.email, class_id: student.class_id }

@@ -110,6 +110,25 @@ fn losses_are_true(before: State, after: State, now: Moment) -> Bool {
   })
 }
 
+fn adds_no_twin_student(before: State, after: State) -> Bool {
+  after.students.all_changes(before.students, (_, earlier, later) => {
+    Student { name, class_id, .. } = inside(later else return true)
+    was = earlier.map(stored => inside(stored))
+    if was?.name == name and was?.class_id == class_id { return true }
+    (key, classmates) =
+      (names.key(name), after.students.all_with_key(it => it.class, class_id).values())
+    classmates.count(stored => names.key(inside(stored).name) == key) == 1
+  })
+}
+
+fn adds_no_twin_class(before: State, after: State) -> Bool {
+  after.classes.all_changes(before.classes, (_, earlier, later) => {
+    class = later else return true
+    earlier?.name == class.name
+      or after.classes.all().values().count(it => names.key(it.name) == names.key(class.name)) == 1
+  })
+}
+
 fn students_have_classes(before: State, after: State) -> Bool {
   State { classes, students, .. } = after
   students.all_new_values(before.students, it => inside(it).class_id, id => classes.has(id))

@@ -7,6 +7,7 @@ import server/saved_state
 import server/store { InMemory, Table }
 import ../share/limits { Number }
 import ./facts
+import ./names
 import ./roles { Role }
 import ./rows {
   Account, CheckDay, Class, Entry, EntryIndexes, Loan, LoanIndexes, Loss, LossIndexes, Report,
@@ -115,6 +116,10 @@ pub State is saved_state.Stored {
       "the missing list says who lost what",
       is_upgrade or losses_are_true(before, after, tx.now),
     )
+
+    // These aren't invariants, since older data may have such twins.
+    tx.guard_rule("no student is given a classmate's name", adds_no_twin_student(before, after))
+    tx.guard_rule("no class is given another's name", adds_no_twin_class(before, after))
   }
 
   fn invariants(before: State, after: State, edit checks: saved_state.Checks) {

@@ -3,6 +3,7 @@
 import ./rows { LoanChange }
 
 const algebra = Class { name: "Algebra", teacher: "Ms. Rivera", room: "" }
+const art = Class { ..algebra, name: "Art" }
 const march_check = CheckDay { id: 1, title: "March", started: Moment.epoch(), is_open: true }
 
 // Ann, Bo and Cy have 1, 2 and 3 on loan, and Di has no loan. Ann's account is "user-ann".
@@ -18,8 +19,14 @@ fn sample_state() -> State {
   db
 }
 
-fn enroll(edit db: State, id: Str, class_id: Str) {
-  db.students.put(id, Private(id, Student { name: "Someone", email: "{id}@example.com", class_id }))
+fn enroll(edit db: State, id: Str, class_id: Str) { enroll_as(edit db, id, id, class_id) }
+
+fn enroll_as(edit db: State, id: Str, name: Str, class_id: Str) {
+  db.students.put(id, Private(id, Student {
+    name: Text(name),
+    email: "{id}@example.com",
+    class_id,
+  }))
 }
 
 fn lend(edit db: State, id: Str, number: Int) {
@@ -78,7 +85,7 @@ test "an account keeps its email address" {
 
 test "only teachers change the lists" {
   (who, rule) = each(("teacher", ""), ("di", "only teachers change the lists"))
-  expect broken_rule(who, db => db.classes.put("new", algebra)) == rule
+  expect broken_rule(who, db => db.classes.put("new", art)) == rule
   expect broken_rule(who, db => enroll(edit db, "ed", "algebra")) == rule
   expect broken_rule(who, db => lend(edit db, "di", 4)) == rule
   expect broken_rule(who, db => db.check_day = none) == rule
@@ -416,4 +423,43 @@ test "only the server starts the missing list, and only once" {
   expect broken_rule_from(started, who, db => db.has_missing_list = false) == rule
   expect broken_rule_from(started, "server", db => list_as_missing(edit db, 9, "di"))
     == "only teachers change the missing list"
+}
+
+test "no change gives a student a classmate's name, but twins that are already saved may stay" {
+  var saved = sample_state()
+  saved.classes.put("art", art)
+  enroll_as(edit saved, "ann", "Ann Lee", "algebra")
+  enroll_as(edit saved, "twin", "Ann  Lee", "algebra")
+  enroll_as(edit saved, "artist", "Ann Lee", "art")
+
+  twinned = "no student is given a classmate's name"
+  (id, name, class_id, rule) = each(
+    ("new", "Ann\u{a0}Lee", "algebra", twinned),
+    ("bo", "ann lee", "algebra", twinned),
+    ("twin", "Ann   Lee", "algebra", twinned),
+    ("twin", "Ann  Lee", "art", twinned),
+    ("twin", "Ann B. Lee", "algebra", ""),
+    ("new", "bo", "art", ""),
+  )
+  expect broken_rule_from(saved, "teacher", db => enroll_as(edit db, id, name, class_id)) == rule
+
+  without_email = Private("twin", Student { name: "Ann  Lee", email: none, class_id: "algebra" })
+  expect broken_rule_from(saved, "teacher", db => db.students.put("twin", without_email)) == ""
+}
+
+test "no change gives a class another's name, but twins that are already saved may stay" {
+  var saved = sample_state()
+  saved.classes.put("art", Class { ..art, name: "Art 1" })
+  saved.classes.put("twin", Class { ..art, name: "Art  1" })
+
+  twinned = "no class is given another's name"
+  (id, name, rule) = each(
+    ("new", "Art\u{a0}1", twinned),
+    ("algebra", "Art   1", twinned),
+    ("twin", "Art 1", twinned),
+    ("twin", "Art  1", ""),
+    ("twin", "Art 2", ""),
+  )
+  class = Class { ..art, name, room: "114" }
+  expect broken_rule_from(saved, "teacher", db => db.classes.put(id, class)) == rule
 }
