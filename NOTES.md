@@ -31,6 +31,7 @@ There are none.
 ### Class lists
 - No student on a pasted list is left out or run together with another.
 - A pasted list gives the same students, or is refused just the same, whichever kinds of line break it has.
+- No change gives two classmates, or two classes, names that differ only in how their words are spaced apart.
 
 ## Other rules
 - There is one check at a time, for the whole department. Starting one clears the reports of the last.
@@ -53,7 +54,9 @@ There are none.
 - Each download is CSV in UTF-8, and begins with one byte-order mark, for Excel.
 - The printed board names its class, or says All classes, and says which list it is. A printed table says how it's filtered.
 - Up to 600 people an hour can create an account from one network address, which a whole school may share.
-- A student is in one class. No two students share an email address, no two classmates share a name, and nor do two classes.
+- A student is in one class, and no two students share an email address.
+- A name is refused if a classmate, or another class, has it, whether it's added, changed or moved to that class. Case doesn't count, and any run of white space counts as one space. A name is saved with its own spacing.
+- Twins that an earlier version saved keep their names and loans, and their other details can be edited. A new name for one has to differ from the other's by more than its spacing.
 - A calculator's number is a whole number from 1 to 999,999.
 
 ### Accepting all of the circles

@@ -1,11 +1,11 @@
 // The department's classes.
 import calls { Edit, Seen }
-import unicode
 import extra/text_order
 import server/backend { Staff, Tx }
 import ../share/limits { Name, Room }
 import ./access
 import ./borrowers { Borrower }
+import ./names
 import ./rows { Class }
 import ./state { State }
 import ./students { Snapshot }
@@ -79,9 +79,13 @@ export mutation delete(staff: Staff, edit db: State, seen: Seen<ClassFile>) {
 // A teacher finds a student by the name of her class, so no two classes share one.
 fn save(edit db: State, id: Str, details: Details) {
   Details { name, teacher, room } = details
-  for row in db.classes.all() {
-    if row.key() != id and unicode.name_key(row.value().name) == unicode.name_key(name) {
-      fail calls.invalid("Another class has that name. Try adding the period.", field: "name")
+
+  // Older data may have twins, whose teachers and rooms can still be corrected.
+  if db.classes.get(id)?.name != name {
+    for row in db.classes.all() {
+      if row.key() != id and names.key(row.value().name) == names.key(name) {
+        fail calls.invalid("Another class has that name. Try adding the period.", field: "name")
+      }
     }
   }
 

@@ -1,8 +1,9 @@
 // Two classmates, or two classes, mustn't have names that read the same.
 import calls { Edit }
+import sim
+import tasks
 import server/scenarios { TestClient }
 import ./classes
-import ./loans
 import ./main { play }
 import ./school { checked_school, move, named }
 import ./students
@@ -63,5 +64,30 @@ test "a class's twin can't be added, or made by renaming" {
     renaming = Edit.of(class_called("Period 2"), twin)
     expect teacher.send(Server.classes.update(named(teacher, "Di").class_id, renaming)) fails e
       and e.message == refusal
+  })
+}
+
+test "a student or a class isn't its own twin" {
+  play(() => {
+    teacher = checked_school("")
+    for (from, to) in [("Ann", "Ann  Lee"), ("Ann  Lee", "Ann Lee")] { rename(teacher, from, to) }
+    renaming = Edit.of(class_called("Period 2"), class_called("Period  2"))
+    _ = teacher.send(Server.classes.update(named(teacher, "Di").class_id, renaming))
+    expect named(teacher, "Ann Lee").issued == 11 and named(teacher, "Di").class == "Period  2"
+  })
+}
+
+// Each seed runs the calls in another order.
+test "of three twins who are added at once, one is saved" (_seed: sim.Seed) {
+  play(() => {
+    teacher = checked_school("")
+    class_id = named(teacher, "Ann").class_id
+    twins = ["Jo Chan", "Jo  Chan", "Jo\u{a0}Chan"]
+    replies = simulate(
+      only: [],
+      () => tasks.map_index(3, i => teacher.post_call(Server.students.add(class_id, twins[i]))),
+    )
+    expect replies.count(reply => reply.status() == 200) == 1
+    expect replies.count(reply => reply.contains("is already in Period 1")) == 2
   })
 }

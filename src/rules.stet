@@ -111,14 +111,20 @@ fn losses_are_true(before: State, after: State, now: Moment) -> Bool {
 }
 
 fn adds_no_twin_student(before: State, after: State) -> Bool {
+  var keys_by_class = Map<Text, List<Text>>()  // so that a pasted list reads its class only once
   after.students.all_changes(before.students, (_, earlier, later) => {
     Student { name, class_id, .. } = inside(later else return true)
     was = earlier.map(stored => inside(stored))
     if was?.name == name and was?.class_id == class_id { return true }
-    (key, classmates) =
-      (names.key(name), after.students.all_with_key(it => it.class, class_id).values())
-    classmates.count(stored => names.key(inside(stored).name) == key) == 1
+
+    if not keys_by_class.has(class_id) { keys_by_class[class_id] = after.name_keys_in(class_id) }
+    key = names.key(name)
+    keys_by_class.get(class_id)?.count(other => other == key) == 1
   })
+}
+
+fn State.name_keys_in(self, class_id: Str) -> List<Text> {
+  @students.all_with_key(it => it.class, class_id).values().map(it => names.key(inside(it).name))
 }
 
 fn adds_no_twin_class(before: State, after: State) -> Bool {

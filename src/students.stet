@@ -1,7 +1,6 @@
 // Who is on each class's list.
 import calls { Edit, Seen }
 import email { Email }
-import unicode
 import server/backend { Staff, Tx }
 import server/private_rows { Private }
 import ../share/limits { Name, Number }
@@ -11,6 +10,7 @@ import ./borrowers { Borrower }
 import ./facts
 import ./ledger
 import ./missing
+import ./names
 import ./rows { CheckDay, Entry, Student }
 import ./state { State }
 
@@ -54,9 +54,10 @@ export mutation add(staff: Staff, edit db: State, edit tx: Tx, class_id: Text, l
   viewer = access.teacher(staff)
   lines = roster.read(list) catch problem { fail calls.invalid(problem.message) }
   if lines.is_empty() { fail calls.invalid("Enter at least one student.") }
+  var taken = name_keys_in(db, viewer, class_id)
   for line in lines {
     id = tx.new_id()
-    save(edit db, staff, id, Student { name: line.name, email: line.email, class_id })
+    save(edit db, staff, id, Student { name: line.name, email: line.email, class_id }, edit taken)
     if line.number is some(number) { ledger.lend(edit db, edit tx, viewer, id, number) }
   }
 
@@ -64,9 +65,21 @@ export mutation add(staff: Staff, edit db: State, edit tx: Tx, class_id: Text, l
 }
 
 export mutation update(staff: Staff, edit db: State, id: Text, change: Edit<Details>) -> Details {
-  typed = change.over(Details(access.teacher(staff).student(db, id)))
+  viewer = access.teacher(staff)
+  was = Details(viewer.student(db, id))
+  typed = change.over(was)
   address = typed.email.map(text => read_email(text))
-  save(edit db, staff, id, Student { name: typed.name, email: address, class_id: typed.class_id })
+  student = Student { name: typed.name, email: address, class_id: typed.class_id }
+
+  // Older data may have twins, whose addresses can still be corrected.
+  is_as_listed = typed.name == was.name and typed.class_id == was.class_id
+  var taken = if is_as_listed {
+    Set<Text>()
+  } else {
+    name_keys_in(db, viewer, typed.class_id, except: id)
+  }
+
+  save(edit db, staff, id, student, edit taken)
   Details { ..typed, email: address }
 }
 
@@ -117,7 +130,13 @@ fn read_email(text: Str) -> Text {
   "{address}"
 }
 
-fn save(edit db: State, staff: Staff, id: Str, student: Student) {
+fn name_keys_in(db: State, viewer: Viewer, class_id: Str, except: Text? = none) -> Set<Text> {
+  ids = db.students.all_with_key(it => it.class, class_id).keys().filter(id => except != id)
+  Set.of(ids.map(id => names.key(viewer.student(db, id).name)))
+}
+
+// `taken` has the keys of the names that she can't have, and gains hers.
+fn save(edit db: State, staff: Staff, id: Str, student: Student, edit taken: Set<Text>) {
   (viewer, class) = (access.teacher(staff), access.class(db, staff, student.class_id))
   if student.email is some(address)
       and db.students.find(it => it.email, address) is some((other_id, _))
@@ -127,13 +146,10 @@ fn save(edit db: State, staff: Staff, id: Str, student: Student) {
   }
 
   // This also catches a list that's pasted twice.
-  name_key = unicode.name_key(student.name)
-  for classmate in db.students.all_with_key(it => it.class, student.class_id).keys() {
-    if classmate != id and unicode.name_key(viewer.student(db, classmate).name) == name_key {
-      fail calls.invalid(
-        "{student.name} is already in {class.name}. If there are two, add an initial."
-      )
-    }
+  if not taken.add(names.key(student.name)) {
+    fail calls.invalid(
+      "{student.name} is already in {class.name}. If there are two, add an initial."
+    )
   }
 
   db.students.put(id, Private(id, student))
