@@ -37,7 +37,7 @@ There are none.
 - There is one check at a time, for the whole department. Starting one clears the reports of the last.
 - Closing a check stops students from reporting. Teachers can still record answers and settle mix-ups.
 - A student can report that she has no calculator. Any number is taken, even one that isn't on loan.
-- A student's latest answer counts, whether she or a teacher gave it. Giving the same answer again isn't a change.
+- A student's latest answer counts, whether she or a teacher gave it. That's the last to reach the server. Giving the same answer again isn't a change.
 - Only reports that bear on a circle stop it from being accepted: one of its students', or a newcomer's report of one of its numbers, for as long as that stands.
 - A chain can be marked as handed over if its last student has no calculator, which leaves its first student with none.
 - A loan ends as returned, as lost or as a wrong number. The first two also clear any report of that calculator. One that another student has reported can't be marked as lost.

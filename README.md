@@ -12,9 +12,18 @@ The **missing list** has every calculator that has been lost, until a teacher ma
 
 Teachers can also look up a stray calculator, lend and take back calculators, and download the list. Before a return, they're told of any report that puts a calculator in doubt. NOTES.md has the rules.
 
-## Pasting a class list
-Each line has a name, and may have an email address and a calculator's number. Its cells are separated by commas, or by tabs if the list has any. Any kind of line break ends a line, including a word processor's soft ones: U+2028, U+2029, U+0085, a vertical tab and a form feed. Look at the preview before you add it, since there are two limits:
+## Good to know
+- **The latest answer counts,** and that's the last to reach the server. So one that's held up on the network can replace one that was given after it.
+- **A search** of a loan table matches each word in any column, so `period 2` also finds a student of period 1 who has #12. The Class filter is exact. A calculator's number can be typed as `11` or `#11`.
+- **A search clears the ticks,** so mark the ticked rows as returned before you search again.
+- **A loan table prints only the page that's on screen.** For all of the loan list, download it.
+- **Two classmates, or two classes, can't be given the same name,** even in another case or with other spaces between its words. Other look-alikes aren't caught, such as a letter from another alphabet or an invisible character.
+- **A change of role takes effect at one click,** with no question, even if it makes a student a department head.
 
+## Pasting a class list
+Each line has a name, and may have an email address and a calculator's number. Its cells are separated by commas, or by tabs if the list has any. Any kind of line break ends a line, including a word processor's soft ones: U+2028, U+2029, U+0085, a vertical tab and a form feed. Look at the preview before you add it, since there are three limits:
+
+- **Every number is read as a calculator's.** So take out a column of row numbers or student IDs first.
 - **Quotation marks** are ordinary characters in a cell that doesn't begin with one, spaces aside, so `Robert "Bobby" Lee` is added as it's typed. A cell that does begin with one has to be as a spreadsheet writes it, as in `"Lee, Robert ""Bobby"""`: with no space around it, on one line, and with the marks inside it doubled. Otherwise the list is refused, as it is for `"Bobby" Lee` or a ditto mark.
 - **A heading** is skipped only if each of its cells is one of these column titles, in upper or lower case: Name, Student, Student name, First name, Last name, Full name, Email, E-mail, Email address, Calculator, Calculator number, Calculator #, Number and #. A line that has one of those beside anything else is refused. A heading with none of them, such as `Last,First,Calc`, is read as a student, so delete it first.
 
@@ -31,7 +40,7 @@ A head gives out roles, and can demote or disable any other head. A teacher can 
     stet prove --thorough
     stet test --thorough --scripts
 
-The tests of what's printed, of the missing list's table and of the bar's links need Chromium.
+The tests of what's printed, of the missing list's table and download, and of the bar's links need Chromium.
 
 **Proved,** of the server:
 - **Finding mix-ups.** The circles, chains and conflicts that are found are exactly those that the saved loans and reports make. In a circle or a chain, each student has the next one's calculator, which no second student has reported. A chain gives the true reasons why it starts and ends where it does. No student is in two circles or chains. One who has reported another's calculator is always in one, unless that number is in a conflict.
@@ -44,17 +53,20 @@ The tests of what's printed, of the missing list's table and of the bar's links 
 - **Swapping back.** It's recorded just for a whole circle, or a whole chain whose last student has no calculator, with the loans and reports that the teacher saw. Each student is then reported to have her own, except the first of a chain, who has none. It puts none of them in a conflict, and changes no loan, no history and nobody else's report.
 - **Loans.** A teacher can lend a calculator just when it's neither on loan nor missing, and the student has no loan. A loan is ended only if it has the number that the teacher saw. Neither changes anyone else's number. Lending from a pasted list isn't proved, but the checks below apply to it.
 - **History.** Lending a calculator, ending a loan, and accepting circles or a chain each give the student a line of history, with the right number and the right kind of change.
+- **Ticks.** Mark as returned is refused just if a ticked student has a calculator that she didn't have when she was ticked. Otherwise the page is told to ask about every loan that the ticked students have, and about none that wasn't ticked.
 - **Returns.** The server tells the page of every report that puts a calculator in doubt, and refuses a return unless the page sends them all back. If it does, and each loan is listed once and is as the teacher saw it, the return is accepted. It ends all of those loans, clears the reports of those calculators, and leaves every other report as it was.
 - **The missing list.** Ending loans as lost puts those calculators on it, and ending them in any other way leaves it alone. Found takes that one calculator off it, and changes nothing else. The step that erases a student refuses one who has reported a missing calculator, and takes no number off the list. That Remove student and Delete class go through that step is only tested.
 - **Reports.** An account is matched to the student who has its address on a class list. Her report is accepted just when it's for the latest check, and that check is open. A teacher can report for any student in the latest check, even once it has closed.
 - **What a student can change.** She can't change a class, a class list, a loan, the history, the missing list or the check. She can change no report but her own, and that only while a check is open.
 - **What a student can learn.** Of the records about students, she can open only her own. What her home screen is sent, and the reply to her report, are the same whatever another student's loan or report is, and whatever is on the missing list.
 
+**Proved,** of the page: only one function downloads a file, and the text that's made for it begins with a byte-order mark. That the file has just that one mark, and the right rows, is only tested.
+
 **Where the proofs stop:**
-- **The page isn't proved,** and nor is the code that hands it the mix-ups. Above, "what the teacher saw" means what her page sent. It's only tested that this is what she chose and what the question showed, such as the loans that she ticked, the doubts before a return, or the circles for Accept all.
+- **The rest of the page isn't proved,** and nor is the code that hands it the mix-ups. Above, "what the teacher saw" means what her page sent. It's only tested that this is what she chose and what the question showed, such as the rows that she ticked, the doubts before a return, or the circles for Accept all.
 - **Saving isn't proved.** "Accepted" means that the server agrees to a change. It's only tested that the change then passes the checks below and is saved, and that a refused return or removal leaves nothing half done. The proofs trust Stet's store, and say nothing of a call that crashes.
 - **Signing in and roles aren't proved.** The rules about students suppose that the server knows who is calling, and who is a teacher.
-- **The proofs about mix-ups suppose sound data:** every loan and report is a listed student's, no number is on loan twice, and none is both on loan and missing. The checks below see to that.
+- **The proofs about mix-ups and ticks suppose sound data:** every loan and report is a listed student's, no number is on loan twice, and none is both on loan and missing. The checks below see to that.
 - **A student can still guess** from what a teacher does to her own records. If her report is cleared, the calculator has probably been returned. If her history says that hers was written off, it went on the missing list.
 - **A new screen for students isn't covered.** It could give something away by a count or a lookup, so it needs its own proof in src/privacy.stet.
 
@@ -64,6 +76,7 @@ The tests of what's printed, of the missing list's table and of the bar's links 
 - An entry on the missing list begins as its last borrower's loan ends, apart from the earlier losses that the list started with. It keeps its date, and names no student who has been removed.
 - Each change to a loan adds exactly one line to its student's history. Each new line has the number that changed, and says truly whether it was lent, reassigned, passed on or ended. No line is edited, and one goes only with its student.
 - Every loan and report is a listed student's, and every student is in a class. So no student or class is removed with a loan outstanding.
+- No student is given a classmate's name, and no class is given another's. That spacing doesn't count when they're compared is only tested.
 - Nobody can change an account's email address. Only a teacher can change someone else's account in any other way.
 
 **Only tested:**
@@ -73,11 +86,12 @@ The tests of what's printed, of the missing list's table and of the bar's links 
 - That a loan can be ended as lost or as a wrong number at all, and that one which another student has reported can't be marked as lost.
 - What the missing list, Look up and the board say of a missing calculator, and that Found is refused just when its entry has changed.
 - Which earlier losses the missing list starts with. That's tried on drawn histories, and on a folder that the earlier program saved.
-- That a pasted list loses no student and keeps a name's quotation marks, and that removing a student or a class erases only what the teacher saw.
+- That twins which an earlier version saved can still be used and renamed. That's tried on a folder that it saved.
+- That a pasted list loses no student, keeps a name's quotation marks and is read the same way with any line breaks, and that removing a student or a class erases only what the teacher saw.
 - Class lists, accounts and roles, which reports are cleared by a new check or by a change to a loan other than a return, and that nothing else on the server tells a student about another's loan or report.
 - A whole check day, with restarts, against the plain model in src/model.tests.
 - Races. Any three of eight calls that compete for a circle are made in every order, 512 in all, and compared with that model. Four at once are tried in about 500 runs, and have to end as they would in some order. Seven calls that compete for a chain are tried in the same two ways, in 343 orders, and so are six that compete with Accept all for two circles, in 216. Two smaller races get about 200 runs each.
-- Everything on the page and on paper, and what happens with old screens, lost replies and crashes.
+- Everything else on the page and on paper, such as what a search finds, and what happens with old screens, lost replies and crashes.
 - A circle and a chain of 2,000 students, 1,000 swaps accepted at once, a return of 2,000 calculators in doubt, and a missing list of 2,000, on the built server.
 
 ## Reading the code

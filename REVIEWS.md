@@ -1,4 +1,5 @@
 # Reviews
+The five bugs that these reviews found have been fixed, and the owner has decided that all of their questions stand as built.
 
 ## 2027-01-08, at commit 1495840
 Three small bugs were found. None is in Accept all, in finding or settling mix-ups, or in who may see what.
