@@ -15,13 +15,15 @@ Teachers can also look up a stray calculator, lend and take back calculators, an
 ## Good to know
 - **The latest answer counts,** and that's the last to reach the server. So one that's held up on the network can replace one that was given after it.
 - **A search** of a loan table matches each word in any column, so `period 2` also finds a student of period 1 who has #12. The Class filter is exact. A calculator's number can be typed as `11` or `#11`.
-- **A search clears the ticks,** so mark the ticked rows as returned before you search again.
+- **A search clears the ticks,** so mark the ticked rows as returned before you search again. A row that stops fitting the filters no longer counts as ticked either.
 - **A loan table prints only the page that's on screen.** For all of the loan list, download it.
 - **Two classmates, or two classes, can't be given the same name,** even in another case or with other spaces between its words. Other look-alikes aren't caught, such as a letter from another alphabet or an invisible character.
 - **A change of role takes effect at one click,** with no question, even if it makes a student a department head.
+- **A calculator's number** is a whole number from 1 to 999,999.
+- **Up to 600 people an hour can create an account** from one network address, which a whole school may share.
 
 ## Pasting a class list
-Each line has a name, and may have an email address and a calculator's number. Its cells are separated by commas, or by tabs if the list has any. Any kind of line break ends a line, including a word processor's soft ones: U+2028, U+2029, U+0085, a vertical tab and a form feed. Look at the preview before you add it, since there are three limits:
+Each line has a name, and may have an email address and a calculator's number. Its cells are separated by commas, or by tabs if the list has any. Any kind of line break ends a line, including a word processor's soft ones: U+2028, U+2029, U+0085, a vertical tab and a form feed. A list of up to 200 students is added whole, or not at all. Its names can't have digits, so that a missing comma is noticed. Look at the preview before you add it, since there are three limits:
 
 - **Every number is read as a calculator's.** So take out a column of row numbers or student IDs first.
 - **Quotation marks** are ordinary characters in a cell that doesn't begin with one, spaces aside, so `Robert "Bobby" Lee` is added as it's typed. A cell that does begin with one has to be as a spreadsheet writes it, as in `"Lee, Robert ""Bobby"""`: with no space around it, on one line, and with the marks inside it doubled. Otherwise the list is refused, as it is for `"Bobby" Lee` or a ditto mark.
