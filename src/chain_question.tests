@@ -5,7 +5,7 @@ import server/scenarios { TestClient, wait }
 import ./account { joined }
 import ./main { play }
 import ./missing
-import ./school { chain_of, loan_list, missing_list, named, record, smaller_school }
+import ./school { chain_of, checked_school, loan_list, missing_list, named, record, smaller_school }
 import ./settling
 import ./students
 
@@ -54,6 +54,19 @@ test "the question spells out a chain, and accepting it clears it from the board
       == ["Kept #12 in place of #11", "Kept #13 in place of #12", "#13 was passed on"]
     expect missing_list(teacher) == "11 Ann (Period 1)"
     expect cys.is_visible("#13 was passed on") and cys.is_visible("You have no calculator on loan.")
+  })
+}
+
+test "the question's count of those who are waiting follows the check, and the rest stays" {
+  play(() => {
+    teacher = checked_school("{anns_chain}, Di 15, Ed 14")
+    tab = teacher.open_tab(chains)
+    question = ask(tab, "Ann")
+    expect question[4..] == ["The check is still waiting for 1 student."]
+    record(teacher, "Flo 16")
+    wait(5s)
+    expect tab.texts(css("dialog :is(li, p)"))
+      == question[..4].list() + ["The check isn't waiting for anyone."]
   })
 }
 

@@ -28,6 +28,18 @@ test "a number gives its borrower, who has reported it, and who had it before"
   })
 }
 
+test "a number may have a #, zeros and spaces, but has to be in range" with scenarios, test_tabs {
+  play(() => {
+    tab = checked_school("").open_tab("/whose")
+    for (typed, is_number) in [("#0", false), (" #011 ", true), ("1000000", false)] {
+      tab.type("Calculator number", typed)
+      wait(1s)
+      expect tab.is_visible("A calculator's number is from 1 to 999999.") == not is_number
+      expect tab.texts(css(".owner strong")) == if is_number { ["Ann"] } else { [] }
+    }
+  })
+}
+
 test "a missing calculator is said to be missing, and since when" with scenarios, test_tabs {
   play(() => {
     teacher = checked_school("")

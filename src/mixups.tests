@@ -2,8 +2,9 @@
 import test_tabs { BrowserTab, css }
 import server/scenarios { becomes_true, wait }
 import ./account { joined }
+import ./loans
 import ./main { play }
-import ./school { checked_school, first_loans, loan_list, named, record }
+import ./school { checked_school, end_loan, first_loans, loan_list, named, record }
 
 with scenarios
 
@@ -32,6 +33,21 @@ test "a teacher accepts a circle, and its students see their new loans" with tes
     expect anns.is_visible("#14 is yours")
       and anns.has_text(css("main"), "Recorded by Department head")
     expect anns.texts(css(".history span")) == ["Kept #14 in place of #11", "Borrowed #11"]
+  })
+}
+
+test "a circle of six is drawn, and one of seven is only listed" with test_tabs {
+  (last_answers, size, drawings) = each(("Flo 11", 6, 1), ("Flo 17, Gus 11", 7, 0))
+  play(() => {
+    teacher = checked_school("Ann 12, Bo 13, Cy 14, Di 15, Ed 16")
+    if size == 7 {
+      teacher.send(Server.loans.lend(named(teacher, "Gus").id, 17))
+    }
+
+    record(teacher, last_answers)
+    tab = teacher.open_tab("/check")
+    expect tab.texts(css(".circle h3")) == ["A circle of {size}"]
+    expect handovers(tab).size == size and tab.count(css(".ring")) == drawings
   })
 }
 
@@ -108,6 +124,20 @@ test "each kind of chain says what's missing and whom to ask" with test_tabs {
     tab = checked_school(answers).open_tab("/check?show=chains")
     expect tab.texts(css(".chain h3, .ask strong")) == [Text(title), Text(asked)]
     expect tab.has_text(css(".ask"), advice)
+  })
+}
+
+test "a chain that can't be accepted still says that its last student has a missing calculator"
+    with test_tabs {
+  play(() => {
+    teacher = checked_school("")
+    end_loan(teacher, "Cy", :lost)
+    record(teacher, "Ann 12, Bo 13, Di 11, Ed 11")
+    tab = teacher.open_tab("/check?show=chains")
+    expect tab.texts(css(".chain h3, .ask strong"))
+      == ["There's a conflict over Ann's #11", "Ask Bo"]
+    expect tab.has_text(css(".ask"), "They have the missing #13.")
+    expect tab.texts(css(".chain button")) == ["Record"]
   })
 }
 

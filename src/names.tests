@@ -54,6 +54,25 @@ test "a classmate's twin can't be added, made by renaming or moved in" {
   })
 }
 
+test "a student who is moved and renamed at once is compared with her new classmates" {
+  play(() => {
+    teacher = checked_school("")
+    (bo, class_id) = (named(teacher, "Bo"), named(teacher, "Di").class_id)
+    before = students.Details { name: bo.name, email: bo.email, class_id: bo.class_id }
+    as_di = Edit.of(before, students.Details { ..before, name: "di", class_id })
+    expect teacher.send(Server.students.update(bo.id, as_di)) fails e
+      and e.message == "di is already in Period 2. If there are two, add an initial."
+
+    as_ann = Edit.of(before, students.Details { ..before, name: "Ann", class_id })
+    _ = teacher.send(Server.students.update(bo.id, as_ann))
+    moved = teacher.send(Server.students.one(bo.id)).student
+    expect moved.name == "Ann" and moved.class == "Period 2" and moved.issued == 12
+
+    rename(teacher, "Cy", "CY")
+    expect named(teacher, "CY").issued == 13
+  })
+}
+
 test "a class's twin can't be added, or made by renaming" {
   play(() => {
     teacher = checked_school("")

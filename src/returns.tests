@@ -32,6 +32,50 @@ fn reported(teacher: TestClient) -> Text {
   teacher.send(Server.loans.list()).filter_map(it => some("{it.name} {try it.found}")).join(", ")
 }
 
+test "a return is announced in a table, but not on the student's own page" with test_tabs {
+  play(() => {
+    teacher = checked_school("")
+    tab = ask_on_page_of(teacher, "Ann")
+    expect tab.is_visible("Do you have #11 back?")
+    tab.click("End the loan")
+    expect tab.texts(css(".history span")) == ["Returned #11", "Borrowed #11"]
+    expect not tab.has_text(css("body"), "calculator returned")
+
+    tab.click("Loan list")
+    tab.click("Select Bo")
+    tab.click("Mark as returned")
+    tab.click("Yes, returned")
+    expect tab.is_visible("1 calculator returned.")
+  })
+}
+
+test "a calculator that's lent in place of the one in the question isn't returned" with test_tabs {
+  play(() => {
+    teacher = checked_school("")
+    tab = ask_on_page_of(teacher, "Ann")
+    end_loan(teacher, "Ann", :mistake)
+    teacher.send(Server.loans.lend(named(teacher, "Ann").id, 21))
+    scenarios.wait(each(0s, 5s))
+    tab.click("End the loan")
+    expect tab.has_text(css("body"), "A loan has changed") and named(teacher, "Ann").issued == 21
+  })
+}
+
+test "a return is announced though the teacher has left the table meanwhile" with test_tabs {
+  is_doubt = each(false, true)
+  play(() => {
+    teacher = checked_school(if is_doubt { "Di 11" } else { "" })
+    tab = ask_about_period_1(teacher)
+    tab.set_network(:late_request(5s), only: "/_calls/loans/end")
+    tab.click(if is_doubt { "I have #11 in my hand too" } else { "Yes, returned" })
+    tab.click("Look up")
+    expect tab.address() == "/whose" and not tab.is_visible("3 calculators returned.")
+    expect scenarios.becomes_true(10s, () => tab.is_visible("3 calculators returned."))
+    scenarios.wait(10s)
+    expect loan_list(teacher) == "Di 14, Ed 15, Flo 16"
+  })
+}
+
 test "the question names a calculator that another student has reported" with test_tabs {
   play(() => {
     tab = ask_about_period_1(checked_school("Ann 14, Di 11, Bo 12"))

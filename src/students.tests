@@ -34,6 +34,35 @@ test "a list with one bad line adds nobody, and says why" {
   })
 }
 
+test "a list's first fault is the one that's told: line by line, its address, name and number" {
+  play(() => {
+    teacher = checked_school("")
+    class_id = named(teacher, "Ann").class_id
+    refusals: [(Str, Str)] = [
+      ("Ann, bo@example.com, 14", "bo@example.com already belongs to Bo (Period 1)."),
+      ("Ann, 14", "Ann is already in Period 1. If there are two, add an initial."),
+      ("Ivy, 14\nAnn", "#14 is already on loan to Di (Period 2)."),
+    ]
+    for (list, message) in refusals {
+      expect teacher.send(Server.students.add(class_id, list)) fails e and e.message == message
+    }
+  })
+}
+
+test "a pasted number may have a # and zeros before it, and is refused if it's out of range" {
+  play(() => {
+    teacher = checked_school("")
+    class_id = named(teacher, "Ann").class_id
+    for line in ["Ivy, #0", "Ivy, #1000000"] {
+      expect teacher.send(Server.students.add(class_id, line)) fails e
+        and e.message == "The line “{line}” needs a number from 1 to 999999."
+    }
+
+    _ = teacher.send(Server.students.add(class_id, "Ivy, #021"))
+    expect named(teacher, "Ivy").issued == 21
+  })
+}
+
 test "a student who moves to another class keeps her loan" {
   play(() => {
     teacher = small_school()
