@@ -1,16 +1,14 @@
 // A table of students and their calculators, for one class or for the whole department.
-import calls { Seen }
 import fields
 import icons { Icon }
 import extra/data_table { Column, DataTable, FilterOption, Query, column }
-import widgets/dialog
 import widgets/toasts
 import ../../share/limits
 import ../../src/borrowers { Borrower, Status }
-import ../../src/loans { Return, ShownLoan, Tick }
-import ./doubt_dialog { DoubtDialog, is_in_doubt }
+import ../../src/loans { Tick }
 import ./parts { Tag }
 import ./printed_filters { PrintedFilters }
+import ./returning { DoubtQuestion, return_flow }
 import ./status { StatusLabel }
 
 // The search reads fields and not cells, so `tags` has her numbers as they're drawn, as in "#11".
@@ -51,8 +49,13 @@ pub view LoanTable(students: List<Borrower>, is_one_class: Bool, empty: Str) {
     selectable: true,
     on.query: @query = value,
   )
-  var doubtful: List<Return>? = none
+  live flow = return_flow(
+    on.answer: @table.clear_selection(),
+    on.returned: toasts.show("{counted(value)} returned.", kind: :success),
+  )
 
+  // A tick may be long out of date, or be on a row with no loan. So the server checks the ticks
+  // before any question is asked.
   fn mark_returned() {
     ticks = @table.rows_when_selected()
       .map(row => Tick { student_id: row.student.id, number: row.student.issued })
@@ -62,25 +65,11 @@ pub view LoanTable(students: List<Borrower>, is_one_class: Bool, empty: Str) {
       fail refusal
     }
 
-    shown = returns.map(it => it.loan)
-    if shown.is_empty() {
+    if returns.is_empty() {
       return toasts.show("None of those students has a calculator on loan.")
     }
 
-    if returns.any(is_in_doubt) {
-      @doubtful = returns
-    } else if await dialog.confirm("Mark {counted(shown)} as returned?", accept: "Yes, returned") {
-      await take_back(shown)
-    }
-  }
-
-  fn take_back(chosen: List<ShownLoan>) {
-    @doubtful = none
-    @table.clear_selection()
-
-    // allow(unchecked-edit): these are the loans that were ticked, and the doubts that were shown.
-    await Server.loans.end(Seen.of(chosen), :returned)
-    toasts.show("{counted(chosen)} returned.", kind: :success)
+    await @flow.ask(returns, "Mark {counted(returns.size)} as returned?", "Yes, returned")
   }
 
   <PrintedFilters table={@table}/>
@@ -111,12 +100,10 @@ pub view LoanTable(students: List<Borrower>, is_one_class: Bool, empty: Str) {
       }
     }
   </DataTable>
-  if @doubtful is some(returns) {
-    <DoubtDialog returns={returns} on.choose={await take_back(value)} on.close={@doubtful = none}/>
-  }
+  <DoubtQuestion flow={@flow}/>
 }
 
-fn counted(chosen: [ShownLoan]) -> Text { chosen.size.with_noun("calculator", "calculators") }
+fn counted(calculators: Int) -> Text { calculators.with_noun("calculator", "calculators") }
 
 // With this a teacher can go down the list as she hands out calculators.
 view LendField(student: Borrower) {

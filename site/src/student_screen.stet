@@ -1,16 +1,16 @@
 // One student, as a teacher sees her.
-import calls { Seen }
+import calls
 import router
 import widgets/dialog
 import ../../src/borrowers { Borrower }
-import ../../src/loans { Ending, Return, ShownLoan }
+import ../../src/loans { Ending, ShownLoan }
 import ../../src/rows { CheckDay }
 import ../../src/students { Snapshot }
 import ./answer_dialog { AnswerDialog, RecordButton }
-import ./doubt_dialog { DoubtDialog, is_in_doubt }
 import ./history_list { HistoryRow }
 import ./layout { Field, Shell }
 import ./parts { Tag, whereabouts }
+import ./returning { DoubtQuestion, return_flow }
 import ./status { StatusLabel }
 import ./student_editor { StudentEditor }
 
@@ -86,23 +86,14 @@ view LoanCard(student: Borrower) {
 
 view EndButtons(loan: ShownLoan) {
   live decision = calls.deciding_on([loan].list())
-  var doubtful: List<Return>? = none
+  live flow = return_flow()  // There's no message afterward, since her history shows the return.
 
+  // There are no ticks to check, so this asks only for the doubts. If the loan has changed, the
+  // return itself is refused.
   fn mark_returned() {
     shown = [loan].list()
     returns = await Server.loans.with_doubts(shown)
-    if returns.any(is_in_doubt) {
-      @doubtful = returns
-    } else if await dialog.confirm("Do you have #{shown[0].number} back?", accept: "End the loan") {
-      await take_back(shown)
-    }
-  }
-
-  fn take_back(chosen: List<ShownLoan>) {
-    @doubtful = none
-
-    // allow(unchecked-edit): this is the loan that the question named, with its doubts.
-    await Server.loans.end(Seen.of(chosen), :returned)
+    await @flow.ask(returns, "Do you have #{shown[0].number} back?", "End the loan")
   }
 
   fn end(ending: Ending, question: Str) {
@@ -120,9 +111,7 @@ view EndButtons(loan: ShownLoan) {
       "Wrong number"
     </button>
   </div>
-  if @doubtful is some(returns) {
-    <DoubtDialog returns={returns} on.choose={await take_back(value)} on.close={@doubtful = none}/>
-  }
+  <DoubtQuestion flow={@flow}/>
 }
 
 view ReportCard(student: Borrower, day: CheckDay) {

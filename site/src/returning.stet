@@ -1,13 +1,50 @@
-// The question before a return, when some of its calculators are in doubt.
+// Returning calculators, from a loan table or a student's page: the question, and then the call.
+import calls { Seen }
 import widgets/dialog { AlertDialog }
 import ../../src/borrowers { Borrower }
 import ../../src/loans { Return, ShownLoan }
 import ./parts { Tag }
 
-pub fn is_in_doubt(asked: Return) -> Bool { not asked.doubters.is_empty() }
+// A view that has one of these also draws a DoubtQuestion for it. `on.answer` is sent as soon as
+// the teacher has agreed, and `on.returned` once the loans have ended, with how many they were.
+pub helper return_flow(on.answer, on.returned: Int) {
+  // This mustn't follow later reports, since the server takes the teacher to have read it.
+  pub var doubtful: List<Return>? = none
 
-// `returns` mustn't follow later reports, since the server takes the teacher to have read them.
-pub view DoubtDialog(returns: List<Return>, on.choose: List<ShownLoan>, on.close) {
+  // `question` and `accept` are the wording for when no calculator is in doubt.
+  pub fn ask(returns: List<Return>, question: Str, accept: Str) {
+    if returns.any(is_in_doubt) {
+      @doubtful = returns
+    } else if await dialog.confirm(question, accept: accept) {
+      await take_back(returns.map(it => it.loan))
+    }
+  }
+
+  pub fn cancel() { @doubtful = none }
+
+  pub fn take_back(chosen: List<ShownLoan>) {
+    @doubtful = none
+    on.answer()
+
+    // allow(unchecked-edit): these are the loans that the question named, with their doubts.
+    await Server.loans.end(Seen.of(chosen), :returned)
+    await on.returned(chosen.size)
+  }
+}
+
+fn is_in_doubt(asked: Return) -> Bool { not asked.doubters.is_empty() }
+
+pub view DoubtQuestion(flow: return_flow) {
+  if flow.doubtful is some(returns) {
+    <DoubtDialog
+      returns={returns}
+      on.choose={await flow.take_back(value)}
+      on.close={flow.cancel()}
+    />
+  }
+}
+
+view DoubtDialog(returns: List<Return>, on.choose: List<ShownLoan>, on.close) {
   live doubted = returns.filter(is_in_doubt)
   live others = returns.filter(it => not is_in_doubt(it)).map(it => it.loan)
 
