@@ -1,39 +1,24 @@
 // A table of students and their calculators, for one class or for the whole department.
-import fields
 import icons { Icon }
 import extra/data_table { Column, DataTable, FilterOption, Query, column }
 import widgets/toasts
-import ../../share/limits
 import ../../src/borrowers { Borrower, Status }
 import ../../src/loans { Tick }
 import ./parts { Tag }
 import ./printed_filters { PrintedFilters }
 import ./returning { DoubtQuestion, return_flow }
 import ./status { StatusLabel }
-
-// The search reads fields and not cells, so `tags` has her numbers as they're drawn, as in "#11".
-data LoanRow { student: Borrower, tags: Text }
-
-LoanRow is fields.Fields
-
-fn LoanRow.new(student: Borrower) -> LoanRow {
-  numbers = [student.issued, student.found].filter_map(number => some("#{try number}"))
-  LoanRow { student, tags: numbers.join(" ") }
-}
+import ./tag_search { tag_search }
 
 pub view LoanTable(students: List<Borrower>, is_one_class: Bool, empty: Str) {
   var query = Query {}
-  live rows = students.map(student => LoanRow(student))
-
-  // A # with no number after it is part of a name, and would otherwise find every loan.
-  live seeks_number = @query.search_words()
-    .any(word => word.starts_with("#") and limits.read_number(word) is not none)
+  live search = tag_search(students, @query)
   live columns: List<Column> = [
     column("student.name", "Student"),
     column("student.class", "Class", filter: not is_one_class, hidden: is_one_class),
     column("student.teacher", "Teacher", hidden: is_one_class, cell_class: "wide-only"),
     column("student.email", "Email", hidden: not is_one_class, cell_class: "wide-only"),
-    column("student.issued", "On loan", also_shows: if @seeks_number { ["tags"] } else { [] }),
+    column("student.issued", "On loan", also_shows: @search.also_shows),
     column("student.found", "In their bag"),
     column("student.status", "Latest check", options: Status.all.map(it => FilterOption {
       value: it.name,
@@ -41,7 +26,7 @@ pub view LoanTable(students: List<Borrower>, is_one_class: Bool, empty: Str) {
     })),
   ]
   live table = data_table.table(
-    @rows,
+    @search.rows,
     row => row.student.id,
     @columns,
     @query,
