@@ -3,16 +3,15 @@ import widgets/tabs
 import ../../src/board { Board }
 import ../../src/borrowers { Borrower }
 import ../../src/missing { MissingCalculator }
-import ./accept_all_dialog { AcceptAllDialog, AcceptAllQuestion }
 import ./answer_dialog { AnswerDialog }
 import ./chain_card { ChainCard }
-import ./chain_dialog { ChainDialog, ChainQuestion }
 import ./check_header { CheckHeader, FirstSteps }
 import ./circle_card { CircleCard }
 import ./conflict_card { ConflictCard }
 import ./layout { Shell }
 import ./parts { by_class, with_classes }
 import ./progress { Progress }
+import ./settle { AcceptAllQuestion, Question, QuestionDialog }
 import ./waiting_list { WaitingList }
 
 table Topic | title: Str {
@@ -94,24 +93,16 @@ view Findings(latest: Board, edit chosen_class: Text, edit topic: Topic) {
 
   live turned_up = latest.turned_up.filter(entry => concerns(entry, @class_id))
 
-  // The question outlasts its card, so that only the server decides whether a change stops it.
-  var asked: ChainQuestion? = none
-
-  fn accept(question: ChainQuestion) {
-    @asked = none
-    await chain_dialog.accept(question)
-  }
-
-  // This one outlasts its button, which goes if a report leaves fewer than two circles.
-  var asked_all: AcceptAllQuestion? = none
+  live waiting_in_all = latest.students.count(student => student.status is :waiting)
+  var question: Question? = none
 
   fn ask_about_all() {
-    @asked_all = AcceptAllQuestion {
+    @question = :all_circles(AcceptAllQuestion {
       circles: @circles.map(circle => circle.links),
       outsider_count: @circles.sum(
         circle => circle.students.count(it => not is_shown(it, @class_id))
       ),
-    }
+    })
   }
 
   fn count(of: Topic) -> Int {
@@ -163,7 +154,7 @@ view Findings(latest: Board, edit chosen_class: Text, edit topic: Topic) {
             <ChainCard
               chain={chain}
               is_last_missing={is_missing(chain.students.last()?.found)}
-              on.accept={@asked = value}
+              on.accept={@question = :chain(value)}
             />
           }
         </div>
@@ -181,22 +172,5 @@ view Findings(latest: Board, edit chosen_class: Text, edit topic: Topic) {
       :waiting => <WaitingList students={@waiting}/>
     }
   </tabs.Panel>
-  if @asked_all is some(question) {
-    <AcceptAllDialog
-      question={question}
-      on.accept={
-        @asked_all = none
-        accept_all_dialog.accept(question)
-      }
-      on.close={@asked_all = none}
-    />
-  }
-  if @asked is some(question) {
-    <ChainDialog
-      question={question}
-      waiting_count={latest.students.count(student => student.status is :waiting)}
-      on.accept={await accept(question)}
-      on.close={@asked = none}
-    />
-  }
+  <QuestionDialog question={edit @question} waiting_count={@waiting_in_all}/>
 }

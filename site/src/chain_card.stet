@@ -3,10 +3,9 @@ import icons { Icon }
 import ../../src/borrowers { Borrower }
 import ../../src/mixups { Chain }
 import ./answer_dialog { RecordButton }
-import ./chain_dialog { ChainQuestion }
 import ./handovers { Handovers }
 import ./parts { Tag, whereabouts }
-import ./settle
+import ./settle { ChainQuestion }
 
 data Lead { student: Borrower, advice: Text }
 

@@ -22,7 +22,7 @@ pub view CircleCard(circle: Circle) {
         <button
           class="primary"
           aria-label="Accept as the new assignment: {@first.name}"
-          on.click={settle.accept(circle)}
+          on.click={settle.accept_circle(circle)}
         >
           "Accept as the new assignment"
         </button>
