@@ -3,15 +3,17 @@ import widgets/tabs
 import ../../src/board { Board }
 import ../../src/borrowers { Borrower }
 import ../../src/missing { MissingCalculator }
+import ../../src/mixups { Chain, Conflict }
 import ./answer_dialog { AnswerDialog }
 import ./chain_card { ChainCard }
 import ./check_header { CheckHeader, FirstSteps }
 import ./circle_card { CircleCard }
 import ./conflict_card { ConflictCard }
+import ./findings { Findings, all_classes }
 import ./layout { Shell }
 import ./parts { by_class, with_classes }
 import ./progress { Progress }
-import ./settle { AcceptAllQuestion, Question, QuestionDialog }
+import ./settle { AcceptAllQuestion, ChainQuestion, Question, QuestionDialog }
 import ./waiting_list { WaitingList }
 
 table Topic | title: Str {
@@ -21,18 +23,65 @@ table Topic | title: Str {
   waiting   | "Waiting"
 }
 
-const all_classes = "All classes"
-
 view BoardScreen(edit show: Topic = :circles, edit class: Text = "") at "/check" in Shell {
   live latest = await Server.board.show()
 
   <title>"Check day"</title>
   if @latest.check_day is some(day) {
     <CheckHeader day={day}/>
-    <Findings latest={@latest} chosen_class={edit @class} topic={edit @show}/>
+    <BoardBody latest={@latest} chosen_class={edit @class} topic={edit @show}/>
     <AnswerDialog check_id={day.id} students={@latest.students}/>
   } else {
     <FirstSteps student_count={@latest.students.size}/>
+  }
+}
+
+view BoardBody(latest: Board, edit chosen_class: Text, edit topic: Topic) {
+  live shown = Findings(latest, @chosen_class)
+  live waiting_in_all = latest.students.count(student => student.status is :waiting)
+  var question: Question? = none
+
+  <h2 class="print-only">"{@shown.class_name} · {@topic.title}"</h2>
+  <Progress students={@shown.students}>
+    <ClassFilter
+      students={latest.students}
+      class_id={@shown.class_id}
+      on.choose={@chosen_class = value}
+    />
+  </Progress>
+  if not @shown.turned_up.is_empty() { <TurnedUp entries={@shown.turned_up}/> }
+  <tabs.Tabs
+    id="findings"
+    aria-label="Findings"
+    items={Topic.all}
+    selected={@topic}
+    on.select={@topic = value}
+  >
+    view label(tab) {
+      "{tab.title} " <span class="badge">"{count(@shown, tab)}"</span>
+    }
+  </tabs.Tabs>
+  <tabs.Panel id="findings" class="stack">
+    match @topic {
+      :circles => <CircleList shown={@shown} on.accept_all={@question = :all_circles(value)}/>
+      :chains => <ChainList
+        chains={@shown.chains}
+        turned_up={latest.turned_up}
+        on.accept={@question = :chain(value)}
+      />
+      :conflicts => <ConflictList conflicts={@shown.conflicts}/>
+      :waiting => <WaitingList students={@shown.waiting}/>
+    }
+  </tabs.Panel>
+  <QuestionDialog question={edit @question} waiting_count={@waiting_in_all}/>
+}
+
+fn count(shown: Findings, topic: Topic) -> Int {
+  match topic {
+    :circles => shown.circles.size
+    :chains => shown.chains.size
+    :conflicts => shown.conflicts.size
+    :waiting => shown.waiting.size
   }
 }
 
@@ -43,21 +92,6 @@ view ClassFilter(students: [Borrower], class_id: Text, on.choose: Text) {
       <option value={classmates[0].class_id}>{classmates[0].class}</option>
     }
   </select>
-}
-
-fn is_shown(student: Borrower, class_id: Str) -> Bool {
-  class_id == "" or student.class_id == class_id
-}
-
-// A mix-up is shown whole if any of its students is in the class.
-fn involves(students: [Borrower], class_id: Str) -> Bool {
-  students.any(student => is_shown(student, class_id))
-}
-
-fn concerns(entry: MissingCalculator, class_id: Str) -> Bool {
-  class_id == ""
-    or entry.last_borrower?.class_id == class_id
-    or entry.holders.any(student => student.class_id == class_id)
 }
 
 view TurnedUp(entries: [MissingCalculator]) {
@@ -78,99 +112,46 @@ view TurnedUp(entries: [MissingCalculator]) {
   </div>
 }
 
-view Findings(latest: Board, edit chosen_class: Text, edit topic: Topic) {
-  // A class that has been emptied or deleted would hide every mix-up, so all are shown instead.
-  live class_id = latest.students.first_where(it => it.class_id == @chosen_class)?.class_id else ""
-  live students = latest.students.filter(student => is_shown(student, @class_id))
-  live class_name =
-    latest.students.first_where(it => it.class_id == @class_id)?.class else all_classes
-  live waiting = @students.filter(student => student.status is :waiting)
-  live circles = latest.mixups.circles.filter(it => involves(it.students, @class_id))
-  live chains = latest.mixups.chains.filter(it => involves(it.students, @class_id))
-  live conflicts = latest.mixups.conflicts.filter(
-    it => involves(it.students, @class_id) or it.owner?.class_id == @class_id
-  )
-
-  live turned_up = latest.turned_up.filter(entry => concerns(entry, @class_id))
-
-  live waiting_in_all = latest.students.count(student => student.status is :waiting)
-  var question: Question? = none
-
+view CircleList(shown: Findings, on.accept_all: AcceptAllQuestion) {
   fn ask_about_all() {
-    @question = :all_circles(AcceptAllQuestion {
-      circles: @circles.map(circle => circle.links),
-      outsider_count: @circles.sum(
-        circle => circle.students.count(it => not is_shown(it, @class_id))
-      ),
-    })
+    circles = shown.circles.map(circle => circle.links)
+    on.accept_all(AcceptAllQuestion { circles, outsider_count: shown.outsider_count() })
   }
 
-  fn count(of: Topic) -> Int {
-    match of {
-      :circles => @circles.size
-      :chains => @chains.size
-      :conflicts => @conflicts.size
-      :waiting => @waiting.size
-    }
+  if shown.circles.is_empty() {
+    <p class="empty">
+      "No circles. One shows up when a group of students all have each other's calculators."
+    </p>
   }
+  if shown.circles.size >= 2 {
+    <button class="accept-all" on.click={ask_about_all()}>"Accept all"</button>
+  }
+  for circle in shown.circles { <CircleCard circle={circle}/> }
+}
 
-  fn is_missing(reported: Int?) -> Bool { latest.turned_up.any(it => it.number == reported) }
-
-  <h2 class="print-only">"{@class_name} · {@topic.title}"</h2>
-  <Progress students={@students}>
-    <ClassFilter students={latest.students} class_id={@class_id} on.choose={@chosen_class = value}/>
-  </Progress>
-  if not @turned_up.is_empty() { <TurnedUp entries={@turned_up}/> }
-  <tabs.Tabs
-    id="findings"
-    aria-label="Findings"
-    items={Topic.all}
-    selected={@topic}
-    on.select={@topic = value}
-  >
-    view label(tab) { "{tab.title} " <span class="badge">"{count(tab)}"</span> }
-  </tabs.Tabs>
-  <tabs.Panel id="findings" class="stack">
-    match @topic {
-      :circles => {
-        if @circles.is_empty() {
-          <p class="empty">
-            "No circles. One shows up when a group of students all have each other's calculators."
-          </p>
-        }
-        if @circles.size >= 2 {
-          <button class="accept-all" on.click={ask_about_all()}>"Accept all"</button>
-        }
-        for circle in @circles { <CircleCard circle={circle}/> }
-      }
-      :chains => {
-        if @chains.is_empty() {
-          <p class="empty">
-            "No chains. One shows up when the trail ends at a calculator that nobody has reported."
-          </p>
-        }
-        <div class="tiles large">
-          for chain in @chains {
-            <ChainCard
-              chain={chain}
-              is_last_missing={is_missing(chain.students.last()?.found)}
-              on.accept={@question = :chain(value)}
-            />
-          }
-        </div>
-      }
-      :conflicts => {
-        if @conflicts.is_empty() {
-          <p class="empty">
-            "No conflicts. One shows up when two students report the same number."
-          </p>
-        }
-        <div class="tiles large">
-          for conflict in @conflicts { <ConflictCard conflict={conflict}/> }
-        </div>
-      }
-      :waiting => <WaitingList students={@waiting}/>
+// `turned_up` is for every class, since a chain may end outside the one that's shown.
+view ChainList(chains: [Chain], turned_up: [MissingCalculator], on.accept: ChainQuestion) {
+  if chains.is_empty() {
+    <p class="empty">
+      "No chains. One shows up when the trail ends at a calculator that nobody has reported."
+    </p>
+  }
+  <div class="tiles large">
+    for chain in chains {
+      <ChainCard
+        chain={chain}
+        is_last_missing={turned_up.any(it => it.number == chain.students.last()?.found)}
+        on.accept={on.accept(value)}
+      />
     }
-  </tabs.Panel>
-  <QuestionDialog question={edit @question} waiting_count={@waiting_in_all}/>
+  </div>
+}
+
+view ConflictList(conflicts: [Conflict]) {
+  if conflicts.is_empty() {
+    <p class="empty">"No conflicts. One shows up when two students report the same number."</p>
+  }
+  <div class="tiles large">
+    for conflict in conflicts { <ConflictCard conflict={conflict}/> }
+  </div>
 }
