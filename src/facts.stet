@@ -214,3 +214,12 @@ pub spec fn is_consistent(db: State) -> Bool {
       }
     }
 }
+
+// No calculator has dropped out of sight, is lent twice, or has ended up both on loan and missing.
+pub spec fn is_accounted_for(before: State, after: State) -> Bool {
+  (every number: Number {
+    if is_in_sight(before, number) { is_in_sight(after, number) }
+  })
+    and is_consistent(after)
+    and if lends_none_missing(before) { lends_none_missing(after) }
+}

@@ -35,7 +35,7 @@ export mutation accept(staff: Staff, edit db: State, edit tx: Tx, seen: Seen<Lis
 
   // Her history says so, and which one she had before.
   claim if succeeds {
-    every link in seen.value { is_in_history(old db, db, link) }
+    every link in seen.value { has_reassigned_line(old db, db, link) }
   }
 
   // Nobody outside it gains or loses one.
@@ -65,7 +65,8 @@ export mutation accept(staff: Staff, edit db: State, edit tx: Tx, seen: Seen<Lis
   reassign_all(edit db, edit tx, seen.value)
 }
 
-spec fn is_in_history(before: State, after: State, link: Link) -> Bool {
+// Her history has gained a line that says that she kept one calculator in place of another.
+spec fn has_reassigned_line(before: State, after: State, link: Link) -> Bool {
   link.issued is some(issued)
     and facts.has_new_line(before, after, link.student_id, link.found, :reassigned(issued))
 }
@@ -76,7 +77,7 @@ fn reassign_all(edit db: State, edit tx: Tx, links: [Link]) {
   }
 
   claim every link in links { loan_of(db, link.student_id) == link.found }
-  claim every link in links { is_in_history(old db, db, link) }
+  claim every link in links { has_reassigned_line(old db, db, link) }
   claim every id: Text {
     is_among(links, id) or identical(db.loans.row(id), (old db).loans.row(id))
   }
@@ -86,7 +87,7 @@ fn reassign_all(edit db: State, edit tx: Tx, links: [Link]) {
   for done, link in links {
     invariant every i in 0..done { loan_of(db, links[i].student_id) == links[i].found }
     invariant facts.keeps_history(old db, db)
-    invariant every i in 0..done { is_in_history(old db, db, links[i]) }
+    invariant every i in 0..done { has_reassigned_line(old db, db, links[i]) }
 
     (some(issued), some(found)) = (link.issued, link.found) else panic("a circle has no gaps")
     ledger.reassign(edit db, edit tx, link.student_id, issued, found)
@@ -114,7 +115,7 @@ export mutation accept_all(
     every circle in seen {
       if facts.is_circle(old db, circle) {
         every link in circle {
-          loan_of(db, link.student_id) == link.found and is_in_history(old db, db, link)
+          loan_of(db, link.student_id) == link.found and has_reassigned_line(old db, db, link)
         }
       }
     }
@@ -126,7 +127,7 @@ export mutation accept_all(
   }
 
   // No calculator drops out of sight, is lent twice, or ends up both on loan and missing.
-  claim if is_valid { is_accounted_for(old db, db) }
+  claim if is_valid { facts.is_accounted_for(old db, db) }
 
   // The reports and the missing list stay as they are.
   claim identical(db, State { ..old db, loans: db.loans, history: db.history })
@@ -135,7 +136,10 @@ export mutation accept_all(
   links = circles.flat_map(circle => circle)
   proof join_circles(db, circles, links)
   reassign_all(edit db, edit tx, links)
-  prove if is_valid { is_accounted_for(old db, db) } by { circles_lose_nothing(old db, db, links) }
+  prove if is_valid { facts.is_accounted_for(old db, db) } by {
+    circles_lose_nothing(old db, db, links)
+  }
+
   Tally { circles: circles.size, calculators: links.size }
 }
 
@@ -173,7 +177,8 @@ export mutation accept_chain(staff: Staff, edit db: State, edit tx: Tx, seen: Se
   // Each of its students now has on loan what she reported, and her history says how.
   claim if succeeds and is_valid {
     every link in chain {
-      loan_of(db, link.student_id) == link.found and tells_of(old db, db, link, chain.size == 1)
+      loan_of(db, link.student_id) == link.found
+        and has_chain_line(old db, db, link, chain.size == 1)
     }
   }
 
@@ -185,14 +190,7 @@ export mutation accept_chain(staff: Staff, edit db: State, edit tx: Tx, seen: Se
   claim if succeeds and is_valid { lists_its_ends(old db, db, chain) }
 
   // No calculator drops out of sight, is lent twice, or ends up both on loan and missing.
-  claim if is_valid {
-    every number: Number {
-      if facts.is_in_sight(old db, number) { facts.is_in_sight(db, number) }
-    }
-  }
-
-  claim if is_valid { facts.is_consistent(db) }
-  claim if is_valid and facts.lends_none_missing(old db) { facts.lends_none_missing(db) }
+  claim if is_valid { facts.is_accounted_for(old db, db) }
 
   // The reports stay as they are, and nothing changes if it's refused.
   claim identical(db, State { ..old db, loans: db.loans, history: db.history, missing: db.missing })
@@ -208,7 +206,9 @@ export mutation accept_chain(staff: Staff, edit db: State, edit tx: Tx, seen: Se
   proof nobody_comes_twice(db, links)
   lend_all_as_reported(edit db, edit tx, links)
   update_missing_list(edit db, edit tx, links)
-  prove if is_valid { is_accounted_for(old db, db) } by { chain_loses_nothing(old db, db, links) }
+  prove if is_valid { facts.is_accounted_for(old db, db) } by {
+    chain_loses_nothing(old db, db, links)
+  }
 }
 
 fn update_missing_list(edit db: State, edit tx: Tx, links: [Link]) {
@@ -235,14 +235,16 @@ spec fn lists_its_ends(before: State, after: State, links: [Link]) -> Bool {
   }
 }
 
-spec fn tells_of(before: State, after: State, link: Link, is_alone: Bool) -> Bool {
+// Her history has gained the line for her part in a chain, where she may also be left with none, or
+// have had no loan.
+spec fn has_chain_line(before: State, after: State, link: Link, is_alone: Bool) -> Bool {
   if link.found is none {
     change: LoanChange = if is_alone { :ended(:lost) } else { :passed_on }
     facts.has_new_line(before, after, link.student_id, link.issued, change)
   } else if link.issued is none {
     facts.has_new_line(before, after, link.student_id, link.found, :lent)
   } else {
-    is_in_history(before, after, link)
+    has_reassigned_line(before, after, link)
   }
 }
 
@@ -252,11 +254,7 @@ fn lend_all_as_reported(edit db: State, edit tx: Tx, links: [Link]) {
     every link in links { loan_of(db, link.student_id) == link.found }
   }
 
-  claim every link in links { tells_of(old db, db, link, links.size == 1) }
-  claim every id: Text {
-    is_among(links, id) or loan_of(db, id) == loan_of(old db, id)
-  }
-
+  claim every link in links { has_chain_line(old db, db, link, links.size == 1) }
   claim every id: Text {
     is_among(links, id) or identical(db.loans.row(id), (old db).loans.row(id))
   }
@@ -266,7 +264,7 @@ fn lend_all_as_reported(edit db: State, edit tx: Tx, links: [Link]) {
   for done in 0..links.size {
     invariant facts.keeps_history(old db, db)
     invariant every i in links.size - done..links.size {
-      tells_of(old db, db, links[i], links.size == 1)
+      has_chain_line(old db, db, links[i], links.size == 1)
     }
 
     invariant if are_different(links) {

@@ -41,14 +41,6 @@ proof fn no_outsider_has_one(db: State, links: [Link]) {
   }
 }
 
-spec fn is_accounted_for(before: State, after: State) -> Bool {
-  (every number: Number {
-    if facts.is_in_sight(before, number) { facts.is_in_sight(after, number) }
-  })
-    and facts.is_consistent(after)
-    and if facts.lends_none_missing(before) { facts.lends_none_missing(after) }
-}
-
 // Each calculator in a chain goes to the student before its borrower, apart from the first one's.
 proof fn chain_loses_nothing(before: State, after: State, links: [Link]) {
   require facts.is_consistent(before), facts.can_be_accepted(before, links)
@@ -59,7 +51,7 @@ proof fn chain_loses_nothing(before: State, after: State, links: [Link]) {
   }
 
   require lists_its_ends(before, after, links)
-  claim is_accounted_for(before, after)
+  claim facts.is_accounted_for(before, after)
 
   prove every i in 1..links.size { loan_of(after, links[i - 1].student_id) == links[i].issued }
   prove every i in 0..links.size {
@@ -119,5 +111,5 @@ proof fn circles_lose_nothing(before: State, after: State, links: [Link]) {
     is_among(links, id) or identical(after.loans.row(id), before.loans.row(id))
   }
 
-  claim is_accounted_for(before, after)
+  claim facts.is_accounted_for(before, after)
 }
