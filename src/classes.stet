@@ -5,7 +5,7 @@ import server/backend { Staff, Tx }
 import ../share/limits { Name, Room }
 import ./access
 import ./borrowers { Borrower }
-import ./names
+import ./names { TakenNames }
 import ./rows { Class }
 import ./state { State }
 import ./students { Snapshot }
@@ -56,12 +56,20 @@ export query students_of(staff: Staff, db: State, id: Text) -> List<Borrower> {
 
 export mutation add(_: Staff, edit db: State, edit tx: Tx, details: Details) -> Text {
   id = tx.new_id()
+  check_name_is_free(details.name, class_names(db))
   save(edit db, id, details)
   id
 }
 
 export mutation update(staff: Staff, edit db: State, id: Text, change: Edit<Details>) -> Details {
-  details = change.over(Details(access.class(db, staff, id)))
+  was = Details(access.class(db, staff, id))
+  details = change.over(was)
+
+  // A name that stays as it is may be an old twin's (names.stet).
+  if details.name != was.name {
+    check_name_is_free(details.name, class_names(db, except: id))
+  }
+
   save(edit db, id, details)
   details
 }
@@ -76,18 +84,18 @@ export mutation delete(staff: Staff, edit db: State, seen: Seen<ClassFile>) {
   db.classes.remove(id)
 }
 
-// A teacher finds a student by the name of her class, so no two classes share one.
 fn save(edit db: State, id: Str, details: Details) {
-  Details { name, teacher, room } = details
+  db.classes.put(id, Class { name: details.name, teacher: details.teacher, room: details.room })
+}
 
-  // Older data may have twins, whose teachers and rooms can still be corrected.
-  if db.classes.get(id)?.name != name {
-    for row in db.classes.all() {
-      if row.key() != id and names.key(row.value().name) == names.key(name) {
-        fail calls.invalid("Another class has that name. Try adding the period.", field: "name")
-      }
-    }
+fn class_names(db: State, except: Text? = none) -> TakenNames {
+  others = db.classes.all().to_list().filter(((id, _)) => except != id)
+  TakenNames(others.map(((_, class)) => class.name))
+}
+
+// A teacher finds a student by the name of her class, so no two classes share one.
+fn check_name_is_free(name: Str, taken: TakenNames) {
+  if taken.has(name) {
+    fail calls.invalid("Another class has that name. Try adding the period.", field: "name")
   }
-
-  db.classes.put(id, Class { name, teacher, room })
 }

@@ -10,8 +10,8 @@ import ./borrowers { Borrower }
 import ./facts
 import ./ledger
 import ./missing
-import ./names
-import ./rows { CheckDay, Entry, Student }
+import ./names { TakenNames }
+import ./rows { CheckDay, Class, Entry, Student }
 import ./state { State }
 
 pub data Details { name: Name, email: Text?, class_id: Text }
@@ -54,10 +54,16 @@ export mutation add(staff: Staff, edit db: State, edit tx: Tx, class_id: Text, l
   viewer = access.teacher(staff)
   lines = roster.read(list) catch problem { fail calls.invalid(problem.message) }
   if lines.is_empty() { fail calls.invalid("Enter at least one student.") }
-  var taken = name_keys_in(db, viewer, class_id)
+  class = access.class(db, staff, class_id)
+
+  // Reading the class again for each line would be slow, so its names are read once and added to.
+  var taken = names_in(db, viewer, class_id)
   for line in lines {
     id = tx.new_id()
-    save(edit db, staff, id, Student { name: line.name, email: line.email, class_id }, edit taken)
+    check_address_is_free(db, viewer, id, line.email)
+    check_name_is_free(line.name, taken, class)
+    taken.add(line.name)
+    db.students.put(id, Private(id, Student { name: line.name, email: line.email, class_id }))
     if line.number is some(number) { ledger.lend(edit db, edit tx, viewer, id, number) }
   }
 
@@ -67,20 +73,18 @@ export mutation add(staff: Staff, edit db: State, edit tx: Tx, class_id: Text, l
 export mutation update(staff: Staff, edit db: State, id: Text, change: Edit<Details>) -> Details {
   viewer = access.teacher(staff)
   was = Details(viewer.student(db, id))
-  typed = change.over(was)
-  address = typed.email.map(text => read_email(text))
-  student = Student { name: typed.name, email: address, class_id: typed.class_id }
+  Details { name, email: typed_address, class_id } = change.over(was)
+  address = typed_address.map(text => read_email(text))
+  class = access.class(db, staff, class_id)
+  check_address_is_free(db, viewer, id, address)
 
-  // Older data may have twins, whose addresses can still be corrected.
-  is_as_listed = typed.name == was.name and typed.class_id == was.class_id
-  var taken = if is_as_listed {
-    Set<Text>()
-  } else {
-    name_keys_in(db, viewer, typed.class_id, except: id)
+  // A name that stays as it is may be an old twin's (names.stet).
+  if name != was.name or class_id != was.class_id {
+    check_name_is_free(name, names_in(db, viewer, class_id, except: id), class)
   }
 
-  save(edit db, staff, id, student, edit taken)
-  Details { ..typed, email: address }
+  db.students.put(id, Private(id, Student { name, email: address, class_id }))
+  Details { name, email: address, class_id }
 }
 
 export mutation remove(staff: Staff, edit db: State, seen: Seen<Snapshot>) {
@@ -130,27 +134,23 @@ fn read_email(text: Str) -> Text {
   "{address}"
 }
 
-fn name_keys_in(db: State, viewer: Viewer, class_id: Str, except: Text? = none) -> Set<Text> {
-  ids = db.students.all_with_key(it => it.class, class_id).keys().filter(id => except != id)
-  Set.of(ids.map(id => names.key(viewer.student(db, id).name)))
-}
-
-// `taken` has the keys of the names that she can't have, and gains hers.
-fn save(edit db: State, staff: Staff, id: Str, student: Student, edit taken: Set<Text>) {
-  (viewer, class) = (access.teacher(staff), access.class(db, staff, student.class_id))
-  if student.email is some(address)
+fn check_address_is_free(db: State, viewer: Viewer, id: Str, email: Text?) {
+  if email is some(address)
       and db.students.find(it => it.email, address) is some((other_id, _))
       and other_id != id {
     other = borrowers.one(db, viewer, other_id)
     fail calls.invalid("{address} already belongs to {other.name} ({other.class}).")
   }
+}
 
-  // This also catches a list that's pasted twice.
-  if not taken.add(names.key(student.name)) {
-    fail calls.invalid(
-      "{student.name} is already in {class.name}. If there are two, add an initial."
-    )
+fn names_in(db: State, viewer: Viewer, class_id: Str, except: Text? = none) -> TakenNames {
+  ids = db.students.all_with_key(it => it.class, class_id).keys().filter(id => except != id)
+  TakenNames(ids.map(id => viewer.student(db, id).name))
+}
+
+// This also catches a list that's pasted twice.
+fn check_name_is_free(name: Str, taken: TakenNames, class: Class) {
+  if taken.has(name) {
+    fail calls.invalid("{name} is already in {class.name}. If there are two, add an initial.")
   }
-
-  db.students.put(id, Private(id, student))
 }
