@@ -9,7 +9,7 @@ pub type Room = Text where it.char_count() <= 30, "Keep the room to 30 character
 pub type Number = Int where 1 <= it <= 999_999, "A calculator's number is from 1 to 999999."
 
 // Reads a number as someone might type it, such as "42" or "#042".
-pub fn read_number(typed: Str) -> Number? {
-  text = typed.trim()
-  Number.of(try (text.strip_prefix("#") else text).to_int())
-}
+pub fn read_number(typed: Str) -> Number? { Number.of(try read_any_number(typed.trim())) }
+
+// This takes one that's out of range too, so that a class list can tell "#0" from a name.
+pub fn read_any_number(text: Str) -> Int? { (text.strip_prefix("#") else text).to_int() }

@@ -97,7 +97,7 @@ fn read_line(cells: [Text]) -> Line {
     if cell.has('@') {
       if address is not none { fail problem(cells, "has two email addresses") }
       address = "{Email.read(cell) else fail problem(cells, "has a mistake in its email address")}"
-    } else if (cell.strip_prefix("#") else cell).to_int() is some(written) {
+    } else if limits.read_any_number(cell) is some(written) {
       if number is not none { fail problem(cells, "has two numbers") }
       number = Number.of(written) else fail problem(cells, "needs a number from 1 to 999999")
     } else if is_title(cell) {

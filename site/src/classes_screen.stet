@@ -1,7 +1,7 @@
 // The department's classes.
 import icons { Icon }
 import ../../src/classes { ListedClass }
-import ./class_forms { ClassEditor, NewClassDialog }
+import ./class_forms { NewClassDialog }
 import ./layout { Shell }
 import ./parts { whereabouts }
 
