@@ -4,15 +4,15 @@ import server/scenarios { TestClient, kill, start }
 import ./account { joined }
 import ./board
 import ./check_days
-import ./loans
 import ./main { play }
 import ./missing
 import ./mixups { Link }
 import ./people { invited }
 import ./rows { LoanChange }
-import ./school { all_circles, eight_loans, end_loan, loan_list, record, school_of_eight }
+import ./school {
+  all_circles, all_records, eight_loans, end_loan, loan_list, record, school_of_eight,
+}
 import ./settling { Tally }
-import ./students
 import ./reports
 
 with scenarios
@@ -23,9 +23,8 @@ const both_accepted = "Ann 12, Bo 11, Cy 13, Di 14, Ed 16, Flo 17, Gus 15, Hal 1
 
 // Returns each student's lines of history since her first, with the teacher who's named on each.
 fn new_lines(teacher: TestClient) -> List<List<(Int, LoanChange, Text)>> {
-  teacher.send(Server.loans.list()).map(student => {
-    history = teacher.send(Server.students.one(student.id)).history.reversed()
-    history[1..].map(line => (Int(line.number), line.change, line.teacher))
+  all_records(teacher).map(file => {
+    file.history.reversed()[1..].map(line => (Int(line.number), line.change, line.teacher))
   })
 }
 

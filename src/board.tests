@@ -7,8 +7,9 @@ import ./classes
 import ./loans { ShownLoan }
 import ./main { play }
 import ./reports
-import ./school { add_class, checked_school, end_loan, move, named, record, small_school }
-import ./settling
+import ./school {
+  accept_first_circle, add_class, checked_school, end_loan, move, named, record, small_school,
+}
 
 with scenarios
 
@@ -116,8 +117,7 @@ test "the Record dialog doesn't call a calculator hers once it has been reassign
     teacher = checked_school("Ann 12, Bo 11")
     tab = teacher.open_tab("/students/{named(teacher, "Ann").id}")
     tab.click("Record for Ann")
-    links = copy teacher.send(Server.board.show()).mixups.circles[0].links
-    teacher.send(Server.settling.accept(Seen.of(links)))
+    accept_first_circle(teacher)
     expect becomes_true(10s, () => tab.is_visible("Their own, #12"))
   })
 }

@@ -9,25 +9,23 @@ import ./main { play }
 import ./missing
 import ./mixups { Acceptance }
 import ./rows { LoanChange }
-import ./school { chain_of, end_loan, loan_list, missing_list, named, record, smaller_school }
+import ./school {
+  all_records, chain_of, end_loan, loan_list, missing_list, named, record, smaller_school,
+}
 import ./settling
-import ./students { StudentFile }
+import ./students
 
 with scenarios
 
 const first_loans = "Ann 11, Bo 12, Cy 13, Di 14"
 const anns_chain = "Ann 12, Bo 13, Cy none"
 
-fn files(teacher: TestClient) -> List<StudentFile> {
-  teacher.send(Server.loans.list()).map(student => teacher.send(Server.students.one(student.id)))
-}
-
 // Accepts the chain, and returns the lines of history that this adds.
 fn accept(teacher: TestClient, seen: Seen<Acceptance>) -> List<(Text, Int, LoanChange)> {
-  before = files(teacher)
+  before = all_records(teacher)
   teacher.send(Server.settling.accept_chain(seen))
   var lines = List<(Text, Int, LoanChange)>()
-  for at, file in files(teacher) {
+  for at, file in all_records(teacher) {
     expect file.student.found == before[at].student.found
     for entry in file.history[..file.history.size - before[at].history.size] {
       lines.push((file.student.name, entry.number, entry.change))
@@ -38,10 +36,10 @@ fn accept(teacher: TestClient, seen: Seen<Acceptance>) -> List<(Text, Int, LoanC
 }
 
 fn expect_refused(teacher: TestClient, seen: Seen<Acceptance>) {
-  before = (files(teacher), missing_list(teacher))
+  before = (all_records(teacher), missing_list(teacher))
   expect teacher.send(Server.settling.accept_chain(seen)) fails e
     and e.message.contains("nothing was saved")
-  expect (files(teacher), missing_list(teacher)) == before
+  expect (all_records(teacher), missing_list(teacher)) == before
 }
 
 test "each student keeps what she has, and the first one's calculator goes missing" {
@@ -127,7 +125,7 @@ test "nothing else stops a chain" {
     seen = chain_of(teacher, "Ann")
     record(teacher, each("Di 14", "Bo 13", "Di 11, Di 14", "Gus 13, Gus none"))
     end_loan(teacher, "Di", :lost)
-    teacher.send(Server.students.remove(Seen.of(files(teacher)[2].snapshot)))
+    teacher.send(Server.students.remove(Seen.of(all_records(teacher)[2].snapshot)))
     _ = accept(teacher, seen)
     expect missing_list(teacher) == "11 Ann (Period 1), 14 Di (Period 2)"
   })

@@ -1,17 +1,14 @@
-import calls { Seen }
 import test_tabs { css }
 import server/scenarios { wait }
-import ./board
 import ./main { play }
-import ./school { chain_of, checked_school, end_loan, record }
+import ./school { accept_first_circle, chain_of, checked_school, end_loan, record }
 import ./settling
 
 test "a number gives its borrower, who has reported it, and who had it before"
     with scenarios, test_tabs {
   play(() => {
     teacher = checked_school("Ann 12, Bo 11")
-    circle = copy teacher.send(Server.board.show()).mixups.circles[0]
-    teacher.send(Server.settling.accept(Seen.of(circle.links)))
+    accept_first_circle(teacher)
     record(teacher, "Ann none, Di 12")
 
     tab = teacher.open_tab("/whose")

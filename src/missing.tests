@@ -7,7 +7,7 @@ import ./loans
 import ./lookup
 import ./main { play }
 import ./school {
-  add_class, chain_of, checked_school, end_loan, loan_list, missing_list, move, named, record,
+  add_class, all_records, chain_of, checked_school, end_loan, missing_list, move, named, record,
 }
 import ./settling
 import ./students
@@ -104,10 +104,9 @@ test "Found changes no loan, history or report, and no other entry" {
     teacher = checked_school("")
     for name in ["Bo", "Cy"] { end_loan(teacher, name, :lost) }
     record(teacher, "Di 12, Bo none")
-    ids = teacher.send(Server.loans.list()).map(it => it.id)
-    before = ids.map(id => teacher.send(Server.students.one(id)))
+    before = all_records(teacher)
     teacher.send(Server.missing.mark_found(first_entry(teacher)))
-    expect ids.map(id => teacher.send(Server.students.one(id))) == before
+    expect all_records(teacher) == before
     expect missing_list(teacher) == "13 Cy (Period 1)"
   })
 }

@@ -5,7 +5,7 @@ import tasks
 import server/scenarios { TestClient }
 import ./classes
 import ./main { play }
-import ./school { checked_school, move, named }
+import ./school { checked_school, edit_student, move, named }
 import ./students
 
 with scenarios
@@ -23,10 +23,7 @@ test "any run of white space counts as one space, and a space still counts" {
 }
 
 fn rename(teacher: TestClient, from: Str, to: Str) {
-  student = named(teacher, from)
-  before = students.Details { name: student.name, email: student.email, class_id: student.class_id }
-  after = students.Details { ..before, name: Text(to) }
-  _ = teacher.send(Server.students.update(student.id, Edit.of(before, after)))
+  edit_student(teacher, from, it => students.Details { ..it, name: Text(to) })
 }
 
 fn class_called(name: Str) -> classes.Details {
@@ -58,13 +55,13 @@ test "a student who is moved and renamed at once is compared with her new classm
   play(() => {
     teacher = checked_school("")
     (bo, class_id) = (named(teacher, "Bo"), named(teacher, "Di").class_id)
-    before = students.Details { name: bo.name, email: bo.email, class_id: bo.class_id }
-    as_di = Edit.of(before, students.Details { ..before, name: "di", class_id })
-    expect teacher.send(Server.students.update(bo.id, as_di)) fails e
-      and e.message == "di is already in Period 2. If there are two, add an initial."
+    expect edit_student(teacher, "Bo", it => students.Details {
+      ..it,
+      name: "di",
+      class_id,
+    }) fails e and e.message == "di is already in Period 2. If there are two, add an initial."
 
-    as_ann = Edit.of(before, students.Details { ..before, name: "Ann", class_id })
-    _ = teacher.send(Server.students.update(bo.id, as_ann))
+    edit_student(teacher, "Bo", it => students.Details { ..it, name: "Ann", class_id })
     moved = teacher.send(Server.students.one(bo.id)).student
     expect moved.name == "Ann" and moved.class == "Period 2" and moved.issued == 12
 

@@ -1,5 +1,5 @@
 // Removing a student or a class can't be undone, so it mustn't erase what the teacher hasn't seen.
-import calls { Edit, Seen }
+import calls { Seen }
 import test_tabs
 import server/scenarios { TestClient }
 import ./borrowers { Borrower }
@@ -7,8 +7,8 @@ import ./check_days
 import ./loans { ShownLoan }
 import ./main { play }
 import ./rows { Entry }
-import ./school { add_class, checked_school, move, named, record }
-import ./students { Details }
+import ./school { add_class, all_records, checked_school, edit_student, move, named, record }
+import ./students { Details, StudentFile }
 
 with scenarios
 
@@ -28,11 +28,8 @@ fn make(colleague: TestClient, change: Change, class_id: Str) {
     :hal_leaves => move(colleague, "Hal", named(colleague, "Ann").class_id)
     :gus_arrives => move(colleague, "Gus", class_id)
     :someone_enrolls => _ = colleague.send(Server.students.add(class_id, "Ivy"))
-    :hal_gets_an_address => {
-      before = Details { name: hal.name, email: hal.email, class_id: hal.class_id }
-      after = Details { ..before, email: "hal@example.com" }
-      _ = colleague.send(Server.students.update(hal.id, Edit.of(before, after)))
-    }
+    :hal_gets_an_address =>
+      edit_student(colleague, "Hal", it => Details { ..it, email: "hal@example.com" })
     :hal_loses_a_calculator => {
       colleague.send(Server.loans.lend(hal.id, 20))
       loan = ShownLoan { student_id: hal.id, number: 20 }
@@ -46,17 +43,12 @@ fn make(colleague: TestClient, change: Change, class_id: Str) {
   }
 }
 
-type Saved = (Borrower, List<Entry>)
-
-fn everyone(teacher: TestClient) -> List<Saved> {
-  teacher.send(Server.loans.list()).map(student => {
-    (student, teacher.send(Server.students.one(student.id)).history)
-  })
-}
+// What removing a student erases. The rest of her file is about the check.
+fn erasable(file: StudentFile) -> (Borrower, List<Entry>) { (file.student, file.history) }
 
 // Returns the students whom the teacher's answer would remove.
-fn at_stake(all: [Saved], class_id: Text?) -> List<Saved> {
-  all.filter(((student, _)) => {
+fn at_stake(all: [StudentFile], class_id: Text?) -> List<(Borrower, List<Entry>)> {
+  all.map(erasable).filter(((student, _)) => {
     if class_id is some(id) { student.class_id == id } else { student.name == "Hal" }
   })
 }
@@ -71,7 +63,7 @@ test "whatever a colleague does first, a removal erases just what the teacher sa
     teacher = checked_school("")
     class_id = add_class(teacher, "Period 3", "Ms. Rivera", "", "Hal")
     whole_class = if is_whole_class { some(class_id) } else { none }
-    seen = at_stake(everyone(teacher), whole_class)
+    seen = at_stake(all_records(teacher), whole_class)
     tab = teacher.open_tab(
       if is_whole_class { "/classes/{class_id}" } else { "/students/{seen[0].0.id}" }
     )
@@ -86,10 +78,11 @@ test "whatever a colleague does first, a removal erases just what the teacher sa
 
     make(teacher, Change.all[first], class_id)
     if second != first { make(teacher, Change.all[second], class_id) }
-    before = everyone(teacher)
+    before = all_records(teacher)
     is_as_seen = at_stake(before, whole_class) == seen
     scenarios.wait(3s)
     if not is_call_late { tab.click(answer) }
-    expect everyone(teacher) == before.filter(student => not (is_as_seen and seen.has(student)))
+    expect all_records(teacher)
+      == before.filter(file => not (is_as_seen and seen.has(erasable(file))))
   })
 }

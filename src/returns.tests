@@ -1,15 +1,13 @@
 // A calculator mustn't be recorded as returned while it's in someone's bag.
-import calls { Seen }
 import test_tabs { BrowserTab, css, in_row }
 import server/scenarios { TestClient }
-import ./board
 import ./check_days
 import ./loans
 import ./main { play }
 import ./school {
-  all_records, checked_school, end_loan, first_loans, loan_list, move, named, record,
+  accept_first_circle, all_records, checked_school, end_loan, first_loans, loan_list, move, named,
+  record,
 }
-import ./settling
 import ./students
 
 with scenarios
@@ -100,8 +98,7 @@ test "a calculator that's left out stays on loan, and its circle can be accepted
       expect history.map(line => line.change) == [:ended(:returned), :lent]
     }
 
-    links = copy teacher.send(Server.board.show()).mixups.circles[0].links
-    teacher.send(Server.settling.accept(Seen.of(links)))
+    accept_first_circle(teacher)
     expect loan_list(teacher) == "Ann 14, Di 11, Ed 15, Flo 16"
   })
 }
@@ -183,8 +180,7 @@ test "saying that she has a doubtful calculator doesn't end a loan that has chan
     teacher = checked_school("Ann 14, Di 11")
     is_table = each(true, false)
     tab = if is_table { ask_about_period_1(teacher) } else { ask_on_page_of(teacher, "Ann") }
-    links = copy teacher.send(Server.board.show()).mixups.circles[0].links
-    teacher.send(Server.settling.accept(Seen.of(links)))
+    accept_first_circle(teacher)
     scenarios.wait(3s)
     before = all_records(teacher)
     tab.click(css("dialog button", showing: "I have #11"))
@@ -217,8 +213,7 @@ test "a circle that's accepted between two ticks stops a return before its quest
     teacher = checked_school("Ann 14, Di 11")
     tab = teacher.open_tab("/loans")
     tab.click("Select Ann")
-    links = copy teacher.send(Server.board.show()).mixups.circles[0].links
-    teacher.send(Server.settling.accept(Seen.of(links)))
+    accept_first_circle(teacher)
     record(teacher, "Cy 11")
     scenarios.wait(3s)
     tab.click("Select Di")

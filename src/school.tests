@@ -11,8 +11,8 @@ import ./loans
 import ./missing
 import ./mixups { Acceptance, Link }
 import ./reports
-import ./rows { Entry }
-import ./students
+import ./settling
+import ./students { Details, StudentFile }
 
 // Ann, Bo and Cy are in Period 1, and Di, Ed and Flo in Period 2. They have 11 to 16 on loan, in
 // that order. Gus is in Period 2 too, with no loan and no email address. Returns their teacher.
@@ -46,11 +46,15 @@ pub fn named(teacher: TestClient, name: Str) -> Borrower {
   everyone.first_where(it => it.name == name) else panic("they aren't listed")
 }
 
-pub fn move(teacher: TestClient, name: Str, class_id: Str) {
+// Saves a change to a student's details, from a form that has just been opened.
+pub fn edit_student(teacher: TestClient, name: Str, change: fn(Details) -> Details) {
   student = named(teacher, name)
-  before = students.Details { name: student.name, email: student.email, class_id: student.class_id }
-  moved = students.Details { ..before, class_id }
-  _ = teacher.send(Server.students.update(student.id, Edit.of(before, moved)))
+  before = Details { name: student.name, email: student.email, class_id: student.class_id }
+  _ = teacher.send(Server.students.update(student.id, Edit.of(before, change(before))))
+}
+
+pub fn move(teacher: TestClient, name: Str, class_id: Str) {
+  edit_student(teacher, name, it => Details { ..it, class_id })
 }
 
 // Returns the loan list in a line, such as "Ann 11, Bo 12". It leaves out those with no loan.
@@ -58,11 +62,9 @@ pub fn loan_list(teacher: TestClient) -> Text {
   teacher.send(Server.loans.list()).filter_map(it => some("{it.name} {try it.issued}")).join(", ")
 }
 
-// Returns every student with her history, to show that nothing has changed.
-pub fn all_records(teacher: TestClient) -> List<(Borrower, List<Entry>)> {
-  teacher.send(Server.loans.list()).map(student => {
-    (student, teacher.send(Server.students.one(student.id)).history)
-  })
+// Returns every student's file, with her history, to show what has changed.
+pub fn all_records(teacher: TestClient) -> List<StudentFile> {
+  teacher.send(Server.loans.list()).map(student => teacher.send(Server.students.one(student.id)))
 }
 
 pub const first_loans = "Ann 11, Bo 12, Cy 13, Di 14, Ed 15, Flo 16"
@@ -137,4 +139,10 @@ pub const eight_loans = "Ann 11, Bo 12, Cy 13, Di 14, Ed 15, Flo 16, Gus 17, Hal
 // What a teacher would now see of the circles, under All classes.
 pub fn all_circles(teacher: TestClient) -> List<List<Link>> {
   teacher.send(Server.board.show()).mixups.circles.map(circle => circle.links)
+}
+
+pub fn first_circle(teacher: TestClient) -> Seen<List<Link>> { Seen.of(all_circles(teacher)[0]) }
+
+pub fn accept_first_circle(teacher: TestClient) {
+  teacher.send(Server.settling.accept(first_circle(teacher)))
 }

@@ -6,7 +6,9 @@ import ./board
 import ./check_days
 import ./loans
 import ./main { play }
-import ./school { checked_school, first_loans, loan_list, named, record }
+import ./school {
+  accept_first_circle, checked_school, first_circle, first_loans, loan_list, named, record,
+}
 
 with scenarios
 
@@ -16,14 +18,10 @@ const first_accepted = "Ann 14, Bo 11, Cy 13, Di 12, Ed 15, Flo 16"
 
 fn shown(teacher: TestClient) -> mixups.Mixups { teacher.send(Server.board.show()).mixups }
 
-fn first_circle(teacher: TestClient) -> Seen<List<Link>> {
-  Seen.of(shown(teacher).circles[0].links)
-}
-
 test "accepting a circle reassigns its calculators and no others, and that outlasts a restart" {
   play(() => {
     teacher = checked_school(two_circles)
-    teacher.send(Server.settling.accept(first_circle(teacher)))
+    accept_first_circle(teacher)
     kill()
     start([])
     expect loan_list(teacher) == first_accepted
