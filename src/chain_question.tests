@@ -5,7 +5,7 @@ import server/scenarios { TestClient, wait }
 import ./account { joined }
 import ./main { play }
 import ./missing
-import ./school { chain_of, checked_school, loan_list, missing_list, named, record, smaller_school }
+import ./school { chain_of, checked_school, first_loans, loan_list, missing_list, named, record }
 import ./settling
 import ./students
 
@@ -28,14 +28,14 @@ fn is_refused(tab: BrowserTab) -> Bool { tab.has_text(css("body"), "so nothing w
 
 // Ann's #11 has gone missing.
 fn after_anns_chain() -> TestClient {
-  teacher = smaller_school(anns_chain)
+  teacher = checked_school(anns_chain)
   teacher.send(Server.settling.accept_chain(chain_of(teacher, "Ann")))
   teacher
 }
 
 test "the question spells out a chain, and accepting it clears it from the board" {
   play(() => {
-    teacher = smaller_school(anns_chain)
+    teacher = checked_school(anns_chain)
     (tab, cys) = (teacher.open_tab(chains), joined("cy").open_tab("/"))
     tab.type("Class", each("All classes", "Period 1"))
     expect ask(tab, "Ann") == [
@@ -43,7 +43,7 @@ test "the question spells out a chain, and accepting it clears it from the board
       "Bo keeps #13.",
       "Cy is left with none.",
       "#11 goes missing.",
-      "The check is still waiting for 1 student.",
+      "The check is still waiting for 3 students.",
     ]
 
     tab.set_network(each(:ok, :lost_reply(1)))
@@ -74,7 +74,7 @@ test "a report that comes in while the question is open stops it only if it bear
   (answers, is_stopped) =
     each(("Di 11", true), ("Bo 14, Bo 13", true), ("Di 14", false), ("Di 11, Di 14", false))
   play(() => {
-    teacher = smaller_school(anns_chain)
+    teacher = checked_school(anns_chain)
     tab = teacher.open_tab(chains)
     question = ask(tab, "Ann")
     for answer in answers.split(',') {
@@ -87,9 +87,9 @@ test "a report that comes in while the question is open stops it only if it bear
     expect is_refused(tab) == is_stopped
     expect (loan_list(teacher), missing_list(teacher))
       == if is_stopped {
-        ("Ann 11, Bo 12, Cy 13, Di 14", "")
+        (first_loans, "")
       } else {
-        ("Ann 12, Bo 13, Di 14", "11 Ann (Period 1)")
+        ("Ann 12, Bo 13, Di 14, Ed 15, Flo 16", "11 Ann (Period 1)")
       }
   })
 }
@@ -97,7 +97,7 @@ test "a report that comes in while the question is open stops it only if it bear
 test "a student keeps a missing calculator, and her own takes its place on the list" {
   play(() => {
     teacher = after_anns_chain()
-    record(teacher, "Di 11")
+    record(teacher, "Di 11, Ed 15, Flo 16")
     tab = teacher.open_tab(chains)
     expect tab.is_visible("Di (Period 2) has the missing #11.")
     expect teacher.send(Server.missing.list())[0].holders.map(it => it.name) == ["Di"]
@@ -138,18 +138,18 @@ test "once a colleague has marked its number Found, a chain has to be asked abou
 
 test "the question warns of a number that may be misread, and Cancel changes nothing" {
   play(() => {
-    teacher = smaller_school("Gus 11, Ann 99")
+    teacher = checked_school("Gus 11, Ann 99")
     tab = teacher.open_tab(chains)
     expect ask(tab, "Gus") == [
       "Gus keeps #11.",
       "Ann keeps #99.",
       "Nothing goes missing.",
       "#99 is neither on loan nor missing, so it may be misread.",
-      "The check is still waiting for 3 students.",
+      "The check is still waiting for 5 students.",
     ]
 
     tab.click("Cancel")
-    expect loan_list(teacher) == "Ann 11, Bo 12, Cy 13, Di 14"
+    expect loan_list(teacher) == first_loans
     _ = ask(tab, "Gus")
     tab.click("Accept")
     expect ["Gus", "Ann"].map(name => latest_line(teacher, name))
@@ -159,7 +159,7 @@ test "the question warns of a number that may be misread, and Cancel changes not
 
 test "a chain of one who has none is written off" {
   play(() => {
-    teacher = smaller_school("Cy none")
+    teacher = checked_school("Cy none")
     tab = teacher.open_tab(chains)
     expect ask(tab, "Cy")[..2] == ["Cy is left with none.", "#13 goes missing."]
     tab.click("Accept")
@@ -170,7 +170,7 @@ test "a chain of one who has none is written off" {
 test "a chain that can't be accepted has no button for that" {
   answers = each("Ann 12", "Ann 12, Bo 13, Cy 13", "Ann 12, Bo none, Cy 11, Di 11")
   play(() => {
-    tab = smaller_school(answers).open_tab(chains)
+    tab = checked_school(answers).open_tab(chains)
     expect tab.count(css(".chain")) == 1 and not tab.is_visible("Accept this chain: Ann")
   })
 }

@@ -104,17 +104,6 @@ pub fn missing_list(teacher: TestClient) -> Text {
     .join(", ")
 }
 
-// The department of the chains' examples: Ann, Bo, Cy, Di and Gus, during a check.
-pub fn smaller_school(answers: Str) -> TestClient {
-  teacher = signed_in("admin")
-  first = "Ann, ann@example.com, 11\nBo, bo@example.com, 12\nCy, cy@example.com, 13"
-  _ = add_class(teacher, "Period 1", "Ms. Rivera", "114", first)
-  _ = add_class(teacher, "Period 2", "Mr. Okafor", "", "Di, di@example.com, 14\nGus")
-  teacher.send(Server.check_days.start(none, "March check"))
-  record(teacher, answers)
-  teacher
-}
-
 // What a teacher would now see of this student's chain, if she were to accept it.
 pub fn chain_of(teacher: TestClient, name: Str) -> Seen<Acceptance> {
   chains = teacher.send(Server.board.show()).mixups.chains
