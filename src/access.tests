@@ -13,7 +13,7 @@ import ./reports
 import ./reset
 import ./settling
 import ./students
-import ./school { add_class, checked_school, end_loan, named }
+import ./school { add_class, end_loan, named, school_during_check }
 
 // This fails if a user can see or change what's another's, or use what's only for staff. It finds
 // each export by itself.
@@ -44,7 +44,7 @@ test "only staff can tell what a member's email address is" with scenarios {
 test "nothing that a student is sent depends on another's report" with scenarios {
   set_time_limit(5m)
   two_worlds.run(play, worlds => {
-    (_, ann, bo) = (checked_school("Bo 12"), joined("ann"), invited("bo").0)
+    (_, ann, bo) = (school_during_check("Bo 12"), joined("ann"), invited("bo").0)
 
     // In the second world, Ann's report puts Bo's in conflict.
     _ = worlds.secretly_either(
@@ -60,7 +60,7 @@ test "nothing that a student is sent depends on another's report" with scenarios
 test "nothing that a student is sent depends on another's loan" with scenarios {
   set_time_limit(5m)
   two_worlds.run(play, worlds => {
-    (teacher, bo) = (checked_school(""), invited("bo").0)
+    (teacher, bo) = (school_during_check(""), invited("bo").0)
     gus = named(teacher, "Gus").id
     _ = worlds.secretly(
       owner: teacher,
@@ -75,7 +75,7 @@ test "nothing that a student is sent depends on another's loan" with scenarios {
 test "nothing that a student is sent depends on the missing list" with scenarios {
   set_time_limit(5m)
   two_worlds.run(play, worlds => {
-    (teacher, bo, cy) = (checked_school(""), invited("bo").0, invited("cy").0)
+    (teacher, bo, cy) = (school_during_check(""), invited("bo").0, invited("cy").0)
     end_loan(teacher, "Cy", :lost)
     bo.send(Server.reports.send(1, 13))
     entry = Seen.of(teacher.send(Server.missing.list())[0])

@@ -8,14 +8,15 @@ import ./loans { ShownLoan }
 import ./main { play }
 import ./reports
 import ./school {
-  accept_first_circle, add_class, checked_school, end_loan, move, named, record, small_school,
+  accept_first_circle, add_class, end_loan, move, named, record, school_before_check,
+  school_during_check,
 }
 
 with scenarios
 
 test "a teacher starts a check, watches the reports come in, and closes it" with test_tabs {
   play(() => {
-    (tab, ann) = (small_school().open_tab("/"), joined("ann"))
+    (tab, ann) = (school_before_check().open_tab("/"), joined("ann"))
     tab.click("Start a check")
     tab.click("Start")
     expect tab.is_visible("Mar 1 check") and tab.is_visible("0 of 6 reported")
@@ -30,7 +31,7 @@ test "a teacher starts a check, watches the reports come in, and closes it" with
 
 test "the totals count each status, for the department or for one class" with test_tabs {
   play(() => {
-    tab = checked_school("Ann 11, Bo 14, Cy 14, Di 14, Ed 99, Gus 12").open_tab("/check")
+    tab = school_during_check("Ann 11, Bo 14, Cy 14, Di 14, Ed 99, Gus 12").open_tab("/check")
     expect tab.is_visible("6 of 7 reported")
     expect tab.texts(css(".progress dt"))
       == ["Has their own", "Has another", "In conflict", "Has none", "Not reported"]
@@ -42,7 +43,7 @@ test "the totals count each status, for the department or for one class" with te
 
 test "the board shows every class once the chosen one has nobody in it" with test_tabs {
   play(() => {
-    teacher = checked_school("Ann 12, Bo 11")
+    teacher = school_during_check("Ann 12, Bo 11")
     _ = add_class(teacher, "Period 3", "Ms. Rivera", "", "Hal")
     tab = teacher.open_tab("/check")
     tab.type("Class", "Period 3")
@@ -57,7 +58,7 @@ type Fate = stays | is_emptied | is_deleted | is_refilled
 test "whatever becomes of the chosen class, the board shows what its filter says" with test_tabs {
   (fate, is_bookmarked) = (Fate.all[each(0..Fate.all.size)], each(false, true))
   play(() => {
-    teacher = checked_school("Ann 12, Bo 11")
+    teacher = school_during_check("Ann 12, Bo 11")
     class_id = add_class(teacher, "Period 3", "Ms. Rivera", "", "Hal, 20")
     tab = teacher.open_tab("/check")
     tab.type("Class", "Period 3")
@@ -85,7 +86,7 @@ test "whatever becomes of the chosen class, the board shows what its filter says
 test "the printed board names its class and its list" with test_tabs {
   set_time_limit(2m)
   play(() => {
-    tab = checked_school("Ann 12, Bo 11").open_tab("/check")
+    tab = school_during_check("Ann 12, Bo 11").open_tab("/check")
     tab.type("Class", "Period 2")
     tab.click(css("[role=tab]", showing: "Chains"))
     tab.set_printing(true)
@@ -95,7 +96,7 @@ test "the printed board names its class and its list" with test_tabs {
 
 test "a teacher reports for those who haven't" with test_tabs {
   play(() => {
-    teacher = checked_school("Ann 11, Cy 13, Ed 15")
+    teacher = school_during_check("Ann 11, Cy 13, Ed 15")
     tab = teacher.open_tab("/check?show=waiting")
     expect tab.texts(css(".waiting h3, .waiting li > div"))
       == ["Period 1", "Bo", "Period 2", "Di", "Flo"]
@@ -114,7 +115,7 @@ test "a teacher reports for those who haven't" with test_tabs {
 
 test "the Record dialog doesn't call a calculator hers once it has been reassigned" with test_tabs {
   play(() => {
-    teacher = checked_school("Ann 12, Bo 11")
+    teacher = school_during_check("Ann 12, Bo 11")
     tab = teacher.open_tab("/students/{named(teacher, "Ann").id}")
     tab.click("Record for Ann")
     accept_first_circle(teacher)
@@ -127,7 +128,7 @@ test "whatever becomes of her loan, the Record dialog offers only the one that s
   (is_on_board, had_one, new_loan) =
     (each(false, true), each(false, true), each<Int?>(none, 11, 20))
   play(() => {
-    teacher = checked_school("Ann 13, Bo 13")
+    teacher = school_during_check("Ann 13, Bo 13")
     ann = named(teacher, "Ann").id
     ending = Server.loans.end(Seen.of([ShownLoan { student_id: ann, number: 11 }]), :mistake)
     if not had_one { teacher.send(ending) }
@@ -151,7 +152,7 @@ test "whatever becomes of her loan, the Record dialog offers only the one that s
 
 test "a teacher who is slow to start a new check doesn't wipe out a colleague's" with test_tabs {
   play(() => {
-    teacher = checked_school("")
+    teacher = school_during_check("")
     tab = teacher.open_tab("/check")
     tab.click("More")
     tab.click("Start a new check…")
@@ -164,7 +165,7 @@ test "a teacher who is slow to start a new check doesn't wipe out a colleague's"
 
 test "a student who opens a teacher's screen is refused" with test_tabs {
   play(() => {
-    _ = checked_school("Bo 11")
+    _ = school_during_check("Bo 11")
     tab = joined("ann")
       .open_tab(each("/check", "/loans", "/missing", "/classes", "/people", "/whose?number=12"))
     expect tab.is_visible("You don't have permission to do that.")
@@ -174,7 +175,7 @@ test "a student who opens a teacher's screen is refused" with test_tabs {
 
 test "the board says which missing calculators have turned up, and who has them" with test_tabs {
   play(() => {
-    teacher = checked_school("")
+    teacher = school_during_check("")
     _ = add_class(teacher, "Period 3", "Ms. Rivera", "", "Hal")
     for name in ["Cy", "Ed", "Flo"] { end_loan(teacher, name, :lost) }
     tab = teacher.open_tab("/check?show=chains")

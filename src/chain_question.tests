@@ -5,7 +5,9 @@ import server/scenarios { TestClient, wait }
 import ./account { joined }
 import ./main { play }
 import ./missing
-import ./school { chain_of, checked_school, first_loans, loan_list, missing_list, named, record }
+import ./school {
+  chain_of, first_loans, loan_list, missing_list, named, record, school_during_check,
+}
 import ./settling
 import ./students
 
@@ -28,14 +30,14 @@ fn is_refused(tab: BrowserTab) -> Bool { tab.has_text(css("body"), "so nothing w
 
 // Ann's #11 has gone missing.
 fn after_anns_chain() -> TestClient {
-  teacher = checked_school(anns_chain)
+  teacher = school_during_check(anns_chain)
   teacher.send(Server.settling.accept_chain(chain_of(teacher, "Ann")))
   teacher
 }
 
 test "the question spells out a chain, and accepting it clears it from the board" {
   play(() => {
-    teacher = checked_school(anns_chain)
+    teacher = school_during_check(anns_chain)
     (tab, cys) = (teacher.open_tab(chains), joined("cy").open_tab("/"))
     tab.type("Class", each("All classes", "Period 1"))
     expect ask(tab, "Ann") == [
@@ -59,7 +61,7 @@ test "the question spells out a chain, and accepting it clears it from the board
 
 test "the question's count of those who are waiting follows the check, and the rest stays" {
   play(() => {
-    teacher = checked_school("{anns_chain}, Di 15, Ed 14")
+    teacher = school_during_check("{anns_chain}, Di 15, Ed 14")
     tab = teacher.open_tab(chains)
     question = ask(tab, "Ann")
     expect question[4..] == ["The check is still waiting for 1 student."]
@@ -74,7 +76,7 @@ test "a report that comes in while the question is open stops it only if it bear
   (answers, is_stopped) =
     each(("Di 11", true), ("Bo 14, Bo 13", true), ("Di 14", false), ("Di 11, Di 14", false))
   play(() => {
-    teacher = checked_school(anns_chain)
+    teacher = school_during_check(anns_chain)
     tab = teacher.open_tab(chains)
     question = ask(tab, "Ann")
     for answer in answers.split(',') {
@@ -138,7 +140,7 @@ test "once a colleague has marked its number Found, a chain has to be asked abou
 
 test "the question warns of a number that may be misread, and Cancel changes nothing" {
   play(() => {
-    teacher = checked_school("Gus 11, Ann 99")
+    teacher = school_during_check("Gus 11, Ann 99")
     tab = teacher.open_tab(chains)
     expect ask(tab, "Gus") == [
       "Gus keeps #11.",
@@ -159,7 +161,7 @@ test "the question warns of a number that may be misread, and Cancel changes not
 
 test "a chain of one who has none is written off" {
   play(() => {
-    teacher = checked_school("Cy none")
+    teacher = school_during_check("Cy none")
     tab = teacher.open_tab(chains)
     expect ask(tab, "Cy")[..2] == ["Cy is left with none.", "#13 goes missing."]
     tab.click("Accept")
@@ -170,7 +172,7 @@ test "a chain of one who has none is written off" {
 test "a chain that can't be accepted has no button for that" {
   answers = each("Ann 12", "Ann 12, Bo 13, Cy 13", "Ann 12, Bo none, Cy 11, Di 11")
   play(() => {
-    tab = checked_school(answers).open_tab(chains)
+    tab = school_during_check(answers).open_tab(chains)
     expect tab.count(css(".chain")) == 1 and not tab.is_visible("Accept this chain: Ann")
   })
 }

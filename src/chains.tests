@@ -10,8 +10,8 @@ import ./missing
 import ./mixups { Acceptance }
 import ./rows { LoanChange }
 import ./school {
-  all_records, chain_of, checked_school, end_loan, first_loans, loan_list, missing_list, named,
-  record,
+  all_records, chain_of, end_loan, first_loans, loan_list, missing_list, named, record,
+  school_during_check,
 }
 import ./settling
 import ./students
@@ -44,7 +44,7 @@ fn expect_refused(teacher: TestClient, seen: Seen<Acceptance>) {
 
 test "each student keeps what she has, and the first one's calculator goes missing" {
   play(() => {
-    teacher = checked_school(anns_chain)
+    teacher = school_during_check(anns_chain)
     expect accept(teacher, chain_of(teacher, "Ann"))
       == [("Ann", 12, :reassigned(11)), ("Bo", 13, :reassigned(12)), ("Cy", 13, :passed_on)]
     expect loan_list(teacher) == "Ann 12, Bo 13, Di 14, Ed 15, Flo 16"
@@ -59,7 +59,7 @@ test "each student keeps what she has, and the first one's calculator goes missi
 
 test "nothing goes missing if the first student had no loan" {
   play(() => {
-    teacher = checked_school("Gus 11, Ann 99")
+    teacher = school_during_check("Gus 11, Ann 99")
     expect accept(teacher, chain_of(teacher, "Gus"))
       == [("Ann", 99, :reassigned(11)), ("Gus", 11, :lent)]
     expect loan_list(teacher) == "Ann 99, Bo 12, Cy 13, Di 14, Ed 15, Flo 16, Gus 11"
@@ -69,7 +69,7 @@ test "nothing goes missing if the first student had no loan" {
 
 test "a lone student who has none has lost hers, even once the check has closed" {
   play(() => {
-    teacher = checked_school("Cy none")
+    teacher = school_during_check("Cy none")
     teacher.send(Server.check_days.set_open(1, each(true, false)))
     expect accept(teacher, chain_of(teacher, "Cy")) == [("Cy", 13, :ended(:lost))]
     expect missing_list(teacher) == "13 Cy (Period 1)"
@@ -78,7 +78,7 @@ test "a lone student who has none has lost hers, even once the check has closed"
 
 test "a chain isn't accepted once a report that bears on it has changed, even back again" {
   play(() => {
-    teacher = checked_school(anns_chain)
+    teacher = school_during_check(anns_chain)
     seen = chain_of(teacher, "Ann")
     record(teacher, each("Di 11", "Bo 14, Bo 13", "Di 11, Gus 11", "Gus 13", "Cy 99, Cy none"))
     expect_refused(teacher, seen)
@@ -87,7 +87,7 @@ test "a chain isn't accepted once a report that bears on it has changed, even ba
 
 test "a chain isn't accepted once one of its loans has changed, even back again" {
   play(() => {
-    teacher = checked_school("Gus 11, Ann 12, Bo 99")
+    teacher = school_during_check("Gus 11, Ann 12, Bo 99")
     seen = chain_of(teacher, "Gus")
     student = named(teacher, each("Gus", "Ann", "Bo"))
     if student.issued is none { teacher.send(Server.loans.lend(student.id, 20)) }
@@ -100,7 +100,7 @@ test "a chain isn't accepted once one of its loans has changed, even back again"
 
 test "a chain isn't accepted once its last number has been found or lent, or a new check starts" {
   play(() => {
-    teacher = checked_school("")
+    teacher = school_during_check("")
     end_loan(teacher, "Cy", :lost)
     (is_missing, is_new_check) = each((true, false), (false, false), (false, true))
     record(teacher, if is_missing { "Ann 13" } else { "Ann 99" })
@@ -119,7 +119,7 @@ test "a chain isn't accepted once its last number has been found or lent, or a n
 
 test "nothing else stops a chain" {
   play(() => {
-    teacher = checked_school("")
+    teacher = school_during_check("")
     end_loan(teacher, "Cy", :lost)
     record(teacher, "Ann 12, Bo 13")
     seen = chain_of(teacher, "Ann")
@@ -134,7 +134,7 @@ test "nothing else stops a chain" {
 test "a chain that's unfinished or in a conflict isn't offered, or taken by a straight call" {
   play(() => {
     teacher =
-      checked_school(each("Ann 12", "Ann 12, Bo 13, Cy 13", "Ann 12, Bo none, Cy 11, Di 11"))
+      school_during_check(each("Ann 12", "Ann 12, Bo 13, Cy 13", "Ann 12, Bo none, Cy 11, Di 11"))
     chains = teacher.send(Server.board.show()).mixups.chains
     expect chains is [chain] and chain.acceptance is none
     forged = Acceptance { links: chains[0].links, history_sizes: [1, 1], is_last_missing: false }
@@ -144,7 +144,7 @@ test "a chain that's unfinished or in a conflict isn't offered, or taken by a st
 
 test "nothing but one whole chain is accepted, and only from a teacher" {
   play(() => {
-    teacher = checked_school(anns_chain)
+    teacher = school_during_check(anns_chain)
     seen = chain_of(teacher, "Ann")
     links = seen.value.links
     for part in [[], links[..2].list(), links[1..].list(), links.reversed(), links + links] {
@@ -159,7 +159,7 @@ test "nothing but one whole chain is accepted, and only from a teacher" {
 test "a crash or a failing disk never leaves a chain half accepted" {
   set_time_limit(2m)
   play(() => {
-    teacher = checked_school(anns_chain)
+    teacher = school_during_check(anns_chain)
     same_call = teacher.with_header("idempotency-key", "k1")
     accepting = Server.settling.accept_chain(chain_of(teacher, "Ann"))
     accepted = ("Ann 12, Bo 13, Di 14, Ed 15, Flo 16", "11 Ann (Period 1)")

@@ -4,7 +4,7 @@ import ./account { joined, signed_in }
 import ./loans
 import ./lookup
 import ./main { play }
-import ./school { add_class, first_loans, loan_list, move, named, small_school }
+import ./school { add_class, first_loans, loan_list, move, named, school_before_check }
 
 const period_1 = Details { name: "Period 1", teacher: "Ms. Rivera", room: "114" }
 
@@ -34,7 +34,7 @@ test "a teacher adds a class, pastes in its students and renames it" with scenar
 
 test "a list with a nickname is added, but not one with ditto marks" with scenarios, test_tabs {
   play(() => {
-    teacher = small_school()
+    teacher = school_before_check()
     tab = teacher.open_tab("/classes/{named(teacher, "Ann").class_id}")
     tab.click("Add students")
     tab.type("Name, email, calculator number", "Eve, \"\nFay, \"")
@@ -53,7 +53,7 @@ test "a list with a nickname is added, but not one with ditto marks" with scenar
 test "a list with soft line breaks is previewed and added a student to a line"
     with scenarios, test_tabs {
   play(() => {
-    teacher = small_school()
+    teacher = school_before_check()
     tab = teacher.open_tab("/classes/{named(teacher, "Ann").class_id}")
     tab.click("Add students")
     tab.type("Name, email, calculator number", "\"Ivy\u{2028}Lee\"")
@@ -73,7 +73,7 @@ test "a list with soft line breaks is previewed and added a student to a line"
 
 test "a class can be deleted once its calculators are back" with scenarios, test_tabs {
   play(() => {
-    teacher = small_school()
+    teacher = school_before_check()
     tab = teacher.open_tab("/classes/{named(teacher, "Di").class_id}")
     tab.click("Delete class")
     tab.click("Delete")
@@ -96,7 +96,7 @@ test "a class can be deleted once its calculators are back" with scenarios, test
 test "deleting a class doesn't take a student who has just been moved into it"
     with scenarios, test_tabs {
   play(() => {
-    teacher = small_school()
+    teacher = school_before_check()
     class_id = add_class(teacher, "Period 3", "Ms. Rivera", "", "Hal")
     tab = teacher.open_tab("/classes/{class_id}")
     tab.click("Delete class")

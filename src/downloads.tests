@@ -2,7 +2,7 @@
 import test_tabs
 import server/scenarios
 import ./main { play }
-import ./school { checked_school, end_loan, named }
+import ./school { end_loan, named, school_during_check }
 import ./students
 
 with scenarios, test_tabs
@@ -11,7 +11,7 @@ test "each download begins with one byte-order mark, and is in UTF-8" {
   set_time_limit(2m)
   (address, first_title) = each(("/loans", "Student,"), ("/missing", "Calculator,"))
   play(() => {
-    teacher = checked_school("")
+    teacher = school_during_check("")
     _ = teacher.send(Server.students.add(named(teacher, "Ann").class_id, "Ana Díaz, 42"))
     end_loan(teacher, "Ana Díaz", :lost)
     tab = teacher.open_tab(address)

@@ -5,14 +5,14 @@ import test_tabs { css }
 import server/scenarios { checkpoint, wait }
 import ./main { play }
 import ./people { invited }
-import ./school { checked_school, first_loans, loan_list, named, small_school }
+import ./school { first_loans, loan_list, named, school_before_check, school_during_check }
 import ./students
 
 with scenarios
 
 test "a calculator can be lent again once it's returned, and nobody borrows two" {
   play(() => {
-    teacher = small_school()
+    teacher = school_before_check()
     (ann, gus) = (named(teacher, "Ann").id, named(teacher, "Gus").id)
     expect teacher.send(Server.loans.lend(gus, 11)) fails e and e.message.contains("on loan to Ann")
     expect teacher.send(Server.loans.lend(ann, 20)) fails e
@@ -25,7 +25,7 @@ test "a calculator can be lent again once it's returned, and nobody borrows two"
 
 test "a line of history says which teacher made the change, and when" {
   play(() => {
-    (head, (rivera, _)) = (small_school(), invited("rivera", :teacher))
+    (head, (rivera, _)) = (school_before_check(), invited("rivera", :teacher))
     gus = named(head, "Gus").id
     wait(3h)
     earliest = checkpoint().at
@@ -38,7 +38,7 @@ test "a line of history says which teacher made the change, and when" {
 
 test "no loan is ended if one of them isn't as the teacher saw it" {
   play(() => {
-    teacher = small_school()
+    teacher = school_before_check()
     shown = ["Ann", "Bo"].map(name => ShownLoan { student_id: named(teacher, name).id, number: 11 })
     expect teacher.send(Server.loans.end(Seen.of(shown), :returned)) fails e
       and e.message.contains("none was ended")
@@ -49,7 +49,7 @@ test "no loan is ended if one of them isn't as the teacher saw it" {
 // Each seed runs the calls in another order.
 test "of three loans of one calculator that are made at once, one is saved" (_seed: sim.Seed) {
   play(() => {
-    teacher = small_school()
+    teacher = school_before_check()
     _ = teacher.send(Server.students.add(named(teacher, "Gus").class_id, "Hal\nIvy"))
     ids = ["Gus", "Hal", "Ivy"].map(name => named(teacher, name).id)
     replies = simulate(
@@ -63,7 +63,7 @@ test "of three loans of one calculator that are made at once, one is saved" (_se
 
 test "a returned calculator is in nobody's bag, but correcting a mistake leaves the reports" {
   play(() => {
-    teacher = checked_school("Bo 11, Gus none")
+    teacher = school_during_check("Bo 11, Gus none")
     doubts = [ShownReport { student_id: named(teacher, "Bo").id, found: 11 }].list()
     anns = Seen.of([ShownLoan { student_id: named(teacher, "Ann").id, number: 11, doubts }].list())
     expect teacher.send(Server.loans.end(anns, :lost)) fails e
@@ -80,7 +80,7 @@ test "a returned calculator is in nobody's bag, but correcting a mistake leaves 
 
 test "a doubt stops a return, though an earlier calculator in it would clear that report" {
   play(() => {
-    teacher = checked_school("Di 11")
+    teacher = school_during_check("Di 11")
     (ann, di) = (named(teacher, "Ann").id, named(teacher, "Di").id)
     shown: List<ShownLoan> = [
       ShownLoan {
@@ -98,7 +98,7 @@ test "a doubt stops a return, though an earlier calculator in it would clear tha
 
 test "the loan list shows each loan and report, and a teacher lends from it" with test_tabs {
   play(() => {
-    tab = checked_school("Ann 11, Bo 13, Cy none").open_tab("/loans")
+    tab = school_during_check("Ann 11, Bo 13, Cy none").open_tab("/loans")
     tab.type("Lend to Gus", "20")
     tab.click("Save the loan to Gus")
     expect tab.texts(css("tbody td:nth-child(5)"))
@@ -111,7 +111,7 @@ test "the loan list shows each loan and report, and a teacher lends from it" wit
 
 test "the loan list can be downloaded as a spreadsheet" with test_tabs {
   play(() => {
-    tab = checked_school("Ann 12").open_tab("/loans")
+    tab = school_during_check("Ann 12").open_tab("/loans")
     tab.click("Download")
     rows = csv.rows(tab.downloads()[0].text(), ',')
     expect rows.size == 8 and rows[0][3..] == ["On loan", "In their bag", "Latest check"]

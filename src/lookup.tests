@@ -1,13 +1,13 @@
 import test_tabs { css }
 import server/scenarios { wait }
 import ./main { play }
-import ./school { accept_first_circle, chain_of, checked_school, end_loan, record }
+import ./school { accept_first_circle, chain_of, end_loan, record, school_during_check }
 import ./settling
 
 test "a number gives its borrower, who has reported it, and who had it before"
     with scenarios, test_tabs {
   play(() => {
-    teacher = checked_school("Ann 12, Bo 11")
+    teacher = school_during_check("Ann 12, Bo 11")
     accept_first_circle(teacher)
     record(teacher, "Ann none, Di 12")
 
@@ -27,7 +27,7 @@ test "a number gives its borrower, who has reported it, and who had it before"
 
 test "a number may have a #, zeros and spaces, but has to be in range" with scenarios, test_tabs {
   play(() => {
-    tab = checked_school("").open_tab("/whose")
+    tab = school_during_check("").open_tab("/whose")
     for (typed, is_number) in [("#0", false), (" #011 ", true), ("1000000", false)] {
       tab.type("Calculator number", typed)
       wait(1s)
@@ -39,7 +39,7 @@ test "a number may have a #, zeros and spaces, but has to be in range" with scen
 
 test "a missing calculator is said to be missing, and since when" with scenarios, test_tabs {
   play(() => {
-    teacher = checked_school("")
+    teacher = school_during_check("")
     end_loan(teacher, "Cy", :lost)
     wait(48h)
     tab = teacher.open_tab("/whose?number=13")
@@ -52,7 +52,7 @@ test "a missing calculator is said to be missing, and since when" with scenarios
 test "a calculator's history ends with the student who kept it from a chain"
     with scenarios, test_tabs {
   play(() => {
-    teacher = checked_school("Bo 13, Cy none")
+    teacher = school_during_check("Bo 13, Cy none")
     teacher.send(Server.settling.accept_chain(chain_of(teacher, "Bo")))
     expect teacher.open_tab("/whose?number=13").texts(css(".history span, .history a"))
       == ["Kept #13 in place of #12", "Bo", "#13 was passed on", "Cy", "Borrowed #13", "Cy"]

@@ -7,7 +7,8 @@ import ./loans
 import ./lookup
 import ./main { play }
 import ./school {
-  add_class, all_records, chain_of, checked_school, end_loan, missing_list, move, named, record,
+  add_class, all_records, chain_of, end_loan, missing_list, move, named, record,
+  school_during_check,
 }
 import ./settling
 import ./students
@@ -29,7 +30,7 @@ fn delete_class(teacher: TestClient, id: Str) {
 
 test "only a lost calculator joins the list, which is in number order" {
   play(() => {
-    teacher = checked_school("")
+    teacher = school_during_check("")
     teacher.send(Server.loans.lend(named(teacher, "Gus").id, 9))
     end_loan(teacher, "Ann", :returned)
     end_loan(teacher, "Bo", :mistake)
@@ -43,7 +44,7 @@ test "only a lost calculator joins the list, which is in number order" {
 
 test "a missing calculator outlasts its borrower, a check and a restart, and is lent once found" {
   play(() => {
-    teacher = checked_school("Cy none")
+    teacher = school_during_check("Cy none")
     if each(false, true) {
       teacher.send(Server.settling.accept_chain(chain_of(teacher, "Cy")))
     } else {
@@ -74,7 +75,7 @@ test "a missing calculator outlasts its borrower, a check and a restart, and is 
 
 test "an entry follows its last borrower to another class, and stays when that's deleted" {
   play(() => {
-    teacher = checked_school("")
+    teacher = school_during_check("")
     class_id = add_class(teacher, "Period 3", "Ms. Rivera", "", "Hal")
     for name in ["Bo", "Cy"] { end_loan(teacher, name, :lost) }
     move(teacher, "Cy", class_id)
@@ -86,7 +87,7 @@ test "an entry follows its last borrower to another class, and stays when that's
 
 test "a student who has a missing calculator can't be removed, and nor can her class" {
   play(() => {
-    teacher = checked_school("")
+    teacher = school_during_check("")
     class_id = add_class(teacher, "Period 3", "Ms. Rivera", "", "Hal")
     end_loan(teacher, "Cy", :lost)
     record(teacher, "Hal 13")
@@ -101,7 +102,7 @@ test "a student who has a missing calculator can't be removed, and nor can her c
 
 test "Found changes no loan, history or report, and no other entry" {
   play(() => {
-    teacher = checked_school("")
+    teacher = school_during_check("")
     for name in ["Bo", "Cy"] { end_loan(teacher, name, :lost) }
     record(teacher, "Di 12, Bo none")
     before = all_records(teacher)
@@ -116,7 +117,7 @@ type Change = is_found | is_lost_again | is_reported | loses_its_borrower | noth
 test "Found is refused just when its entry has changed" {
   change = Change.all[each(0..Change.all.size)]
   play(() => {
-    teacher = checked_school("")
+    teacher = school_during_check("")
     end_loan(teacher, "Cy", :lost)
     (seen, cy) = (first_entry(teacher), named(teacher, "Cy").id)
     match change {
@@ -149,7 +150,7 @@ test "Found is refused just when its entry has changed" {
 test "a teacher reads the list, downloads it, and marks a calculator Found" with test_tabs {
   set_time_limit(2m)
   play(() => {
-    teacher = checked_school("")
+    teacher = school_during_check("")
     tab = teacher.open_tab("/check")
     tab.click("Missing")
     expect tab.has_text(css("main"), "0 calculators are missing")
@@ -183,7 +184,7 @@ test "a teacher reads the list, downloads it, and marks a calculator Found" with
 test "Found isn't saved if a student reports it while the question is open" with test_tabs {
   set_time_limit(2m)
   play(() => {
-    teacher = checked_school("")
+    teacher = school_during_check("")
     end_loan(teacher, "Cy", :lost)
     tab = teacher.open_tab("/missing")
     tab.click("Found: #13")

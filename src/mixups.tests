@@ -4,7 +4,7 @@ import server/scenarios { becomes_true, wait }
 import ./account { joined }
 import ./loans
 import ./main { play }
-import ./school { checked_school, end_loan, first_loans, loan_list, named, record }
+import ./school { end_loan, first_loans, loan_list, named, record, school_during_check }
 
 with scenarios
 
@@ -17,7 +17,7 @@ fn handovers(tab: BrowserTab) -> List<Text> {
 
 test "a teacher accepts a circle, and its students see their new loans" with test_tabs {
   play(() => {
-    teacher = checked_school("Ann 14, Di 12, Bo 11")
+    teacher = school_during_check("Ann 14, Di 12, Bo 11")
     (tab, anns) = (teacher.open_tab("/check"), joined("ann").open_tab("/"))
     expect handovers(tab) == ["Ann #14 Di", "Di #12 Bo", "Bo #11 Ann"]
     expect tab.texts(css(".ring .spot")) == ["A", "#14", "D", "#12", "B", "#11"]
@@ -39,7 +39,7 @@ test "a teacher accepts a circle, and its students see their new loans" with tes
 test "a circle of six is drawn, and one of seven is only listed" with test_tabs {
   (last_answers, size, drawings) = each(("Flo 11", 6, 1), ("Flo 17, Gus 11", 7, 0))
   play(() => {
-    teacher = checked_school("Ann 12, Bo 13, Cy 14, Di 15, Ed 16")
+    teacher = school_during_check("Ann 12, Bo 13, Cy 14, Di 15, Ed 16")
     if size == 7 {
       teacher.send(Server.loans.lend(named(teacher, "Gus").id, 17))
     }
@@ -53,7 +53,7 @@ test "a circle of six is drawn, and one of seven is only listed" with test_tabs 
 
 test "a teacher records that a circle has swapped back" with test_tabs {
   play(() => {
-    teacher = checked_school("Ann 12, Bo 11")
+    teacher = school_during_check("Ann 12, Bo 11")
     tab = teacher.open_tab("/check")
     tab.click("They've swapped back: Ann")
     expect tab.is_visible("Ann has #11. Bo has #12.")
@@ -65,7 +65,7 @@ test "a teacher records that a circle has swapped back" with test_tabs {
 
 test "the question is withdrawn if its circle breaks before the teacher answers" with test_tabs {
   play(() => {
-    teacher = checked_school("Ann 12, Bo 11")
+    teacher = school_during_check("Ann 12, Bo 11")
     tab = teacher.open_tab("/check")
     tab.click(accept_anns)
     record(teacher, each("Bo none", "Cy 11"))
@@ -76,7 +76,7 @@ test "the question is withdrawn if its circle breaks before the teacher answers"
 
 test "a circle that grows before the teacher answers isn't accepted unseen" with test_tabs {
   play(() => {
-    teacher = checked_school("Ann 12, Bo 11")
+    teacher = school_during_check("Ann 12, Bo 11")
     tab = teacher.open_tab("/check")
     tab.click(accept_anns)
     tab.hide()
@@ -90,7 +90,7 @@ test "a circle that grows before the teacher answers isn't accepted unseen" with
 
 test "a class's mix-ups include those that reach into another class" with test_tabs {
   play(() => {
-    tab = checked_school("Ann 12, Bo 11, Cy 14, Di 13").open_tab("/check")
+    tab = school_during_check("Ann 12, Bo 11, Cy 14, Di 13").open_tab("/check")
     expect handovers(tab).size == 4
     tab.type("Class", "Period 2")
     expect handovers(tab) == ["Cy #14 Di", "Di #13 Cy"]
@@ -99,7 +99,7 @@ test "a class's mix-ups include those that reach into another class" with test_t
 
 test "a chain names whom to ask, and her answer closes the circle" with test_tabs {
   play(() => {
-    tab = checked_school("Ann 12, Bo 14").open_tab("/check?show=chains")
+    tab = school_during_check("Ann 12, Bo 14").open_tab("/check?show=chains")
     expect tab.texts(css("[role=tab] .badge")) == ["0", "1", "0", "4"]
     expect tab.is_visible("Nobody has reported Ann's #11") and tab.is_visible("Ask Di")
     expect tab.is_visible("They haven't reported. If they have #11, this becomes a circle.")
@@ -121,7 +121,7 @@ test "each kind of chain says what's missing and whom to ask" with test_tabs {
       ("Ann none, Bo 11, Cy 11", "There's a conflict over Ann's #11", "Ask Ann", "their own back"),
       ("Gus 12", "Gus has a calculator, but no loan", "Ask Bo", "someone else has theirs"),
     )
-    tab = checked_school(answers).open_tab("/check?show=chains")
+    tab = school_during_check(answers).open_tab("/check?show=chains")
     expect tab.texts(css(".chain h3, .ask strong")) == [Text(title), Text(asked)]
     expect tab.has_text(css(".ask"), advice)
   })
@@ -130,7 +130,7 @@ test "each kind of chain says what's missing and whom to ask" with test_tabs {
 test "a chain that can't be accepted still says that its last student has a missing calculator"
     with test_tabs {
   play(() => {
-    teacher = checked_school("")
+    teacher = school_during_check("")
     end_loan(teacher, "Cy", :lost)
     record(teacher, "Ann 12, Bo 13, Di 11, Ed 11")
     tab = teacher.open_tab("/check?show=chains")
@@ -143,7 +143,7 @@ test "a chain that can't be accepted still says that its last student has a miss
 
 test "once a chain's calculators are handed over, only the missing one is left" with test_tabs {
   play(() => {
-    tab = checked_school("Ann 12, Bo 13, Cy none").open_tab("/check?show=chains")
+    tab = school_during_check("Ann 12, Bo 13, Cy none").open_tab("/check?show=chains")
     tab.click("These have been handed over: Ann")
     expect tab.is_visible("Bo has #12. Cy has #13.")
     tab.click("Yes, they do")
@@ -153,7 +153,7 @@ test "once a chain's calculators are handed over, only the missing one is left" 
 
 test "a conflict keeps its number out of a circle until a teacher corrects it" with test_tabs {
   play(() => {
-    tab = checked_school("Ann 12, Bo 11, Di 11").open_tab("/check?show=conflicts")
+    tab = school_during_check("Ann 12, Bo 11, Di 11").open_tab("/check?show=conflicts")
     expect tab.texts(css("[role=tab] .badge")) == ["0", "1", "1", "3"]
     expect tab.texts(css(".conflict h3, .conflict strong"))
       == ["2 students have reported #11", "Bo", "Di"]
@@ -167,7 +167,7 @@ test "a conflict keeps its number out of a circle until a teacher corrects it" w
 
 test "a class sees a conflict over its calculator, though others have reported it" with test_tabs {
   play(() => {
-    tab = checked_school("Di 11, Gus 11, Ed 16, Flo 16").open_tab("/check?show=conflicts")
+    tab = school_during_check("Di 11, Gus 11, Ed 16, Flo 16").open_tab("/check?show=conflicts")
     expect tab.texts(css(".conflict .tag")) == ["#11", "#16"]
     tab.type("Class", "Period 1")
     expect tab.texts(css(".conflict .tag, .conflict li > .muted"))

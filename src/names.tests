@@ -5,7 +5,7 @@ import tasks
 import server/scenarios { TestClient }
 import ./classes
 import ./main { play }
-import ./school { checked_school, edit_student, move, named }
+import ./school { edit_student, move, named, school_during_check }
 import ./students
 
 with scenarios
@@ -33,7 +33,7 @@ fn class_called(name: Str) -> classes.Details {
 test "a classmate's twin can't be added, made by renaming or moved in" {
   twin = each("Ann  Lee", "Ann\u{a0}Lee")
   play(() => {
-    teacher = checked_school("")
+    teacher = school_during_check("")
     (first, second) = (named(teacher, "Ann").class_id, named(teacher, "Di").class_id)
     _ = teacher.send(Server.students.add(first, "Ann Lee"))
     refusal = "{twin} is already in Period 1. If there are two, add an initial."
@@ -53,7 +53,7 @@ test "a classmate's twin can't be added, made by renaming or moved in" {
 
 test "a student who is moved and renamed at once is compared with her new classmates" {
   play(() => {
-    teacher = checked_school("")
+    teacher = school_during_check("")
     (bo, class_id) = (named(teacher, "Bo"), named(teacher, "Di").class_id)
     expect edit_student(teacher, "Bo", it => students.Details {
       ..it,
@@ -72,7 +72,7 @@ test "a student who is moved and renamed at once is compared with her new classm
 
 test "a class's twin can't be added, or made by renaming" {
   play(() => {
-    teacher = checked_school("")
+    teacher = school_during_check("")
     twin = class_called("Period  1")
     refusal = "Another class has that name. Try adding the period."
     expect teacher.send(Server.classes.add(twin)) fails e and e.message == refusal
@@ -85,7 +85,7 @@ test "a class's twin can't be added, or made by renaming" {
 
 test "a student or a class isn't its own twin" {
   play(() => {
-    teacher = checked_school("")
+    teacher = school_during_check("")
     for (from, to) in [("Ann", "Ann  Lee"), ("Ann  Lee", "Ann Lee")] { rename(teacher, from, to) }
     renaming = Edit.of(class_called("Period 2"), class_called("Period  2"))
     _ = teacher.send(Server.classes.update(named(teacher, "Di").class_id, renaming))
@@ -96,7 +96,7 @@ test "a student or a class isn't its own twin" {
 // Each seed runs the calls in another order.
 test "of three twins who are added at once, one is saved" (_seed: sim.Seed) {
   play(() => {
-    teacher = checked_school("")
+    teacher = school_during_check("")
     class_id = named(teacher, "Ann").class_id
     twins = ["Jo Chan", "Jo  Chan", "Jo\u{a0}Chan"]
     replies = simulate(

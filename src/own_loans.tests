@@ -3,14 +3,14 @@ import server/scenarios { becomes_true, wait }
 import ./account { joined }
 import ./check_days
 import ./main { play }
-import ./school { checked_school, end_loan, named, small_school }
+import ./school { end_loan, named, school_before_check, school_during_check }
 import ./students
 
 with scenarios
 
 test "a student reports on the keypad, and changes her answer" with test_tabs {
   play(() => {
-    (teacher, tab) = (checked_school(""), joined("ann").open_tab("/"))
+    (teacher, tab) = (school_during_check(""), joined("ann").open_tab("/"))
     tab.click("Send")
     expect tab.is_visible("Type the number that's on your calculator, such as 42.")
 
@@ -31,7 +31,7 @@ test "a student reports on the keypad, and changes her answer" with test_tabs {
 
 test "a student sees her own loan, and the keypad comes and goes with the check" with test_tabs {
   play(() => {
-    (teacher, tab) = (small_school(), joined("bo").open_tab("/"))
+    (teacher, tab) = (school_before_check(), joined("bo").open_tab("/"))
     expect tab.is_visible("Period 1 · Ms. Rivera, room 114")
     expect tab.texts(css(".tag")) == ["#12"] and tab.texts(css(".history span")) == ["Borrowed #12"]
     expect not tab.is_visible("Send") and not tab.is_visible("Loan list")
@@ -45,7 +45,7 @@ test "a student sees her own loan, and the keypad comes and goes with the check"
 
 test "someone who joins before she's listed gets her loan once she is" with test_tabs {
   play(() => {
-    (teacher, tab) = (small_school(), joined("Hal").open_tab("/"))
+    (teacher, tab) = (school_before_check(), joined("Hal").open_tab("/"))
     expect tab.is_visible("You aren't on a class list yet") and tab.is_visible("hal@example.com")
     _ = teacher.send(
       Server.students.add(named(teacher, "Ann").class_id, "Hal, HAL@example.com, 20")
@@ -56,7 +56,7 @@ test "someone who joins before she's listed gets her loan once she is" with test
 
 test "a report arrives even if the network drops it or its reply" with test_tabs {
   play(() => {
-    (teacher, tab) = (checked_school(""), joined("ann").open_tab("/"))
+    (teacher, tab) = (school_during_check(""), joined("ann").open_tab("/"))
     tab.type("Number on your calculator", "11")
     tab.set_network(each(:lost_request(1), :lost_reply(1)))
     tab.click("Send")
@@ -67,7 +67,7 @@ test "a report arrives even if the network drops it or its reply" with test_tabs
 
 test "reporting a missing number looks like reporting any other that isn't hers" with test_tabs {
   play(() => {
-    (teacher, tab) = (checked_school(""), joined("di").open_tab("/"))
+    (teacher, tab) = (school_during_check(""), joined("di").open_tab("/"))
     end_loan(teacher, "Ann", :lost)
     var screens = List<Text>()
     for number in ["11", "99", "12"] {

@@ -5,14 +5,14 @@ import test_tabs { css }
 import server/scenarios
 import ./loans { ShownLoan }
 import ./main { play }
-import ./school { add_class, checked_school, move, named, school_of_eight }
+import ./school { add_class, move, named, school_during_check, school_of_eight }
 
 with scenarios, test_tabs
 
 test "whichever class and list are chosen, the printed board names those and no others" {
   set_time_limit(2m)
   play(() => {
-    tab = checked_school("Ann 12, Bo 11, Di 99, Ed 16, Flo 16").open_tab("/check")
+    tab = school_during_check("Ann 12, Bo 11, Di 99, Ed 16, Flo 16").open_tab("/check")
     for class in ["Period 1", "Period 2", "All classes"] {
       tab.type("Class", class)
       for list in ["Chains", "Conflicts", "Waiting", "Circles"] {
@@ -40,7 +40,7 @@ test "Accept all comes above the circles, but not on paper" {
 test "a board that has fallen back to all classes is printed as that" {
   set_time_limit(2m)
   play(() => {
-    teacher = checked_school("")
+    teacher = school_during_check("")
     class_id = add_class(teacher, "Period 3", "Ms. Rivera", "", "Hal")
     move(teacher, "Hal", named(teacher, "Ann").class_id)
     tab = teacher.open_tab("/check?class={class_id}")
@@ -52,7 +52,7 @@ test "a board that has fallen back to all classes is printed as that" {
 test "a printed loan list says how it's filtered, and what its columns are" {
   set_time_limit(2m)
   play(() => {
-    tab = checked_school("Ann 12, Di 14").open_tab("/loans")
+    tab = school_during_check("Ann 12, Di 14").open_tab("/loans")
     choices: [(Str, Str, Str)] = [
       ("Class", "Period 2", "Class: Period 2"),
       ("Latest check", "Has their own", "Class: Period 2 · Latest check: Has their own"),
@@ -74,7 +74,7 @@ test "a printed loan list says how it's filtered, and what its columns are" {
 test "a printed list of people says how it's filtered" {
   set_time_limit(2m)
   play(() => {
-    tab = checked_school("").open_tab("/people")
+    tab = school_during_check("").open_tab("/people")
     tab.click("Filter by Role")
     tab.click(css("label", showing: "Teacher"))
     tab.press("escape")
@@ -86,7 +86,7 @@ test "a printed list of people says how it's filtered" {
 test "all of a long missing list is printed, in number order" {
   set_time_limit(2m)
   play(() => {
-    teacher = checked_school("")
+    teacher = school_during_check("")
     lines = List.filled_by(150, i => "{Char(u8(65 + i / 26))}{Char(u8(97 + i % 26))}, {17 + i}")
     _ = add_class(teacher, "Period 3", "Ms. Rivera", "", lines.join("\n"))
     all = teacher.send(Server.loans.list())

@@ -7,7 +7,7 @@ import ./check_days
 import ./loans { ShownLoan }
 import ./main { play }
 import ./rows { Entry }
-import ./school { add_class, all_records, checked_school, edit_student, move, named, record }
+import ./school { add_class, all_records, edit_student, move, named, record, school_during_check }
 import ./students { Details, StudentFile }
 
 with scenarios
@@ -60,7 +60,7 @@ test "whatever a colleague does first, a removal erases just what the teacher sa
   if second < first { return }
   (is_whole_class, is_call_late) = (each(false, true), each(false, true))
   play(() => {
-    teacher = checked_school("")
+    teacher = school_during_check("")
     class_id = add_class(teacher, "Period 3", "Ms. Rivera", "", "Hal")
     whole_class = if is_whole_class { some(class_id) } else { none }
     seen = at_stake(all_records(teacher), whole_class)

@@ -5,8 +5,8 @@ import ./check_days
 import ./loans
 import ./main { play }
 import ./school {
-  accept_first_circle, all_records, checked_school, end_loan, first_loans, loan_list, move, named,
-  record,
+  accept_first_circle, all_records, end_loan, first_loans, loan_list, move, named, record,
+  school_during_check,
 }
 import ./students
 
@@ -32,7 +32,7 @@ fn reported(teacher: TestClient) -> Text {
 
 test "a return is announced in a table, but not on the student's own page" with test_tabs {
   play(() => {
-    teacher = checked_school("")
+    teacher = school_during_check("")
     tab = ask_on_page_of(teacher, "Ann")
     expect tab.is_visible("Do you have #11 back?")
     tab.click("End the loan")
@@ -49,7 +49,7 @@ test "a return is announced in a table, but not on the student's own page" with 
 
 test "a calculator that's lent in place of the one in the question isn't returned" with test_tabs {
   play(() => {
-    teacher = checked_school("")
+    teacher = school_during_check("")
     tab = ask_on_page_of(teacher, "Ann")
     end_loan(teacher, "Ann", :mistake)
     teacher.send(Server.loans.lend(named(teacher, "Ann").id, 21))
@@ -62,7 +62,7 @@ test "a calculator that's lent in place of the one in the question isn't returne
 test "a return is announced though the teacher has left the table meanwhile" with test_tabs {
   is_doubt = each(false, true)
   play(() => {
-    teacher = checked_school(if is_doubt { "Di 11" } else { "" })
+    teacher = school_during_check(if is_doubt { "Di 11" } else { "" })
     tab = ask_about_period_1(teacher)
     tab.set_network(:late_request(5s), only: "/_calls/loans/end")
     tab.click(if is_doubt { "I have #11 in my hand too" } else { "Yes, returned" })
@@ -76,7 +76,7 @@ test "a return is announced though the teacher has left the table meanwhile" wit
 
 test "the question names a calculator that another student has reported" with test_tabs {
   play(() => {
-    tab = ask_about_period_1(checked_school("Ann 14, Di 11, Bo 12"))
+    tab = ask_about_period_1(school_during_check("Ann 14, Di 11, Bo 12"))
     expect tab.texts(css("dialog .tag")) == ["#11"]
     expect tab.texts(css("dialog li li"))
       == ["Di (Period 2) has reported it.", "Ann (Period 1) has reported #14."]
@@ -87,7 +87,7 @@ test "the question names a calculator that another student has reported" with te
 
 test "a calculator that's left out stays on loan, and its circle can be accepted" with test_tabs {
   play(() => {
-    teacher = checked_school("Ann 14, Di 11, Bo 12")
+    teacher = school_during_check("Ann 14, Di 11, Bo 12")
     tab = ask_about_period_1(teacher)
     tab.click("Return only the other 2")
     expect tab.is_visible("2 calculators returned.")
@@ -105,7 +105,7 @@ test "a calculator that's left out stays on loan, and its circle can be accepted
 
 test "a doubtful calculator that's in her hand is returned like the rest" with test_tabs {
   play(() => {
-    teacher = checked_school("Ann 14, Di 11, Bo 12")
+    teacher = school_during_check("Ann 14, Di 11, Bo 12")
     ask_about_period_1(teacher).click("I have #11 in my hand too")
     expect loan_list(teacher) == "Di 14, Ed 15, Flo 16" and reported(teacher) == "Ann 14"
   })
@@ -114,7 +114,7 @@ test "a doubtful calculator that's in her hand is returned like the rest" with t
 test "a report that arrives during the plain question stops it only by a doubt" with test_tabs {
   is_doubt = each(true, false)
   play(() => {
-    teacher = checked_school("")
+    teacher = school_during_check("")
     tab = teacher.open_tab("/loans")
     for name in ["Ann", "Bo"] { tab.click(in_row(name, css("input[type=checkbox]"))) }
     tab.click("Mark as returned")
@@ -133,7 +133,7 @@ test "a report that arrives during the plain question stops it only by a doubt" 
 
 test "a second doubt stops a return until she has been told of both" with test_tabs {
   play(() => {
-    teacher = checked_school("Di 11")
+    teacher = school_during_check("Di 11")
     tab = ask_on_page_of(teacher, "Ann")
     expect tab.texts(css("dialog li li")) == ["Di (Period 2) has reported it."]
     record(teacher, "Cy 11")
@@ -151,7 +151,7 @@ test "a second doubt stops a return until she has been told of both" with test_t
 
 test "having none is a doubt, even after the check, and she can cancel" with test_tabs {
   play(() => {
-    teacher = checked_school("Cy none")
+    teacher = school_during_check("Cy none")
     teacher.send(Server.check_days.set_open(1, false))
     before = all_records(teacher)
     tab = ask_on_page_of(teacher, "Cy")
@@ -165,7 +165,7 @@ test "having none is a doubt, even after the check, and she can cancel" with tes
 test "a report that she was shown stops nothing, though it has changed back or moved class"
     with test_tabs {
   play(() => {
-    teacher = checked_school("Di 11")
+    teacher = school_during_check("Di 11")
     tab = ask_on_page_of(teacher, "Ann")
     record(teacher, "Di 14, Di 11")
     move(teacher, "Di", named(teacher, "Ann").class_id)
@@ -177,7 +177,7 @@ test "a report that she was shown stops nothing, though it has changed back or m
 test "saying that she has a doubtful calculator doesn't end a loan that has changed"
     with test_tabs {
   play(() => {
-    teacher = checked_school("Ann 14, Di 11")
+    teacher = school_during_check("Ann 14, Di 11")
     is_table = each(true, false)
     tab = if is_table { ask_about_period_1(teacher) } else { ask_on_page_of(teacher, "Ann") }
     accept_first_circle(teacher)
@@ -191,7 +191,7 @@ test "saying that she has a doubtful calculator doesn't end a loan that has chan
 test "a calculator that changes hands between two ticks is asked about, and refused"
     with test_tabs {
   play(() => {
-    teacher = checked_school("")
+    teacher = school_during_check("")
     tab = teacher.open_tab("/loans")
     tab.click("Select Ann")
     end_loan(teacher, "Ann", :returned)
@@ -210,7 +210,7 @@ test "a calculator that changes hands between two ticks is asked about, and refu
 test "a circle that's accepted between two ticks stops a return before its question"
     with test_tabs {
   play(() => {
-    teacher = checked_school("Ann 14, Di 11")
+    teacher = school_during_check("Ann 14, Di 11")
     tab = teacher.open_tab("/loans")
     tab.click("Select Ann")
     accept_first_circle(teacher)
@@ -226,7 +226,7 @@ test "a circle that's accepted between two ticks stops a return before its quest
 
 test "a question that's slow to come isn't asked on another student's page" with test_tabs {
   play(() => {
-    teacher = checked_school(each("", "Di 11"))
+    teacher = school_during_check(each("", "Di 11"))
     tab = teacher.open_tab("/students/{named(teacher, "Ann").id}")
     tab.set_network(:late_request(5s), only: "/_calls/loans/with_doubts")
     tab.click("Returned")
@@ -285,7 +285,7 @@ test "a teacher is told every doubt, and a return is refused just if there's a n
 ) with test_tabs {
   set_time_limit(5m)
   play(() => {
-    teacher = checked_school("")
+    teacher = school_during_check("")
     teacher.send(Server.check_days.set_open(1, is_open))
     var reports = Reports()
     give(teacher, earlier, edit reports)

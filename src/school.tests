@@ -1,4 +1,5 @@
-// A small department for scenes to start from.
+// The department that scenes start from, and what its teacher does there. Most scenes want
+// `school_during_check`. Use `school_before_check` only if no check should have been started.
 import calls { Edit, Seen }
 import server/scenarios { TestClient }
 import ../share/limits { Number }
@@ -16,7 +17,7 @@ import ./students { Details, StudentFile }
 
 // Ann, Bo and Cy are in Period 1, and Di, Ed and Flo in Period 2. They have 11 to 16 on loan, in
 // that order. Gus is in Period 2 too, with no loan and no email address. Returns their teacher.
-pub fn small_school() -> TestClient {
+pub fn school_before_check() -> TestClient {
   teacher = signed_in("admin")
   _ = add_class(
     teacher,
@@ -33,6 +34,27 @@ pub fn small_school() -> TestClient {
     "Gus\nFlo, flo@example.com, 16\nDi, di@example.com, 14\nEd, ed@example.com, 15",
   )
   teacher
+}
+
+// The same school during its first check, with these answers recorded, as in "Ann 12".
+pub fn school_during_check(answers: Str) -> TestClient {
+  teacher = school_before_check()
+  teacher.send(Server.check_days.start(none, "March check"))
+  record(teacher, answers)
+  teacher
+}
+
+// The loan list that both begin with.
+pub const first_loans = "Ann 11, Bo 12, Cy 13, Di 14, Ed 15, Flo 16"
+
+// Records answers that are written as in "Ann 12, Bo none".
+pub fn record(teacher: TestClient, answers: Str) {
+  everyone = teacher.send(Server.loans.list())
+  for answer in answers.split(',') {
+    (name, some(number)) = answer.trim().cut_last(' ') else continue
+    student = everyone.first_where(it => it.name == name) else panic("they aren't listed")
+    teacher.send(Server.reports.record(1, student.id, Number.of(number.to_int() else 0)))
+  }
 }
 
 pub fn add_class(client: TestClient, name: Str, teacher: Str, room: Str, list: Str) -> Text {
@@ -65,26 +87,6 @@ pub fn loan_list(teacher: TestClient) -> Text {
 // Returns every student's file, with her history, to show what has changed.
 pub fn all_records(teacher: TestClient) -> List<StudentFile> {
   teacher.send(Server.loans.list()).map(student => teacher.send(Server.students.one(student.id)))
-}
-
-pub const first_loans = "Ann 11, Bo 12, Cy 13, Di 14, Ed 15, Flo 16"
-
-// The same school during its first check, with these answers recorded.
-pub fn checked_school(answers: Str) -> TestClient {
-  teacher = small_school()
-  teacher.send(Server.check_days.start(none, "March check"))
-  record(teacher, answers)
-  teacher
-}
-
-// Records answers that are written as in "Ann 12, Bo none".
-pub fn record(teacher: TestClient, answers: Str) {
-  everyone = teacher.send(Server.loans.list())
-  for answer in answers.split(',') {
-    (name, some(number)) = answer.trim().cut_last(' ') else continue
-    student = everyone.first_where(it => it.name == name) else panic("they aren't listed")
-    teacher.send(Server.reports.record(1, student.id, Number.of(number.to_int() else 0)))
-  }
 }
 
 pub fn end_loan(teacher: TestClient, name: Str, ending: loans.Ending) {

@@ -2,7 +2,7 @@
 import test_tabs { BrowserTab, css }
 import server/scenarios { wait }
 import ./main { play }
-import ./school { add_class, checked_school, named }
+import ./school { add_class, named, school_during_check }
 
 with scenarios, test_tabs
 
@@ -15,7 +15,7 @@ fn found(tab: BrowserTab, search: Str) -> List<Text> {
 test "#11 finds those who have it on loan or in their bag, as 11 does" {
   is_one_class = each(false, true)
   play(() => {
-    teacher = checked_school("Bo 11")
+    teacher = school_during_check("Bo 11")
     class_page = "/classes/{named(teacher, "Ann").class_id}"
     tab = teacher.open_tab(if is_one_class { class_page } else { "/loans" })
     for search in ["11", "#11"] { expect found(tab, search) == ["Ann", "Bo"] }
@@ -28,7 +28,7 @@ test "a row is found by each word that it shows, and a # finds no more than its 
   is_one_class = each(false, true)
   play(() => {
     // There's every status, and numbers that have one another inside them.
-    teacher = checked_school("Ann 11, Bo 1, Cy 999999, Di 1211, Ed 1211, Flo none")
+    teacher = school_during_check("Ann 11, Bo 1, Cy 999999, Di 1211, Ed 1211, Flo none")
     class_page = "/classes/{named(teacher, "Ann").class_id}"
     tab = teacher.open_tab(if is_one_class { class_page } else { "/loans" })
     (names, rows) = (tab.texts(css("tbody a")), tab.texts(css("tbody tr")))
@@ -52,7 +52,7 @@ test "a row is found by each word that it shows, and a # finds no more than its 
 
 test "a # that has no number after it finds only the names that have one" {
   play(() => {
-    teacher = checked_school("")
+    teacher = school_during_check("")
     _ = add_class(teacher, "Lab #B", "Ms. Rivera", "", "Hal")
     tab = teacher.open_tab("/loans")
     for search in ["#", "#b", "lab #"] { expect found(tab, search) == ["Hal"] }
@@ -61,7 +61,7 @@ test "a # that has no number after it finds only the names that have one" {
 
 test "a search clears the ticks" {
   play(() => {
-    tab = checked_school("").open_tab("/loans")
+    tab = school_during_check("").open_tab("/loans")
     tab.click("Select Ann")
     expect found(tab, each("ann", "#11")) == ["Ann"] and not tab.is_checked("Select Ann")
   })

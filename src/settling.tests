@@ -7,7 +7,7 @@ import ./check_days
 import ./loans
 import ./main { play }
 import ./school {
-  accept_first_circle, checked_school, first_circle, first_loans, loan_list, named, record,
+  accept_first_circle, first_circle, first_loans, loan_list, named, record, school_during_check,
 }
 
 with scenarios
@@ -20,7 +20,7 @@ fn shown(teacher: TestClient) -> mixups.Mixups { teacher.send(Server.board.show(
 
 test "accepting a circle reassigns its calculators and no others, and that outlasts a restart" {
   play(() => {
-    teacher = checked_school(two_circles)
+    teacher = school_during_check(two_circles)
     accept_first_circle(teacher)
     kill()
     start([])
@@ -32,7 +32,7 @@ test "accepting a circle reassigns its calculators and no others, and that outla
 
 test "a circle isn't settled once a report that bears on it has changed" {
   play(() => {
-    teacher = checked_school(two_circles)
+    teacher = school_during_check(two_circles)
     seen = first_circle(teacher)
     record(teacher, each("Di 13", "Di none", "Di 13, Di 12", "Cy 12", "Ann 12, Di 11, Bo 14"))
     expect teacher.send(Server.settling.accept(seen)) fails e and e.message == has_changed
@@ -43,7 +43,7 @@ test "a circle isn't settled once a report that bears on it has changed" {
 
 test "a report elsewhere, or the same answer again, doesn't hold up a circle" {
   play(() => {
-    teacher = checked_school(two_circles)
+    teacher = school_during_check(two_circles)
     seen = first_circle(teacher)
     record(teacher, "Cy 13, Ed 15, Di 12")
     teacher.send(Server.settling.accept(seen))
@@ -53,7 +53,7 @@ test "a report elsewhere, or the same answer again, doesn't hold up a circle" {
 
 test "a circle isn't accepted once one of its loans has ended, or a new check has started" {
   play(() => {
-    teacher = checked_school(two_circles)
+    teacher = school_during_check(two_circles)
     seen = first_circle(teacher)
     if each(true, false) {
       teacher.send(Server.check_days.start(1, "April check"))
@@ -69,7 +69,7 @@ test "a circle isn't accepted once one of its loans has ended, or a new check ha
 
 test "nothing but one whole circle is accepted, and only from a teacher" {
   play(() => {
-    teacher = checked_school("{two_circles}, Gus 13")
+    teacher = school_during_check("{two_circles}, Gus 13")
     links = copy first_circle(teacher).value
     forgeries: List<List<Link>> = [
       [],
@@ -90,7 +90,7 @@ test "nothing but one whole circle is accepted, and only from a teacher" {
 
 test "handing back leaves the loans alone, and the first student of a chain with nothing" {
   play(() => {
-    teacher = checked_school("Ann 12, Bo 11, Cy 14, Di 15, Ed none")
+    teacher = school_during_check("Ann 12, Bo 11, Cy 14, Di 15, Ed none")
     teacher.send(Server.settling.hand_back(first_circle(teacher)))
     teacher.send(Server.settling.hand_back(Seen.of(shown(teacher).chains[0].links)))
     expect teacher.send(Server.loans.list()).map(it => it.status)
@@ -104,7 +104,7 @@ test "if two teachers and a student act at once, a circle is settled once at mos
   _seed: sim.Seed,
 ) {
   play(() => {
-    (teacher, bo) = (checked_school(two_circles), joined("bo"))
+    (teacher, bo) = (school_during_check(two_circles), joined("bo"))
     seen = first_circle(teacher)
     worked = simulate(only: [], () => tasks.map_index(3, who => match who {
       0 => teacher.post_call(Server.settling.accept(seen))
@@ -120,7 +120,7 @@ test "if two teachers and a student act at once, a circle is settled once at mos
 test "a crash or a failing disk never leaves a circle half accepted" {
   set_time_limit(2m)
   play(() => {
-    teacher = checked_school(two_circles)
+    teacher = school_during_check(two_circles)
     (same_call, accepting) =
       (teacher.with_header("idempotency-key", "k1"), Server.settling.accept(first_circle(teacher)))
     _ = simulate(() => same_call.post_call(accepting))

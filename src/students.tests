@@ -4,7 +4,9 @@ import ./account { joined }
 import ./main { play }
 import ./own_loans
 import ./reports
-import ./school { checked_school, first_loans, loan_list, move, named, record, small_school }
+import ./school {
+  first_loans, loan_list, move, named, record, school_before_check, school_during_check,
+}
 import ./loans
 
 with scenarios
@@ -15,7 +17,7 @@ fn as_seen(teacher: TestClient, name: Str) -> Seen<Snapshot> {
 
 test "a list with one bad line adds nobody, and says why" {
   play(() => {
-    teacher = small_school()
+    teacher = school_before_check()
     class_id = named(teacher, "Ann").class_id
     refusals: [(Str, Str)] = [
       ("Ivy, 14", "#14 is already on loan to Di (Period 2)."),
@@ -36,7 +38,7 @@ test "a list with one bad line adds nobody, and says why" {
 
 test "a list's first fault is the one that's told: line by line, its address, name and number" {
   play(() => {
-    teacher = checked_school("")
+    teacher = school_during_check("")
     class_id = named(teacher, "Ann").class_id
     refusals: [(Str, Str)] = [
       ("Ann, bo@example.com, 14", "bo@example.com already belongs to Bo (Period 1)."),
@@ -51,7 +53,7 @@ test "a list's first fault is the one that's told: line by line, its address, na
 
 test "a pasted number may have a # and zeros before it, and is refused if it's out of range" {
   play(() => {
-    teacher = checked_school("")
+    teacher = school_during_check("")
     class_id = named(teacher, "Ann").class_id
     for line in ["Ivy, #0", "Ivy, #1000000"] {
       expect teacher.send(Server.students.add(class_id, line)) fails e
@@ -65,7 +67,7 @@ test "a pasted number may have a # and zeros before it, and is refused if it's o
 
 test "a student who moves to another class keeps her loan" {
   play(() => {
-    teacher = small_school()
+    teacher = school_before_check()
     ann = named(teacher, "Ann")
     before = Details { name: "Ann", email: ann.email, class_id: ann.class_id }
     moved = Details {
@@ -88,7 +90,7 @@ test "a student who moves to another class keeps her loan" {
 
 test "a student can't be removed while she has a loan" {
   play(() => {
-    teacher = small_school()
+    teacher = school_before_check()
     expect teacher.send(Server.students.remove(as_seen(teacher, "Ann"))) fails e
       and e.message == "Ann still has #11 on loan. End that loan first."
     teacher.send(Server.students.remove(as_seen(teacher, "Gus")))
@@ -98,7 +100,7 @@ test "a student can't be removed while she has a loan" {
 
 test "a student who is removed keeps her account, which then shows nothing" {
   play(() => {
-    (teacher, hal) = (checked_school(""), joined("hal"))
+    (teacher, hal) = (school_during_check(""), joined("hal"))
     _ = teacher.send(Server.students.add(named(teacher, "Ann").class_id, "Hal, hal@example.com"))
     hal.send(Server.reports.send(1, 99))
     teacher.send(Server.students.remove(as_seen(teacher, "Hal")))
@@ -109,7 +111,7 @@ test "a student who is removed keeps her account, which then shows nothing" {
 
 test "a student can't be removed while she has someone else's calculator" {
   play(() => {
-    teacher = checked_school("Gus 11")
+    teacher = school_during_check("Gus 11")
     expect teacher.send(Server.students.remove(as_seen(teacher, "Gus"))) fails e
       and e.message.contains("Gus has Ann's calculator, #11.")
     record(teacher, "Gus none")
@@ -119,7 +121,7 @@ test "a student can't be removed while she has someone else's calculator" {
 
 test "a teacher writes off a calculator and lends another, and the history says so" with test_tabs {
   play(() => {
-    tab = checked_school("Ann 11").open_tab("/loans")
+    tab = school_during_check("Ann 11").open_tab("/loans")
     tab.click("Ann")
     tab.click("Lost")
     tab.click("End the loan")
@@ -137,7 +139,7 @@ test "a teacher writes off a calculator and lends another, and the history says 
 
 test "a teacher moves a student to another class, and then removes him" with test_tabs {
   play(() => {
-    tab = small_school().open_tab("/loans")
+    tab = school_before_check().open_tab("/loans")
     expect tab.is_visible("7 students, and 6 calculators on loan")
     tab.click("Gus")
     tab.click("Edit student")
@@ -153,7 +155,7 @@ test "a teacher moves a student to another class, and then removes him" with tes
 
 test "a student isn't removed if a colleague has just moved him to her class" with test_tabs {
   play(() => {
-    teacher = small_school()
+    teacher = school_before_check()
     tab = teacher.open_tab("/students/{named(teacher, "Gus").id}")
     tab.click("Remove student")
     move(teacher, "Gus", named(teacher, "Ann").class_id)
@@ -167,7 +169,7 @@ test "the history says how a loan ended" with test_tabs {
   play(() => {
     (button, entry) =
       each(("Returned", "Returned #11"), ("Wrong number", "#11 had been listed by mistake"))
-    teacher = small_school()
+    teacher = school_before_check()
     tab = teacher.open_tab("/students/{named(teacher, "Ann").id}")
     tab.click(button)
     tab.click("End the loan")

@@ -4,7 +4,7 @@ import server/scenarios { TestClient, wait }
 import ../share/limits { Number }
 import ./loans
 import ./main { play }
-import ./school { all_records, checked_school, end_loan, first_loans, loan_list, named }
+import ./school { all_records, end_loan, first_loans, loan_list, named, school_during_check }
 
 with scenarios, test_tabs
 
@@ -18,7 +18,7 @@ fn says_a_loan_has_changed(tab: BrowserTab) -> Bool {
 
 test "a loan since the tick stops a return, and ticking afresh takes it in" {
   play(() => {
-    teacher = checked_school("")
+    teacher = school_during_check("")
     tab = teacher.open_tab("/loans")
     tick(tab, ["Di", "Gus"])
     teacher.send(Server.loans.lend(named(teacher, "Gus").id, 21))
@@ -38,7 +38,7 @@ test "a loan since the tick stops a return, and ticking afresh takes it in" {
 
 test "a ticked student who is lent one from his row isn't said to have none" {
   play(() => {
-    teacher = checked_school("")
+    teacher = school_during_check("")
     tab = teacher.open_tab("/classes/{named(teacher, "Gus").class_id}")
     tick(tab, ["Gus"])
     tab.type("Lend to Gus", "21")
@@ -51,7 +51,7 @@ test "a ticked student who is lent one from his row isn't said to have none" {
 
 test "a ticked student who still has no loan is passed over" {
   play(() => {
-    teacher = checked_school("")
+    teacher = school_during_check("")
     tab = teacher.open_tab("/classes/{named(teacher, "Gus").class_id}")
     tick(tab, ["Gus"])
     tab.click("Mark as returned")
@@ -67,7 +67,7 @@ test "a ticked student who still has no loan is passed over" {
 
 test "a new loan isn't skipped by leaving out the calculator that it replaced" {
   play(() => {
-    teacher = checked_school("Bo 14")
+    teacher = school_during_check("Bo 14")
     tab = teacher.open_tab("/loans")
     tick(tab, ["Di", "Ed"])
     end_loan(teacher, "Di", :mistake)
@@ -80,7 +80,7 @@ test "a new loan isn't skipped by leaving out the calculator that it replaced" {
 
 test "a new loan stops a return though its row doesn't show it yet" {
   play(() => {
-    teacher = checked_school("")
+    teacher = school_during_check("")
     tab = teacher.open_tab("/loans")
     tick(tab, ["Di", "Gus"])
     tab.set_network(:late_request(20s), only: "/_calls/loans/list")
@@ -97,7 +97,7 @@ test "a new loan stops a return though its row doesn't show it yet" {
 
 test "a loan that's made while the question is open isn't part of the return" {
   play(() => {
-    teacher = checked_school("")
+    teacher = school_during_check("")
     tab = teacher.open_tab("/loans")
     tick(tab, ["Di", "Gus"])
     tab.click("Mark as returned")
@@ -110,7 +110,7 @@ test "a loan that's made while the question is open isn't part of the return" {
 
 test "the ticks stay if the server can't be reached" {
   play(() => {
-    tab = checked_school("").open_tab("/loans")
+    tab = school_during_check("").open_tab("/loans")
     tick(tab, ["Di"])
     tab.set_network(:offline)
     tab.click("Mark as returned")
@@ -140,7 +140,7 @@ test "a return ends every ticked student's loan or none, apart from one that's l
   set_time_limit(5m)
   (dis_change, gus_change, doubt) = (each(Change.all), each(Change.all), each(Doubt.all))
   play(() => {
-    teacher = checked_school(if doubt is :no_doubt { "" } else { "Ann 14" })
+    teacher = school_during_check(if doubt is :no_doubt { "" } else { "Ann 14" })
     tab = teacher.open_tab("/loans")
     tick(tab, ["Di", "Ed", "Gus"])
     dis_loan = change_loan(teacher, "Di", dis_change, 20)
