@@ -1,6 +1,7 @@
 // The department that scenes start from, and what its teacher does there. Most scenes want
 // `school_during_check`. Use `school_before_check` only if no check should have been started.
 import calls { Edit, Seen }
+import test_tabs { BrowserTab, css }
 import server/scenarios { TestClient }
 import ../share/limits { Number }
 import ./account { signed_in }
@@ -136,4 +137,9 @@ pub fn first_circle(teacher: TestClient) -> Seen<List<Link>> { Seen.of(all_circl
 
 pub fn accept_first_circle(teacher: TestClient) {
   teacher.send(Server.settling.accept(first_circle(teacher)))
+}
+
+// Returns the handovers on the screen, as in "Ann #12 Bo".
+pub fn handovers(tab: BrowserTab) -> List<Text> {
+  tab.texts(css(".handovers strong, .handovers .tag")).chunks(3).map(parts => parts.join(" "))
 }

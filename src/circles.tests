@@ -1,20 +1,30 @@
+// Accepting a circle, and swapping back. accept_all.tests accepts several at once.
+import calls { Seen }
 import sim
 import tasks
-import server/scenarios { TestClient, kill, start }
+import test_tabs { css }
+import server/scenarios { TestClient, becomes_true, kill, start, wait }
 import ./account { joined }
 import ./board
 import ./check_days
 import ./loans
 import ./main { play }
+import ./mixups { Link }
+import ./reports
 import ./school {
-  accept_first_circle, first_circle, first_loans, loan_list, named, record, school_during_check,
+  accept_first_circle, first_circle, first_loans, handovers, loan_list, named, record,
+  school_during_check,
 }
+import ./settling
 
 with scenarios
+
+// ## On the server
 
 // Ann, Di and Bo are in a circle across both classes, and Ed and Flo in another.
 const two_circles = "Ann 14, Di 12, Bo 11, Ed 16, Flo 15"
 const first_accepted = "Ann 14, Bo 11, Cy 13, Di 12, Ed 15, Flo 16"
+const has_changed = "A report or a loan has changed since you saw this mix-up, so nothing was saved. Please look again."
 
 fn shown(teacher: TestClient) -> mixups.Mixups { teacher.send(Server.board.show()).mixups }
 
@@ -127,5 +137,91 @@ test "a crash or a failing disk never leaves a circle half accepted" {
     expect loan_list(teacher) == first_loans or loan_list(teacher) == first_accepted
     same_call.send(accepting)
     expect loan_list(teacher) == first_accepted
+  })
+}
+
+// ## On the page
+
+const accept_anns = "Accept as the new assignment: Ann"
+
+test "a teacher accepts a circle, and its students see their new loans" with test_tabs {
+  play(() => {
+    teacher = school_during_check("Ann 14, Di 12, Bo 11")
+    (tab, anns) = (teacher.open_tab("/check"), joined("ann").open_tab("/"))
+    expect handovers(tab) == ["Ann #14 Di", "Di #12 Bo", "Bo #11 Ann"]
+    expect tab.texts(css(".ring .spot")) == ["A", "#14", "D", "#12", "B", "#11"]
+    expect tab.is_visible("Ms. Rivera, room 114") and tab.is_visible("Mr. Okafor")
+
+    tab.click(accept_anns)
+    expect tab.is_visible("Ann keeps #14. Di keeps #12. Bo keeps #11.")
+    tab.set_network(each(:ok, :lost_reply(1)))
+    tab.click("Reassign")
+    wait(45s)
+    expect handovers(tab).is_empty() and not tab.has_text(css("body"), "has changed")
+    expect loan_list(teacher) == "Ann 14, Bo 11, Cy 13, Di 12, Ed 15, Flo 16"
+    expect anns.is_visible("#14 is yours")
+      and anns.has_text(css("main"), "Recorded by Department head")
+    expect anns.texts(css(".history span")) == ["Kept #14 in place of #11", "Borrowed #11"]
+  })
+}
+
+test "a circle of six is drawn, and one of seven is only listed" with test_tabs {
+  (last_answers, size, drawings) = each(("Flo 11", 6, 1), ("Flo 17, Gus 11", 7, 0))
+  play(() => {
+    teacher = school_during_check("Ann 12, Bo 13, Cy 14, Di 15, Ed 16")
+    if size == 7 {
+      teacher.send(Server.loans.lend(named(teacher, "Gus").id, 17))
+    }
+
+    record(teacher, last_answers)
+    tab = teacher.open_tab("/check")
+    expect tab.texts(css(".circle h3")) == ["A circle of {size}"]
+    expect handovers(tab).size == size and tab.count(css(".ring")) == drawings
+  })
+}
+
+test "a teacher records that a circle has swapped back" with test_tabs {
+  play(() => {
+    teacher = school_during_check("Ann 12, Bo 11")
+    tab = teacher.open_tab("/check")
+    tab.click("They've swapped back: Ann")
+    expect tab.is_visible("Ann has #11. Bo has #12.")
+    tab.click("Yes, they do")
+    expect handovers(tab).is_empty() and loan_list(teacher) == first_loans
+    expect named(teacher, "Ann").status is :has_own
+  })
+}
+
+test "the question is withdrawn if its circle breaks before the teacher answers" with test_tabs {
+  play(() => {
+    teacher = school_during_check("Ann 12, Bo 11")
+    tab = teacher.open_tab("/check")
+    tab.click(accept_anns)
+    record(teacher, each("Bo none", "Cy 11"))
+    expect becomes_true(10s, () => not tab.is_visible("Reassign"))
+    expect tab.has_text(css("body"), "This page changed before you could answer")
+  })
+}
+
+test "a circle that grows before the teacher answers isn't accepted unseen" with test_tabs {
+  play(() => {
+    teacher = school_during_check("Ann 12, Bo 11")
+    tab = teacher.open_tab("/check")
+    tab.click(accept_anns)
+    tab.hide()
+    record(teacher, "Bo 13, Cy 11")
+    tab.show()
+    tab.click("Reassign")
+    expect tab.has_text(css("body"), "A report or a loan has changed since you saw this mix-up")
+    expect loan_list(teacher) == first_loans and handovers(tab).size == 3
+  })
+}
+
+test "a class's mix-ups include those that reach into another class" with test_tabs {
+  play(() => {
+    tab = school_during_check("Ann 12, Bo 11, Cy 14, Di 13").open_tab("/check")
+    expect handovers(tab).size == 4
+    tab.type("Class", "Period 2")
+    expect handovers(tab) == ["Cy #14 Di", "Di #13 Cy"]
   })
 }
