@@ -83,17 +83,6 @@ test "whatever becomes of the chosen class, the board shows what its filter says
   })
 }
 
-test "the printed board names its class and its list" with test_tabs {
-  set_time_limit(2m)
-  play(() => {
-    tab = school_during_check("Ann 12, Bo 11").open_tab("/check")
-    tab.type("Class", "Period 2")
-    tab.click(css("[role=tab]", showing: "Chains"))
-    tab.set_printing(true)
-    expect tab.is_visible("Period 2 · Chains")
-  })
-}
-
 test "a teacher reports for those who haven't" with test_tabs {
   play(() => {
     teacher = school_during_check("Ann 11, Cy 13, Ed 15")

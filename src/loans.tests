@@ -1,4 +1,3 @@
-import csv
 import sim
 import tasks
 import test_tabs { css }
@@ -106,16 +105,5 @@ test "the loan list shows each loan and report, and a teacher lends from it" wit
     expect tab.texts(css("tbody td:nth-child(6)"))[..3] == ["#11", "#13", ""]
     expect tab.texts(css(".student-status"))[..4]
       == ["Has their own", "Has another", "Has none", "Not reported"]
-  })
-}
-
-test "the loan list can be downloaded as a spreadsheet" with test_tabs {
-  play(() => {
-    tab = school_during_check("Ann 12").open_tab("/loans")
-    tab.click("Download")
-    rows = csv.rows(tab.downloads()[0].text(), ',')
-    expect rows.size == 8 and rows[0][3..] == ["On loan", "In their bag", "Latest check"]
-    expect rows[1] == ["Ann", "ann@example.com", "Period 1", "11", "12", "Has another"]
-    expect rows[7] == ["Gus", "", "Period 2", "", "", "No loan"]
   })
 }

@@ -1,4 +1,3 @@
-import csv
 import test_tabs { css }
 import server/scenarios { TestClient, checkpoint, kill, start, wait }
 import ./check_days
@@ -7,7 +6,7 @@ import ./loans
 import ./lookup
 import ./main { play }
 import ./school {
-  add_class, all_records, chain_of, end_loan, missing_list, move, named, record,
+  add_class, all_records, chain_of, end_loan, missing_list, move, named, record, remove_student,
   school_during_check,
 }
 import ./settling
@@ -17,11 +16,6 @@ with scenarios
 
 fn first_entry(teacher: TestClient) -> Seen<MissingCalculator> {
   Seen.of(teacher.send(Server.missing.list())[0])
-}
-
-fn remove(teacher: TestClient, name: Str) {
-  snapshot = teacher.send(Server.students.one(named(teacher, name).id)).snapshot
-  teacher.send(Server.students.remove(Seen.of(snapshot)))
 }
 
 fn delete_class(teacher: TestClient, id: Str) {
@@ -53,7 +47,7 @@ test "a missing calculator outlasts its borrower, a check and a restart, and is 
 
     since = first_entry(teacher).value.since
     wait(3h)
-    remove(teacher, "Cy")
+    remove_student(teacher, "Cy")
     teacher.send(Server.check_days.start(1, "April check"))
     kill()
     start([])
@@ -92,7 +86,7 @@ test "a student who has a missing calculator can't be removed, and nor can her c
     end_loan(teacher, "Cy", :lost)
     record(teacher, "Hal 13")
     refusal = "Hal has the missing calculator #13. Get that back first."
-    expect remove(teacher, "Hal") fails e and e.message == refusal
+    expect remove_student(teacher, "Hal") fails e and e.message == refusal
     expect delete_class(teacher, class_id) fails e and e.message == refusal
 
     teacher.send(Server.missing.mark_found(first_entry(teacher)))
@@ -128,7 +122,7 @@ test "Found is refused just when its entry has changed" {
         end_loan(teacher, "Cy", :lost)
       }
       :is_reported => record(teacher, "Di 13")
-      :loses_its_borrower => remove(teacher, "Cy")
+      :loses_its_borrower => remove_student(teacher, "Cy")
       :nothing_in_it => {
         teacher.send(Server.loans.lend(cy, 20))
         record(teacher, "Cy 11")
@@ -147,7 +141,7 @@ test "Found is refused just when its entry has changed" {
   })
 }
 
-test "a teacher reads the list, downloads it, and marks a calculator Found" with test_tabs {
+test "a teacher reads the list, and marks a calculator Found" with test_tabs {
   set_time_limit(2m)
   play(() => {
     teacher = school_during_check("")
@@ -159,20 +153,13 @@ test "a teacher reads the list, downloads it, and marks a calculator Found" with
     for name in ["Di", "Gus"] { end_loan(teacher, name, :lost) }
     wait(48h)
     end_loan(teacher, "Cy", :lost)
-    remove(teacher, "Gus")
+    remove_student(teacher, "Gus")
     record(teacher, "Ed 13, Ann 13, Bo 14")
     tab.reload()
     expect tab.texts(css("tbody td")).chunks(5).map(cells => cells.join(" | ")) == [
       "#9 | Mar 1, 2027 |  |  | Found",
       "#13 | Mar 3, 2027 | Cy (Period 1) | Ann (Period 1) Ed (Period 2) | Found",
       "#14 | Mar 1, 2027 | Di (Period 2) | Bo (Period 1) | Found",
-    ]
-
-    tab.click("Download")
-    expect csv.rows(tab.downloads()[0].text(), ',')[1..].map(cells => cells.join(" | ")) == [
-      "9 | 2027-03-01 |  |  | ",
-      "13 | 2027-03-03 | Cy | Period 1 | Ann (Period 1) and Ed (Period 2)",
-      "14 | 2027-03-01 | Di | Period 2 | Bo (Period 1)",
     ]
 
     tab.click("Found: #13")

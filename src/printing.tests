@@ -5,7 +5,7 @@ import test_tabs { css }
 import server/scenarios
 import ./loans { ShownLoan }
 import ./main { play }
-import ./school { add_class, move, named, school_during_check, school_of_eight }
+import ./school { add_class, move, named, school_during_check }
 
 with scenarios, test_tabs
 
@@ -29,7 +29,7 @@ test "whichever class and list are chosen, the printed board names those and no 
 test "Accept all comes above the circles, but not on paper" {
   set_time_limit(2m)
   play(() => {
-    tab = school_of_eight("Ann 12, Bo 11, Ed 16, Flo 15").open_tab("/check")
+    tab = school_during_check("Ann 12, Bo 11, Ed 16, Flo 15").open_tab("/check")
     expect tab.texts(css("[role=tabpanel] :is(h3, .accept-all)"))
       == ["Accept all", "A straight swap", "A straight swap"]
     tab.set_printing(true)

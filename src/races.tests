@@ -2,7 +2,7 @@
 // overlap, they have to end as they would in some order. The model says how each order ends.
 import tasks
 import server/scenarios
-import ./department { Department }
+import ./against_model { Department }
 import ./main { play }
 import ./model { Model, Row, Step }
 

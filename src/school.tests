@@ -80,6 +80,11 @@ pub fn move(teacher: TestClient, name: Str, class_id: Str) {
   edit_student(teacher, name, it => Details { ..it, class_id })
 }
 
+pub fn remove_student(teacher: TestClient, name: Str) {
+  snapshot = teacher.send(Server.students.one(named(teacher, name).id)).snapshot
+  teacher.send(Server.students.remove(Seen.of(snapshot)))
+}
+
 // Returns the loan list in a line, such as "Ann 11, Bo 12". It leaves out those with no loan.
 pub fn loan_list(teacher: TestClient) -> Text {
   teacher.send(Server.loans.list()).filter_map(it => some("{it.name} {try it.issued}")).join(", ")
@@ -113,20 +118,6 @@ pub fn chain_of(teacher: TestClient, name: Str) -> Seen<Acceptance> {
   chain = chains.first_where(it => it.students.any(student => student.name == name))
   Seen.of(chain?.acceptance else panic("they aren't in a chain that can be accepted"))
 }
-
-// The department of Accept all's examples, during a check. Ann, Bo, Cy and Di are in Period 1, and
-// Ed, Flo, Gus and Hal in Period 2. They have 11 to 18 on loan, in that order.
-pub fn school_of_eight(answers: Str) -> TestClient {
-  teacher = signed_in("admin")
-  first = "Ann, ann@example.com, 11\nBo, 12\nCy, 13\nDi, 14"
-  _ = add_class(teacher, "Period 1", "Ms. Rivera", "114", first)
-  _ = add_class(teacher, "Period 2", "Mr. Okafor", "", "Ed, 15\nFlo, 16\nGus, 17\nHal, 18")
-  teacher.send(Server.check_days.start(none, "March check"))
-  record(teacher, answers)
-  teacher
-}
-
-pub const eight_loans = "Ann 11, Bo 12, Cy 13, Di 14, Ed 15, Flo 16, Gus 17, Hal 18"
 
 // What a teacher would now see of the circles, under All classes.
 pub fn all_circles(teacher: TestClient) -> List<List<Link>> {

@@ -1,4 +1,4 @@
-// Takes the model's steps on the real server, and compares the two.
+// Takes the steps of model.tests on the real server, and compares the two.
 import calls { Seen }
 import server/scenarios { TestClient, kill, start }
 import ./account { joined, signed_in }
