@@ -1,5 +1,6 @@
 // Calls that compete for circles or a chain. The store makes one change at a time, so however they
 // overlap, they have to end as they would in some order. The model says how each order ends.
+import sim
 import tasks
 import server/scenarios
 import ./against_model { Department }
@@ -8,129 +9,86 @@ import ./model { Model, Row, Step }
 
 with scenarios
 
-// Each of these bears on Ann and Bo's circle, or on the calculator that Ann has on loan.
-const rivals: List<Step> = [
-  :accept,
-  :hand_back,
-  :bo_reports(3),
-  :record(:bo, 1),
-  :record(:cy, 1),
-  :end(:ann, 1, :returned),
-  :lend(:di, 1),
-  :start_check,
-]
+type Race = for_circle | for_two_circles | for_chain
 
-type Rival = Int where 0 <= it < rivals.size
+// The calls that compete. The first is the one that accepts.
+fn Race.rivals(self) -> List<Step> {
+  match self {
+    // Each of these bears on Ann and Bo's circle, or on the calculator that Ann has on loan.
+    :for_circle => [
+      :accept,
+      :hand_back,
+      :bo_reports(3),
+      :record(:bo, 1),
+      :record(:cy, 1),
+      :end(:ann, 1, :returned),
+      :lend(:di, 1),
+      :start_check,
+    ]
+
+    // Each of these bears on Ann and Bo's circle, or on Cy and Di's. `accept` is about the second.
+    :for_two_circles => [
+      :accept_all,
+      :accept,
+      :bo_reports(3),
+      :record(:bo, 1),
+      :end(:ann, 1, :returned),
+      :start_check,
+    ]
+
+    // Each of these bears on the chain, or on a calculator at one of its ends.
+    :for_chain => [
+      :accept_chain,
+      :mark_found(3),
+      :bo_reports(4),
+      :record(:bo, 3),
+      :record(:di, 1),
+      :end(:ann, 1, :lost),
+      :lend(:di, 3),
+    ]
+  }
+}
+
+// Returns a department whose teacher has just seen what the calls compete for.
+fn Race.set_up(self) -> Department {
+  var department = Department()
+  match self {
+    :for_circle => {}
+    :for_two_circles => department.swap_in_pairs()
+
+    // Ann has Bo's 2, Bo has the missing 3, and nobody has reported Ann's 1.
+    :for_chain => {
+      department.take_steps([:end(:cy, 3, :lost), :record(:bo, 3)])
+      department.look_at(:ann)
+    }
+  }
+
+  expect department.model.allows(@rivals()[0])
+  department
+}
 
 test "any three rival calls end as the model says, in every order" {
   set_time_limit(5m)
-  steps = [rivals[each(0..rivals.size)], rivals[each(0..rivals.size)], rivals[each(0..rivals.size)]]
+  race = each(Race.all)
+  rivals = race.rivals()
+  steps = [each(rivals), each(rivals), each(rivals)]
   play(() => {
-    var department = Department()
+    var department = race.set_up()
     department.take_steps(steps)
     expect department.rows() == department.model.rows()
   })
 }
 
+// There are too many of these to try them all, so each run draws its rivals and their timing.
 test "an acceptance and three rival calls at once end as they would in some order" (
-  a: Rival,
-  b: Rival,
-  c: Rival,
+  _seed: sim.Seed,
 ) {
   set_time_limit(5m)
-  steps: List<Step> = [:accept, rivals[a], rivals[b], rivals[c]]
+  race = each(Race.all)
+  rivals = race.rivals()
+  steps = [rivals[0], sim.one_of(rivals), sim.one_of(rivals), sim.one_of(rivals)]
   play(() => {
-    department = Department()
-    calls = simulate(only: [], () => tasks.map_index(4, i => (steps[i], department.send(steps[i]))))
-    expect has_order(department.model, calls, department.rows())
-  })
-}
-
-// Each of these bears on Ann and Bo's circle, or on Cy and Di's. `accept` is about the second.
-const pair_rivals: List<Step> = [
-  :accept_all,
-  :accept,
-  :bo_reports(3),
-  :record(:bo, 1),
-  :end(:ann, 1, :returned),
-  :start_check,
-]
-
-type PairRival = Int where 0 <= it < pair_rivals.size
-
-fn with_pairs() -> Department {
-  var department = Department()
-  department.swap_in_pairs()
-  department
-}
-
-test "any three calls that compete for two circles end as the model says, in every order" {
-  set_time_limit(5m)
-  count = pair_rivals.size
-  steps = [each(0..count), each(0..count), each(0..count)].map(at => pair_rivals[at])
-  play(() => {
-    var department = with_pairs()
-    department.take_steps(steps)
-    expect department.rows() == department.model.rows()
-  })
-}
-
-test "accepting all and three rival calls at once end as they would in some order" (
-  a: PairRival,
-  b: PairRival,
-  c: PairRival,
-) {
-  set_time_limit(5m)
-  steps: List<Step> = [:accept_all, pair_rivals[a], pair_rivals[b], pair_rivals[c]]
-  play(() => {
-    department = with_pairs()
-    calls = simulate(only: [], () => tasks.map_index(4, i => (steps[i], department.send(steps[i]))))
-    expect has_order(department.model, calls, department.rows())
-  })
-}
-
-// Each of these bears on the chain in `with_chain`, or on a calculator at one of its ends.
-const chain_rivals: List<Step> = [
-  :accept_chain,
-  :mark_found(3),
-  :bo_reports(4),
-  :record(:bo, 3),
-  :record(:di, 1),
-  :end(:ann, 1, :lost),
-  :lend(:di, 3),
-]
-
-type ChainRival = Int where 0 <= it < chain_rivals.size
-
-// Ann has Bo's 2, Bo has the missing 3, and nobody has reported Ann's 1. The teacher has seen that.
-fn with_chain() -> Department {
-  var department = Department()
-  department.take_steps([:end(:cy, 3, :lost), :record(:bo, 3)])
-  department.look_at(:ann)
-  expect department.model.allows(:accept_chain)
-  department
-}
-
-test "any three calls that compete for a chain end as the model says, in every order" {
-  set_time_limit(5m)
-  count = chain_rivals.size
-  steps = [each(0..count), each(0..count), each(0..count)].map(at => chain_rivals[at])
-  play(() => {
-    var department = with_chain()
-    department.take_steps(steps)
-    expect department.rows() == department.model.rows()
-  })
-}
-
-test "accepting a chain and three rival calls at once end as they would in some order" (
-  a: ChainRival,
-  b: ChainRival,
-  c: ChainRival,
-) {
-  set_time_limit(5m)
-  steps: List<Step> = [:accept_chain, chain_rivals[a], chain_rivals[b], chain_rivals[c]]
-  play(() => {
-    department = with_chain()
+    department = race.set_up()
     calls = simulate(only: [], () => tasks.map_index(4, i => (steps[i], department.send(steps[i]))))
     expect has_order(department.model, calls, department.rows())
   })
