@@ -1,4 +1,4 @@
-// test/old_data.py starts the built server on a folder that the earlier program saved.
+// test/old_losses.py starts the built server on a folder that the earlier program saved.
 import ./rows { Entry, LoanChange }
 
 // A line of history. Its time is in hours, and needn't rise, since a clock can go back.

@@ -6,11 +6,19 @@ import time
 import urllib.error
 import urllib.request
 import uuid
+import zipfile
 from contextlib import contextmanager
+from pathlib import Path
 
 URL = os.environ["URL"].rstrip("/")
 HEAD = {"email": "head@example.com", "password": "a-long-test-password"}
 browser = urllib.request.build_opener(urllib.request.HTTPCookieProcessor())
+
+
+def unpack_data(zip_name):
+    """Puts the data that an earlier program saved where the server will look for it."""
+    os.umask(0o077)
+    zipfile.ZipFile(Path(__file__).with_name(zip_name)).extractall()
 
 
 @contextmanager

@@ -4,11 +4,7 @@
 The program at commit 5474d9e saved old_twins.zip. In it, Period 1 has two Ann Lees, with #41 and
 #42 on loan, there are two classes called Period 2, and a check is open.
 """
-import os
-import zipfile
-from pathlib import Path
-
-from built_server import HEAD, call, server
+from built_server import HEAD, call, server, unpack_data
 
 
 def edit(export, id, details, **changes):
@@ -23,8 +19,7 @@ def loan_list():
     return {student["name"]: (student.get("issued"), student.get("found")) for student in call("loans/list")}
 
 
-os.umask(0o077)
-zipfile.ZipFile(Path(__file__).with_name("old_twins.zip")).extractall()
+unpack_data("old_twins.zip")
 
 with server():
     call("account/sign_in", **HEAD)

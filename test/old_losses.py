@@ -1,17 +1,12 @@
 #!/usr/bin/env python3
 """Starts the built server on data that was saved before there was a missing list.
 
-The program at commit 5cba979 saved old_data.zip. In it, Cy's #13 was ended as lost. Bo's #12 was
+The program at commit 5cba979 saved old_losses.zip. In it, Cy's #13 was ended as lost. Bo's #12 was
 ended as lost, and later lent to Gus. Di's #14 was returned.
 """
-import os
-import zipfile
-from pathlib import Path
+from built_server import HEAD, call, server, unpack_data
 
-from built_server import HEAD, call, server
-
-os.umask(0o077)
-zipfile.ZipFile(Path(__file__).with_name("old_data.zip")).extractall()
+unpack_data("old_losses.zip")
 
 with server():
     call("account/sign_in", **HEAD)
