@@ -1,16 +1,42 @@
 # Whose Calculator Is This
 
-A math department's loan list, which untangles the numbered calculators that students have swapped. It's a web page and its server, written in Stet.
+This is a math department's loan list, which untangles the numbered calculators that students have swapped. It's a web page and its server, written in Stet.
 
-Teachers paste in their class lists, and students join with the email address that's listed. On a check day, each student types in the number on the calculator in her bag, or a teacher does it for her. As the reports come in, teachers see who should hand what to whom, across all classes:
+On a check day, each student types in the number on the calculator in her bag, or a teacher does it for her. The board then shows teachers who should hand what to whom, across all classes. It finds three kinds of mix-up:
 
-- **Circles,** which one exchange will fix. A teacher can have the students swap back, or accept the circle as the new assignment. Accept all does that for every circle on the board, apart from any that changes while its question is open.
-- **Chains,** which lead to a calculator that nobody has reported, with the student to ask. Once its last student has answered, a teacher can accept a chain too, which puts that calculator on the missing list.
-- **Conflicts,** where two students have reported the same number.
+- **A circle** is a group of students who all have each other's calculators. They can swap back, or a teacher can accept the circle as the new assignment. Accept all does that for every circle on the board.
+- **A chain** leads to a calculator that nobody has reported, and the board says whom to ask. Once its last student has answered, a teacher can accept the chain, which puts that calculator on the missing list.
+- **A conflict** is a number that two students have reported.
 
-The **missing list** has every calculator that has been lost, until a teacher marks it Found or lets a student keep it. It can be printed and downloaded, and the board says when one has turned up.
+Teachers can also lend and take back calculators, look up a stray one, and print or download the loan list and the missing list. Students see only their own loans. NOTES.md has the rules.
 
-Teachers can also look up a stray calculator, lend and take back calculators, and download the list. Before a return, they're told of any report that puts a calculator in doubt. NOTES.md has the rules.
+## Starting it
+You need Stet, and Node 22.15 or later. Run this in the project's folder:
+
+    ADMIN_EMAIL=you@example.com ADMIN_PASSWORD=change-this-password stet run --watch
+
+Open http://127.0.0.1:8081 and sign in with that address and password, which make you the department head. While you're trying it, the server prints any mail that it would send.
+
+## A first check day
+1. Go to **Classes** and press **Add a class**. Call it Period 1, fill in its teacher, and press **Add class**.
+2. Press **Add students**, paste this list, and press **Add to the class**. Each student now has that calculator on loan.
+
+   ```
+   Ann, ann@example.com, 11
+   Bo, bo@example.com, 12
+   Cy, cy@example.com, 13
+   Di, di@example.com, 14
+   ```
+
+3. Go to **Check day**, press **Start a check**, and then press **Start**.
+4. Open the **Waiting** tab. Press **Record** beside each student, and save 12 for Ann, 13 for Bo, 11 for Cy and 14 for Di.
+5. Open the **Circles** tab, which shows "A circle of 3". It says that Ann hands #12 to Bo, Bo hands #13 to Cy, and Cy hands #11 to Ann. Di has her own, so she isn't in it.
+6. To let them keep what they have, press **Accept as the new assignment**, and then **Reassign**.
+7. Go to **Loan list**. Ann now has #12 on loan, Bo has #13 and Cy has #11, and Di still has #14.
+
+On a real check day, students answer for themselves. Each creates an account with the address on her class list, and then types her number on the first screen.
+
+Invite other teachers from **People**. A teacher can invite students and disable them. A department head also gives out roles, and can demote or disable any other head.
 
 ## Good to know
 - **The latest answer counts,** and that's the last to reach the server. So one that's held up on the network can replace one that was given after it.
@@ -23,82 +49,53 @@ Teachers can also look up a stray calculator, lend and take back calculators, an
 - **Up to 600 people an hour can create an account** from one network address, which a whole school may share.
 
 ## Pasting a class list
-Each line has a name, and may have an email address and a calculator's number. Its cells are separated by commas, or by tabs if the list has any. Any kind of line break ends a line, including a word processor's soft ones: U+2028, U+2029, U+0085, a vertical tab and a form feed. A list of up to 200 students is added whole, or not at all. Its names can't have digits, so that a missing comma is noticed. Look at the preview before you add it, since there are three limits:
+Each line has a name, and may have an email address and a calculator's number. Its cells are separated by commas, or by tabs if the list has any. Any kind of line break ends a line, including a word processor's soft ones: U+2028, U+2029, U+0085, a vertical tab and a form feed. A list of up to 200 students is added whole, or not at all. Its names can't have digits, so that a missing comma is noticed. Look at the preview before you add it, since the list is read in these ways:
 
 - **Every number is read as a calculator's.** So take out a column of row numbers or student IDs first.
+- **Each line is one student.** Names in several cells of a line are joined, as a first and a last name would be.
 - **Quotation marks** are ordinary characters in a cell that doesn't begin with one, spaces aside, so `Robert "Bobby" Lee` is added as it's typed. A cell that does begin with one has to be as a spreadsheet writes it, as in `"Lee, Robert ""Bobby"""`: with no space around it, on one line, and with the marks inside it doubled. Otherwise the list is refused, as it is for `"Bobby" Lee` or a ditto mark.
 - **A heading** is skipped only if each of its cells is one of these column titles, in upper or lower case: Name, Student, Student name, First name, Last name, Full name, Email, E-mail, Email address, Calculator, Calculator number, Calculator #, Number and #. A line that has one of those beside anything else is refused. A heading with none of them, such as `Last,First,Calc`, is read as a student, so delete it first.
 
-## Starting it
-
-    ADMIN_EMAIL=you@example.com ADMIN_PASSWORD=… stet run --watch
-
-Open http://127.0.0.1:8081 and sign in with those two settings, which make you the department head. Invite teachers from People. `stet run` prints the mail that it would send. It needs Node 22.15 or later.
-
-A head gives out roles, and can demote or disable any other head. A teacher can invite students and disable them.
-
 ## What's proved and what's tested
+These two commands prove the claims and run the tests. Some of the tests need Chromium.
 
     stet prove --thorough
     stet test --thorough --scripts
 
-The tests of what's printed, of the missing list's table and download, and of the bar's links need Chromium.
+**These things are proved** of the server, for every input:
+- The circles, chains and conflicts that it finds are exactly those that the saved loans and reports make, and no student is in two circles or chains.
+- A circle, or a chain of a kind that can be accepted, is accepted just when it's whole and as the teacher saw it. Each of its students then has on loan what she reported, nobody else's number changes, and no calculator is lent twice. A chain's first calculator joins the missing list, and the one that its last student keeps leaves it.
+- Accept all accepts just those of the circles sent that would be accepted by themselves, and no report makes it fail.
+- Swapping back is recorded only for a whole circle or chain as the teacher saw it, and changes only its students' reports.
+- A calculator is lent by hand just when it's neither on loan nor missing, and the student has no loan. A loan is ended only if it has the number that the teacher saw. Lending by hand, ending a loan and accepting a mix-up each write a line of history with the right number and kind of change.
+- No ticked student's calculator is left out of the question before a return, and none is returned unless the teacher saw every report that puts it in doubt.
+- A loan that ends as lost goes on the missing list, and Found takes just that calculator off it.
+- A student can't change a class, a class list, a loan, the history, the missing list or the check. She can change only her own report, while the check is open. She can open no other student's records. Her home screen and the reply to her report don't depend on anyone else's loan or report, or on the missing list.
 
-**Proved,** of the server:
-- **Finding mix-ups.** The circles, chains and conflicts that are found are exactly those that the saved loans and reports make. In a circle or a chain, each student has the next one's calculator, which no second student has reported. A chain gives the true reasons why it starts and ends where it does. No student is in two circles or chains. One who has reported another's calculator is always in one, unless that number is in a conflict.
-- **Accepting a circle.** It's accepted if it's a whole circle, its loans and reports are still those that the teacher saw, and no second student has reported one of its numbers. Otherwise it's refused, and nothing changes. Once it's accepted, each of its students has on loan the calculator that she reported, and nobody else's number changes.
-- **Accepting all of the circles.** Of the circles that the page sends, it accepts just those that would be accepted by themselves. A new report can leave a circle out, but never stops the rest. Each student in an accepted circle then has on loan the calculator that she reported. No other loan changes, and nor does any report or the missing list. Every calculator that was on loan still is, to one student.
-- **Accepting a chain.** It's accepted if it's a whole chain of a kind that NOTES.md allows, and it's still as the teacher saw it. That covers its students' loans, reports and histories, and whether its last number is missing. Otherwise it's refused, and nothing changes. Once it's accepted:
-  - Each of its students has on loan what she reported. Nobody else's number changes, and no report does.
-  - The first student's old calculator is on the missing list under her name, and the one that the last student keeps is not. The rest of that list stays as it was.
-  - Every calculator that was on loan or missing is exactly one of the two.
-- **Swapping back.** It's recorded just for a whole circle, or a whole chain whose last student has no calculator, with the loans and reports that the teacher saw. Each student is then reported to have her own, except the first of a chain, who has none. It puts none of them in a conflict, and changes no loan, no history and nobody else's report.
-- **Loans.** A teacher can lend a calculator just when it's neither on loan nor missing, and the student has no loan. A loan is ended only if it has the number that the teacher saw. Neither changes anyone else's number. Lending from a pasted list isn't proved, but the checks below apply to it.
-- **History.** Lending a calculator, ending a loan, and accepting circles or a chain each give the student a line of history, with the right number and the right kind of change.
-- **Ticks.** Mark as returned is refused just if a ticked student has a calculator that she didn't have when she was ticked. Otherwise the page is told to ask about every loan that the ticked students have, and about none that wasn't ticked.
-- **Returns.** The server tells the page of every report that puts a calculator in doubt, and refuses a return unless the page sends them all back. If it does, and each loan is listed once and is as the teacher saw it, the return is accepted. It ends all of those loans, clears the reports of those calculators, and leaves every other report as it was.
-- **The missing list.** Ending loans as lost puts those calculators on it, and ending them in any other way leaves it alone. Found takes that one calculator off it, and changes nothing else. The step that erases a student refuses one who has reported a missing calculator, and takes no number off the list. That Remove student and Delete class go through that step is only tested.
-- **Reports.** An account is matched to the student who has its address on a class list. Her report is accepted just when it's for the latest check, and that check is open. A teacher can report for any student in the latest check, even once it has closed.
-- **What a student can change.** She can't change a class, a class list, a loan, the history, the missing list or the check. She can change no report but her own, and that only while a check is open.
-- **What a student can learn.** Of the records about students, she can open only her own. What her home screen is sent, and the reply to her report, are the same whatever another student's loan or report is, and whatever is on the missing list.
+Of the page, it's proved only that the text of every download begins with a byte-order mark.
 
-**Proved,** of the page: only one function downloads a file, and the text that's made for it begins with a byte-order mark. That the file has just that one mark, and the right rows, is only tested.
+**The proofs stop here:**
+- "What the teacher saw" means what her page sent. It's only tested that the page shows the right mix-ups and questions, and sends what she chose.
+- "Accepted" means that the server agrees to a change. It's only tested that the change is then saved, and that a refused return or removal leaves nothing half done. The proofs trust Stet's store, and say nothing of a call that crashes.
+- They suppose that the server knows who is calling and who is a teacher. Signing in and roles are only tested.
+- They suppose sound data, such as that no number is on loan twice. The checks below see to that.
+- A student can still guess from her own records. If her report is cleared, that calculator has probably been returned. A new screen for students would need its own proof, in src/privacy.stet.
 
-**Where the proofs stop:**
-- **The rest of the page isn't proved,** and nor is the code that hands it the mix-ups. Above, "what the teacher saw" means what her page sent. It's only tested that this is what she chose and what the question showed, such as the rows that she ticked, the doubts before a return, or the circles for Accept all.
-- **Saving isn't proved.** "Accepted" means that the server agrees to a change. It's only tested that the change then passes the checks below and is saved, and that a refused return or removal leaves nothing half done. The proofs trust Stet's store, and say nothing of a call that crashes.
-- **Signing in and roles aren't proved.** The rules about students suppose that the server knows who is calling, and who is a teacher.
-- **The proofs about mix-ups and ticks suppose sound data:** every loan and report is a listed student's, no number is on loan twice, and none is both on loan and missing. The checks below see to that.
-- **A student can still guess** from what a teacher does to her own records. If her report is cleared, the calculator has probably been returned. If her history says that hers was written off, it went on the missing list.
-- **A new screen for students isn't covered.** It could give something away by a count or a lookup, so it needs its own proof in src/privacy.stet.
+**These rules are checked on every change,** which isn't saved if it breaks one:
+- Calculators are reassigned only in whole circles or chains. None is on loan twice. One that's on loan or missing stays exactly one of the two, until it's recorded as returned, found or a wrong number.
+- Each change to a loan adds just one line of history, with its number and its kind, and no line is edited. An entry on the missing list keeps its date.
+- Every loan and report is a listed student's, and every student is in a class.
+- No student is given a classmate's name, and no class another's. Which names count as the same is only tested.
+- No account's email address changes, and only a teacher changes someone else's account.
 
-**Checked on every change,** which isn't saved if it fails:
-- Calculators are reassigned only in whole circles or chains, and none is on loan to two students.
-- A calculator that's on loan or missing stays exactly one of the two, until it's recorded as returned, as a wrong number or as found.
-- An entry on the missing list begins as its last borrower's loan ends, apart from the earlier losses that the list started with. It keeps its date, and names no student who has been removed.
-- Each change to a loan adds exactly one line to its student's history. Each new line has the number that changed, and says truly whether it was lent, reassigned, passed on or ended. No line is edited, and one goes only with its student.
-- Every loan and report is a listed student's, and every student is in a class. So no student or class is removed with a loan outstanding.
-- No student is given a classmate's name, and no class is given another's. That spacing doesn't count when they're compared is only tested.
-- Nobody can change an account's email address. Only a teacher can change someone else's account in any other way.
-
-**Only tested:**
-- That a report which changes and changes back counts as changed, even from one check to the next.
-- Which chains the board offers to accept, and the numbers in Accept all's question and in its message.
-- Which students a conflict names, each student's status, and the teacher and the time on a line of history.
-- That a loan can be ended as lost or as a wrong number at all, and that one which another student has reported can't be marked as lost.
-- What the missing list, Look up and the board say of a missing calculator, and that Found is refused just when its entry has changed.
-- Which earlier losses the missing list starts with. That's tried on drawn histories, and on a folder that the earlier program saved.
-- That twins which an earlier version saved can still be used and renamed. That's tried on a folder that it saved.
-- That a pasted list loses no student, keeps a name's quotation marks and is read the same way with any line breaks, and that removing a student or a class erases only what the teacher saw.
-- Class lists, accounts and roles, which reports are cleared by a new check or by a change to a loan other than a return, and that nothing else on the server tells a student about another's loan or report.
-- A whole check day, with restarts, against the plain model in src/model.tests.
-- Races. Any three of eight calls that compete for a circle are made in every order, 512 in all, and compared with that model. Four at once are tried in about 500 runs, and have to end as they would in some order. Seven calls that compete for a chain are tried in the same two ways, in 343 orders, and so are six that compete with Accept all for two circles, in 216. Two smaller races get about 200 runs each.
-- Everything else on the page and on paper, such as what a search finds, and what happens with old screens, lost replies and crashes.
-- A circle and a chain of 2,000 students, 1,000 swaps accepted at once, a return of 2,000 calculators in doubt, and a missing list of 2,000, on the built server.
+**Everything else is only tested.** That includes pasted lists, removing students and classes, that a report which changes back counts as changed, when Lost and Found are refused, and the rest of what's on screen, on paper and in the downloads. The tests also compare whole check days and racing calls with a plain model, crash the server, open data that earlier versions saved, and run a school of 2,000 students.
 
 ## Reading the code
+The server is in src/. Begin with tangle.stet, which finds the mix-ups, and settling.stet, which settles them. The data is in rows.stet and state.stet, its checks are in rules.stet, and access.stet says who may see it. The claims' terms are in tangle_terms.stet and facts.stet, and their lemmas are in proofs/. After changing a saved type, run `stet accept`.
 
-Begin with src/tangle.stet, which finds the mix-ups, and src/settling.stet, which settles them. The missing list is in src/missing.stet. The data is in src/rows.stet and src/state.stet, its rules are there and in src/rules.stet, and src/access.stet says who may see it. The claims' terms are in src/tangle_terms.stet and src/facts.stet, and their lemmas in src/proofs/. The page starts in site/src/app.stet. After changing a saved type, run `stet accept`.
+The page is in site/src/, and starts in app.stet. It settles mix-ups in settle.stet, and returns calculators in returning.stet.
+
+A feature's tests, of both the server and the page, are in a file in src/ that's named for it, such as circles.tests or downloads.tests. Most start from the department in school.tests. The model is in model.tests, and against_model.tests and races.tests compare the server with it. The scripts in test/ run the built server.
 
 The page uses Stet's look, data_table, dialog, toasts, tabs, menus and icons. It leaves out:
 - combobox, since a department's classes fit in a plain select.
